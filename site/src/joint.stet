@@ -1,0 +1,152 @@
+// What the inspector has recorded about one joint. Every flaw and earlier repair fits the pipe.
+import json { Json }
+import ./cover { Cover }
+import ./ring { Arc, Mm, Ring }
+import ./standard { Kind }
+
+pub const max_entries = 60
+
+pub type Tenths = Decimal(1)
+pub type Diameter = Tenths where 20.0 <= it <= 3000.0, "Enter a diameter from 20 to 3000 mm."
+pub type Wall = Tenths where 1.0 <= it <= 100.0, "Enter a wall from 1 to 100 mm."
+pub type Reading = Tenths where 0.0 <= it <= 100.0, "Enter a depth from 0 to 100 mm."
+
+pub data Pipe { diameter: Diameter, wall: Wall }
+
+// The outside circumference, to the nearest millimeter.
+pub fn Pipe.ring(self) -> Ring {
+  Ring { girth: (@diameter.units * 314_159_265 + 500_000_000) / 1_000_000_000 }
+}
+
+pub type Depth = unknown | measured(Reading) | unmeasurable
+
+pub fn Pipe.allows(self, depth: Depth) -> Bool {
+  if depth is :measured(reading) { reading <= @wall } else { true }
+}
+
+pub data Flaw { key number: Int, kind: Kind, arc: Arc, depth: Depth = :unknown }
+
+pub type Refusal =
+  | off_the_ring
+  | deeper_than_wall
+  | too_many
+  | no_such_flaw
+  | no_bore
+  | strands_flaw(number: Int)
+  | strands_repair
+
+pub type Joint {
+  pub name: Text = "",
+  pub readonly pipe: Pipe = Pipe { diameter: 323.9, wall: 9.5 },
+  // How far clockwise the zero mark is from the top of the pipe. No rule reads it.
+  pub readonly zero: Mm = 0,
+  pub readonly flaws: List<Flaw> = [],
+  pub readonly earlier_repairs: List<Arc> = [],
+  pub readonly next_number: Int = 1,
+}
+  claim @zero < @pipe.ring().girth
+  claim every flaw in @flaws { @pipe.ring().holds(flaw.arc) and @pipe.allows(flaw.depth) }
+  claim @pipe.ring().holds_all(@earlier_repairs)
+  claim @flaws.size <= max_entries and @earlier_repairs.size <= max_entries
+  claim every flaw in @flaws { flaw.number < @next_number }
+  // allow(slow-guard): There are at most `max_entries` flaws.
+  claim every later in 0..@flaws.size {
+    every earlier in 0..later { @flaws[earlier].number < @flaws[later].number }
+  }
+
+pub Joint is Json
+
+pub fn Joint.new() -> Joint { Joint {} }
+
+pub fn Joint.ring(self) -> Ring { @pipe.ring() }
+
+pub fn Joint.flaw(self, number: Int) -> Flaw? { @flaws.first_where(flaw => flaw.number == number) }
+
+pub fn Joint.flawed(self) -> Cover { Cover { ring: @ring(), arcs: @flaws.map(flaw => flaw.arc) } }
+
+// A pipe that something recorded wouldn't fit is refused, so no reading is ever bent to fit.
+pub fn Joint.set_pipe(edit self, pipe: Pipe) {
+  claim @flaws == old @flaws and @earlier_repairs == old @earlier_repairs
+  claim if fails { identical(self, old self) } else { @pipe == pipe }
+
+  ring = pipe.ring()
+  if 2 * pipe.wall.units >= pipe.diameter.units { fail Refusal.no_bore }
+  if @flaws.first_where(flaw => not (ring.holds(flaw.arc) and pipe.allows(flaw.depth)))
+      is some(flaw) {
+    fail Refusal.strands_flaw(flaw.number)
+  }
+
+  if not ring.holds_all(@earlier_repairs) { fail Refusal.strands_repair }
+  @zero = @zero * ring.girth / @pipe.ring().girth
+  @pipe = pipe
+}
+
+pub fn Joint.add_flaw(edit self, kind: Kind, arc: Arc) {
+  claim succeeds == (@ring().holds(arc) and old @flaws.size < max_entries)
+  claim if fails {
+    identical(self, old self)
+  } else {
+    @flaws == old @flaws + [Flaw { number: old @next_number, kind, arc }]
+  }
+
+  if not @ring().holds(arc) { fail Refusal.off_the_ring }
+  if @flaws.size >= max_entries { fail Refusal.too_many }
+  @flaws.push(Flaw { number: @next_number, kind, arc })
+  @next_number += 1
+}
+
+// Replaces the flaw that has the same number.
+pub fn Joint.amend_flaw(edit self, flaw: Flaw) {
+  claim if fails {
+    identical(self, old self)
+  } else {
+    @flaws == (old @flaws).map(it => if it.number == flaw.number { flaw } else { it })
+  }
+
+  index = @flaws.find_where(it => it.number == flaw.number) else fail Refusal.no_such_flaw
+  if not @ring().holds(flaw.arc) { fail Refusal.off_the_ring }
+  if not @pipe.allows(flaw.depth) { fail Refusal.deeper_than_wall }
+  @flaws[index] = flaw
+}
+
+pub fn Joint.set_depth(edit self, number: Int, depth: Depth) {
+  flaw = @flaw(number) else fail Refusal.no_such_flaw
+  @amend_flaw(Flaw { ..flaw, depth })
+}
+
+// The others keep their numbers, which may be chalked on the pipe.
+pub fn Joint.remove_flaw(edit self, number: Int) {
+  if @flaws.find_where(flaw => flaw.number == number) is some(index) { _ = @flaws.remove(index) }
+}
+
+pub fn Joint.add_earlier_repair(edit self, arc: Arc) {
+  claim if fails { identical(self, old self) } else { @earlier_repairs.has(arc) }
+
+  if not @ring().holds(arc) { fail Refusal.off_the_ring }
+  if @earlier_repairs.has(arc) { return }
+  if @earlier_repairs.size >= max_entries { fail Refusal.too_many }
+  @earlier_repairs.push(arc)
+}
+
+pub fn Joint.remove_earlier_repair(edit self, arc: Arc) {
+  @earlier_repairs.retain(other => other != arc)
+}
+
+// The same joint with its zero mark `shift` further clockwise. Nothing moves on the pipe, so every
+// position reads that much less.
+pub fn Joint.with_zero_moved(self, shift: Mm) -> Joint {
+  require shift < @ring().girth
+  claim result.pipe == @pipe and result.flaws.size == @flaws.size
+  claim every index, flaw in @flaws {
+    @ring().forward(result.zero, result.flaws[index].arc.start)
+      == @ring().forward(@zero, flaw.arc.start)
+  }
+
+  ring = @ring()
+  Joint {
+    ..self,
+    zero: ring.forward(@zero, shift),
+    flaws: @flaws.map(flaw => Flaw { ..flaw, arc: ring.reread(flaw.arc, shift) }),
+    earlier_repairs: @earlier_repairs.map(arc => ring.reread(arc, shift)),
+  }
+}

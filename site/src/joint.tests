@@ -1,0 +1,53 @@
+fn arc(start: Mm, length: Mm) -> Arc { Arc { start, length } }
+
+expect Pipe { diameter: 323.9, wall: 9.5 }.ring().girth == 1018
+expect Pipe { diameter: 114.3, wall: 6.0 }.ring().girth == 359
+expect Pipe { diameter: 3000.0, wall: 6.0 }.ring().girth == 9425
+
+test "a flaw has to start on the tape and fit the ring" {
+  var joint = Joint()
+  expect joint.add_flaw(:slag, arc(1018, 5)) fails Refusal.off_the_ring
+  expect joint.add_flaw(:slag, arc(0, 0)) fails Refusal.off_the_ring
+  expect joint.add_flaw(:slag, arc(0, 1019)) fails Refusal.off_the_ring
+  joint.add_flaw(:slag, arc(1017, 1018))
+  expect joint.flaws.size == 1
+}
+
+test "a removed flaw's number isn't used again" {
+  var joint = Joint()
+  joint.add_flaw(:slag, arc(10, 5))
+  joint.add_flaw(:crack, arc(50, 5))
+  joint.remove_flaw(2)
+  joint.add_flaw(:undercut, arc(90, 5))
+  expect joint.flaws.map(flaw => flaw.number) == [1, 3]
+}
+
+test "a pipe is refused if what's recorded wouldn't fit it" {
+  var joint = Joint()
+  joint.add_flaw(:slag, arc(400, 5))
+  joint.add_earlier_repair(arc(900, 50))
+  joint.set_depth(1, :measured(7.0))
+  expect joint.set_depth(1, :measured(9.6)) fails Refusal.deeper_than_wall
+  expect joint.set_pipe(Pipe { diameter: 114.3, wall: 9.5 }) fails Refusal.strands_flaw(1)
+  expect joint.set_pipe(Pipe { diameter: 323.9, wall: 6.9 }) fails Refusal.strands_flaw(1)
+  expect joint.set_pipe(Pipe { diameter: 219.1, wall: 9.5 }) fails Refusal.strands_repair
+  expect joint.set_pipe(Pipe { diameter: 100.0, wall: 50.0 }) fails Refusal.no_bore
+}
+
+test "moving the zero mark changes every reading" {
+  var joint = Joint()
+  joint.add_flaw(:slag, arc(400, 5))
+  joint.add_earlier_repair(arc(900, 50))
+  moved = joint.with_zero_moved(500)
+  expect moved.zero == 500
+  expect moved.flaws[0].arc == arc(918, 5) and moved.earlier_repairs == [arc(400, 50)]
+}
+
+test "a saved joint reads back, unless a flaw is off its ring" {
+  var joint = Joint()
+  joint.add_flaw(:slag, arc(400, 5))
+  joint.set_depth(1, :measured(1.5))
+  saved = json.encode(joint)
+  expect json.try_decode<Joint>(saved) == some(joint)
+  expect json.try_decode<Joint>(saved.replace("400", "4000")) is none
+}
