@@ -1,6 +1,4 @@
-fn cover_of(girth: Mm, spans: [(Mm, Mm)]) -> Cover {
-  Cover { ring: Ring { girth }, arcs: spans.map(((start, length)) => Arc { start, length }) }
-}
+import ./helpers { cover_of }
 
 test "overlapping arcs count each millimeter once" {
   expect cover_of(100, [(10, 20), (20, 20), (12, 3), (10, 20)]).length() == 30

@@ -1,4 +1,4 @@
-fn arc(start: Mm, length: Mm) -> Arc { Arc { start, length } }
+import ./helpers { arc }
 
 expect Pipe { diameter: 323.9, wall: 9.5 }.ring().girth == 1018
 expect Pipe { diameter: 114.3, wall: 6.0 }.ring().girth == 359

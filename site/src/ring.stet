@@ -49,6 +49,18 @@ pub fn Ring.overlap(self, a: Arc, b: Arc) -> Bool {
   @covers(a, b.start) or @covers(b, a.start)
 }
 
+pub fn Ring.contains(self, outer: Arc, inner: Arc) -> Bool {
+  require @holds(outer), @holds(inner)
+  claim result == every place in 0..@girth {
+    if @covers(inner, place) { @covers(outer, place) }
+  }
+
+  // If it sticks out, then it does so at its own start or just past the outer arc's end.
+  prove @covers(inner, inner.start)
+  prove outer.length == @girth or not @covers(outer, @forward(outer.start, outer.length))
+  outer.length == @girth or @distance(outer.start, inner.start) + inner.length <= outer.length
+}
+
 // Makes an arc longer at each end, up to the whole ring.
 pub fn Ring.widened(self, arc: Arc, before: Mm, after: Mm) -> Arc {
   require @holds(arc)
