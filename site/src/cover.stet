@@ -10,6 +10,15 @@ pub fn Cover.has(self, place: Mm) -> Bool {
   @arcs.any(arc => @ring.covers(arc, place))
 }
 
+pub fn Cover.has_all(self, arc: Arc) -> Bool {
+  require @ring.holds(arc)
+  claim result == every place in 0..@ring.girth {
+    if @ring.covers(arc, place) { @has(place) }
+  }
+
+  @reach_forward(arc.start) >= arc.length
+}
+
 // How many of the `length` millimeters that follow `from` are covered.
 pub spec fn tally(cover: Cover, from: Mm, length: Mm) -> Int {
   require from < cover.ring.girth, length <= cover.ring.girth
@@ -38,6 +47,14 @@ pub fn Cover.length(self) -> Mm {
   claim result == range_list(0, @ring.girth).count(place => @has(place))
 
   @length_in(Arc { start: 0, length: @ring.girth })
+}
+
+// The length that either of two covers has.
+pub fn Cover.length_with(self, other: Cover) -> Mm {
+  require other.ring == @ring
+  claim result == range_list(0, @ring.girth).count(place => @has(place) or other.has(place))
+
+  Cover { ring: @ring, arcs: @arcs + other.arcs }.length()
 }
 
 // For each place on the ring, how much is covered in the stretch that starts there.

@@ -64,6 +64,8 @@ pub fn Joint.flaw(self, number: Int) -> Flaw? { @flaws.first_where(flaw => flaw.
 
 pub fn Joint.flawed(self) -> Cover { Cover { ring: @ring(), arcs: @flaws.map(flaw => flaw.arc) } }
 
+pub fn Joint.repaired_earlier(self) -> Cover { Cover { ring: @ring(), arcs: @earlier_repairs } }
+
 // A pipe that something recorded wouldn't fit is refused, so no reading is ever bent to fit.
 pub fn Joint.set_pipe(edit self, pipe: Pipe) {
   claim @flaws == old @flaws and @earlier_repairs == old @earlier_repairs

@@ -1,0 +1,89 @@
+// The verdict on a whole joint. The claims on Assessment say exactly what each of its fields is.
+import ./cover { Cover }
+import ./finding { Finding, examine }
+import ./joint { Joint }
+import ./ring { Mm, Ring }
+import ./standard { Clause, Percent, Standard }
+import ./stretch { Survey }
+
+pub type Verdict = accept | repair(Clause) | cut_out | needs_depth
+
+pub type Assessment {
+  pub readonly joint: Joint,
+  pub readonly standard: Standard,
+  pub readonly survey: Survey,
+  pub readonly findings: List<Finding>,
+  pub readonly to_grind: Cover,
+  // How much of the ring will have been repaired, now or earlier.
+  pub readonly repaired: Mm,
+  pub readonly verdict: Verdict,
+}
+  claim @survey.flawed.ring == @joint.ring() and @survey.flawed.arcs.size == @joint.flaws.size
+  claim every index, flaw in @joint.flaws { @survey.flawed.arcs[index] == flaw.arc }
+  claim @survey.length == min(@standard.stretch, @joint.ring().girth)
+  claim @findings.size == @joint.flaws.size
+  claim every index, flaw in @joint.flaws {
+    @findings[index] == examine(flaw, @survey, @joint.pipe.wall, @standard)
+  }
+  claim every finding in @findings { @joint.ring().holds(finding.section) }
+  claim @to_grind.ring == @joint.ring()
+  claim every place in 0..@joint.ring().girth {
+    @to_grind.has(place) == any finding in @findings {
+      finding.breach is not none and @joint.ring().covers(finding.section, place)
+    }
+  }
+  claim @repaired == range_list(0, @joint.ring().girth)
+    .count(place => @to_grind.has(place) or @joint.repaired_earlier().has(place))
+  claim @verdict == decide(@findings, @to_grind, @repaired, @standard.repair_share)
+
+pub fn Assessment.new(joint: Joint, standard: Standard) -> Assessment {
+  claim result.joint == joint and result.standard == standard
+
+  ring = joint.ring()
+  survey = Survey(joint.flawed(), standard.stretch)
+  findings = joint.flaws.map(flaw => examine(flaw, survey, joint.pipe.wall, standard))
+  rejected = findings.filter(finding => finding.breach is not none)
+  to_grind = Cover { ring, arcs: rejected.map(finding => finding.section) }
+  repaired = to_grind.length_with(joint.repaired_earlier())
+  verdict = decide(findings, to_grind, repaired, standard.repair_share)
+  Assessment { joint, standard, survey, findings, to_grind, repaired, verdict }
+}
+
+// A depth that's unknown can only add repairs, so a joint that's already over its share is cut out
+// without asking for any.
+pub fn decide(findings: [Finding], to_grind: Cover, repaired: Mm, share: Percent) -> Verdict {
+  require every finding in findings { to_grind.ring.holds(finding.section) }
+
+  if repaired > repair_allowance(to_grind.ring, share) { return :cut_out }
+  if findings.any(finding => depth_matters(finding, to_grind)) { return :needs_depth }
+  if first_broken(findings) is some(clause) { :repair(clause) } else { :accept }
+}
+
+// The most that may be repaired, in whole millimeters.
+pub fn repair_allowance(ring: Ring, share: Percent) -> Mm { ring.girth * share / 100 }
+
+// It doesn't if the flaw's section is being ground out anyway.
+pub fn depth_matters(finding: Finding, to_grind: Cover) -> Bool {
+  require to_grind.ring.holds(finding.section)
+
+  finding.awaits_depth and not to_grind.has_all(finding.section)
+}
+
+pub fn first_broken(findings: [Finding]) -> Clause? {
+  claim (result is none) == every finding in findings { finding.breach is none }
+  claim if result is some(first) {
+    (any finding in findings { finding.breach == some(first) }) and every finding in findings {
+      if finding.breach is some(other) { Int(first) <= Int(other) }
+    }
+  }
+
+  findings.filter_map(finding => finding.breach).min_by(clause => Int(clause))
+}
+
+// The flaws whose depth the inspector is asked for.
+pub fn Assessment.questions(self) -> List<Finding> {
+  claim result.is_empty() == (@verdict is not :needs_depth)
+
+  if @verdict is :cut_out { return [] }
+  @findings.filter(finding => depth_matters(finding, @to_grind))
+}
