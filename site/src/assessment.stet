@@ -14,7 +14,8 @@ pub type Assessment {
   pub readonly survey: Survey,
   pub readonly findings: List<Finding>,
   pub readonly to_grind: Cover,
-  // How much of the ring will have been repaired, now or earlier.
+  // What will have been repaired, now or earlier, and its length.
+  pub readonly all_repairs: Cover,
   pub readonly repaired: Mm,
   pub readonly verdict: Verdict,
 }
@@ -32,8 +33,10 @@ pub type Assessment {
       finding.breach is not none and @joint.ring().covers(finding.section, place)
     }
   }
-  claim @repaired == range_list(0, @joint.ring().girth)
-    .count(place => @to_grind.has(place) or @joint.repaired_earlier().has(place))
+  claim @all_repairs.ring == @joint.ring() and @repaired == @all_repairs.length()
+  claim every place in 0..@joint.ring().girth {
+    @all_repairs.has(place) == (@to_grind.has(place) or @joint.repaired_earlier().has(place))
+  }
   claim @verdict == decide(@findings, @to_grind, @repaired, @standard.repair_share)
 
 pub fn Assessment.new(joint: Joint, standard: Standard) -> Assessment {
@@ -44,9 +47,10 @@ pub fn Assessment.new(joint: Joint, standard: Standard) -> Assessment {
   findings = joint.flaws.map(flaw => examine(flaw, survey, joint.pipe.wall, standard))
   rejected = findings.filter(finding => finding.breach is not none)
   to_grind = Cover { ring, arcs: rejected.map(finding => finding.section) }
-  repaired = to_grind.length_with(joint.repaired_earlier())
+  all_repairs = to_grind.joined(joint.repaired_earlier())
+  repaired = all_repairs.length()
   verdict = decide(findings, to_grind, repaired, standard.repair_share)
-  Assessment { joint, standard, survey, findings, to_grind, repaired, verdict }
+  Assessment { joint, standard, survey, findings, to_grind, all_repairs, repaired, verdict }
 }
 
 // A depth that's unknown can only add repairs, so a joint that's already over its share is cut out

@@ -49,12 +49,12 @@ pub fn Cover.length(self) -> Mm {
   @length_in(Arc { start: 0, length: @ring.girth })
 }
 
-// The length that either of two covers has.
-pub fn Cover.length_with(self, other: Cover) -> Mm {
+pub fn Cover.joined(self, other: Cover) -> Cover {
   require other.ring == @ring
-  claim result == range_list(0, @ring.girth).count(place => @has(place) or other.has(place))
+  claim result.ring == @ring
+  claim every place in 0..@ring.girth { result.has(place) == (@has(place) or other.has(place)) }
 
-  Cover { ring: @ring, arcs: @arcs + other.arcs }.length()
+  Cover { ring: @ring, arcs: @arcs + other.arcs }
 }
 
 // For each place on the ring, how much is covered in the stretch that starts there.

@@ -1,0 +1,208 @@
+// The proof that moving the zero mark never changes the verdict. It follows the rules from the
+// bottom up, and shows that each one gives the same answer for the same metal.
+import ./assessment { Assessment, depth_matters }
+import ./cover { Cover, is_run, slides, tally }
+import ./finding { Finding }
+import ./groups { group_of, with_gaps }
+import ./joint { Flaw }
+import ./ring { Arc, Mm, Ring }
+import ./stretch { Survey }
+
+pub proof fn zero_mark_changes_nothing(before: Assessment, after: Assessment, shift: Mm) {
+  spec ring = before.joint.ring()
+
+  require shift < ring.girth
+  require after.joint == before.joint.with_zero_moved(shift), after.standard == before.standard
+
+  // The verdict includes its clause.
+  claim after.verdict == before.verdict
+  claim after.repaired == before.repaired
+  claim is_same_metal(before.to_grind, after.to_grind, shift)
+
+  prove is_reread(before.survey.flawed, after.survey.flawed, shift)
+  prove every index, finding in before.findings {
+    is_same_finding(ring, finding, after.findings[index], shift)
+  } by {
+    same_finding(before, after, index, shift)
+  }
+
+  same_grinding(before, after, shift)
+  same_repaired(before, after, shift)
+  prove every index, finding in before.findings {
+    depth_matters(finding, before.to_grind) == depth_matters(after.findings[index], after.to_grind)
+  } by {
+    same_has_all(before.to_grind, after.to_grind, finding.section, shift)
+  }
+}
+
+spec fn is_reread(before: Cover, after: Cover, shift: Mm) -> Bool {
+  after.ring == before.ring
+    and shift < before.ring.girth
+    and after.arcs.size == before.arcs.size
+    and every index, arc in before.arcs { after.arcs[index] == before.ring.reread(arc, shift) }
+}
+
+pub spec fn is_same_metal(before: Cover, after: Cover, shift: Mm) -> Bool {
+  after.ring == before.ring and shift < before.ring.girth and every place in 0..before.ring.girth {
+    after.has(before.ring.back(place, shift)) == before.has(place)
+  }
+}
+
+spec fn is_same_finding(ring: Ring, before: Finding, after: Finding, shift: Mm) -> Bool {
+  shift < ring.girth
+    and ring.holds(before.section)
+    and after.section == ring.reread(before.section, shift)
+    and after.breach == before.breach
+    and after.awaits_depth == before.awaits_depth
+}
+
+// The same fact, for a place that's named by its new reading.
+proof fn same_metal_backward(before: Cover, after: Cover, shift: Mm) {
+  require is_same_metal(before, after, shift)
+  claim every place in 0..before.ring.girth {
+    after.has(place) == before.has(before.ring.forward(place, shift))
+  }
+}
+
+proof fn same_metal(before: Cover, after: Cover, shift: Mm) {
+  require is_reread(before, after, shift)
+  claim is_same_metal(before, after, shift)
+}
+
+proof fn same_tally(before: Cover, after: Cover, from: Mm, length: Mm, shift: Mm) {
+  require is_same_metal(before, after, shift)
+  require from < before.ring.girth, length <= before.ring.girth
+  decreases length
+  claim tally(after, before.ring.back(from, shift), length) == tally(before, from, length)
+
+  if length > 0 { same_tally(before, after, from, length - 1, shift) }
+}
+
+proof fn same_length(before: Cover, after: Cover, shift: Mm) {
+  require is_same_metal(before, after, shift)
+  claim after.length() == before.length()
+
+  same_tally(before, after, shift, before.ring.girth, shift)
+  full_turn(before, shift)
+}
+
+// A count of the whole ring can start anywhere.
+proof fn full_turn(cover: Cover, from: Mm) {
+  require from < cover.ring.girth
+  decreases from
+  claim tally(cover, from, cover.ring.girth) == tally(cover, 0, cover.ring.girth)
+
+  if from > 0 {
+    slides(cover, from - 1, cover.ring.girth)
+    full_turn(cover, from - 1)
+  }
+}
+
+proof fn same_has_all(before: Cover, after: Cover, arc: Arc, shift: Mm) {
+  require is_same_metal(before, after, shift), before.ring.holds(arc)
+  claim after.has_all(before.ring.reread(arc, shift)) == before.has_all(arc)
+
+  same_metal_backward(before, after, shift)
+}
+
+proof fn only_one_run(cover: Cover, a: Arc, b: Arc, place: Mm) {
+  require is_run(cover, a), is_run(cover, b), place < cover.ring.girth
+  require cover.ring.covers(a, place), cover.ring.covers(b, place)
+  claim a.length == b.length and (a.start == b.start or a.length == cover.ring.girth)
+}
+
+proof fn same_run(before: Cover, after: Cover, place: Mm, shift: Mm) {
+  spec ring = before.ring
+
+  require is_same_metal(before, after, shift), place < ring.girth, before.has(place)
+
+  claim after.run_at(ring.back(place, shift)) == ring.reread(before.run_at(place), shift)
+
+  same_metal_backward(before, after, shift)
+  run = ring.reread(before.run_at(place), shift)
+  prove is_run(after, run)
+  only_one_run(after, run, after.run_at(ring.back(place, shift)), ring.back(place, shift))
+}
+
+proof fn same_group(before: Cover, after: Cover, gap: Mm, flaw: Arc, shift: Mm) {
+  spec ring = before.ring
+
+  require is_reread(before, after, shift), before.arcs.has(flaw)
+
+  claim group_of(after, gap, ring.reread(flaw, shift))
+    == ring.reread(group_of(before, gap, flaw), shift)
+
+  same_metal(with_gaps(before, gap), with_gaps(after, gap), shift)
+  same_run(with_gaps(before, gap), with_gaps(after, gap), flaw.start, shift)
+}
+
+proof fn same_crowding(before: Survey, after: Survey, flaw: Arc, allowance: Mm, shift: Mm) {
+  spec ring = before.flawed.ring
+
+  require is_same_metal(before.flawed, after.flawed, shift), after.length == before.length
+  require ring.holds(flaw)
+
+  claim after.crowds(ring.reread(flaw, shift), allowance) == before.crowds(flaw, allowance)
+
+  length = before.length
+  moved = ring.reread(flaw, shift)
+  prove every start in 0..ring.girth {
+    tally(after.flawed, ring.back(start, shift), length) == tally(before.flawed, start, length)
+      and ring.overlap(Arc { start: ring.back(start, shift), length }, moved)
+        == ring.overlap(Arc { start, length }, flaw)
+  } by {
+    same_tally(before.flawed, after.flawed, start, length, shift)
+  }
+
+  prove every start in 0..ring.girth {
+    tally(after.flawed, start, length) == tally(before.flawed, ring.forward(start, shift), length)
+      and ring.overlap(Arc { start, length }, moved)
+        == ring.overlap(Arc { start: ring.forward(start, shift), length }, flaw)
+  } by {
+    same_tally(before.flawed, after.flawed, ring.forward(start, shift), length, shift)
+  }
+}
+
+proof fn same_widening(ring: Ring, arc: Arc, margin: Mm, shift: Mm) {
+  require ring.holds(arc), shift < ring.girth
+  claim ring.widened(ring.reread(arc, shift), margin, margin)
+    == ring.reread(ring.widened(arc, margin, margin), shift)
+}
+
+proof fn same_finding(before: Assessment, after: Assessment, index: Size, shift: Mm) {
+  require is_reread(before.survey.flawed, after.survey.flawed, shift), index < before.findings.size
+  require after.joint == before.joint.with_zero_moved(shift), after.standard == before.standard
+  claim is_same_finding(before.joint.ring(), before.findings[index], after.findings[index], shift)
+
+  arc = before.joint.flaws[index].arc
+  same_metal(before.survey.flawed, after.survey.flawed, shift)
+  same_group(before.survey.flawed, after.survey.flawed, before.standard.merge_gap, arc, shift)
+  same_crowding(before.survey, after.survey, arc, before.standard.stretch_allowance, shift)
+  prove after.joint.flaws[index]
+    == Flaw { ..before.joint.flaws[index], arc: before.joint.ring().reread(arc, shift) }
+  prove after.findings[index].group
+    == before.joint.ring().reread(before.findings[index].group, shift)
+  same_widening(before.joint.ring(), before.findings[index].group, before.standard.margin, shift)
+}
+
+proof fn same_grinding(before: Assessment, after: Assessment, shift: Mm) {
+  spec ring = before.joint.ring()
+
+  require shift < ring.girth,
+    after.joint.ring() == ring,
+    after.findings.size == before.findings.size
+  require every index, finding in before.findings {
+    is_same_finding(ring, finding, after.findings[index], shift)
+  }
+
+  claim is_same_metal(before.to_grind, after.to_grind, shift)
+}
+
+proof fn same_repaired(before: Assessment, after: Assessment, shift: Mm) {
+  require is_same_metal(before.to_grind, after.to_grind, shift)
+  require after.joint == before.joint.with_zero_moved(shift)
+  claim after.repaired == before.repaired
+
+  same_metal(before.joint.repaired_earlier(), after.joint.repaired_earlier(), shift)
+  same_length(before.all_repairs, after.all_repairs, shift)
+}
