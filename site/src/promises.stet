@@ -1,0 +1,175 @@
+// What an inspector can rely on, said without the workings. Nothing here runs, and all of it is
+// proved for every joint and every standard. The promise about the zero mark is in zero_mark.stet.
+import ./assessment { Assessment, depth_matters, first_broken }
+import ./cover { Cover, tally }
+import ./finding { Finding }
+import ./joint { Flaw }
+import ./ring { Mm }
+
+pub proof fn cut_out_exactly_when_over_the_share(found: Assessment) {
+  spec girth = found.joint.ring().girth
+  claim found.repaired == range_list(0, girth)
+    .count(place => found.to_grind.has(place) or found.joint.repaired_earlier().has(place))
+  claim (found.verdict is :cut_out) == (found.repaired * 100 > found.standard.repair_share * girth)
+}
+
+// Once the drawn sections are ground out, any flaw that has even a millimeter left is within its
+// limits. An accepted weld has no sections, so that's true of all of its flaws.
+pub proof fn nothing_bad_is_left_in_the_pipe(found: Assessment, index: Size) {
+  require found.verdict is :accept | :repair(_), index < found.joint.flaws.size
+
+  spec (ring, flaw) = (found.joint.ring(), found.joint.flaws[index])
+  spec (limits, length) = (found.standard.limits(flaw.kind), found.findings[index].group.length)
+
+  require any place in 0..ring.girth {
+    ring.covers(flaw.arc, place) and not found.to_grind.has(place)
+  }
+
+  claim flaw.arc.length <= length <= limits.longest
+  claim not found.survey.crowds(flaw.arc, found.standard.stretch_allowance)
+  claim if length > limits.any_depth_up_to {
+    worst_depth(found, flaw) * 100 <= found.joint.pipe.wall.units * limits.deepest
+  }
+}
+
+// In tenths of a millimeter. A flaw that wasn't measured may go right through the wall.
+spec fn worst_depth(found: Assessment, flaw: Flaw) -> Int {
+  if flaw.depth is :measured(reading) { reading.units } else { found.joint.pipe.wall.units }
+}
+
+pub proof fn an_accepted_weld_has_no_overloaded_stretch(found: Assessment) {
+  require found.verdict is :accept
+
+  spec flawed = found.survey.flawed
+  claim every place in 0..flawed.ring.girth { not found.to_grind.has(place) }
+  claim every start in 0..flawed.ring.girth {
+    tally(flawed, start, found.survey.length) <= found.standard.stretch_allowance
+  }
+}
+
+// A repair cites a clause that one of the flaws really breaks.
+pub proof fn no_repair_without_cause(found: Assessment, index: Size) {
+  require index < found.joint.flaws.size
+
+  spec (flaw, finding) = (found.joint.flaws[index], found.findings[index])
+  spec limits = found.standard.limits(flaw.kind)
+  claim if found.verdict is :repair(clause) {
+    any it in found.findings { it.breach == some(clause) }
+  }
+
+  claim match finding.breach {
+    none => true
+    some(:forbidden) => limits.longest == 0
+    some(:length) => finding.group.length > limits.longest
+    some(:stretch) => found.survey.crowds(flaw.arc, found.standard.stretch_allowance)
+    some(:depth) => flaw.depth is not :unknown
+      and finding.group.length > limits.any_depth_up_to
+      and worst_depth(found, flaw) * 100 > found.joint.pipe.wall.units * limits.deepest
+    else => false
+  }
+}
+
+// `later` is the same joint under the same standard, with any of its unknown depths filled in.
+spec fn fills_in_depths(found: Assessment, later: Assessment) -> Bool {
+  later.standard == found.standard
+    and later.joint.pipe == found.joint.pipe
+    and later.joint.earlier_repairs == found.joint.earlier_repairs
+    and later.joint.flaws.size == found.joint.flaws.size
+    and every index, flaw in found.joint.flaws {
+      other = later.joint.flaws[index]
+      other.kind == flaw.kind
+        and other.arc == flaw.arc
+        and (flaw.depth is :unknown or other.depth == flaw.depth)
+    }
+}
+
+// Once there's a verdict, no depth that wasn't asked for could change it, or the sections to grind.
+pub proof fn unasked_depths_never_matter(found: Assessment, later: Assessment) {
+  require fills_in_depths(found, later), found.verdict is not :needs_depth
+  claim later.verdict == found.verdict
+  claim if found.verdict is not :cut_out {
+    every place in 0..found.joint.ring().girth {
+      later.to_grind.has(place) == found.to_grind.has(place)
+    }
+  }
+
+  only_depths_differ(found, later)
+  prove every place in 0..found.joint.ring().girth {
+    if found.to_grind.has(place) { later.to_grind.has(place) }
+  }
+
+  more_cover_is_longer(found.all_repairs, later.all_repairs, found.joint.ring().girth)
+  if found.verdict is not :cut_out {
+    prove every place in 0..found.joint.ring().girth {
+      later.to_grind.has(place) == found.to_grind.has(place)
+    }
+
+    more_cover_is_longer(later.all_repairs, found.all_repairs, found.joint.ring().girth)
+    prove every finding in later.findings { not depth_matters(finding, later.to_grind) }
+    prove every index, finding in found.findings {
+      if finding.awaits_depth {
+        found.to_grind.has(finding.section.start) and first_broken(found.findings) is not none
+      }
+    }
+
+    same_citation(found.findings, later.findings)
+  }
+}
+
+// If a flaw that's asked about turns out to be too deep, there's more to grind out.
+pub proof fn asked_depths_always_matter(found: Assessment, later: Assessment, index: Size) {
+  require fills_in_depths(found, later), index < found.findings.size
+  require depth_matters(found.findings[index], found.to_grind)
+  require later.joint.flaws[index].depth is :unmeasurable
+  claim any place in 0..found.joint.ring().girth {
+    later.to_grind.has(place) and not found.to_grind.has(place)
+  }
+
+  only_depths_differ(found, later)
+}
+
+proof fn only_depths_differ(found: Assessment, later: Assessment) {
+  require fills_in_depths(found, later)
+  claim every index, finding in found.findings {
+    other = later.findings[index]
+    other.section == finding.section
+      and other.group == finding.group
+      and if finding.awaits_depth {
+        other.breach is none | some(:depth)
+      } else {
+        other.breach == finding.breach and not other.awaits_depth
+      }
+  }
+
+  prove later.survey.flawed == found.survey.flawed
+  prove later.survey == found.survey
+}
+
+// Depth is the last clause that a flaw can break, so it never displaces another.
+proof fn same_citation(found: [Finding], later: [Finding]) {
+  require later.size == found.size
+  require every finding in found {
+    finding.breach is none | some(:forbidden | :length | :stretch | :depth)
+  }
+
+  require every index, finding in found {
+    later[index].breach == finding.breach
+      or (finding.breach is none
+        and later[index].breach == some(:depth)
+        and first_broken(found) is not none)
+  }
+
+  claim first_broken(later) == first_broken(found)
+}
+
+proof fn more_cover_is_longer(less: Cover, more: Cover, length: Mm) {
+  require more.ring == less.ring, length <= less.ring.girth
+  require every place in 0..less.ring.girth {
+    if less.has(place) { more.has(place) }
+  }
+
+  decreases length
+  claim tally(less, 0, length) <= tally(more, 0, length)
+
+  if length > 0 { more_cover_is_longer(less, more, length - 1) }
+}
