@@ -1,0 +1,29 @@
+// The inspection that's under way, which is saved in the browser as it changes.
+import json { Json }
+import storage
+import ./assessment { Assessment }
+import ./examples { Example }
+import ./joint { Joint }
+import ./standard { Standard }
+
+pub table Stage | title: Str {
+  pipe          | "Pipe"
+  repairs       | "Earlier repairs"
+  flaws         | "Flaws"
+  verdict       | "Verdict"
+}
+
+pub data Inspection { joint: Joint, standard: Standard, stage: Stage }
+Inspection is Json
+
+const first_visit = Inspection {
+  joint: Example.one_depth.joint(),
+  standard: Standard {},
+  stage: :verdict,
+}
+
+live saved = storage.slot("inspection", first_visit)
+
+pub live joint = @saved.value.joint
+pub live standard = @saved.value.standard
+pub live assessment = Assessment(@joint, @standard)
