@@ -19,7 +19,7 @@
   --worst: light-dark(#a87900, #f5ce58);
 }
 
-body { background: var(--sidebar) }
+html, body { background: var(--sidebar) }
 
 .tone-accept { --tone: light-dark(#147a45, #5fdc9a) }
 .tone-repair { --tone: light-dark(#bd4504, #ff8d4d) }
@@ -40,6 +40,17 @@ body { background: var(--sidebar) }
 
 main { display: grid; grid-template-columns: minmax(0, 1fr) minmax(0, 1fr); gap: 1.25rem }
 
+.panel { padding: 1.25rem 1.5rem 1.5rem; border: 1px solid var(--border); border-radius: 14px; background: var(--card) }
+.panel h2 { font: 700 1.8rem/1.15 var(--font-heading); outline: none }
+
+.interview { display: flex; flex-direction: column; gap: 1.25rem }
+.step { display: flex; flex: 1; flex-direction: column; gap: 1rem; max-width: none }
+.step > :is(h2, p) { margin: 0 }
+.step footer { display: flex; flex-wrap: wrap; justify-content: start; gap: 0.5rem; margin-top: auto }
+.why { color: var(--muted-foreground) }
+.measure { display: grid; align-content: start; gap: 0.3rem }
+.measure .input { max-width: 14rem }
+
 .lightbox {
   color-scheme: dark;
   padding: 1.25rem;
@@ -54,5 +65,6 @@ main { display: grid; grid-template-columns: minmax(0, 1fr) minmax(0, 1fr); gap:
 @media (max-width: 56rem) {
   main { grid-template-columns: minmax(0, 1fr) }
   .masthead h1 { font-size: 1.5rem }
+  .panel { padding: 1rem }
   .lightbox { padding: 0.75rem }
 }

@@ -1,5 +1,6 @@
 import ./dial { Dial, Legend }
 import ./inspection
+import ./verdict_step { VerdictStep }
 
 view Page() {
   <div class="page">
@@ -10,6 +11,9 @@ view Page() {
       </hgroup>
     </header>
     <main>
+      <section class="panel interview" aria-label="Interview">
+        <VerdictStep found={inspection.assessment}/>
+      </section>
       <section class="lightbox drawing" aria-label="Drawing">
         <Dial found={inspection.assessment}/>
         <Legend/>

@@ -91,3 +91,20 @@ pub fn Assessment.questions(self) -> List<Finding> {
   if @verdict is :cut_out { return [] }
   @findings.filter(finding => depth_matters(finding, @to_grind))
 }
+
+// The numbers of the other flaws that one acts with.
+pub fn Assessment.neighbors(self, finding: Finding) -> List<Int> {
+  others = @joint.flaws.filter(flaw => flaw.number != finding.flaw.number)
+  others
+    .filter(flaw => @joint.ring().covers(finding.group, flaw.arc.start))
+    .map(flaw => flaw.number)
+}
+
+pub fn Verdict.clause(self) -> Clause {
+  match self {
+    :accept => :acceptance
+    :repair(clause) => clause
+    :cut_out => :cut_out
+    :needs_depth => :depth
+  }
+}

@@ -1,6 +1,6 @@
 // Judges one flaw by clauses 2 to 5.
 import ./groups { group_of }
-import ./joint { Depth, Flaw, Wall }
+import ./joint { Depth, Flaw, Reading, Wall }
 import ./ring { Arc, Mm }
 import ./standard { Clause, Limits, Standard }
 import ./stretch { Survey }
@@ -44,4 +44,13 @@ pub fn is_too_deep(depth: Depth, wall: Wall, limits: Limits) -> Bool {
     :measured(reading) => reading.units * 100 > wall.units * limits.deepest
     :unmeasurable => true
   }
+}
+
+// The deepest reading that passes, to show to the inspector.
+pub fn depth_limit(wall: Wall, limits: Limits) -> Reading {
+  claim every reading: Reading {
+    is_too_deep(:measured(reading), wall, limits) == (reading > result)
+  }
+
+  Reading.units(wall.units * limits.deepest / 100)
 }

@@ -3,7 +3,7 @@ import json { Json }
 import storage
 import ./assessment { Assessment }
 import ./examples { Example }
-import ./joint { Joint }
+import ./joint { Joint, Refusal }
 import ./standard { Standard }
 
 pub table Stage | title: Str {
@@ -27,3 +27,10 @@ live saved = storage.slot("inspection", first_visit)
 pub live joint = @saved.value.joint
 pub live standard = @saved.value.standard
 pub live assessment = Assessment(@joint, @standard)
+
+// A change that's refused leaves the joint as it was.
+pub fn change_joint(make_change: fn(edit Joint) fails Refusal) {
+  var changed = copy @saved.value
+  make_change(edit changed.joint)
+  @saved.set(changed)
+}

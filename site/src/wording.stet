@@ -1,6 +1,8 @@
 // How measurements and verdicts are put into words.
-import ./assessment { Verdict }
+import ./assessment { Assessment, Verdict, repair_allowance }
+import ./finding { Finding, depth_limit }
 import ./ring { Arc, Ring }
+import ./standard { Clause, Kind, Standard }
 
 pub table headline(verdict: Verdict) -> Str {
   :accept      => "Accept"
@@ -27,4 +29,93 @@ pub fn span(ring: Ring, arc: Arc) -> Text {
 pub fn section_letter(index: Size) -> Text {
   last = "{Char(u8(65 + index % 26))}"
   if index < 26 { last } else { section_letter(index / 26 - 1) + last }
+}
+
+pub fn citation(clause: Clause) -> Text { "Clause {clause.number()}, {clause.title}" }
+
+pub fn clause_text(clause: Clause, standard: Standard) -> Text {
+  match clause {
+    :neighbors => "Flaws that are no more than {standard.merge_gap} mm apart act as one, from the start of the first to the end of the last."
+    :forbidden => forbidden_text(standard)
+    :length =>
+      "No flaw, with the neighbors that it acts with, may be longer than the limit for its kind."
+    :stretch => "No {standard.stretch} mm of weld may hold more than {standard.stretch_allowance} mm of flaws. Every flaw that reaches into such a stretch is rejected."
+    :depth => "A flaw that's too long to pass at any depth may go no deeper than its kind's share of the wall."
+    :acceptance => "A weld is accepted if no flaw breaks clauses 2 to 5, and its earlier repairs are within clause 8."
+    :repair => "A rejected flaw is ground out with its neighbors, and with {standard.margin} mm more at each end."
+    :cut_out => "If repairs, including earlier ones, cover more than {standard.repair_share}% of the ring, the weld is cut out."
+  }
+}
+
+fn forbidden_text(standard: Standard) -> Text {
+  kinds = Kind.all.filter(kind => standard.limits(kind).longest == 0)
+  if kinds.is_empty() { return "No kind of flaw is forbidden outright." }
+  "These are rejected at any length: {listed(kinds.map(kind => kind.label.lower_ascii()))}."
+}
+
+pub fn listed(items: [Text]) -> Text {
+  if items.size < 2 { return items.join("") }
+  "{items[..items.size - 1].join(", ")} and {items[items.size - 1]}"
+}
+
+pub fn flaws_named(numbers: [Int]) -> Text {
+  "{if numbers.size == 1 { "flaw" } else { "flaws" }} {listed(numbers.map(number => "{number}"))}"
+}
+
+// The facts that the verdict's clause was applied to.
+pub fn reason(found: Assessment) -> Text {
+  match found.verdict {
+    :accept if found.findings.is_empty() => "No flaws were recorded."
+    :accept => "Every flaw is within its limits."
+    :repair(clause) => {
+      culprit =
+        found.findings.first_where(it => it.breach == clause) else panic("a repair has a cause")
+      breach_text(found, culprit, clause)
+    }
+    :cut_out => cut_out_text(found)
+    :needs_depth => "The verdict waits for the depth of {flaws_named(found.questions().map(it => it.flaw.number))}."
+  }
+}
+
+fn breach_text(found: Assessment, finding: Finding, clause: Clause) -> Text {
+  flaw = finding.flaw
+  limits = found.standard.limits(flaw.kind)
+  subject = "Flaw {flaw.number} ({flaw.kind.label.lower_ascii()})"
+  match clause {
+    :forbidden => "{subject} is of a kind that's never allowed."
+    :length => "{subject} {length_text(found, finding)}, and its limit is {limits.longest} mm."
+    :stretch => {
+      worst = found.survey.worst() else panic("a crowded stretch has flaws")
+      "The stretch from {span(found.joint.ring(), worst.arc)} holds {worst.load} mm of flaws."
+    }
+    else => {
+      limit = depth_limit(found.joint.pipe.wall, limits)
+      if flaw.depth is :measured(reading) {
+        "{subject} is {reading} mm deep, and its limit is {limit} mm."
+      } else {
+        "{subject} couldn't be measured, so it's taken to be deeper than its limit of {limit} mm."
+      }
+    }
+  }
+}
+
+pub fn length_text(found: Assessment, finding: Finding) -> Text {
+  neighbors = found.neighbors(finding)
+  if neighbors.is_empty() { return "is {finding.group.length} mm long" }
+  "is {finding.group.length} mm long together with {flaws_named(neighbors)}"
+}
+
+fn cut_out_text(found: Assessment) -> Text {
+  allowance = repair_allowance(found.joint.ring(), found.standard.repair_share)
+  earlier = found.joint.repaired_earlier().length()
+  added = found.repaired - earlier
+  total = if added == 0 {
+    "Earlier repairs already cover {earlier} mm"
+  } else if earlier == 0 {
+    "The repairs would cover {added} mm"
+  } else {
+    "Earlier repairs cover {earlier} mm and new ones would add {added} mm, making {found.repaired} mm"
+  }
+
+  "{total}. This ring is allowed {allowance} mm."
 }

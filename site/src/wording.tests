@@ -1,6 +1,27 @@
-import ./helpers { arc }
+import ./helpers { arc, joint_with }
+import ./ring { Mm }
 
 expect span(Ring { girth: 100 }, arc(90, 10)) == "90 to 100 mm"
 expect span(Ring { girth: 100 }, arc(90, 11)) == "90 to 1 mm, across zero"
 expect span(Ring { girth: 100 }, arc(90, 100)) == "all the way round"
 expect [0, 25, 26, 59].map(index => section_letter(index)) == ["A", "Z", "AA", "BH"]
+
+fn reason_for(flaws: [(Kind, Mm, Mm)], earlier: [(Mm, Mm)] = []) -> Text {
+  reason(Assessment(joint_with(flaws, earlier: earlier), Standard {}))
+}
+
+test "the reason names the flaw that broke the deciding clause" {
+  expect reason_for([(:slag, 0, 51), (:crack, 500, 2)])
+    == "Flaw 2 (crack) is of a kind that's never allowed."
+  expect reason_for([(:slag, 0, 10), (:fusion, 15, 5), (:slag, 25, 5), (:slag, 500, 5)])
+    == "Flaw 2 (lack of fusion) is 30 mm long together with flaws 1 and 3, and its limit is 25 mm."
+  expect reason_for([(:porosity, 100, 30), (:porosity, 200, 21)])
+    == "The stretch from 100 to 400 mm holds 51 mm of flaws."
+}
+
+test "the reason for cutting out adds up, even if a new repair overlaps an earlier one" {
+  expect reason_for([(:crack, 240, 10)], earlier: [(0, 250)])
+    == "Earlier repairs cover 250 mm and new ones would add 25 mm, making 275 mm. This ring is allowed 254 mm."
+  expect reason_for([], earlier: [(0, 255)]).starts_with("Earlier repairs already cover 255 mm.")
+  expect reason_for([(:slag, 0, 205)]).starts_with("The repairs would cover 255 mm.")
+}

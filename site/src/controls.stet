@@ -1,0 +1,46 @@
+// Small controls that several of the questions share.
+import ./entry { Field, Problem }
+
+// A field for a measurement. It keeps whatever is typed, and shows the problem if that's its own.
+pub view Measure(
+  field: Field,
+  label: Str,
+  text: Str,
+  problem: Problem?,
+  hint: Str = "",
+  on.enter: Text,
+) {
+  live message = if problem is some(it) and it.field == field { some(it.message) } else { none }
+
+  <div class="measure">
+    <label for="field-{field.name}">{label}</label>
+    <span class="input">
+      <input
+        id="field-{field.name}"
+        inputmode="decimal"
+        autocomplete="off"
+        aria-invalid={@message is not none}
+        aria-describedby="about-{field.name}"
+        value={text}
+        on.input={on.enter(value)}
+      />
+      <span>"mm"</span>
+    </span>
+    if @message is some(message) {
+      <small id="about-{field.name}" class="field-error" role="alert">{message}</small>
+    } else {
+      <small id="about-{field.name}" class="muted">{hint}</small>
+    }
+  </div>
+}
+
+// A button that leads to another question. It ignores the second click of a double click, which
+// would otherwise answer that one too.
+pub view Onward(children: view(), on.press, ...button) {
+  <button type="button" on.click={if event.click_count < 2 { on.press() }} ...>
+    children()
+  </button>
+}
+
+// Screen readers and the keyboard carry on from the new question.
+pub fn focus_question() { Window.focus("question") }

@@ -1,0 +1,96 @@
+// Asks for one depth, and shows what hangs on the answer.
+import ./assessment { Assessment }
+import ./controls { Measure, Onward, focus_question }
+import ./entry { Problem, read_depth }
+import ./finding { Finding, depth_limit }
+import ./inspection
+import ./joint { Depth, Reading, Wall }
+import ./wording { headline, length_text, span, tone }
+
+pub view DepthStep(found: Assessment, finding: Finding) {
+  var typed = ""
+  var problem: Problem? = none
+  live flaw = finding.flaw
+  live wall = found.joint.pipe.wall
+  live limits = found.standard.limits(@flaw.kind)
+  live limit = depth_limit(@wall, @limits)
+  live reading: Reading? = some(read_depth(@typed, @wall)) catch _ { none }
+
+  fn answer(depth: Depth) {
+    inspection.change_joint(it => it.set_depth(@flaw.number, depth))
+    focus_question()
+  }
+
+  fn submit() {
+    depth = read_depth(@typed, @wall) catch it {
+      @problem = it
+      return
+    }
+
+    answer(:measured(depth))
+  }
+
+  <form class="step" on.submit={submit()}>
+    <h2 id="question" tabindex="-1">"How deep is flaw {@flaw.number}?"</h2>
+    <p class="why">
+      "The {@flaw.kind.label.lower_ascii()} ({span(found.joint.ring(), @flaw.arc)}) {length_text(found, finding)}. "
+      "That's over the {@limits.any_depth_up_to} mm that passes at any depth, so clause 5 allows it {@limits.deepest}% of the {@wall} mm wall."
+    </p>
+    <WallSection class="kind-{@flaw.kind.name}" wall={@wall} limit={@limit} reading={@reading}/>
+    <dl class="stakes">
+      <Stake
+        label="Up to {@limit} mm, it stays"
+        outcome={supposing(found, @flaw.number, :measured(0.0))}
+      />
+      <Stake
+        label="Any deeper, it's rejected"
+        outcome={supposing(found, @flaw.number, :unmeasurable)}
+      />
+    </dl>
+    <Measure
+      field={:depth}
+      label="Depth"
+      text={@typed}
+      problem={@problem}
+      hint="How much of the wall it takes up"
+      on.enter={(@typed, @problem) = (value, none)}
+    />
+    <footer>
+      <button class="primary">"Record depth"</button>
+      <Onward on.press={answer(:unmeasurable)}>"Can't measure it: assume the worst"</Onward>
+    </footer>
+  </form>
+}
+
+fn supposing(found: Assessment, number: Int, depth: Depth) -> Assessment {
+  var joint = copy found.joint
+  joint.set_depth(number, depth) catch _ { panic("a flaw that's asked about can take any depth") }
+  Assessment(joint, found.standard)
+}
+
+view Stake(label: Str, outcome: Assessment) {
+  <div class={tone(outcome.verdict)}>
+    <dt>{label}</dt>
+    <dd>
+      match outcome.verdict {
+        :needs_depth => "Another depth needed"
+        :repair(_) => "Repair {outcome.to_grind.length()} mm"
+        else => "{headline(outcome.verdict)}"
+      }
+    </dd>
+  </div>
+}
+
+// A slice through the wall, in which the typed depth is drawn to scale against the limit.
+view WallSection(wall: Wall, limit: Reading, reading: Reading?, ...svg) {
+  fn level(depth: Reading) -> F64 { 14.0 + 72.0 * F64(depth.units) / F64(wall.units) }
+
+  <svg class="wall" viewBox="0 0 440 96" role="img" aria-label="A slice through the wall" ...>
+    <rect class="steel" y="14" width="330" height="72"/>
+    <path class="weld" d="M105 14Q165 -6 225 14L178 86Q165 96 152 86Z"/>
+    if reading is some(depth) { <path class="notch" d="M213 14L225 {level(depth)}L237 14Z"/> }
+    <path class="limit" d="M0 {level(limit)}H336"/>
+    <text class="limit-label" x="342" y={min(level(limit), 70.0)}>"Limit {limit} mm"</text>
+    <text x="342" y="86">"Wall {wall} mm"</text>
+  </svg>
+}

@@ -1,0 +1,48 @@
+// These start from the first example. Flaws 1 and 2 act as 36 mm, which makes a section of 86 mm,
+// and 90 mm was repaired earlier. Flaw 4 would add 82 mm, for 258 mm of the 254 that's allowed.
+import test_tabs { css, open_tab }
+
+with test_tabs
+
+test "the question says what each answer leads to" {
+  tab = open_tab("/")
+  expect tab.is_visible("How deep is flaw 4?")
+  expect tab.texts(css(".stakes dt")) == ["Up to 0.9 mm, it stays", "Any deeper, it's rejected"]
+  expect tab.texts(css(".stakes dd")) == ["Repair 86 mm", "Cut out"]
+}
+
+test "a shallow reading leaves one section to repair" {
+  tab = open_tab("/")
+  tab.type("Depth", "0.9")
+  tab.click("Record depth")
+  expect tab.texts(css(".verdict")) == ["Repair"] and tab.is_focused(css(".verdict"))
+  expect tab.texts(css("cite")) == ["Clause 3, Length"]
+  expect tab.texts(css(".sections strong")) == ["Grind out 979 to 47 mm, across zero"]
+  expect tab.texts(css(".sections small")) == ["86 mm long, and removes flaws 1 and 2"]
+  expect tab.texts(css(".gauge p")) == ["46 mm of 50 allowed", "176 mm of 254 allowed"]
+  tab.reload()
+  expect tab.texts(css(".verdict")) == ["Repair"]
+}
+
+test "a tenth deeper, or no reading at all, has the weld cut out" {
+  tab = open_tab("/")
+  if each(true, false) {
+    tab.type("Depth", "1")
+    tab.press("enter")
+  } else {
+    tab.click("Can't measure it: assume the worst")
+  }
+
+  expect tab.texts(css(".verdict")) == ["Cut out"]
+  expect tab.texts(css("cite")) == ["Clause 8, Cutting out"]
+  expect tab.texts(css(".over p")) == ["258 mm of 254 allowed"]
+  expect tab.count(css(".sections")) == 0 and tab.count(css(".dial .cut-line")) == 1
+}
+
+test "a depth that's blank or more than the wall is refused" {
+  tab = open_tab("/")
+  tab.type("Depth", each("", "9.6"))
+  tab.click("Record depth")
+  expect tab.is_visible("Enter a depth from 0 to 9.5 mm, with one decimal at most.")
+  expect tab.is_visible("How deep is flaw 4?")
+}
