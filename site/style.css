@@ -38,15 +38,26 @@ html, body { background: var(--sidebar) }
 .masthead { display: flex; flex-wrap: wrap; align-items: center; justify-content: space-between; gap: 0.75rem; margin-bottom: 1.25rem }
 .masthead h1 { font-size: 1.9rem; font-weight: 700; text-transform: uppercase; letter-spacing: 0.02em }
 
+.toolbar { display: flex; flex-wrap: wrap; gap: 0.4rem }
+.toolbar .accent { background: #c94a05; color: #fff }
+.toolbar .accent:hover { background: #a93e04 }
+
 main { display: grid; grid-template-columns: minmax(0, 1fr) minmax(0, 1fr); gap: 1.25rem }
 
 .panel { padding: 1.25rem 1.5rem 1.5rem; border: 1px solid var(--border); border-radius: 14px; background: var(--card) }
 .panel h2 { font: 700 1.8rem/1.15 var(--font-heading); outline: none }
 
+.stage-number {
+  display: inline-grid; place-items: center; width: 1.35rem; height: 1.35rem; border-radius: 50%;
+  background: var(--accent); font-size: 0.78rem; font-weight: 600;
+}
+[aria-selected=true] .stage-number { background: var(--foreground); color: var(--background) }
+.interview [role=tabpanel] { display: flex; flex: 1; flex-direction: column; margin: 0; padding: 0 }
 .interview { display: flex; flex-direction: column; gap: 1.25rem }
 .step { display: flex; flex: 1; flex-direction: column; gap: 1rem; max-width: none }
 .step > :is(h2, p) { margin: 0 }
 .step footer { display: flex; flex-wrap: wrap; justify-content: start; gap: 0.5rem; margin-top: auto }
+.fields { display: grid; grid-template-columns: repeat(auto-fit, minmax(9.5rem, 1fr)); gap: 0.75rem 1rem }
 .why { color: var(--muted-foreground) }
 .measure { display: grid; align-content: start; gap: 0.3rem }
 .measure .input { max-width: 14rem }

@@ -1,5 +1,10 @@
+import widgets/dialog
+import widgets/tabs
 import ./dial { Dial, Legend }
-import ./inspection
+import ./inspection { Stage }
+import ./interview
+import ./pipe_step { PipeStep }
+import ./toolbar { Toolbar }
 import ./verdict_step { VerdictStep }
 
 view Page() {
@@ -9,15 +14,37 @@ view Page() {
         <h1>"Accept or Repair the Weld"</h1>
         <p>"Record the flaws round a pipe joint, and get a verdict with the clause behind it."</p>
       </hgroup>
+      <Toolbar/>
     </header>
     <main>
-      <section class="panel interview" aria-label="Interview">
-        <VerdictStep found={inspection.assessment}/>
-      </section>
+      <Interview/>
       <section class="lightbox drawing" aria-label="Drawing">
-        <Dial found={inspection.assessment}/>
+        <Dial found={inspection.assessment} is_complete={inspection.stage is :verdict}/>
         <Legend/>
       </section>
     </main>
+    <dialog.ConfirmDialog/>
   </div>
+}
+
+view Interview() {
+  <section class="panel interview" aria-label="Interview">
+    <tabs.Tabs
+      id="stages"
+      aria-label="Questions"
+      items={Stage.all}
+      selected={inspection.stage}
+      on.select={interview.go_to(value)}
+    >
+      view label(stage) {
+        <span class="stage-number" aria-hidden="true">"{Int(stage) + 1}"</span> {stage.title}
+      }
+    </tabs.Tabs>
+    <tabs.Panel id="stages">
+      match inspection.stage {
+        :pipe => <PipeStep/>
+        else => <VerdictStep found={inspection.assessment}/>
+      }
+    </tabs.Panel>
+  </section>
 }

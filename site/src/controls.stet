@@ -34,6 +34,12 @@ pub view Measure(
   </div>
 }
 
+pub view FormProblem(problem: Problem?) {
+  if problem is some(it) and it.field is :whole_form {
+    <p class="alert warning" role="alert">{it.message}</p>
+  }
+}
+
 // A button that leads to another question. It ignores the second click of a double click, which
 // would otherwise answer that one too.
 pub view Onward(children: view(), on.press, ...button) {

@@ -26,6 +26,8 @@ pattern rect { fill: var(--earlier) }
 
 .name, .girth { font-size: 16px; fill: var(--box-muted) }
 .headline { font: 700 44px var(--font-heading); text-transform: uppercase; fill: var(--tone) }
+.count { font: 700 36px var(--font-heading) }
+.forecast { font-size: 16px; fill: var(--tone) }
 .tone-open .headline { font-size: 28px }
 
 .legend {

@@ -20,7 +20,7 @@ table lane(kind: Kind) -> (F64, F64) {
   :undercut    => (201.0, 215.0)
 }
 
-pub view Dial(found: Assessment) {
+pub view Dial(found: Assessment, is_complete: Bool) {
   <svg
     class="dial {tone(found.verdict)}"
     viewBox="-300 -300 600 600"
@@ -32,10 +32,22 @@ pub view Dial(found: Assessment) {
     <Repairs found={found}/>
     <WorstStretch found={found}/>
     <Flaws joint={found.joint} findings={found.findings}/>
-    <text class="name" y="-38">{found.joint.name.first_bytes(20)}</text>
-    <text class="headline" y="2">{headline(found.verdict)}</text>
-    <text class="girth" y="40">"{found.joint.ring().girth} mm round"</text>
+    <Caption found={found} is_complete={is_complete}/>
   </svg>
+}
+
+// Until every flaw is in, the verdict is only a forecast, and isn't shown as anything more.
+view Caption(found: Assessment, is_complete: Bool) {
+  <text class="name" y="-38">{found.joint.name.first_bytes(20)}</text>
+  if is_complete {
+    <text class="headline" y="2">{headline(found.verdict)}</text>
+  } else {
+    <text class="count" y="2">{found.findings.size.with_noun("flaw", "flaws")}</text>
+  }
+  <text class="girth" y="40">"{found.joint.ring().girth} mm round"</text>
+  if not is_complete and not found.findings.is_empty() {
+    <text class="forecast" y="64">"So far: {headline(found.verdict).lower_ascii()}"</text>
+  }
 }
 
 view Bead() {

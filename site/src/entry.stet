@@ -1,9 +1,44 @@
 // Reads what the inspector has typed, and says what's wrong with it if it can't be used.
-import ./joint { Reading, Tenths, Wall }
+import unicode
+import ./joint { Diameter, Joint, Pipe, Reading, Refusal, Tenths, Wall, max_entries }
 
-pub type Field = depth
+pub type Field = name | diameter | wall | depth | whole_form
 
 pub data Problem { field: Field, message: Text }
+
+pub data Entry { name: Text, diameter: Text, wall: Text }
+
+// What the fields hold before anything is typed.
+pub fn Entry.untouched(joint: Joint) -> Entry {
+  Entry { name: joint.name, diameter: "{joint.pipe.diameter}", wall: "{joint.pipe.wall}" }
+}
+
+pub fn Entry.weld_name(self) -> Text { unicode.trim(@name) }
+
+pub fn Entry.pipe(self) -> Pipe {
+  diameter = Diameter.of(read_tenths(@diameter) else 0.0) else fail Problem {
+    field: :diameter,
+    message: "Enter 20 to 3000 mm, with one decimal at most.",
+  }
+
+  wall = Wall.of(read_tenths(@wall) else 0.0)
+    else fail Problem { field: :wall, message: "Enter 1 to 100 mm, with one decimal at most." }
+  Pipe { diameter, wall }
+}
+
+pub fn explain(refusal: Refusal) -> Problem {
+  message: Text = match refusal {
+    :off_the_ring => "That doesn't fit on this pipe."
+    :deeper_than_wall => "That's deeper than the wall."
+    :too_many => "A weld can have {max_entries} of these at most."
+    :no_such_flaw => "That flaw has been removed."
+    :no_bore => "The wall has to be less than half of the diameter."
+    :strands_flaw(number) => "Flaw {number} wouldn't fit on that pipe. Change or remove it first."
+    :strands_repair => "An earlier repair wouldn't fit on that pipe. Remove it first."
+  }
+
+  Problem { field: :whole_form, message }
+}
 
 // Either a point or a comma will do for the decimal mark, but 1,500 could mean two things.
 fn read_tenths(text: Str) -> Tenths? {

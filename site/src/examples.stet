@@ -42,6 +42,16 @@ pub fn Example.joint(self) -> Joint {
   }
 }
 
+// Answering an example's depth, or moving its zero mark, doesn't make it the inspector's own work.
+pub fn is_example(joint: Joint) -> Bool {
+  home = joint.with_zero_moved(joint.ring().distance(joint.zero, 0))
+  Example.all.any(example => outline(example.joint()) == outline(home))
+}
+
+fn outline(joint: Joint) -> (Text, Pipe, List<Arc>, List<(Kind, Arc)>) {
+  (joint.name, joint.pipe, joint.earlier_repairs, joint.flaws.map(flaw => (flaw.kind, flaw.arc)))
+}
+
 fn build(name: Str, pipe: Pipe, earlier: [(Mm, Mm)], flaws: [(Kind, Mm, Mm)]) -> Joint {
   var joint = Joint()
   joint.name = name

@@ -26,6 +26,7 @@ live saved = storage.slot("inspection", first_visit)
 
 pub live joint = @saved.value.joint
 pub live standard = @saved.value.standard
+pub live stage = @saved.value.stage
 pub live assessment = Assessment(@joint, @standard)
 
 // A change that's refused leaves the joint as it was.
@@ -33,4 +34,11 @@ pub fn change_joint(make_change: fn(edit Joint) fails Refusal) {
   var changed = copy @saved.value
   make_change(edit changed.joint)
   @saved.set(changed)
+}
+
+pub fn set_stage(next: Stage) { @saved.set(Inspection { ..@saved.value, stage: next }) }
+
+// The standard stays as it is.
+pub fn begin(take next: Joint, at: Stage) {
+  @saved.set(Inspection { joint: next, standard: @standard, stage: at })
 }

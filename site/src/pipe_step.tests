@@ -1,0 +1,37 @@
+import test_tabs { css, open_tab, role }
+
+with test_tabs
+
+test "a new weld begins with its pipe, and has no verdict yet" {
+  tab = open_tab("/")
+  tab.click("New weld")
+  expect tab.count(css(".dial .flaw")) == 0 and tab.count(css(".dial .headline")) == 0
+  tab.type("Weld number (optional)", " W-17 ")
+  tab.type("Outside diameter", "610")
+  expect tab.is_visible("The tape should read 1916 mm")
+  tab.click("Next: earlier repairs")
+  expect tab.texts(css(".dial .name")) == ["W-17"]
+  expect tab.texts(css(".dial .girth")) == ["1916 mm round"]
+}
+
+test "a pipe that's typed is recorded on leaving by a tab" {
+  tab = open_tab("/")
+  tab.click(role(:tab, "Pipe"))
+  tab.type("Wall thickness", "20")
+  tab.click(role(:tab, "Verdict"))
+  expect tab.is_visible("Up to 2.0 mm, it stays")
+}
+
+test "a pipe that can't be used keeps the question open until it's mended or discarded" {
+  tab = open_tab("/")
+  tab.click(role(:tab, "Pipe"))
+  tab.type("Outside diameter", "12")
+  tab.click(role(:tab, "Verdict"))
+  expect tab.is_visible("Enter 20 to 3000 mm, with one decimal at most.")
+  expect tab.is_focused("Outside diameter")
+  tab.type("Outside diameter", "219.1")
+  tab.click("Next: earlier repairs")
+  expect tab.is_visible("Flaw 1 wouldn't fit on that pipe. Change or remove it first.")
+  tab.click("Discard changes")
+  expect tab.value("Outside diameter") == "323.9"
+}

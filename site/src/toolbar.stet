@@ -1,0 +1,42 @@
+import icons { Icon }
+import widgets/dialog
+import widgets/menus
+import ./controls { focus_question }
+import ./examples { Example }
+import ./inspection { Stage }
+import ./interview
+import ./joint { Joint }
+
+pub view Toolbar() {
+  <div class="toolbar">
+    <menus.Menu>
+      view label() { "Examples" <Icon name={icons.chevron_down}/> }
+      for example in Example.all {
+        <menus.MenuItem on.click={replace_weld(example.joint(), :verdict)}>
+          {example.title}
+        </menus.MenuItem>
+      }
+    </menus.Menu>
+    <button class="accent" on.click={replace_weld(Joint(), :pipe)}>
+      <Icon name={icons.plus}/>"New weld"
+    </button>
+  </div>
+}
+
+action replace_weld(joint: Joint, stage: Stage) {
+  skip if running
+
+  if has_own_work() {
+    detail = "The page keeps one weld at a time. Print this one first if you need a record of it."
+    if not await dialog.confirm("Replace this weld?", detail: detail, accept: "Replace") { return }
+  }
+
+  interview.begin(joint, stage)
+  focus_question()
+}
+
+fn has_own_work() -> Bool {
+  joint = inspection.joint
+  is_blank = joint.flaws.is_empty() and joint.earlier_repairs.is_empty()
+  not is_blank and not examples.is_example(joint)
+}
