@@ -1,9 +1,11 @@
 import widgets/dialog
 import widgets/tabs
 import ./dial { Dial, Legend }
+import ./flaws_step { FlawsStep }
 import ./inspection { Stage }
 import ./interview
 import ./pipe_step { PipeStep }
+import ./repairs_step { RepairsStep }
 import ./toolbar { Toolbar }
 import ./verdict_step { VerdictStep }
 
@@ -19,7 +21,11 @@ view Page() {
     <main>
       <Interview/>
       <section class="lightbox drawing" aria-label="Drawing">
-        <Dial found={inspection.assessment} is_complete={inspection.stage is :verdict}/>
+        <Dial
+          found={inspection.assessment}
+          is_complete={inspection.stage is :verdict}
+          draft={interview.draft}
+        />
         <Legend/>
       </section>
     </main>
@@ -43,7 +49,9 @@ view Interview() {
     <tabs.Panel id="stages">
       match inspection.stage {
         :pipe => <PipeStep/>
-        else => <VerdictStep found={inspection.assessment}/>
+        :repairs => <RepairsStep/>
+        :flaws => <FlawsStep/>
+        :verdict => <VerdictStep found={inspection.assessment}/>
       }
     </tabs.Panel>
   </section>

@@ -40,10 +40,9 @@ pub view FormProblem(problem: Problem?) {
   }
 }
 
-// A button that leads to another question. It ignores the second click of a double click, which
-// would otherwise answer that one too.
-pub view Onward(children: view(), on.press, ...button) {
-  <button type="button" on.click={if event.click_count < 2 { on.press() }} ...>
+// A form's button. The first click of a double click empties the form, so the second is ignored.
+pub view Submit(children: view(), ...button) {
+  <button on.click={if event.click_count >= 2 { event.prevent_default() }} ...>
     children()
   </button>
 }

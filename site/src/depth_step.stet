@@ -1,6 +1,6 @@
 // Asks for one depth, and shows what hangs on the answer.
 import ./assessment { Assessment }
-import ./controls { Measure, Onward, focus_question }
+import ./controls { Measure, Submit, focus_question }
 import ./entry { Problem, read_depth }
 import ./finding { Finding, depth_limit }
 import ./inspection
@@ -56,8 +56,10 @@ pub view DepthStep(found: Assessment, finding: Finding) {
       on.enter={(@typed, @problem) = (value, none)}
     />
     <footer>
-      <button class="primary">"Record depth"</button>
-      <Onward on.press={answer(:unmeasurable)}>"Can't measure it: assume the worst"</Onward>
+      <Submit class="primary">"Record depth"</Submit>
+      <button type="button" on.click={answer(:unmeasurable)}>
+        "Can't measure it: assume the worst"
+      </button>
     </footer>
   </form>
 }

@@ -17,6 +17,7 @@ pattern rect { fill: var(--earlier) }
 .letter { font: 700 22px var(--font-heading); fill: var(--grind) }
 .worst { fill: var(--worst) }
 .group { fill: none; stroke: var(--box-ink); stroke-width: 1.5; stroke-dasharray: 4 3 }
+.draft { fill: var(--box-ink); fill-opacity: 0.3; stroke: var(--box-ink); stroke-width: 2 }
 .cut-line { fill: none; stroke: var(--tone); stroke-width: 5; stroke-dasharray: 16 9 }
 
 .flaw .mark { fill: var(--kind); stroke: #10161f; stroke-width: 1 }

@@ -2,6 +2,7 @@
 import ./assessment { Assessment }
 import ./finding { Finding }
 import ./joint { Joint }
+import ./ring { Arc }
 import ./shapes { angle_of, sector, spoke, sweep_of, x_at, y_at }
 import ./standard { Kind }
 import ./wording { headline, section_letter, span, tone }
@@ -20,7 +21,7 @@ table lane(kind: Kind) -> (F64, F64) {
   :undercut    => (201.0, 215.0)
 }
 
-pub view Dial(found: Assessment, is_complete: Bool) {
+pub view Dial(found: Assessment, is_complete: Bool, draft: Arc?) {
   <svg
     class="dial {tone(found.verdict)}"
     viewBox="-300 -300 600 600"
@@ -32,6 +33,9 @@ pub view Dial(found: Assessment, is_complete: Bool) {
     <Repairs found={found}/>
     <WorstStretch found={found}/>
     <Flaws joint={found.joint} findings={found.findings}/>
+    if draft is some(arc) {
+      <path class="draft" d={sector(sweep_of(found.joint, arc), bore - 6.0, surface + 6.0)}/>
+    }
     <Caption found={found} is_complete={is_complete}/>
   </svg>
 }

@@ -1,12 +1,21 @@
 // Reads what the inspector has typed, and says what's wrong with it if it can't be used.
 import unicode
 import ./joint { Diameter, Joint, Pipe, Reading, Refusal, Tenths, Wall, max_entries }
+import ./ring { Arc, Mm, Ring }
+import ./standard { Kind }
 
-pub type Field = name | diameter | wall | depth | whole_form
+pub type Field = diameter | wall | kind | start | length | depth | whole_form
 
 pub data Problem { field: Field, message: Text }
 
-pub data Entry { name: Text, diameter: Text, wall: Text }
+pub data Entry {
+  name: Text,
+  diameter: Text,
+  wall: Text,
+  kind: Kind? = none,
+  start: Text = "",
+  length: Text = "",
+}
 
 // What the fields hold before anything is typed.
 pub fn Entry.untouched(joint: Joint) -> Entry {
@@ -24,6 +33,24 @@ pub fn Entry.pipe(self) -> Pipe {
   wall = Wall.of(read_tenths(@wall) else 0.0)
     else fail Problem { field: :wall, message: "Enter 1 to 100 mm, with one decimal at most." }
   Pipe { diameter, wall }
+}
+
+pub fn Entry.chosen_kind(self) -> Kind {
+  @kind else fail Problem { field: :kind, message: "Choose the kind of flaw." }
+}
+
+pub fn Entry.arc(self, ring: Ring) -> Arc {
+  claim if succeeds { ring.holds(result) }
+
+  Arc {
+    start: read_millimeters(@start, :start, 0, ring.girth - 1),
+    length: read_millimeters(@length, :length, 1, ring.girth),
+  }
+}
+
+fn read_millimeters(text: Str, field: Field, least: Mm, most: Mm) -> Mm {
+  if text.trim().to_int() is some(number) and least <= number <= most { return number }
+  fail Problem { field, message: "Enter whole millimeters, from {least} to {most}." }
 }
 
 pub fn explain(refusal: Refusal) -> Problem {

@@ -1,10 +1,10 @@
-import ./controls { FormProblem, Measure, focus_question }
+import ./controls { FormProblem, Measure }
 import ./interview
 
 pub view PipeStep() {
   live girth: Int? = some(interview.entry.pipe().ring().girth) catch _ { none }
 
-  <form class="step" on.submit={if interview.go_to(:repairs) { focus_question() }}>
+  <form class="step" on.submit={interview.advance(:repairs)}>
     <h2 id="question" tabindex="-1">"Which joint is this?"</h2>
     <p class="why">
       "Wrap a tape round the weld, clockwise from a zero mark. The mark can go anywhere, since the verdict doesn't depend on it."

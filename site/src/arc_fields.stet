@@ -1,0 +1,32 @@
+// The two questions that place a flaw or an earlier repair on the ring.
+import ./controls { Measure }
+import ./inspection
+import ./interview
+import ./wording { span }
+
+pub view ArcFields() {
+  <div class="fields">
+    <Measure
+      field={:start}
+      label="Where does it start?"
+      text={interview.entry.start}
+      problem={interview.problem}
+      hint="Clockwise from the zero mark"
+      on.enter={interview.enter(it => it.start = copy value)}
+    />
+    <Measure
+      field={:length}
+      label="How long is it?"
+      text={interview.entry.length}
+      problem={interview.problem}
+      hint={
+        if interview.draft is some(arc) {
+          "Runs {span(inspection.joint.ring(), arc)}"
+        } else {
+          "Along the weld, rounded up"
+        }
+      }
+      on.enter={interview.enter(it => it.length = copy value)}
+    />
+  </div>
+}

@@ -1,0 +1,75 @@
+import test_tabs { css }
+import ./page_helpers { at_flaws, place, record_flaw }
+
+with test_tabs
+
+test "a weld with no flaws is accepted" {
+  tab = at_flaws()
+  tab.click("There are no flaws")
+  expect tab.texts(css(".verdict")) == ["Accept"] and tab.is_visible("No flaws were recorded.")
+}
+
+test "two flaws that would each pass are rejected as one, across the zero mark" {
+  tab = at_flaws()
+  record_flaw(tab, "Porosity", 1000, 14)
+  expect tab.is_visible("Flaw 1 is recorded.") and tab.is_visible("So far: accept")
+  record_flaw(tab, "Porosity", 6, 7)
+  expect tab.is_visible("Flaw 2 is recorded. With flaw 1, it acts as one flaw of 31 mm.")
+  tab.click("That's every flaw")
+  expect tab.texts(css(".sections strong")) == ["Grind out 975 to 38 mm, across zero"]
+}
+
+test "only the depths that matter are asked for, and a double click answers just one" {
+  tab = at_flaws()
+  record_flaw(tab, "Undercut", 100, 15)
+  record_flaw(tab, "Undercut", 450, 16)
+  record_flaw(tab, "Slag", 800, 26)
+  tab.click("That's every flaw")
+  expect tab.is_visible("How deep is flaw 2?")
+  tab.type("Depth", "0.2")
+  tab.double_click("Can't measure it: assume the worst")
+  expect tab.is_visible("How deep is flaw 3?") and tab.value("Depth") == ""
+  tab.type("Depth", "2.4")
+  tab.click("Record depth")
+  expect tab.texts(css("cite")) == ["Clause 5, Depth"]
+  expect tab.texts(css(".reason")) == [
+    "Flaw 2 (undercut) couldn't be measured, so it's taken to be deeper than its limit of 0.9 mm.",
+  ]
+  expect tab.texts(css(".sections strong"))
+    == ["Grind out 425 to 491 mm", "Grind out 775 to 851 mm"]
+}
+
+test "each missing answer is asked for in turn" {
+  tab = at_flaws()
+  place(tab, 1018, 0)
+  tab.click("Record flaw")
+  expect tab.is_visible("Choose the kind of flaw.")
+  tab.click("Slag")
+  tab.click("Record flaw")
+  expect tab.is_visible("Enter whole millimeters, from 0 to 1017.")
+  tab.type("Where does it start?", "1017")
+  tab.click("Record flaw")
+  expect tab.is_visible("Enter whole millimeters, from 1 to 1018.")
+    and tab.is_focused("How long is it?")
+  expect tab.count(css(".dial .flaw")) == 0
+}
+
+test "a flaw that's half entered holds up the verdict" {
+  tab = at_flaws()
+  tab.click("Crack")
+  tab.click("Verdict")
+  expect tab.is_visible("This one isn't recorded yet. Record it or discard it first.")
+  expect tab.count(css(".verdict")) == 0
+  tab.click("Discard")
+  expect not tab.is_checked("Crack")
+  tab.click("Verdict")
+  expect tab.count(css(".verdict")) == 1
+}
+
+test "a double click records a flaw once" {
+  tab = at_flaws()
+  tab.click("Slag")
+  place(tab, 10, 5)
+  tab.double_click("Record flaw")
+  expect tab.count(css(".dial .flaw")) == 1 and tab.count(css(".field-error")) == 0
+}

@@ -1,0 +1,23 @@
+import test_tabs { css }
+import ./page_helpers { at_repairs, place, record_flaw }
+
+with test_tabs
+
+test "earlier repairs count each millimeter once, and can tip a repair into a cut-out" {
+  tab = at_repairs()
+  for (start, length) in [(500, 150), (600, 101), (500, 150)] {
+    place(tab, start, length)
+    tab.click("Record repair")
+  }
+
+  expect tab.texts(css(".earlier-repairs span")) == ["500 to 650 mm", "600 to 701 mm"]
+  expect tab.is_visible("They cover 201 mm of the ring.")
+  tab.click("That's all of them")
+  record_flaw(tab, "Crack", 100, 4)
+  tab.click("That's every flaw")
+  expect tab.texts(css(".verdict")) == ["Cut out"]
+  tab.click("Earlier repairs")
+  tab.click("Remove repair 600 to 701 mm")
+  tab.click("Verdict")
+  expect tab.texts(css(".verdict")) == ["Repair"]
+}
