@@ -44,8 +44,11 @@ html, body { background: var(--sidebar) }
 
 main { display: grid; grid-template-columns: minmax(0, 1fr) minmax(0, 1fr); gap: 1.25rem }
 
-.panel { padding: 1.25rem 1.5rem 1.5rem; border: 1px solid var(--border); border-radius: 14px; background: var(--card) }
+.panel { --background: var(--card); padding: 1.25rem 1.5rem 1.5rem; border: 1px solid var(--border); border-radius: 14px; background: var(--card) }
 .panel h2 { font: 700 1.8rem/1.15 var(--font-heading); outline: none }
+
+.full-width { display: grid; grid-column: 1 / -1; grid-template-columns: minmax(0, 1fr); gap: 0.75rem }
+.full-width h2 { margin: 0; font: 700 1.4rem var(--font-heading) }
 
 .stage-number {
   display: inline-grid; place-items: center; width: 1.35rem; height: 1.35rem; border-radius: 50%;
@@ -60,7 +63,7 @@ main { display: grid; grid-template-columns: minmax(0, 1fr) minmax(0, 1fr); gap:
 .fields { display: grid; grid-template-columns: repeat(auto-fit, minmax(9.5rem, 1fr)); gap: 0.75rem 1rem }
 .why { color: var(--muted-foreground) }
 .measure { display: grid; align-content: start; gap: 0.3rem }
-.measure .input { max-width: 14rem }
+.step > .measure { max-width: 16rem }
 
 .lightbox {
   color-scheme: dark;

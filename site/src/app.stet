@@ -1,6 +1,8 @@
 import widgets/dialog
 import widgets/tabs
+import widgets/tooltips
 import ./dial { Dial, Legend }
+import ./flaw_log { FlawLog }
 import ./flaws_step { FlawsStep }
 import ./inspection { Stage }
 import ./interview
@@ -28,8 +30,10 @@ view Page() {
         />
         <Legend/>
       </section>
+      <FlawLog found={inspection.assessment}/>
     </main>
     <dialog.ConfirmDialog/>
+    <tooltips.Tooltips/>
   </div>
 }
 

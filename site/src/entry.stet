@@ -1,6 +1,6 @@
 // Reads what the inspector has typed, and says what's wrong with it if it can't be used.
 import unicode
-import ./joint { Diameter, Joint, Pipe, Reading, Refusal, Tenths, Wall, max_entries }
+import ./joint { Diameter, Flaw, Joint, Pipe, Reading, Refusal, Tenths, Wall, max_entries }
 import ./ring { Arc, Mm, Ring }
 import ./standard { Kind }
 
@@ -18,8 +18,10 @@ pub data Entry {
 }
 
 // What the fields hold before anything is typed.
-pub fn Entry.untouched(joint: Joint) -> Entry {
-  Entry { name: joint.name, diameter: "{joint.pipe.diameter}", wall: "{joint.pipe.wall}" }
+pub fn Entry.untouched(joint: Joint, amended: Flaw? = none) -> Entry {
+  blank = Entry { name: joint.name, diameter: "{joint.pipe.diameter}", wall: "{joint.pipe.wall}" }
+  flaw = amended else return blank
+  Entry { ..blank, kind: flaw.kind, start: "{flaw.arc.start}", length: "{flaw.arc.length}" }
 }
 
 pub fn Entry.weld_name(self) -> Text { unicode.trim(@name) }

@@ -5,15 +5,23 @@ import ./interview
 import ./standard { Kind }
 
 pub view FlawsStep() {
+  live is_begun = interview.is_unfinished or interview.amended is not none
+
   <form class="step" on.submit={interview.record_flaw()}>
-    <h2 id="question" tabindex="-1">"What kind is flaw {inspection.joint.next_number}?"</h2>
+    <h2 id="question" tabindex="-1">
+      if interview.amended is some(flaw) {
+        "What should flaw {flaw.number} be?"
+      } else {
+        "What kind is flaw {inspection.joint.next_number}?"
+      }
+    </h2>
     <Kinds/>
     <ArcFields/>
     <FormProblem problem={interview.problem}/>
     <p class="receipt" role="status">{interview.receipt}</p>
     <footer>
-      <Submit class.primary={interview.is_unfinished}>"Record flaw"</Submit>
-      if interview.is_unfinished {
+      <Submit class.primary={@is_begun}>"Record flaw"</Submit>
+      if @is_begun {
         <button type="button" class="ghost" on.click={interview.clear()}>"Discard"</button>
       } else {
         <button type="button" class="primary end" on.click={interview.advance(:verdict)}>

@@ -1,17 +1,27 @@
 // The question that's open, and what has been typed in answer to it but not yet recorded.
 import ./entry { Entry, Problem, explain }
 import ./inspection { Stage }
-import ./joint { Joint, Refusal }
+import ./joint { Flaw, Joint, Refusal }
 import ./ring { Arc }
 import ./wording { flaws_named }
 
 var typed: Entry? = none
+
+// The number of the flaw that's being changed, or none for a new one.
+var amending: Int? = none
+
 pub var problem: Problem? = none
 
 // Says what was last recorded, until the next thing is typed.
 pub var receipt = ""
 
-live untouched = Entry.untouched(inspection.joint)
+pub live amended: Flaw? = if @amending is some(number) {
+  inspection.joint.flaw(number)
+} else {
+  none
+}
+
+live untouched = Entry.untouched(inspection.joint, amended: @amended)
 pub live entry = @typed else @untouched
 pub live is_unfinished = @entry != @untouched
 pub live draft: Arc? = some(@entry.arc(inspection.joint.ring())) catch _ { none }
@@ -22,7 +32,9 @@ pub fn enter(make_change: fn(edit Entry)) {
   (@typed, @problem, @receipt) = (changed, none, "")
 }
 
-pub fn clear() { (@typed, @problem, @receipt) = (none, none, "") }
+pub fn clear() {
+  (@typed, @amending, @problem, @receipt) = (none, none, none, "")
+}
 
 // Returns false, with the problem on show, if the answer can't be recorded.
 fn record(make_change: fn(edit Joint) fails Problem | Refusal) -> Bool {
@@ -64,10 +76,40 @@ pub fn remove_earlier_repair(arc: Arc) {
 }
 
 pub fn record_flaw() {
-  number = inspection.joint.next_number
-  if not record(joint => joint.add_flaw(@entry.chosen_kind(), @entry.arc(joint.ring()))) { return }
+  number = @amended?.number else inspection.joint.next_number
+  is_recorded = record(joint => {
+    (kind, arc) = (@entry.chosen_kind(), @entry.arc(joint.ring()))
+    if @amended is some(flaw) {
+      joint.amend_flaw(Flaw { ..flaw, kind, arc })
+    } else {
+      joint.add_flaw(kind, arc)
+    }
+  })
+
+  if not is_recorded { return }
   @receipt = receipt_for(number)
   Window.focus("question")
+}
+
+pub fn amend_flaw(number: Int) {
+  if not can_leave() { return }
+  clear()
+  inspection.set_stage(:flaws)
+  @amending = number
+  Window.focus("question")
+}
+
+pub fn remove_flaw(number: Int) {
+  if @amending == number { clear() }
+  @receipt = ""
+  inspection.change_joint(it => it.remove_flaw(number))
+}
+
+// The depth is asked for again, if it still matters.
+pub fn forget_depth(number: Int) {
+  if not can_leave() { return }
+  inspection.change_joint(it => it.set_depth(number, :unknown))
+  advance(:verdict)
 }
 
 fn receipt_for(number: Int) -> Text {

@@ -18,6 +18,9 @@ pub view RepairsStep() {
     <ArcFields/>
     <FormProblem problem={interview.problem}/>
     if not @repairs.is_empty() {
+      <h3 aria-live="polite">
+        "Repaired so far: {inspection.joint.repaired_earlier().length()} mm"
+      </h3>
       <ul class="list earlier-repairs" tabindex="-1" aria-label="Repairs on record">
         for arc in @repairs key (arc.start, arc.length) {
           <li>
@@ -33,9 +36,6 @@ pub view RepairsStep() {
           </li>
         }
       </ul>
-      <p role="status">
-        "They cover {inspection.joint.repaired_earlier().length()} mm of the ring."
-      </p>
     }
     <footer>
       <Submit class.primary={interview.is_unfinished}>"Record repair"</Submit>

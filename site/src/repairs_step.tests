@@ -11,7 +11,7 @@ test "earlier repairs count each millimeter once, and can tip a repair into a cu
   }
 
   expect tab.texts(css(".earlier-repairs span")) == ["500 to 650 mm", "600 to 701 mm"]
-  expect tab.is_visible("They cover 201 mm of the ring.")
+  expect tab.is_visible("Repaired so far: 201 mm")
   tab.click("That's all of them")
   record_flaw(tab, "Crack", 100, 4)
   tab.click("That's every flaw")

@@ -1,0 +1,67 @@
+import test_tabs { BrowserTab, css, open_tab }
+import ./page_helpers { at_flaws, place, record_flaw }
+
+with test_tabs
+
+fn column(tab: BrowserTab, number: Int) -> List<Text> {
+  tab.texts(css(".log tbody td:nth-child({number})"))
+}
+
+test "the log shows each flaw, what it acts as, and its result" {
+  tab = open_tab("/")
+  expect column(tab, 1) == ["1 Lack of fusion", "2 Slag", "3 Porosity", "4 Undercut", "5 Slag"]
+  expect column(tab, 2) == ["1004 mm", "4 mm", "330 mm", "470 mm", "800 mm"]
+  expect column(tab, 3) == ["12 mm", "18 mm", "14 mm", "32 mm", "12 mm"]
+  expect column(tab, 4) == ["with flaw 2 36 mm", "with flaw 1 36 mm", "14 mm", "32 mm", "12 mm"]
+  expect column(tab, 5)
+    == ["Not needed", "Not needed", "Not needed", "To be measured", "Not needed"]
+  expect column(tab, 6) == [
+    "Rejected: clause 3, length",
+    "Goes with a repair",
+    "Passes",
+    "Waits for its depth",
+    "Passes",
+  ]
+}
+
+test "an empty log says so" { expect at_flaws().is_visible("No flaws have been recorded.") }
+
+test "a changed flaw keeps its number and its depth" {
+  tab = open_tab("/")
+  tab.type("Depth", "0.5")
+  tab.click("Record depth")
+  tab.click("Change flaw 4")
+  expect tab.is_checked("Undercut") and tab.value("Where does it start?") == "470"
+  place(tab, 480, 20)
+  tab.click("Record flaw")
+  expect column(tab, 2)[3] == "480 mm" and column(tab, 5)[3] == "0.5 mm"
+  expect tab.is_visible("What kind is flaw 6?")
+}
+
+test "a depth can be measured again" {
+  tab = open_tab("/")
+  tab.click("Can't measure it: assume the worst")
+  expect column(tab, 5)[3] == "Worst assumed" and column(tab, 6)[2] == "Goes with the weld"
+  tab.click("Measure flaw 4 again")
+  expect tab.is_visible("How deep is flaw 4?")
+}
+
+test "removing a flaw parts it from its neighbor, and ends any change to it" {
+  tab = open_tab("/")
+  tab.click("Change flaw 2")
+  place(tab, 5, 19)
+  tab.click("Change flaw 3")
+  expect tab.is_visible("What should flaw 2 be?")
+  tab.click("Remove flaw 2")
+  expect tab.is_visible("What kind is flaw 6?") and tab.value("How long is it?") == ""
+  expect column(tab, 6) == ["Waits for its depth", "Passes", "Waits for its depth", "Passes"]
+}
+
+test "the log holds sixty flaws, and one more is refused" {
+  set_time_limit(120s)
+  tab = at_flaws()
+  for index in 0..61 { record_flaw(tab, "Porosity", index * 16, 1) }
+
+  expect tab.is_visible("A weld can have 60 of these at most.")
+  expect column(tab, 2) == List.filled_by(60, index => "{index * 16} mm")
+}
