@@ -76,6 +76,13 @@ main { display: grid; grid-template-columns: minmax(0, 1fr) minmax(0, 1fr); gap:
 
 .drawing { display: grid; align-content: center; gap: 0.75rem }
 
+.zero-slider {
+  display: grid; grid-template-columns: auto minmax(0, 1fr) 7.5rem; align-items: center; gap: 0.75rem;
+  padding-top: 0.75rem; border-top: 1px solid var(--box-line); font-size: 0.9rem; color: var(--box-ink);
+}
+.zero-slider input { accent-color: var(--box-ink) }
+.zero-slider small { margin: 0; text-align: end; color: var(--box-muted); white-space: nowrap }
+
 @media (max-width: 56rem) {
   main { grid-template-columns: minmax(0, 1fr) }
   .masthead h1 { font-size: 1.5rem }

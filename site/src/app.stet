@@ -1,5 +1,6 @@
 import widgets/dialog
 import widgets/tabs
+import widgets/toasts
 import widgets/tooltips
 import ./dial { Dial, Legend }
 import ./flaw_log { FlawLog }
@@ -21,6 +22,11 @@ view Page() {
       <Toolbar/>
     </header>
     <main>
+      if inspection.is_unreadable {
+        <p class="alert warning full-width" role="alert">
+          "What was saved in this browser couldn't be read, so this is an example, under the sample standard."
+        </p>
+      }
       <Interview/>
       <section class="lightbox drawing" aria-label="Drawing">
         <Dial
@@ -29,10 +35,12 @@ view Page() {
           draft={interview.draft}
         />
         <Legend/>
+        <ZeroSlider/>
       </section>
       <FlawLog found={inspection.assessment}/>
     </main>
     <dialog.ConfirmDialog/>
+    <toasts.ToastList/>
     <tooltips.Tooltips/>
   </div>
 }
@@ -59,4 +67,24 @@ view Interview() {
       }
     </tabs.Panel>
   </section>
+}
+
+view ZeroSlider() {
+  live zero: Int = inspection.joint.zero
+
+  <label class="zero-slider">
+    <span>"Move the zero mark"</span>
+    <input
+      type="range"
+      aria-label="Move the zero mark"
+      min="0"
+      max={inspection.joint.ring().girth - 1}
+      value={@zero}
+      disabled={interview.is_unfinished}
+      on.input={interview.move_zero(value)}
+    />
+    <small>
+      if @zero == 0 { "At the top" } else { "{@zero} mm past the top" }
+    </small>
+  </label>
 }

@@ -1,4 +1,5 @@
-import test_tabs { css, open_tab }
+import test_tabs { css, open_blank_tab, open_tab }
+import ./page_helpers { at_flaws, place, record_flaw }
 
 with test_tabs
 
@@ -7,4 +8,65 @@ test "the first visit draws an example" {
   expect tab.texts(css(".dial .headline")) == ["Depth needed"]
   expect tab.texts(css(".dial .flaw text")) == ["1", "2", "3", "4", "5"]
   expect tab.count(css(".dial .group")) == 1 and tab.count(css(".dial .section")) == 1
+}
+
+test "moving the zero mark changes the readings, but not the verdict or the drawing" {
+  tab = open_tab("/")
+  tab.type("Depth", "0.5")
+  tab.click("Record depth")
+  drawn = tab.attribute(css(".dial .worst"), "d")
+  tab.type("Move the zero mark", "480")
+  expect tab.is_visible("480 mm past the top")
+  expect tab.texts(css(".verdict")) == ["Repair"] and tab.texts(css("cite")) == ["Clause 3, Length"]
+  expect tab.texts(css(".sections strong")) == ["Grind out 499 to 585 mm"]
+  expect tab.texts(css(".gauge p")) == ["46 mm of 50 allowed", "176 mm of 254 allowed"]
+  expect tab.attribute(css(".dial .worst"), "d") == drawn
+}
+
+test "the zero mark can't move under a position that's been typed" {
+  tab = at_flaws()
+  expect not tab.is_disabled("Move the zero mark")
+  place(tab, 100, 5)
+  expect tab.is_disabled("Move the zero mark")
+}
+
+test "Undo takes back a whole slide, and then a removal, and Redo repeats them" {
+  tab = open_tab("/")
+  expect tab.is_disabled("Undo")
+  tab.click("Remove flaw 5")
+  tab.type("Move the zero mark", "100")
+  tab.type("Move the zero mark", "200")
+  tab.click("Undo")
+  expect tab.is_visible("At the top") and tab.count(css(".dial .flaw")) == 4
+  tab.click("Undo")
+  expect tab.count(css(".dial .flaw")) == 5 and tab.is_disabled("Undo")
+  tab.click("Redo")
+  tab.click("Redo")
+  expect tab.is_visible("200 mm past the top") and tab.count(css(".dial .flaw")) == 4
+}
+
+test "two tabs share the weld, and neither can undo the other's work" {
+  first = at_flaws()
+  second = open_tab("/")
+  place(first, 300, 5)
+  record_flaw(second, "Slag", 10, 5)
+  expect first.is_visible("The weld was changed in another tab, so your entry was cleared.")
+  expect first.value("Where does it start?") == "" and first.is_disabled("Undo")
+  record_flaw(first, "Crack", 500, 5)
+  expect second.texts(css(".dial .flaw text")) == ["1", "2"]
+}
+
+test "a save that can't be read is reported" {
+  tab = open_blank_tab()
+  tab.store(:local, "inspection", "\{\"joint\": 7}")
+  tab.visit("/")
+  expect tab.has_text(css(".alert"), "couldn't be read") and tab.is_visible("How deep is flaw 4?")
+}
+
+test "the interview goes on when the browser can't save" {
+  tab = at_flaws()
+  tab.set_storage_full(true)
+  record_flaw(tab, "Crack", 10, 5)
+  tab.click("That's every flaw")
+  expect tab.texts(css(".verdict")) == ["Repair"]
 }

@@ -1,9 +1,11 @@
 // The inspection that's under way, which is saved in the browser as it changes.
 import json { Json }
 import storage
+import extra/undo
 import ./assessment { Assessment }
 import ./examples { Example }
 import ./joint { Joint, Refusal }
+import ./ring { Mm }
 import ./standard { Standard }
 
 pub table Stage | title: Str {
@@ -22,23 +24,66 @@ const first_visit = Inspection {
   stage: :verdict,
 }
 
-live saved = storage.slot("inspection", first_visit)
+live saved = storage.slot("inspection", first_visit, on.outside_change: hear_other_tab())
+var history = undo.History<Inspection>.new(max_steps: 200)
+
+// A slide of the zero mark is many small moves, which Undo takes back together.
+var is_moving_zero = false
+
+// Counts the changes that were made in another tab.
+pub var outside_changes = 0
 
 pub live joint = @saved.value.joint
 pub live standard = @saved.value.standard
 pub live stage = @saved.value.stage
 pub live assessment = Assessment(@joint, @standard)
 
+pub live can_undo = @history.can_undo()
+pub live can_redo = @history.can_redo()
+pub live is_unreadable = @saved.is_unreadable
+
+fn commit(take next: Inspection) {
+  if next == @saved.value { return }
+  @history.record(@saved.value)
+  @is_moving_zero = false
+  @saved.set(next)
+}
+
 // A change that's refused leaves the joint as it was.
 pub fn change_joint(make_change: fn(edit Joint) fails Refusal) {
   var changed = copy @saved.value
   make_change(edit changed.joint)
-  @saved.set(changed)
+  commit(changed)
+}
+
+// `place` is how far clockwise from the top of the pipe the mark should be.
+pub fn move_zero(place: Mm) {
+  if place == @joint.zero { return }
+  moved = @joint.with_zero_moved(@joint.ring().distance(@joint.zero, place))
+  if not @is_moving_zero { @history.record(@saved.value) }
+  @is_moving_zero = true
+  @saved.set(Inspection { ..@saved.value, joint: moved })
 }
 
 pub fn set_stage(next: Stage) { @saved.set(Inspection { ..@saved.value, stage: next }) }
 
 // The standard stays as it is.
 pub fn begin(take next: Joint, at: Stage) {
-  @saved.set(Inspection { joint: next, standard: @standard, stage: at })
+  commit(Inspection { joint: next, standard: @standard, stage: at })
+}
+
+pub type Direction = back | forward
+
+pub fn retrace(direction: Direction) {
+  var shown = copy @saved.value
+  if direction is :back { @history.undo(edit shown) } else { @history.redo(edit shown) }
+  @is_moving_zero = false
+  @saved.set(shown)
+}
+
+// Undo would otherwise erase the other tab's work.
+fn hear_other_tab() {
+  @history.clear()
+  @is_moving_zero = false
+  @outside_changes += 1
 }

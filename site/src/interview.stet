@@ -1,8 +1,9 @@
 // The question that's open, and what has been typed in answer to it but not yet recorded.
+import widgets/toasts
 import ./entry { Entry, Problem, explain }
-import ./inspection { Stage }
+import ./inspection { Direction, Stage }
 import ./joint { Flaw, Joint, Refusal }
-import ./ring { Arc }
+import ./ring { Arc, Mm }
 import ./wording { flaws_named }
 
 var typed: Entry? = none
@@ -147,4 +148,27 @@ pub fn advance(stage: Stage) {
 pub fn begin(take joint: Joint, at: Stage) {
   clear()
   inspection.begin(joint, at)
+}
+
+// What's typed was measured against the joint as it stood, so it can't outlast a jump to another.
+pub fn retrace(direction: Direction) {
+  clear()
+  inspection.retrace(direction)
+}
+
+task follow_other_tabs {
+  restart on inspection.outside_changes
+
+  if @typed is not none {
+    toasts.show("The weld was changed in another tab, so your entry was cleared.", kind: :warning)
+  }
+
+  clear()
+}
+
+// The mark stays put while an entry is unfinished, since that was measured from it.
+pub fn move_zero(place: Mm) {
+  if @is_unfinished { return }
+  @typed = none
+  inspection.move_zero(place)
 }

@@ -9,6 +9,24 @@ import ./joint { Joint }
 
 pub view Toolbar() {
   <div class="toolbar">
+    <button
+      class="ghost icon"
+      aria-label="Undo"
+      data-tip="Undo"
+      disabled={not inspection.can_undo}
+      on.click={interview.retrace(:back)}
+    >
+      <Icon name={icons.undo_2}/>
+    </button>
+    <button
+      class="ghost icon"
+      aria-label="Redo"
+      data-tip="Redo"
+      disabled={not inspection.can_redo}
+      on.click={interview.retrace(:forward)}
+    >
+      <Icon name={icons.redo_2}/>
+    </button>
     <menus.Menu>
       view label() { "Examples" <Icon name={icons.chevron_down}/> }
       for example in Example.all {
