@@ -2,11 +2,12 @@ import widgets/dialog
 import widgets/tabs
 import widgets/toasts
 import widgets/tooltips
-import ./dial { Dial, Legend }
+import ./dial { Legend }
 import ./flaw_log { FlawLog }
 import ./flaws_step { FlawsStep }
 import ./inspection { Stage }
 import ./interview
+import ./marking { MarkableDial }
 import ./pipe_step { PipeStep }
 import ./repairs_step { RepairsStep }
 import ./toolbar { Toolbar }
@@ -29,11 +30,7 @@ view Page() {
       }
       <Interview/>
       <section class="lightbox drawing" aria-label="Drawing">
-        <Dial
-          found={inspection.assessment}
-          is_complete={inspection.stage is :verdict}
-          draft={interview.draft}
-        />
+        <MarkableDial/>
         <Legend/>
         <ZeroSlider/>
       </section>

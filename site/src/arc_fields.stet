@@ -11,7 +11,7 @@ pub view ArcFields() {
       label="Where does it start?"
       text={interview.entry.start}
       problem={interview.problem}
-      hint="Clockwise from the zero mark"
+      hint="Clockwise from zero, or drag on the ring"
       on.enter={interview.enter(it => it.start = copy value)}
     />
     <Measure

@@ -1,4 +1,4 @@
-.dial { display: block; width: 100%; max-width: 34rem; margin-inline: auto; user-select: none }
+.dial { display: block; width: 100%; user-select: none }
 text { text-anchor: middle; dominant-baseline: central; fill: var(--box-ink) }
 
 .edge { stop-color: var(--steel-edge) }

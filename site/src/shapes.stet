@@ -1,6 +1,6 @@
 // Geometry for the drawing of the pipe. Angles are in turns, clockwise from the top.
 import ./joint { Joint }
-import ./ring { Arc }
+import ./ring { Arc, Mm }
 
 const full_turn = 6.283185307179586
 
@@ -8,6 +8,13 @@ pub data Sweep { from: F64, turns: F64 }
 
 pub fn angle_of(joint: Joint, place: Int) -> F64 {
   F64(joint.zero + place) / F64(joint.ring().girth)
+}
+
+// The reading on the tape in the direction of a point, which is measured from the pipe's center.
+pub fn place_at(joint: Joint, x: F64, y: F64) -> Mm {
+  girth = joint.ring().girth
+  from_top = (x.atan2(-y) / full_turn * F64(girth)).round().to_int_clamped(-girth, girth)
+  (from_top - joint.zero).floor_mod(girth)
 }
 
 // A short arc is drawn a little longer, about its middle, so that it can be seen on a large pipe.
