@@ -3,6 +3,7 @@ import widgets/tabs
 import widgets/toasts
 import widgets/tooltips
 import ./dial { Legend }
+import ./film { Film }
 import ./flaw_log { FlawLog }
 import ./flaws_step { FlawsStep }
 import ./inspection { Stage }
@@ -34,6 +35,7 @@ view Page() {
         <Legend/>
         <ZeroSlider/>
       </section>
+      <Film found={inspection.assessment}/>
       <FlawLog found={inspection.assessment}/>
     </main>
     <dialog.ConfirmDialog/>

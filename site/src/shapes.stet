@@ -1,6 +1,6 @@
 // Geometry for the drawing of the pipe. Angles are in turns, clockwise from the top.
 import ./joint { Joint }
-import ./ring { Arc, Mm }
+import ./ring { Arc, Mm, Ring }
 
 const full_turn = 6.283185307179586
 
@@ -70,4 +70,17 @@ pub fn spread(angles: [F64], gap: F64) -> List<F64> {
   }
 
   placed
+}
+
+// An arc that crosses the zero mark is two pieces when the ring is laid flat.
+pub fn pieces(ring: Ring, arc: Arc) -> List<Arc> {
+  require ring.holds(arc)
+  claim every place in 0..ring.girth {
+    ring.covers(arc, place)
+      == result.any(piece => piece.start <= place < piece.start + piece.length)
+  }
+
+  room = ring.girth - arc.start
+  if arc.length <= room { return [arc] }
+  [Arc { ..arc, length: room }, Arc { start: 0, length: arc.length - room }]
 }
