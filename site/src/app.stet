@@ -2,6 +2,7 @@ import widgets/dialog
 import widgets/tabs
 import widgets/toasts
 import widgets/tooltips
+import ./clauses { Clauses }
 import ./dial { Legend }
 import ./film { Film }
 import ./flaw_log { FlawLog }
@@ -37,6 +38,7 @@ view Page() {
       </section>
       <Film found={inspection.assessment}/>
       <FlawLog found={inspection.assessment}/>
+      <Clauses/>
     </main>
     <dialog.ConfirmDialog/>
     <toasts.ToastList/>

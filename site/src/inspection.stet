@@ -56,6 +56,12 @@ pub fn change_joint(make_change: fn(edit Joint) fails Refusal) {
   commit(changed)
 }
 
+pub fn change_standard(make_change: fn(edit Standard)) {
+  var changed = copy @saved.value
+  make_change(edit changed.standard)
+  commit(changed)
+}
+
 // `place` is how far clockwise from the top of the pipe the mark should be.
 pub fn move_zero(place: Mm) {
   if place == @joint.zero { return }

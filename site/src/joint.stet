@@ -7,9 +7,9 @@ import ./standard { Kind }
 pub const max_entries = 60
 
 pub type Tenths = Decimal(1)
-pub type Diameter = Tenths where 20.0 <= it <= 3000.0, "Enter a diameter from 20 to 3000 mm."
-pub type Wall = Tenths where 1.0 <= it <= 100.0, "Enter a wall from 1 to 100 mm."
-pub type Reading = Tenths where 0.0 <= it <= 100.0, "Enter a depth from 0 to 100 mm."
+pub type Diameter = Tenths where 20.0 <= it <= 3000.0
+pub type Wall = Tenths where 1.0 <= it <= 100.0
+pub type Reading = Tenths where 0.0 <= it <= 100.0
 
 pub data Pipe { diameter: Diameter, wall: Wall }
 

@@ -26,9 +26,11 @@ pub table Clause | title: Str {
 
 pub fn Clause.number(self) -> Int { Int(self) + 1 }
 
-pub type Allowance = Int where 0 <= it <= 2000, "Enter whole millimeters, from 0 to 2000."
-pub type Stretch = Int where 1 <= it <= 2000, "Enter whole millimeters, from 1 to 2000."
-pub type Percent = Int where 0 <= it <= 100, "Enter a whole percentage, from 0 to 100."
+pub const max_allowance = 2000
+
+pub type Allowance = Int where 0 <= it <= max_allowance
+pub type Stretch = Int where 1 <= it <= max_allowance
+pub type Percent = Int where 0 <= it <= 100
 
 // A kind whose `longest` is 0 is forbidden. `deepest` is a share of the wall.
 pub data Limits { longest: Allowance, any_depth_up_to: Allowance, deepest: Percent }

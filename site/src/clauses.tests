@@ -1,0 +1,57 @@
+import test_tabs { BrowserTab, css, open_tab }
+
+with test_tabs
+
+fn set_limit(tab: BrowserTab, label: Str, text: Str) {
+  tab.type(label, text)
+  tab.press("enter")
+}
+
+fn answered() -> BrowserTab {
+  tab = open_tab("/")
+  tab.type("Depth", "0.5")
+  tab.click("Record depth")
+  tab
+}
+
+// Flaws 1 and 2 are 6 mm apart and act as 36 mm, the worst stretch holds 46 mm, and 176 mm is
+// repaired.
+test "each limit changes the verdict as its clause says" {
+  (label, text, deciding) = each(
+    ("Lack of fusion: longest", "0", "2. Forbidden kinds"),
+    ("Lack of fusion: longest", "36", "5. Depth"),
+    ("Gap", "5", "5. Depth"),
+    ("Gap", "6", "3. Length"),
+    ("Flaws allowed", "45", "8. Cutting out"),
+    ("Stretch", "1018", "8. Cutting out"),
+    ("Margin", "64", "3. Length"),
+    ("Margin", "65", "8. Cutting out"),
+    ("Share of the ring", "17", "8. Cutting out"),
+    ("Undercut: deepest", "5", "8. Cutting out"),
+    ("Slag: any depth up to", "11", "5. Depth"),
+  )
+
+  tab = answered()
+  set_limit(tab, label, text)
+  expect tab.texts(css(".deciding h3")) == [deciding]
+}
+
+test "an edited standard is quoted, outlasts a new weld and a reload, and can be restored" {
+  tab = answered()
+  set_limit(tab, "Share of the ring", "10")
+  expect tab.texts(css(".outcome b")) == ["Cut out"]
+    and tab.has_text(css("blockquote"), "more than 10% of")
+  tab.click("New weld")
+  tab.reload()
+  expect tab.is_visible("Your edited standard") and tab.value("Share of the ring") == "10"
+  tab.click("Restore the sample")
+  expect tab.is_visible("The sample standard") and tab.value("Share of the ring") == "25"
+}
+
+test "a limit that's out of range is refused, and the field goes back to the one in force" {
+  tab = answered()
+  tab.type("Share of the ring", each("101", "", "2.5"))
+  tab.press(each("tab", "enter"))
+  expect tab.is_visible("“Share of the ring” has to be a whole number from 0 to 100.")
+  expect tab.value("Share of the ring") == "25" and tab.is_visible("The sample standard")
+}
