@@ -44,7 +44,7 @@ html, body { background: var(--sidebar) }
 
 main { display: grid; grid-template-columns: minmax(0, 1fr) minmax(0, 1fr); gap: 1.25rem }
 
-.panel { --background: var(--card); padding: 1.25rem 1.5rem 1.5rem; border: 1px solid var(--border); border-radius: 14px; background: var(--card) }
+.panel { --row-background: var(--card); padding: 1.25rem 1.5rem 1.5rem; border: 1px solid var(--border); border-radius: 14px; background: var(--card) }
 .panel h2 { font: 700 1.8rem/1.15 var(--font-heading); outline: none }
 
 .full-width { display: grid; grid-column: 1 / -1; grid-template-columns: minmax(0, 1fr); gap: 0.75rem }
@@ -61,6 +61,7 @@ main { display: grid; grid-template-columns: minmax(0, 1fr) minmax(0, 1fr); gap:
 .step > :is(h2, p) { margin: 0 }
 .step footer { display: flex; flex-wrap: wrap; justify-content: start; gap: 0.5rem; margin-top: auto }
 .fields { display: grid; grid-template-columns: repeat(auto-fit, minmax(9.5rem, 1fr)); gap: 0.75rem 1rem }
+.example-note { margin: 0 0 1rem; padding: 0.5rem 0.8rem; border-radius: var(--radius); background: var(--secondary); font-size: 0.9rem }
 .why { color: var(--muted-foreground) }
 .measure { display: grid; align-content: start; gap: 0.3rem }
 .step > .measure { max-width: 16rem }
@@ -74,13 +75,13 @@ main { display: grid; grid-template-columns: minmax(0, 1fr) minmax(0, 1fr); gap:
   color: var(--box-ink);
 }
 
-.drawing { display: grid; align-content: center; gap: 0.75rem }
+.drawing { display: grid; align-content: start; gap: 0.75rem }
 
 .zero-slider {
   display: grid; grid-template-columns: auto minmax(0, 1fr) 7.5rem; align-items: center; gap: 0.75rem;
   padding-top: 0.75rem; border-top: 1px solid var(--box-line); font-size: 0.9rem; color: var(--box-ink);
 }
-.zero-slider input { accent-color: var(--box-ink) }
+.zero-slider label { margin: 0; color: inherit }
 .zero-slider small { margin: 0; text-align: end; color: var(--box-muted); white-space: nowrap }
 
 @media (max-width: 56rem) {
@@ -88,4 +89,23 @@ main { display: grid; grid-template-columns: minmax(0, 1fr) minmax(0, 1fr); gap:
   .masthead h1 { font-size: 1.5rem }
   .panel { padding: 1rem }
   .lightbox { padding: 0.75rem }
+}
+
+@media (max-width: 30rem) {
+  .stage-number { display: none }
+  .toolbar { gap: 0.15rem }
+  .zero-slider { grid-template-columns: minmax(0, 1fr) auto; gap: 0 0.75rem }
+  .zero-slider input { grid-column: 1 / -1; grid-row: 2 }
+}
+
+/* The report has the verdict beside the drawing, then the flaws, and then the standard. */
+@media print {
+  :root { color-scheme: light; font-size: 13px }
+  html, body { background: none }
+  .page { padding: 0; print-color-adjust: exact }
+  .masthead p, .toolbar, [role=tablist], .example-note, .zero-slider, main button:not(th *) { display: none }
+  main { grid-template-columns: minmax(0, 1fr) minmax(0, 1fr); gap: 0.75rem }
+  .drawing { align-content: center }
+  .lightbox { color-scheme: light; border-color: var(--border) }
+  .lightbox, .interview, #standard { break-inside: avoid }
 }

@@ -4,6 +4,7 @@ import widgets/toasts
 import widgets/tooltips
 import ./clauses { Clauses }
 import ./dial { Legend }
+import ./examples { is_example }
 import ./film { Film }
 import ./flaw_log { FlawLog }
 import ./flaws_step { FlawsStep }
@@ -33,7 +34,7 @@ view Page() {
       <Interview/>
       <section class="lightbox drawing" aria-label="Drawing">
         <MarkableDial/>
-        <Legend/>
+        <Legend is_cut_out={inspection.assessment.verdict is :cut_out}/>
         <ZeroSlider/>
       </section>
       <Film found={inspection.assessment}/>
@@ -60,6 +61,11 @@ view Interview() {
       }
     </tabs.Tabs>
     <tabs.Panel id="stages">
+      if inspection.stage is :verdict and is_example(inspection.joint) {
+        <p class="example-note">
+          "This is an example to try. Press " <b>"New weld"</b> " to inspect your own."
+        </p>
+      }
       match inspection.stage {
         :pipe => <PipeStep/>
         :repairs => <RepairsStep/>
@@ -73,11 +79,11 @@ view Interview() {
 view ZeroSlider() {
   live zero: Int = inspection.joint.zero
 
-  <label class="zero-slider">
-    <span>"Move the zero mark"</span>
+  <div class="zero-slider">
+    <label for="zero">"Move the zero mark"</label>
     <input
       type="range"
-      aria-label="Move the zero mark"
+      id="zero"
       min="0"
       max={inspection.joint.ring().girth - 1}
       value={@zero}
@@ -87,5 +93,5 @@ view ZeroSlider() {
     <small>
       if @zero == 0 { "At the top" } else { "{@zero} mm past the top" }
     </small>
-  </label>
+  </div>
 }

@@ -70,3 +70,13 @@ test "the interview goes on when the browser can't save" {
   tab.click("That's every flaw")
   expect tab.texts(css(".verdict")) == ["Repair"]
 }
+
+test "every question fits a phone" {
+  tab = open_tab("/")
+  tab.resize(360, 740)
+  for stage in ["Pipe", "Earlier repairs", "Flaws", "Verdict"] {
+    tab.click(stage)
+    expect not tab.overflows_horizontally(css("html"))
+      and not tab.overflows_horizontally(css("[role=tablist]"))
+  }
+}

@@ -22,3 +22,7 @@ h3 { margin: 0; font-size: 1rem }
 .input { width: 9rem; max-width: 100%; white-space: nowrap }
 .input input { min-width: 0; color: var(--foreground) }
 .kind::before { content: ""; display: inline-block; width: 0.75rem; height: 0.75rem; margin-right: 0.5rem; border-radius: 50%; background: var(--kind) }
+
+@media print {
+  .settings { display: none }
+}

@@ -42,10 +42,7 @@ pub view DepthStep(found: Assessment, finding: Finding) {
         label="Up to {@limit} mm, it stays"
         outcome={supposing(found, @flaw.number, :measured(0.0))}
       />
-      <Stake
-        label="Any deeper, it's rejected"
-        outcome={supposing(found, @flaw.number, :unmeasurable)}
-      />
+      <Stake label="Any deeper, it goes" outcome={supposing(found, @flaw.number, :unmeasurable)}/>
     </dl>
     <Measure
       field={:depth}

@@ -44,3 +44,8 @@ pattern rect { fill: var(--earlier) }
 }
 .key-group { border: 1px dashed var(--box-ink) }
 .legend .key-worst { height: 4px; background: var(--worst) }
+
+@media (max-width: 30rem) {
+  .tape text, .name, .girth, .forecast { font-size: 19px }
+  .flaw text { font-size: 20px }
+}

@@ -156,9 +156,11 @@ view Flaws(joint: Joint, findings: List<Finding>) {
   }
 }
 
-pub view Legend() {
+pub view Legend(is_cut_out: Bool) {
   <ul class="legend" aria-label="Key to the drawing">
-    <li><i class="key-section"></i>"Grind out"</li>
+    <li>
+      <i class="key-section"></i>if is_cut_out { "Would need repair" } else { "Grind out" }
+    </li>
     <li><i class="key-earlier"></i>"Repaired earlier"</li>
     <li><i class="key-group"></i>"Acting as one"</li>
     <li><i class="key-worst"></i>"Worst stretch"</li>

@@ -3,8 +3,8 @@ header p { margin: 0; color: var(--box-muted) }
 svg { display: block; width: 100%; height: 100% }
 svg * { vector-effect: non-scaling-stroke }
 
-.graph { position: relative; height: 7rem }
-.graph span { position: absolute; left: 0; font-size: 0.8rem; color: var(--box-ink); text-shadow: 0 0 4px var(--box) }
+.graph { display: grid; grid-template-rows: auto 6rem }
+.graph span { order: -1; font-size: 0.8rem; color: var(--box-muted) }
 .area { fill: var(--worst); fill-opacity: 0.13 }
 .excess { fill: light-dark(#c11f38, #ff6b7d); fill-opacity: 0.75 }
 polyline { fill: none; stroke: var(--worst); stroke-width: 2; stroke-linejoin: round }

@@ -4,7 +4,7 @@ import ./assessment { Assessment }
 import ./ring { Arc, Ring }
 import ./shapes { pieces, tape_marks }
 import ./stretch { Survey }
-import ./wording { section_letter, span }
+import ./wording { section_letter, worst_text }
 
 pub view Film(found: Assessment) {
   live ring = found.joint.ring()
@@ -14,7 +14,7 @@ pub view Film(found: Assessment) {
       <h2>"The weld, unrolled"</h2>
       <p>
         if found.survey.worst() is some(worst) {
-          "The worst stretch runs {span(@ring, worst.arc)}, and holds {worst.load} mm of flaws."
+          "{worst_text(@ring, worst)}"
         } else {
           "Flaws show here as they're recorded."
         }
@@ -52,7 +52,7 @@ fn corners(survey: Survey) -> List<(Int, Int)> {
 
 view Graph(survey: Survey, allowance: Int) {
   live girth = survey.flawed.ring.girth
-  live top = max(survey.worst()?.load else 0, allowance) * 13 / 10 + 1
+  live top = max(survey.worst()?.load else 0, allowance) * 11 / 10 + 1
   live line = corners(survey).map(((place, load)) => "{place},{-load}").join(" ")
 
   <div class="graph">
@@ -70,8 +70,8 @@ view Graph(survey: Survey, allowance: Int) {
       <polyline points={@line}/>
       <path class="limit" d="M0 {-allowance}H{@girth}"/>
     </svg>
-    <span style.bottom="{100.0 * F64(allowance) / F64(@top)}%">
-      "Limit: {allowance} mm in the {survey.length} mm around each point"
+    <span>
+      "Flaws in the {survey.length} mm around each point. The dashed line is the limit, {allowance} mm."
     </span>
   </div>
 }

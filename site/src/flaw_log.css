@@ -6,3 +6,8 @@
   display: inline-grid; place-items: center; width: 1.6rem; height: 1.6rem; border-radius: 50%;
   background: var(--kind); color: #10161f; font-size: 0.85rem;
 }
+
+@media print {
+  .log :global(:is(th, td):last-child) { display: none }
+  .log :global(td), .status { white-space: normal; font-size: 0.9rem }
+}

@@ -27,7 +27,7 @@ pub view Toolbar() {
     >
       <Icon name={icons.redo_2}/>
     </button>
-    <a class="button ghost" href="#standard">"Standard"</a>
+    <a class="button ghost wide-only" href="#standard">"Standard"</a>
     <menus.Menu>
       view label() { "Examples" <Icon name={icons.chevron_down}/> }
       for example in Example.all {

@@ -23,3 +23,6 @@ cite { font-style: normal; font-weight: 600; color: var(--tone) }
 .bar i { position: absolute; top: -3px; width: 2px; height: 14px; margin-left: -1px; background: var(--foreground) }
 .over .bar span { background: var(--destructive) }
 .over strong { color: var(--destructive) }
+
+.step footer { align-items: center; margin-top: 0; padding-top: 1rem; border-top: 1px solid var(--border) }
+.facts { flex: 1 1 14rem; color: var(--muted-foreground) }

@@ -1,14 +1,15 @@
 // The end of the interview: any depths that matter, one at a time, and then the verdict.
+import icons { Icon }
 import ./assessment { Assessment, repair_allowance }
 import ./depth_step { DepthStep }
 import ./ring { Arc }
 import ./wording {
-  citation, clause_text, flaws_named, headline, reason, section_letter, span, tone,
+  citation, clause_text, flaws_named, headline, joint_facts, reason, section_letter, span, tone,
 }
 
 pub view VerdictStep(found: Assessment) {
   if found.questions().first() is some(finding) {
-    <DepthStep key={finding.flaw.number} found={found} finding={finding}/>
+    <DepthStep key={(found.joint.name, finding.flaw.number)} found={found} finding={finding}/>
   } else {
     <Ruling found={found}/>
   }
@@ -43,6 +44,10 @@ view Ruling(found: Assessment) {
         allowed={repair_allowance(found.joint.ring(), found.standard.repair_share)}
       />
     </div>
+    <footer>
+      <small class="facts">{joint_facts(found.joint)}</small>
+      <button on.click={Window.print()}><Icon name={icons.printer}/>"Print report"</button>
+    </footer>
   </div>
 }
 

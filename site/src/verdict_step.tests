@@ -7,7 +7,7 @@ with test_tabs
 test "the question says what each answer leads to" {
   tab = open_tab("/")
   expect tab.is_visible("How deep is flaw 4?")
-  expect tab.texts(css(".stakes dt")) == ["Up to 0.9 mm, it stays", "Any deeper, it's rejected"]
+  expect tab.texts(css(".stakes dt")) == ["Up to 0.9 mm, it stays", "Any deeper, it goes"]
   expect tab.texts(css(".stakes dd")) == ["Repair 86 mm", "Cut out"]
 }
 
@@ -45,4 +45,16 @@ test "a depth that's blank or more than the wall is refused" {
   tab.click("Record depth")
   expect tab.is_visible("Enter a depth from 0 to 9.5 mm, with one decimal at most.")
   expect tab.is_visible("How deep is flaw 4?")
+}
+
+test "the printed report has the joint, the verdict and the standard, and no controls" {
+  tab = open_tab("/")
+  tab.click("Can't measure it: assume the worst")
+  expect tab.is_visible("Print report")
+  tab.set_printing(true)
+  expect tab.is_visible(
+    "Example 1. Diameter 323.9 mm, wall 9.5 mm. Repaired earlier: 640 to 730 mm."
+  )
+  expect tab.is_visible(css(".verdict")) and tab.is_visible("The sample standard")
+  expect not tab.is_visible("Print report") and not tab.is_visible("New weld")
 }

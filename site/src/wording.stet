@@ -1,8 +1,10 @@
 // How measurements and verdicts are put into words.
 import ./assessment { Assessment, Verdict, repair_allowance }
 import ./finding { Finding, depth_limit }
+import ./joint { Joint }
 import ./ring { Arc, Ring }
 import ./standard { Clause, Kind, Standard }
+import ./stretch { Worst }
 
 pub table headline(verdict: Verdict) -> Str {
   :accept      => "Accept"
@@ -23,6 +25,18 @@ pub fn span(ring: Ring, arc: Arc) -> Text {
   if arc.length == ring.girth { return "all the way round" }
   over_zero = if arc.start + arc.length > ring.girth { ", across zero" } else { "" }
   "{arc.start} to {ring.end(arc)} mm{over_zero}"
+}
+
+pub fn joint_facts(joint: Joint) -> Text {
+  name = if joint.name.is_empty() { "" } else { "{joint.name}. " }
+  repairs = joint.repaired_earlier().runs().map(arc => span(joint.ring(), arc))
+  history = if repairs.is_empty() {
+    "No earlier repairs"
+  } else {
+    "Repaired earlier: {repairs.join("; ")}"
+  }
+
+  "{name}Diameter {joint.pipe.diameter} mm, wall {joint.pipe.wall} mm. {history}."
 }
 
 // Sections are lettered as a spreadsheet's columns are, since flaws have the numbers.
@@ -86,7 +100,7 @@ fn breach_text(found: Assessment, finding: Finding, clause: Clause) -> Text {
     :length => "{subject} {length_text(found, finding)}, and its limit is {limits.longest} mm."
     :stretch => {
       worst = found.survey.worst() else panic("a crowded stretch has flaws")
-      "The stretch from {span(found.joint.ring(), worst.arc)} holds {worst.load} mm of flaws."
+      worst_text(found.joint.ring(), worst)
     }
     else => {
       limit = depth_limit(found.joint.pipe.wall, limits)
@@ -97,6 +111,10 @@ fn breach_text(found: Assessment, finding: Finding, clause: Clause) -> Text {
       }
     }
   }
+}
+
+pub fn worst_text(ring: Ring, worst: Worst) -> Text {
+  "The worst stretch runs {span(ring, worst.arc)}, and holds {worst.load} mm of flaws."
 }
 
 pub fn length_text(found: Assessment, finding: Finding) -> Text {

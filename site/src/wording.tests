@@ -16,7 +16,7 @@ test "the reason names the flaw that broke the deciding clause" {
   expect reason_for([(:slag, 0, 10), (:fusion, 15, 5), (:slag, 25, 5), (:slag, 500, 5)])
     == "Flaw 2 (lack of fusion) is 30 mm long together with flaws 1 and 3, and its limit is 25 mm."
   expect reason_for([(:porosity, 100, 30), (:porosity, 200, 21)])
-    == "The stretch from 100 to 400 mm holds 51 mm of flaws."
+    == "The worst stretch runs 100 to 400 mm, and holds 51 mm of flaws."
 }
 
 test "the reason for cutting out adds up, even if a new repair overlaps an earlier one" {
