@@ -1,5 +1,10 @@
+import json
 import test_tabs { css, open_blank_tab, open_tab }
+import ./inspection { Inspection }
+import ./joint { Joint, Pipe }
 import ./page_helpers { at_flaws, place, record_flaw }
+import ./ring { Arc }
+import ./standard { Kind, Standard }
 
 with test_tabs
 
@@ -79,4 +84,31 @@ test "every question fits a phone" {
     expect not tab.overflows_horizontally(css("html"))
       and not tab.overflows_horizontally(css("[role=tablist]"))
   }
+}
+
+test "nothing that's pressed at random breaks the page" {
+  set_time_limit(120s)
+  tab = open_tab("/")
+  tab.click(each("Pipe", "Earlier repairs", "Flaws", "Verdict"))
+  tab.run_random_steps(40)
+}
+
+// The widest pipe, with sixty long flaws that chain all the way round it.
+fn largest_inspection() -> Text {
+  var joint = Joint()
+  joint.set_pipe(Pipe { diameter: 3000.0, wall: 30.0 })
+  for index in 0..60 {
+    joint.add_flaw(Kind.all[index % 6], Arc { start: index * 157, length: 150 })
+  }
+
+  json.encode(Inspection { joint, standard: Standard {}, stage: :verdict })
+}
+
+test "the largest weld is judged and drawn" {
+  tab = open_blank_tab()
+  tab.store(:local, "inspection", largest_inspection())
+  tab.visit("/")
+  tab.type("Move the zero mark", "5000")
+  expect tab.texts(css(".verdict")) == ["Cut out"] and tab.count(css(".dial .flaw")) == 60
+  expect tab.texts(css(".gauge p")) == ["293 mm of 50 allowed", "9425 mm of 2356 allowed"]
 }

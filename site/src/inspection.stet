@@ -16,7 +16,7 @@ pub table Stage | title: Str {
 }
 
 pub data Inspection { joint: Joint, standard: Standard, stage: Stage }
-Inspection is Json
+pub Inspection is Json
 
 const first_visit = Inspection {
   joint: Example.one_depth.joint(),
