@@ -78,7 +78,7 @@ main { display: grid; grid-template-columns: minmax(0, 1fr) minmax(0, 1fr); gap:
 .drawing { display: grid; align-content: start; gap: 0.75rem }
 
 .zero-slider {
-  display: grid; grid-template-columns: auto minmax(0, 1fr) 7.5rem; align-items: center; gap: 0.75rem;
+  display: grid; grid-template-columns: auto minmax(0, 1fr) 8.75rem; align-items: center; gap: 0.75rem;
   padding-top: 0.75rem; border-top: 1px solid var(--box-line); font-size: 0.9rem; color: var(--box-ink);
 }
 .zero-slider label { margin: 0; color: inherit }
@@ -100,7 +100,7 @@ main { display: grid; grid-template-columns: minmax(0, 1fr) minmax(0, 1fr); gap:
 
 /* The report has the verdict beside the drawing, then the flaws, and then the standard. */
 @media print {
-  :root { color-scheme: light; font-size: 13px }
+  :root { color-scheme: light; font-size: 13px; --font-size: 12px }
   html, body { background: none }
   .page { padding: 0; print-color-adjust: exact }
   .masthead p, .toolbar, [role=tablist], .example-note, .zero-slider, main button:not(th *) { display: none }

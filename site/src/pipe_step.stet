@@ -1,5 +1,17 @@
 import ./controls { FormProblem, Measure }
 import ./interview
+import ./joint { Pipe }
+
+// Standard-weight steel pipe, by its nominal size in inches.
+const common_sizes: List<(Int, Pipe)> = [
+  (4, Pipe { diameter: 114.3, wall: 6.0 }),
+  (6, Pipe { diameter: 168.3, wall: 7.1 }),
+  (8, Pipe { diameter: 219.1, wall: 8.2 }),
+  (12, Pipe { diameter: 323.9, wall: 9.5 }),
+  (16, Pipe { diameter: 406.4, wall: 9.5 }),
+  (24, Pipe { diameter: 610.0, wall: 9.5 }),
+  (36, Pipe { diameter: 914.0, wall: 9.5 }),
+]
 
 pub view PipeStep() {
   live girth: Int? = some(interview.entry.pipe().ring().girth) catch _ { none }
@@ -18,6 +30,7 @@ pub view PipeStep() {
         on.input={interview.enter(it => it.name = copy value)}
       />
     </label>
+    <CommonSizes/>
     <div class="fields">
       <Measure
         field={:diameter}
@@ -44,4 +57,25 @@ pub view PipeStep() {
       }
     </footer>
   </form>
+}
+
+view CommonSizes() {
+  live typed: Pipe? = some(interview.entry.pipe()) catch _ { none }
+
+  <div class="sizes" role="group" aria-labelledby="sizes-label">
+    <span id="sizes-label">"Pick a standard-weight pipe, or type your own"</span>
+    for (inches, pipe) in common_sizes key inches {
+      <button
+        type="button"
+        aria-label="{inches} inch"
+        aria-pressed={@typed == pipe}
+        on.click={interview.enter(
+          it => (it.diameter, it.wall) = ("{pipe.diameter}", "{pipe.wall}")
+        )}
+      >
+        <i style.width="{12 + inches}px"></i>
+        "{inches}\u{2033}"
+      </button>
+    }
+  </div>
 }

@@ -35,3 +35,11 @@ test "a pipe that can't be used keeps the question open until it's mended or dis
   tab.click("Discard changes")
   expect tab.value("Outside diameter") == "323.9"
 }
+
+test "a common size fills in both measurements" {
+  tab = open_tab("/")
+  tab.click("New weld")
+  tab.click("8 inch")
+  expect tab.value("Outside diameter") == "219.1" and tab.value("Wall thickness") == "8.2"
+  expect tab.texts(css(".sizes [aria-pressed=true]")) == ["8\u{2033}"]
+}

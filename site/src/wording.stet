@@ -72,7 +72,9 @@ pub fn listed(items: [Text]) -> Text {
   "{items[..items.size - 1].join(", ")} and {items[items.size - 1]}"
 }
 
+// A long list is only counted, since the drawing shows which they are.
 pub fn flaws_named(numbers: [Int]) -> Text {
+  if numbers.size > 5 { return "{numbers.size} flaws" }
   "{if numbers.size == 1 { "flaw" } else { "flaws" }} {listed(numbers.map(number => "{number}"))}"
 }
 

@@ -4,6 +4,8 @@ import ./ring { Mm }
 expect span(Ring { girth: 100 }, arc(90, 10)) == "90 to 100 mm"
 expect span(Ring { girth: 100 }, arc(90, 11)) == "90 to 1 mm, across zero"
 expect span(Ring { girth: 100 }, arc(90, 100)) == "all the way round"
+expect flaws_named([1, 2, 3, 4, 5]) == "flaws 1, 2, 3, 4 and 5"
+expect flaws_named([1, 2, 3, 4, 5, 9]) == "6 flaws"
 expect [0, 25, 26, 59].map(index => section_letter(index)) == ["A", "Z", "AA", "BH"]
 
 fn reason_for(flaws: [(Kind, Mm, Mm)], earlier: [(Mm, Mm)] = []) -> Text {
