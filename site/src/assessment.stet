@@ -87,6 +87,7 @@ pub fn first_broken(findings: [Finding]) -> Clause? {
 // The flaws whose depth the inspector is asked for.
 pub fn Assessment.questions(self) -> List<Finding> {
   claim result.is_empty() == (@verdict is not :needs_depth)
+  claim every finding in result { @findings.has(finding) and depth_matters(finding, @to_grind) }
 
   if @verdict is :cut_out { return [] }
   @findings.filter(finding => depth_matters(finding, @to_grind))

@@ -25,6 +25,14 @@ pub fn group_of(flawed: Cover, gap: Mm, flaw: Arc) -> Arc {
     }
   }
 
+  // The same goes for the group's own ends, so a chain of neighbors is never cut short.
+  claim every other in flawed.arcs {
+    if ring.distance(result.start, other.start) <= result.length + gap
+        or ring.distance(other.start, result.start) <= other.length + gap {
+      ring.contains(result, other)
+    }
+  }
+
   // It never bridges more sound weld than the gap.
   claim every place in 0..ring.girth {
     if ring.covers(result, place) {

@@ -47,6 +47,20 @@ pub proof fn an_accepted_weld_has_no_overloaded_stretch(found: Assessment) {
   }
 }
 
+// A rejected flaw is ground out with its whole group, and with the margin on each side of that.
+pub proof fn repairs_have_their_margins(found: Assessment, index: Size, place: Mm) {
+  require index < found.findings.size, found.findings[index].breach is not none
+
+  spec (ring, group) = (found.joint.ring(), found.findings[index].group)
+
+  require place < ring.girth
+
+  claim if ring.distance(place, group.start) <= found.standard.margin
+      or ring.distance(group.start, place) < group.length + found.standard.margin {
+    found.to_grind.has(place)
+  }
+}
+
 // A repair cites a clause that one of the flaws really breaks.
 pub proof fn no_repair_without_cause(found: Assessment, index: Size) {
   require index < found.joint.flaws.size

@@ -38,6 +38,7 @@ pub fn Ring.distance(self, from: Mm, to: Mm) -> Mm {
 
 pub fn Ring.covers(self, arc: Arc, place: Mm) -> Bool {
   require @holds(arc), place < @girth
+  claim result == any steps in 0..arc.length { @forward(arc.start, steps) == place }
 
   @distance(arc.start, place) < arc.length
 }
