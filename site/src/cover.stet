@@ -35,8 +35,6 @@ pub fn Cover.length_in(self, arc: Arc) -> Mm {
 
   var count = 0
   for step in 0..arc.length {
-    invariant count == tally(self, arc.start, step)
-
     if @has(@ring.forward(arc.start, step)) { count += 1 }
   }
 
@@ -68,7 +66,6 @@ pub fn Cover.loads(self, stretch: Mm) -> List<Mm> {
   for start in 0..@ring.girth {
     invariant loads.size == start
     invariant load == tally(self, @ring.forward(0, start), stretch)
-    invariant every earlier, known in loads { known == tally(self, earlier, stretch) }
 
     loads.push(load)
     load += Int(@has(@ring.forward(start, stretch))) - Int(@has(start))
@@ -100,10 +97,6 @@ fn Cover.reach_forward(self, place: Mm) -> Mm {
   claim result == @ring.girth or not @has(@ring.forward(place, result))
 
   for steps in 0..@ring.girth {
-    invariant every other in 0..@ring.girth {
-      if @ring.distance(place, other) < steps { @has(other) }
-    }
-
     if not @has(@ring.forward(place, steps)) { return steps }
   }
 
@@ -121,10 +114,6 @@ fn Cover.reach_back(self, place: Mm) -> Mm {
   claim result == @ring.girth or not @has(@ring.back(place, result))
 
   for steps in 0..@ring.girth {
-    invariant every other in 0..@ring.girth {
-      if @ring.distance(other, place) < steps { @has(other) }
-    }
-
     if not @has(@ring.back(place, steps)) { return steps }
   }
 

@@ -4,7 +4,7 @@ import ./assessment { Assessment, depth_matters, first_broken }
 import ./cover { Cover, tally }
 import ./finding { Finding }
 import ./joint { Flaw }
-import ./ring { Mm }
+import ./ring { Arc, Mm }
 
 pub proof fn cut_out_exactly_when_over_the_share(found: Assessment) {
   spec girth = found.joint.ring().girth
@@ -44,6 +44,17 @@ pub proof fn an_accepted_weld_has_no_overloaded_stretch(found: Assessment) {
   claim every place in 0..flawed.ring.girth { not found.to_grind.has(place) }
   claim every start in 0..flawed.ring.girth {
     tally(flawed, start, found.survey.length) <= found.standard.stretch_allowance
+  }
+
+  // An overloaded stretch would have a flaw in it, and that flaw would have been rejected.
+  prove every index, arc in flawed.arcs {
+    not found.survey.crowds(arc, found.standard.stretch_allowance)
+  }
+
+  prove every start in 0..flawed.ring.girth {
+    tally(flawed, start, found.survey.length) <= found.standard.stretch_allowance
+  } by {
+    loaded_stretch_has_a_flaw(flawed, start, found.survey.length)
   }
 }
 
@@ -174,6 +185,16 @@ proof fn same_citation(found: [Finding], later: [Finding]) {
   }
 
   claim first_broken(later) == first_broken(found)
+}
+
+proof fn loaded_stretch_has_a_flaw(flawed: Cover, start: Mm, length: Mm) {
+  require start < flawed.ring.girth, 1 <= length <= flawed.ring.girth
+  decreases length
+  claim if tally(flawed, start, length) > 0 {
+    any arc in flawed.arcs { flawed.ring.overlap(Arc { start, length }, arc) }
+  }
+
+  if length > 1 { loaded_stretch_has_a_flaw(flawed, start, length - 1) }
 }
 
 proof fn more_cover_is_longer(less: Cover, more: Cover, length: Mm) {

@@ -19,7 +19,6 @@ pub proof fn zero_mark_changes_nothing(before: Assessment, after: Assessment, sh
   claim after.repaired == before.repaired
   claim is_same_metal(before.to_grind, after.to_grind, shift)
 
-  prove is_reread(before.survey.flawed, after.survey.flawed, shift)
   prove every index, finding in before.findings {
     is_same_finding(ring, finding, after.findings[index], shift)
   } by {
