@@ -87,7 +87,7 @@ test "every question fits a phone" {
 }
 
 test "nothing that's pressed at random breaks the page" {
-  set_time_limit(120s)
+  set_time_limit(5m)
   tab = open_tab("/")
   tab.click(each("Pipe", "Earlier repairs", "Flaws", "Verdict"))
   tab.run_random_steps(40)

@@ -55,3 +55,20 @@ test "a limit that's out of range is refused, and the field goes back to the one
   expect tab.is_visible("“Share of the ring” has to be a whole number from 0 to 100.")
   expect tab.value("Share of the ring") == "25" and tab.is_visible("The sample standard")
 }
+
+test "each limit shows in its own field and its own clause" {
+  tab = open_tab("/")
+  limits = [
+    ("Gap", "7"), ("Stretch", "280"), ("Flaws allowed", "44"), ("Margin", "31"),
+    ("Share of the ring", "18"),
+  ]
+  for (label, text) in limits { set_limit(tab, label, text) }
+
+  tab.reload()
+  for (label, text) in limits { expect tab.value(label) == text }
+
+  clauses = tab.texts(css(".clauses p"))
+  expect clauses[0].contains("no more than 7 mm apart") and clauses[1].ends_with(": crack.")
+  expect clauses[3].starts_with("No 280 mm of weld may hold more than 44 mm of flaws.")
+  expect clauses[6].contains("with 31 mm more") and clauses[7].contains("more than 18% of the ring")
+}

@@ -47,7 +47,7 @@ pub proof fn an_accepted_weld_has_no_overloaded_stretch(found: Assessment) {
   }
 
   // An overloaded stretch would have a flaw in it, and that flaw would have been rejected.
-  prove every index, arc in flawed.arcs {
+  prove every arc in flawed.arcs {
     not found.survey.crowds(arc, found.standard.stretch_allowance)
   }
 

@@ -58,3 +58,10 @@ test "the printed report has the joint, the verdict and the standard, and no con
   expect tab.is_visible(css(".verdict")) and tab.is_visible("The sample standard")
   expect not tab.is_visible("Print report") and not tab.is_visible("New weld")
 }
+
+test "the typed depth is drawn to scale in the wall, which runs from 14 to 86" {
+  tab = open_tab("/")
+  expect tab.count(css(".notch")) == 0
+  tab.type("Depth", "9.5")
+  expect tab.attribute(css(".notch"), "d") == "M213 14L225 86L237 14Z"
+}
