@@ -164,8 +164,21 @@ pub fn Cover.runs(self) -> List<Arc> {
       any run in runs { @ring.covers(run, done.start) }
     }
 
-    if not runs.any(run => @ring.covers(run, arc.start)) { runs.push(@run_at(arc.start)) }
+    if not runs.any(run => @ring.covers(run, arc.start)) {
+      next = @run_at(arc.start)
+      prove every run in runs { not @ring.overlap(run, next) } by {
+        runs_never_cross(self, run, next, arc.start)
+      }
+
+      runs.push(next)
+    }
   }
 
   runs.sorted_by(run => run.start)
+}
+
+proof fn runs_never_cross(cover: Cover, a: Arc, b: Arc, place: Mm) {
+  require is_run(cover, a), is_run(cover, b), place < cover.ring.girth
+  require cover.ring.covers(b, place), not cover.ring.covers(a, place)
+  claim not cover.ring.overlap(a, b)
 }
