@@ -53,6 +53,14 @@ pub type Joint {
   claim every later in 0..@flaws.size {
     every earlier in 0..later { @flaws[earlier].number < @flaws[later].number }
   }
+  // Nothing leaves the record unless it's removed, whichever methods are added later.
+  claim every method except [remove_earlier_repair] {
+    every arc in old @earlier_repairs { @earlier_repairs.has(arc) }
+  }
+  claim every method except [remove_flaw] {
+    @flaws.size >= old @flaws.size
+      and every index, flaw in old @flaws { @flaws[index].number == flaw.number }
+  }
 
 pub Joint is Json
 
@@ -68,7 +76,11 @@ pub fn Joint.repaired_earlier(self) -> Cover { Cover { ring: @ring(), arcs: @ear
 
 // A pipe that something recorded wouldn't fit is refused, so no reading is ever bent to fit.
 pub fn Joint.set_pipe(edit self, pipe: Pipe) {
-  claim @flaws == old @flaws and @earlier_repairs == old @earlier_repairs
+  claim succeeds
+    == (2 * pipe.wall.units < pipe.diameter.units
+      and pipe.ring().holds_all(old @earlier_repairs)
+      and every flaw in old @flaws { pipe.ring().holds(flaw.arc) and pipe.allows(flaw.depth) })
+  claim identical(self, Joint { ..old self, pipe: @pipe, zero: @zero })
   claim if fails { identical(self, old self) } else { @pipe == pipe }
 
   ring = pipe.ring()
@@ -85,6 +97,7 @@ pub fn Joint.set_pipe(edit self, pipe: Pipe) {
 
 pub fn Joint.add_flaw(edit self, kind: Kind, arc: Arc) {
   claim succeeds == (@ring().holds(arc) and old @flaws.size < max_entries)
+  claim identical(self, Joint { ..old self, flaws: @flaws, next_number: @next_number })
   claim if fails {
     identical(self, old self)
   } else {
@@ -99,6 +112,11 @@ pub fn Joint.add_flaw(edit self, kind: Kind, arc: Arc) {
 
 // Replaces the flaw that has the same number.
 pub fn Joint.amend_flaw(edit self, flaw: Flaw) {
+  claim succeeds
+    == ((old @flaws).any(it => it.number == flaw.number)
+      and @ring().holds(flaw.arc)
+      and @pipe.allows(flaw.depth))
+  claim identical(self, Joint { ..old self, flaws: @flaws })
   claim if fails {
     identical(self, old self)
   } else {
@@ -112,17 +130,39 @@ pub fn Joint.amend_flaw(edit self, flaw: Flaw) {
 }
 
 pub fn Joint.set_depth(edit self, number: Int, depth: Depth) {
+  claim succeeds == ((old @flaws).any(it => it.number == number) and @pipe.allows(depth))
+  claim identical(self, Joint { ..old self, flaws: @flaws })
+  claim if fails {
+    identical(self, old self)
+  } else {
+    @flaws == (old @flaws).map(it => if it.number == number { Flaw { ..it, depth } } else { it })
+  }
+
   flaw = @flaw(number) else fail Refusal.no_such_flaw
   @amend_flaw(Flaw { ..flaw, depth })
 }
 
 // The others keep their numbers, which may be chalked on the pipe.
 pub fn Joint.remove_flaw(edit self, number: Int) {
+  claim identical(self, Joint { ..old self, flaws: @flaws })
+  claim every flaw: Flaw {
+    @flaws.has(flaw) == ((old @flaws).has(flaw) and flaw.number != number)
+  }
+
   if @flaws.find_where(flaw => flaw.number == number) is some(index) { _ = @flaws.remove(index) }
 }
 
+// A repair that's on record already isn't listed twice.
 pub fn Joint.add_earlier_repair(edit self, arc: Arc) {
-  claim if fails { identical(self, old self) } else { @earlier_repairs.has(arc) }
+  spec is_known = (old @earlier_repairs).has(arc)
+  claim succeeds == (@ring().holds(arc) and (is_known or old @earlier_repairs.size < max_entries))
+  claim if fails or is_known {
+    identical(self, old self)
+  } else {
+    @earlier_repairs == old @earlier_repairs + [arc]
+  }
+
+  claim identical(self, Joint { ..old self, earlier_repairs: @earlier_repairs })
 
   if not @ring().holds(arc) { fail Refusal.off_the_ring }
   if @earlier_repairs.has(arc) { return }
@@ -131,6 +171,11 @@ pub fn Joint.add_earlier_repair(edit self, arc: Arc) {
 }
 
 pub fn Joint.remove_earlier_repair(edit self, arc: Arc) {
+  claim identical(self, Joint { ..old self, earlier_repairs: @earlier_repairs })
+  claim every other: Arc {
+    @earlier_repairs.has(other) == ((old @earlier_repairs).has(other) and other != arc)
+  }
+
   @earlier_repairs.retain(other => other != arc)
 }
 
@@ -138,10 +183,17 @@ pub fn Joint.remove_earlier_repair(edit self, arc: Arc) {
 // position reads that much less.
 pub fn Joint.with_zero_moved(self, shift: Mm) -> Joint {
   require shift < @ring().girth
-  claim result.pipe == @pipe and result.flaws.size == @flaws.size
+  claim result.name == @name and result.pipe == @pipe and result.next_number == @next_number
+  claim result.zero == (@zero + shift) % @ring().girth
+  claim result.flaws.size == @flaws.size and result.earlier_repairs.size == @earlier_repairs.size
   claim every index, flaw in @flaws {
-    @ring().forward(result.zero, result.flaws[index].arc.start)
-      == @ring().forward(@zero, flaw.arc.start)
+    moved = result.flaws[index]
+    Flaw { ..moved, arc: flaw.arc } == flaw
+      and on_pipe(result, moved.arc) == on_pipe(self, flaw.arc)
+  }
+
+  claim every index, arc in @earlier_repairs {
+    on_pipe(result, result.earlier_repairs[index]) == on_pipe(self, arc)
   }
 
   ring = @ring()
@@ -151,4 +203,11 @@ pub fn Joint.with_zero_moved(self, shift: Mm) -> Joint {
     flaws: @flaws.map(flaw => Flaw { ..flaw, arc: ring.reread(flaw.arc, shift) }),
     earlier_repairs: @earlier_repairs.map(arc => ring.reread(arc, shift)),
   }
+}
+
+// An arc as it would be read from the top of the pipe.
+spec fn on_pipe(joint: Joint, arc: Arc) -> Arc {
+  require joint.ring().holds(arc)
+
+  Arc { ..arc, start: joint.ring().forward(joint.zero, arc.start) }
 }

@@ -1,4 +1,4 @@
-import ./helpers { arc }
+import ./helpers { arc, joint_with }
 
 expect Pipe { diameter: 323.9, wall: 9.5 }.ring().girth == 1018
 expect Pipe { diameter: 114.3, wall: 6.0 }.ring().girth == 359
@@ -20,6 +20,22 @@ test "a removed flaw's number isn't used again" {
   joint.remove_flaw(2)
   joint.add_flaw(:undercut, arc(90, 5))
   expect joint.flaws.map(flaw => flaw.number) == [1, 3]
+}
+
+test "repairs that share a start or a length are each kept, and are removed one by one" {
+  var joint = joint_with([], earlier: [(500, 150), (500, 20), (40, 20), (500, 150)])
+  expect joint.earlier_repairs == [arc(500, 150), arc(500, 20), arc(40, 20)]
+  joint.remove_earlier_repair(arc(500, 20))
+  expect joint.earlier_repairs == [arc(500, 150), arc(40, 20)]
+}
+
+test "the sixty-first earlier repair is refused, and doesn't displace another" {
+  var joint = Joint()
+  for start in 0..60 { joint.add_earlier_repair(arc(start, 1)) }
+
+  expect joint.add_earlier_repair(arc(60, 1)) fails Refusal.too_many
+  expect joint.add_earlier_repair(arc(59, 1)) succeeds
+  expect joint.repaired_earlier().runs() == [arc(0, 60)]
 }
 
 test "a pipe is refused if what's recorded wouldn't fit it" {

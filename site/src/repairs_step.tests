@@ -21,3 +21,17 @@ test "earlier repairs count each millimeter once, and can tip a repair into a cu
   tab.click("Verdict")
   expect tab.texts(css(".verdict")) == ["Repair"]
 }
+
+test "removing a repair leaves another that has the same start in the share" {
+  tab = at_repairs()
+  for length in [255, 20] {
+    place(tab, 500, length)
+    tab.click("Record repair")
+  }
+
+  expect tab.texts(css(".earlier-repairs span")) == ["500 to 755 mm", "500 to 520 mm"]
+  tab.click("Remove repair 500 to 520 mm")
+  expect tab.is_visible("Repaired so far: 255 mm")
+  tab.click("Verdict")
+  expect tab.texts(css(".verdict")) == ["Cut out"]
+}
