@@ -15,6 +15,10 @@ pub data Pipe { diameter: Diameter, wall: Wall }
 
 // The outside circumference, to the nearest millimeter.
 pub fn Pipe.ring(self) -> Ring {
+  // Pi is between 3.14159265 and 3.14159266, so this is within 0.5001 mm of pi times the diameter.
+  claim result.girth * 1_000_000_000 - 500_100_000 <= @diameter.units * 314_159_265
+  claim @diameter.units * 314_159_266 <= result.girth * 1_000_000_000 + 500_100_000
+
   Ring { girth: (@diameter.units * 314_159_265 + 500_000_000) / 1_000_000_000 }
 }
 

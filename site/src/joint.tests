@@ -4,6 +4,13 @@ expect Pipe { diameter: 323.9, wall: 9.5 }.ring().girth == 1018
 expect Pipe { diameter: 114.3, wall: 6.0 }.ring().girth == 359
 expect Pipe { diameter: 3000.0, wall: 6.0 }.ring().girth == 9425
 
+test "every diameter's circumference is rounded to the nearest millimeter" {
+  for tenths in 200..=30_000 {
+    girth = Pipe { diameter: Diameter.units(tenths), wall: 1.0 }.ring().girth
+    expect (F64(girth) - F64(tenths) * 0.3141592653589793).abs() <= 0.5
+  }
+}
+
 test "a flaw has to start on the tape and fit the ring" {
   var joint = Joint()
   expect joint.add_flaw(:slag, arc(1018, 5)) fails Refusal.off_the_ring

@@ -3,13 +3,64 @@
 import ./assessment { Assessment, depth_matters, first_broken }
 import ./cover { Cover, tally }
 import ./finding { Finding }
-import ./joint { Flaw }
+import ./groups { group_of }
+import ./joint { Flaw, Joint }
 import ./ring { Arc, Mm }
+import ./standard { Clause, Standard }
+
+// These say what's where from the record alone, so a slip in the rules' helpers can't hide in them.
+spec fn lies_on(arc: Arc, place: Int, girth: Int) -> Bool {
+  arc.start <= place < arc.start + arc.length or place + girth < arc.start + arc.length
+}
+
+spec fn is_flawed(joint: Joint, place: Int) -> Bool {
+  any flaw in joint.flaws { lies_on(flaw.arc, place, joint.ring().girth) }
+}
+
+spec fn was_repaired(joint: Joint, place: Int) -> Bool {
+  any arc in joint.earlier_repairs { lies_on(arc, place, joint.ring().girth) }
+}
+
+pub proof fn the_record_fits_the_pipe(joint: Joint) {
+  spec girth = joint.ring().girth
+  claim every arc in joint.earlier_repairs { arc.start < girth and 1 <= arc.length <= girth }
+  claim every flaw in joint.flaws {
+    flaw.arc.start < girth
+      and 1 <= flaw.arc.length <= girth
+      and if flaw.depth is :measured(reading) { reading <= joint.pipe.wall }
+  }
+}
+
+pub proof fn each_kind_has_its_own_limits(standard: Standard) {
+  claim standard.limits(:crack) == standard.crack
+  claim standard.limits(:fusion) == standard.fusion
+  claim standard.limits(:penetration) == standard.penetration
+  claim standard.limits(:slag) == standard.slag
+  claim standard.limits(:porosity) == standard.porosity
+  claim standard.limits(:undercut) == standard.undercut
+}
+
+// The survey counts a millimeter if any flaw on record lies on it, however many do.
+pub proof fn every_flaw_is_surveyed(found: Assessment) {
+  claim every place in 0..found.joint.ring().girth {
+    found.survey.flawed.has(place) == is_flawed(found.joint, place)
+  }
+}
+
+// Flaws are grouped by the standard's own gap. group_of claims what that means.
+pub proof fn flaws_merge_at_the_gap(found: Assessment, index: Size) {
+  require index < found.joint.flaws.size
+
+  spec flaw = found.joint.flaws[index]
+  claim found.findings[index].flaw == flaw
+  claim found.findings[index].group
+    == group_of(found.survey.flawed, found.standard.merge_gap, flaw.arc)
+}
 
 pub proof fn cut_out_exactly_when_over_the_share(found: Assessment) {
   spec girth = found.joint.ring().girth
   claim found.repaired == range_list(0, girth)
-    .count(place => found.to_grind.has(place) or found.joint.repaired_earlier().has(place))
+    .count(place => found.to_grind.has(place) or was_repaired(found.joint, place))
   claim (found.verdict is :cut_out) == (found.repaired * 100 > found.standard.repair_share * girth)
 }
 
@@ -72,26 +123,53 @@ pub proof fn repairs_have_their_margins(found: Assessment, index: Size, place: M
   }
 }
 
+// Nothing is ground out but rejected groups and their margins.
+pub proof fn repairs_take_no_more(found: Assessment, place: Mm) {
+  spec ring = found.joint.ring()
+
+  require place < ring.girth, found.to_grind.has(place)
+
+  claim any finding in found.findings {
+    finding.breach is not none
+      and (ring.distance(place, finding.group.start) <= found.standard.margin
+        or ring.distance(finding.group.start, place) < finding.group.length + found.standard.margin)
+  }
+}
+
+// Clauses 2 to 5, each on its own.
+spec fn breaks(found: Assessment, index: Size, clause: Clause) -> Bool {
+  require index < found.joint.flaws.size
+
+  (flaw, length) = (found.joint.flaws[index], found.findings[index].group.length)
+  limits = found.standard.limits(flaw.kind)
+  match clause {
+    :forbidden => limits.longest == 0
+    :length => length > limits.longest
+    :stretch => found.survey.crowds(flaw.arc, found.standard.stretch_allowance)
+    :depth => flaw.depth is not :unknown
+      and length > limits.any_depth_up_to
+      and worst_depth(found, flaw) * 100 > found.joint.pipe.wall.units * limits.deepest
+    else => false
+  }
+}
+
+// A flaw that breaks a clause is rejected, and neither it nor the verdict cites a later one.
+pub proof fn the_lowest_clause_is_cited(found: Assessment, index: Size, clause: Clause) {
+  require index < found.joint.flaws.size, breaks(found, index, clause)
+  claim found.findings[index].breach is some(cited) and cited.number() <= clause.number()
+  claim if found.verdict is :repair(cited) { cited.number() <= clause.number() }
+  claim found.verdict is not :accept
+}
+
 // A repair cites a clause that one of the flaws really breaks.
 pub proof fn no_repair_without_cause(found: Assessment, index: Size) {
   require index < found.joint.flaws.size
 
-  spec (flaw, finding) = (found.joint.flaws[index], found.findings[index])
-  spec limits = found.standard.limits(flaw.kind)
   claim if found.verdict is :repair(clause) {
     any it in found.findings { it.breach == some(clause) }
   }
 
-  claim match finding.breach {
-    none => true
-    some(:forbidden) => limits.longest == 0
-    some(:length) => finding.group.length > limits.longest
-    some(:stretch) => found.survey.crowds(flaw.arc, found.standard.stretch_allowance)
-    some(:depth) => flaw.depth is not :unknown
-      and finding.group.length > limits.any_depth_up_to
-      and worst_depth(found, flaw) * 100 > found.joint.pipe.wall.units * limits.deepest
-    else => false
-  }
+  claim if found.findings[index].breach is some(clause) { breaks(found, index, clause) }
 }
 
 // `later` is the same joint under the same standard, with any of its unknown depths filled in.
