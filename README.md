@@ -42,7 +42,8 @@ These are proved for every joint and every standard that the page can hold.
 - If several clauses are broken, the lowest-numbered is cited, unless the weld is cut out.
 - Depths are asked for last, since a later flaw can make one needless. One that can't be measured is taken to be the whole wall. A flaw that's changed keeps its depth until you ask to measure it again.
 - Positions and lengths are whole millimeters. A pipe is 20 to 3000 mm across, with up to 60 flaws and 60 earlier repairs. A new size is refused if anything on record wouldn't fit it.
-- A question can't be left while it has an entry that isn't recorded. Such an entry is cleared by a reload, by Undo or Redo, by opening another weld, or by a change in another tab.
+- A question can't be left while it has an entry that isn't recorded. Such an entry is cleared by a reload, by Undo or Redo, by opening another weld, or by a change in another tab, and it goes with its flaw if that's removed.
+- While a depth is typed, changing a limit or removing another flaw is refused if that would take its question away. Other changes keep what's typed.
 
 ## The code
 

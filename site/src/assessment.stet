@@ -93,6 +93,9 @@ pub fn Assessment.questions(self) -> List<Finding> {
   @findings.filter(finding => depth_matters(finding, @to_grind))
 }
 
+// They're asked one at a time, since each answer may settle the rest.
+pub fn Assessment.question(self) -> Finding? { @questions().first() }
+
 // The numbers of the other flaws that one acts with.
 pub fn Assessment.neighbors(self, finding: Finding) -> List<Int> {
   others = @joint.flaws.filter(flaw => flaw.number != finding.flaw.number)

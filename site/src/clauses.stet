@@ -3,6 +3,7 @@ import fields
 import extra/data_table
 import widgets/toasts
 import ./inspection
+import ./interview
 import ./setting { Setting, settings_of }
 import ./standard { Clause, Kind, Limits, Standard }
 import ./wording { clause_text, headline, tone }
@@ -26,7 +27,7 @@ pub view Clauses() {
           {headline(@verdict)}
         </b>
       </p>
-      <button disabled={@is_sample} on.click={inspection.change_standard(it => it = Standard {})}>
+      <button disabled={@is_sample} on.click={interview.change_standard(it => it = Standard {})}>
         "Restore the sample"
       </button>
     </header>
@@ -94,7 +95,7 @@ view SettingField(setting: Setting) {
 
   fn enter(text: Str) {
     if text.trim().to_int() is some(number) and setting.least <= number <= setting.most {
-      inspection.change_standard(it => setting.set_in(edit it, number))
+      interview.change_standard(it => setting.set_in(edit it, number))
     } else {
       toasts.show(
         "“{setting.label()}” has to be a whole number from {setting.least} to {setting.most}.",

@@ -1,11 +1,7 @@
 import test_tabs { BrowserTab, css, open_tab }
+import ./page_helpers { set_limit }
 
 with test_tabs
-
-fn set_limit(tab: BrowserTab, label: Str, text: Str) {
-  tab.type(label, text)
-  tab.press("enter")
-}
 
 fn answered() -> BrowserTab {
   tab = open_tab("/")

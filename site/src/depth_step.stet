@@ -1,36 +1,20 @@
 // Asks for one depth, and shows what hangs on the answer.
 import ./assessment { Assessment }
-import ./controls { Measure, Submit, focus_question }
-import ./entry { Problem, read_depth }
+import ./controls { FormProblem, Measure, Submit }
+import ./entry { read_depth }
 import ./finding { Finding, depth_limit }
-import ./inspection
+import ./interview
 import ./joint { Depth, Reading, Wall }
 import ./wording { headline, length_text, span, tone }
 
 pub view DepthStep(found: Assessment, finding: Finding) {
-  var typed = ""
-  var problem: Problem? = none
   live flaw = finding.flaw
   live wall = found.joint.pipe.wall
   live limits = found.standard.limits(@flaw.kind)
   live limit = depth_limit(@wall, @limits)
-  live reading: Reading? = some(read_depth(@typed, @wall)) catch _ { none }
+  live reading: Reading? = some(read_depth(interview.depth, @wall)) catch _ { none }
 
-  fn answer(depth: Depth) {
-    inspection.change_joint(it => it.set_depth(@flaw.number, depth))
-    focus_question()
-  }
-
-  fn submit() {
-    depth = read_depth(@typed, @wall) catch it {
-      @problem = it
-      return
-    }
-
-    answer(:measured(depth))
-  }
-
-  <form class="step" on.submit={submit()}>
+  <form class="step" on.submit={interview.record_depth(@flaw.number)}>
     <h2 id="question" tabindex="-1">"How deep is flaw {@flaw.number}?"</h2>
     <p class="why">
       "The {@flaw.kind.label.lower_ascii()} ({span(found.joint.ring(), @flaw.arc)}) {length_text(found, finding)}. "
@@ -47,16 +31,20 @@ pub view DepthStep(found: Assessment, finding: Finding) {
     <Measure
       field={:depth}
       label="Depth"
-      text={@typed}
-      problem={@problem}
+      text={interview.depth}
+      problem={interview.problem}
       hint="How much of the wall it takes up"
-      on.enter={(@typed, @problem) = (value, none)}
+      on.enter={interview.enter_depth(@flaw.number, value)}
     />
+    <FormProblem problem={interview.problem}/>
     <footer>
       <Submit class="primary">"Record depth"</Submit>
-      <button type="button" on.click={answer(:unmeasurable)}>
+      <button type="button" on.click={interview.assume_the_worst(@flaw.number)}>
         "Can't measure it: assume the worst"
       </button>
+      if not interview.depth.is_empty() {
+        <button type="button" class="ghost" on.click={interview.clear()}>"Discard"</button>
+      }
     </footer>
   </form>
 }

@@ -56,11 +56,7 @@ pub fn change_joint(make_change: fn(edit Joint) fails Refusal) {
   commit(changed)
 }
 
-pub fn change_standard(make_change: fn(edit Standard)) {
-  var changed = copy @saved.value
-  make_change(edit changed.standard)
-  commit(changed)
-}
+pub fn set_standard(take next: Standard) { commit(Inspection { ..@saved.value, standard: next }) }
 
 // `place` is how far clockwise from the top of the pipe the mark should be.
 pub fn move_zero(place: Mm) {

@@ -1,15 +1,22 @@
 // The question that's open, and what has been typed in answer to it but not yet recorded.
 import widgets/toasts
-import ./entry { Entry, Problem, explain }
+import ./assessment { Assessment }
+import ./entry { Entry, Problem, explain, read_depth }
 import ./inspection { Direction, Stage }
 import ./joint { Flaw, Joint, Refusal }
 import ./ring { Arc, Mm }
+import ./standard { Standard }
 import ./wording { flaws_named }
 
 var typed: Entry? = none
 
 // The number of the flaw that's being changed, or none for a new one.
 var amending: Int? = none
+
+// A depth is kept apart from the entry, since it's for one flaw and isn't measured from zero.
+data TypedDepth { flaw: Int, text: Text }
+
+var typed_depth: TypedDepth? = none
 
 pub var problem: Problem? = none
 
@@ -26,6 +33,12 @@ live untouched = Entry.untouched(inspection.joint, amended: @amended)
 pub live entry = @typed else @untouched
 pub live is_unfinished = @entry != @untouched
 pub live draft: Arc? = some(@entry.arc(inspection.joint.ring())) catch _ { none }
+pub live depth: Text = @typed_depth?.text else ""
+
+// A typed depth is always on show, under the question that it was typed for.
+tested claim if @typed_depth is some(it) {
+  inspection.stage is :verdict and inspection.assessment.question()?.flaw.number == it.flaw
+}
 
 pub fn enter(make_change: fn(edit Entry)) {
   var changed = copy @entry
@@ -33,8 +46,13 @@ pub fn enter(make_change: fn(edit Entry)) {
   (@typed, @problem, @receipt) = (changed, none, "")
 }
 
+pub fn enter_depth(flaw: Int, text: Str) {
+  @typed_depth = if text.is_empty() { none } else { TypedDepth { flaw, text } }
+  @problem = none
+}
+
 pub fn clear() {
-  (@typed, @amending, @problem, @receipt) = (none, none, none, "")
+  (@typed, @typed_depth, @amending, @problem, @receipt) = (none, none, none, none, "")
 }
 
 // Returns false, with the problem on show, if the answer can't be recorded.
@@ -92,6 +110,16 @@ pub fn record_flaw() {
   Window.focus("question")
 }
 
+pub fn record_depth(number: Int) {
+  if record(joint => joint.set_depth(number, :measured(read_depth(@depth, joint.pipe.wall)))) {
+    Window.focus("question")
+  }
+}
+
+pub fn assume_the_worst(number: Int) {
+  if record(joint => joint.set_depth(number, :unmeasurable)) { Window.focus("question") }
+}
+
 pub fn amend_flaw(number: Int) {
   if not can_leave() { return }
   clear()
@@ -101,9 +129,20 @@ pub fn amend_flaw(number: Int) {
 }
 
 pub fn remove_flaw(number: Int) {
-  if @amending == number { clear() }
-  @receipt = ""
-  inspection.change_joint(it => it.remove_flaw(number))
+  if @amending == number or @typed_depth?.flaw == number { clear() }
+  var changed = copy inspection.joint
+  changed.remove_flaw(number)
+  if not can_change_to(changed, inspection.standard) { return }
+  (@problem, @receipt) = (none, "")
+  inspection.change_joint(it => it = copy changed)
+}
+
+pub fn change_standard(make_change: fn(edit Standard)) {
+  var changed = copy inspection.standard
+  make_change(edit changed)
+  if not can_change_to(inspection.joint, changed) { return }
+  @problem = none
+  inspection.set_standard(changed)
 }
 
 // The depth is asked for again, if it still matters.
@@ -123,14 +162,26 @@ fn receipt_for(number: Int) -> Text {
 
 // No question is left while it has an answer that wasn't recorded, so a verdict can't overlook one.
 fn can_leave() -> Bool {
-  if not @is_unfinished { return true }
+  if not @is_unfinished and @typed_depth is none { return true }
   if inspection.stage is :pipe { return record_pipe() }
+  hold_question()
+  false
+}
+
+// Which depth is asked for hangs on the other flaws and on the standard, so changing those can be a
+// way of leaving the question.
+fn can_change_to(joint: Joint, standard: Standard) -> Bool {
+  number = @typed_depth?.flaw else return true
+  if Assessment(joint, standard).question()?.flaw.number == number { return true }
+  hold_question()
+  false
+}
+
+fn hold_question() {
   complain(Problem {
     field: :whole_form,
     message: "This one isn't recorded yet. Record it or discard it first.",
   })
-
-  false
 }
 
 pub fn go_to(stage: Stage) {
@@ -159,7 +210,7 @@ pub fn retrace(direction: Direction) {
 task follow_other_tabs {
   restart on inspection.outside_changes
 
-  if @typed is not none {
+  if @typed is not none or @typed_depth is not none {
     toasts.show("The weld was changed in another tab, so your entry was cleared.", kind: :warning)
   }
 

@@ -24,3 +24,8 @@ pub fn record_flaw(tab: BrowserTab, kind: Str, start: Int, length: Int) {
   place(tab, start, length)
   tab.click("Record flaw")
 }
+
+pub fn set_limit(tab: BrowserTab, label: Str, text: Str) {
+  tab.type(label, text)
+  tab.press("enter")
+}

@@ -35,3 +35,12 @@ test "removing a repair leaves another that has the same start in the share" {
   tab.click("Verdict")
   expect tab.texts(css(".verdict")) == ["Cut out"]
 }
+
+test "a repair that's half entered holds its question open" {
+  tab = at_repairs()
+  place(tab, 500, 300)
+  tab.click(each("Pipe", "Flaws", "Verdict"))
+  expect tab.is_visible("This one isn't recorded yet. Record it or discard it first.")
+  expect tab.value("How long is it?") == "300"
+  expect tab.is_visible("Has this weld been repaired before?")
+}

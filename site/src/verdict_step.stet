@@ -8,8 +8,8 @@ import ./wording {
 }
 
 pub view VerdictStep(found: Assessment) {
-  if found.questions().first() is some(finding) {
-    <DepthStep key={(found.joint.name, finding.flaw.number)} found={found} finding={finding}/>
+  if found.question() is some(finding) {
+    <DepthStep key={finding.flaw.number} found={found} finding={finding}/>
   } else {
     <Ruling found={found}/>
   }

@@ -1,0 +1,118 @@
+// These start from the first example, which asks for the depth of flaw 4, an undercut of 32 mm.
+import test_tabs { BrowserTab, css, open_tab }
+import ./page_helpers { at_flaws, record_flaw, set_limit }
+
+with test_tabs
+
+const not_recorded = "This one isn't recorded yet. Record it or discard it first."
+
+fn with_typed_depth() -> BrowserTab {
+  tab = open_tab("/")
+  tab.type("Depth", "1.2")
+  tab
+}
+
+// Flaw 3's depth is asked for. Flaw 1 acts with it, and flaw 2's depth is on record.
+fn with_neighbors() -> BrowserTab {
+  tab = at_flaws()
+  record_flaw(tab, "Porosity", 100, 5)
+  record_flaw(tab, "Undercut", 600, 20)
+  record_flaw(tab, "Undercut", 110, 10)
+  tab.click("That's every flaw")
+  tab.type("Depth", "0.1")
+  tab.click("Record depth")
+  tab.type("Depth", "1.2")
+  tab
+}
+
+test "a typed depth holds its question open, whichever way is taken out of it" {
+  tab = with_neighbors()
+  tab.click(
+    each(
+      "Pipe",
+      "Earlier repairs",
+      "Flaws",
+      "Change flaw 3",
+      "Measure flaw 2 again",
+      "Remove flaw 1",
+    )
+  )
+  expect tab.is_visible(not_recorded) and tab.is_focused(css("h2", text: "How deep is flaw 3?"))
+  expect tab.value("Depth") == "1.2" and tab.count(css(".dial .flaw")) == 3
+  tab.click("Record depth")
+  expect tab.texts(css(".reason")) == ["Flaw 3 (undercut) is 1.2 mm deep, and its limit is 0.9 mm."]
+}
+
+test "a depth that's discarded lets the question be left" {
+  tab = with_typed_depth()
+  tab.click("Flaws")
+  if each(true, false) { tab.click("Discard") } else { tab.type("Depth", "") }
+  expect not tab.is_visible(not_recorded)
+  tab.click("Flaws")
+  expect tab.is_visible("What kind is flaw 6?")
+  tab.click("Verdict")
+  expect tab.value("Depth") == ""
+}
+
+test "a limit that would end the question, or put another first, waits for the typed depth" {
+  (label, text, in_force) =
+    each(("Undercut: any depth up to", "32", "15"), ("Porosity: any depth up to", "5", "30"))
+  tab = with_typed_depth()
+  set_limit(tab, label, text)
+  expect tab.is_visible(not_recorded) and tab.is_visible("How deep is flaw 4?")
+  expect tab.value("Depth") == "1.2" and tab.value(label) == in_force
+}
+
+test "so does restoring the sample" {
+  tab = open_tab("/")
+  set_limit(tab, "Porosity: any depth up to", "5")
+  tab.type("Depth", "1.2")
+  tab.click("Restore the sample")
+  expect tab.is_visible(not_recorded) and tab.is_visible("How deep is flaw 3?")
+  expect tab.value("Depth") == "1.2" and tab.is_visible("Your edited standard")
+}
+
+test "changes that leave the question standing are made, and keep the typed depth" {
+  tab = with_typed_depth()
+  set_limit(tab, "Undercut: deepest", "20")
+  tab.click("Remove flaw 5")
+  tab.type("Move the zero mark", "300")
+  expect tab.is_visible("Up to 1.9 mm, it stays") and tab.is_visible("300 mm past the top")
+  expect tab.value("Depth") == "1.2" and tab.count(css(".dial .flaw")) == 4
+}
+
+test "a typed depth, or a complaint about one, goes with its flaw and isn't handed to the next" {
+  tab = open_tab("/")
+  set_limit(tab, "Slag: any depth up to", "11")
+  tab.type("Depth", each("", "9.6"))
+  tab.click("Record depth")
+  expect tab.count(css(".field-error")) == 1
+  tab.click("Remove flaw 4")
+  expect tab.is_visible("How deep is flaw 5?") and tab.value("Depth") == ""
+  expect tab.count(css(".field-error")) == 0
+}
+
+test "Undo and Redo clear a typed depth, though the same flaw is asked about" {
+  tab = open_tab("/")
+  tab.click("Remove flaw 5")
+  for button in ["Undo", "Redo"] {
+    tab.type("Depth", "1.2")
+    tab.click(button)
+    expect tab.is_visible("How deep is flaw 4?") and tab.value("Depth") == ""
+  }
+}
+
+test "so does opening the example afresh" {
+  tab = with_typed_depth()
+  tab.click("Examples")
+  tab.click("One depth decides it")
+  expect tab.is_visible("How deep is flaw 4?") and tab.value("Depth") == ""
+}
+
+test "a change in another tab clears a typed depth, and says so" {
+  first = with_typed_depth()
+  open_tab("/").click(each("Remove flaw 5", "Remove flaw 4", "Flaws"))
+  expect first.is_visible("The weld was changed in another tab, so your entry was cleared.")
+  first.click("Flaws")
+  expect first.is_visible("What kind is flaw 6?")
+}
