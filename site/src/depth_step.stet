@@ -2,17 +2,23 @@
 import ./assessment { Assessment }
 import ./controls { FormProblem, Measure, Submit }
 import ./entry { read_depth }
-import ./finding { Finding, depth_limit }
+import ./finding { Finding }
 import ./interview
-import ./joint { Depth, Reading, Wall }
+import ./joint { Reading, Wall }
+import ./stakes { stakes_of }
 import ./wording { headline, length_text, span, tone }
 
 pub view DepthStep(found: Assessment, finding: Finding) {
   live flaw = finding.flaw
   live wall = found.joint.pipe.wall
   live limits = found.standard.limits(@flaw.kind)
-  live limit = depth_limit(@wall, @limits)
+  live stakes = stakes_of(found, @flaw)
   live reading: Reading? = some(read_depth(interview.depth, @wall)) catch _ { none }
+
+  // A flaw that lies in another's section goes either way, and only its own margins are at stake.
+  live goes_anyway = found.to_grind.has_all(@flaw.arc)
+  live shallow_fate: Str = if @goes_anyway { "goes with a repair" } else { "stays" }
+  live deep_fate: Str = if @goes_anyway { "needs its own margins" } else { "goes" }
 
   <form class="step" on.submit={interview.record_depth(@flaw.number)}>
     <h2 id="question" tabindex="-1">"How deep is flaw {@flaw.number}?"</h2>
@@ -20,13 +26,15 @@ pub view DepthStep(found: Assessment, finding: Finding) {
       "The {@flaw.kind.label.lower_ascii()} ({span(found.joint.ring(), @flaw.arc)}) {length_text(found, finding)}. "
       "That's over the {@limits.any_depth_up_to} mm that passes at any depth, so clause 5 allows it {@limits.deepest}% of the {@wall} mm wall."
     </p>
-    <WallSection class="kind-{@flaw.kind.name}" wall={@wall} limit={@limit} reading={@reading}/>
+    <WallSection
+      class="kind-{@flaw.kind.name}"
+      wall={@wall}
+      limit={@stakes.limit}
+      reading={@reading}
+    />
     <dl class="stakes">
-      <Stake
-        label="Up to {@limit} mm, it stays"
-        outcome={supposing(found, @flaw.number, :measured(0.0))}
-      />
-      <Stake label="Any deeper, it goes" outcome={supposing(found, @flaw.number, :unmeasurable)}/>
+      <Stake label="Up to {@stakes.limit} mm, it {@shallow_fate}" outcome={@stakes.if_within}/>
+      <Stake label="Any deeper, it {@deep_fate}" outcome={@stakes.if_deeper}/>
     </dl>
     <Measure
       field={:depth}
@@ -47,12 +55,6 @@ pub view DepthStep(found: Assessment, finding: Finding) {
       }
     </footer>
   </form>
-}
-
-fn supposing(found: Assessment, number: Int, depth: Depth) -> Assessment {
-  var joint = copy found.joint
-  joint.set_depth(number, depth) catch _ { panic("a flaw that's asked about can take any depth") }
-  Assessment(joint, found.standard)
 }
 
 view Stake(label: Str, outcome: Assessment) {

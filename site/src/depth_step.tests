@@ -116,3 +116,44 @@ test "a change in another tab clears a typed depth, and says so" {
   first.click("Flaws")
   expect first.is_visible("What kind is flaw 6?")
 }
+
+// With margins of 10 mm, flaws 1 and 2 take 56 mm and flaw 4 would take 52 mm, which is within the
+// share. Under the sample standard the outcomes are 86 mm and a cut-out.
+test "the question and both of its outcomes follow the edited standard, and come true" {
+  tab = open_tab("/")
+  set_limit(tab, "Margin", "10")
+  set_limit(tab, "Undercut: deepest", "30")
+  set_limit(tab, "Undercut: any depth up to", "21")
+  expect tab.texts(css(".why")) == [
+    "The undercut (470 to 502 mm) is 32 mm long. That's over the 21 mm that passes at any depth, so clause 5 allows it 30% of the 9.5 mm wall.",
+  ]
+  expect tab.texts(css(".stakes dt")) == ["Up to 2.8 mm, it stays", "Any deeper, it goes"]
+  expect tab.texts(css(".stakes dd")) == ["Repair 56 mm", "Repair 108 mm"]
+  expect tab.texts(css(".limit-label")) == ["Limit 2.8 mm"]
+  (depth, repaired) = each(("2.8", 90 + 56), ("2.9", 90 + 108))
+  tab.type("Depth", depth)
+  tab.click("Record depth")
+  expect tab.texts(css(".gauge p"))[1] == "{repaired} mm of 254 allowed"
+}
+
+test "an outcome can be an acceptance, or another question" {
+  tab = at_flaws()
+  record_flaw(tab, "Undercut", 100, 16)
+  record_flaw(tab, "Undercut", 600, 20)
+  tab.click("That's every flaw")
+  expect tab.texts(css(".stakes dd")) == ["Another depth needed", "Another depth needed"]
+  tab.type("Depth", "0")
+  tab.click("Record depth")
+  expect tab.texts(css(".stakes dd")) == ["Accept", "Repair 70 mm"]
+}
+
+// The crack's section runs from 75 to 127, and flaw 2 would stretch it to 149.
+test "a flaw that's inside another's section isn't said to stay" {
+  tab = at_flaws()
+  record_flaw(tab, "Crack", 100, 2)
+  record_flaw(tab, "Lack of fusion", 113, 11)
+  tab.click("That's every flaw")
+  expect tab.texts(css(".stakes dt"))
+    == ["Up to 1.4 mm, it goes with a repair", "Any deeper, it needs its own margins"]
+  expect tab.texts(css(".stakes dd")) == ["Repair 52 mm", "Repair 74 mm"]
+}

@@ -77,7 +77,7 @@ proof fn same_tally(before: Cover, after: Cover, from: Mm, length: Mm, shift: Mm
   if length > 0 { same_tally(before, after, from, length - 1, shift) }
 }
 
-proof fn same_length(before: Cover, after: Cover, shift: Mm) {
+pub proof fn same_length(before: Cover, after: Cover, shift: Mm) {
   require is_same_metal(before, after, shift)
   claim after.length() == before.length()
 

@@ -1,0 +1,85 @@
+// What hangs on one flaw's depth, which the inspector is shown before measuring it.
+import ./assessment { Assessment }
+import ./finding { Finding, depth_limit, is_too_deep }
+import ./joint { Depth, Flaw, Reading }
+import ./zero_mark { is_same_metal, same_length }
+
+pub data Stakes { limit: Reading, if_within: Assessment, if_deeper: Assessment }
+
+pub fn stakes_of(found: Assessment, flaw: Flaw) -> Stakes {
+  require found.joint.flaws.has(flaw)
+
+  Stakes {
+    limit: depth_limit(found.joint.pipe.wall, found.standard.limits(flaw.kind)),
+    if_within: supposing(found, flaw, :measured(0.0)),
+    if_deeper: supposing(found, flaw, :unmeasurable),
+  }
+}
+
+fn supposing(found: Assessment, flaw: Flaw, depth: Depth) -> Assessment {
+  require found.joint.flaws.has(flaw), found.joint.pipe.allows(depth)
+  claim is_answered(found, result, flaw, depth)
+
+  var joint = copy found.joint
+  joint.set_depth(flaw.number, depth) catch _ { panic("the flaw is on record, and the depth fits") }
+  Assessment(joint, found.standard)
+}
+
+// `later` is the same joint under the same standard, once this depth is recorded for the flaw.
+spec fn is_answered(found: Assessment, later: Assessment, flaw: Flaw, depth: Depth) -> Bool {
+  later.standard == found.standard
+    and later.joint.pipe == found.joint.pipe
+    and later.joint.earlier_repairs == found.joint.earlier_repairs
+    and later.joint.flaws.size == found.joint.flaws.size
+    and every index, it in found.joint.flaws {
+      later.joint.flaws[index] == if it.number == flaw.number { Flaw { ..it, depth } } else { it }
+    }
+}
+
+// Whatever is measured, what follows is the outcome that was shown for that side of the limit.
+pub proof fn the_stakes_come_true(found: Assessment, later: Assessment, flaw: Flaw, depth: Depth) {
+  require found.joint.flaws.has(flaw), depth is not :unknown, is_answered(found, later, flaw, depth)
+
+  spec stakes = stakes_of(found, flaw)
+  spec shown = if depth is :measured(reading) and reading <= stakes.limit {
+    stakes.if_within
+  } else {
+    stakes.if_deeper
+  }
+
+  claim later.verdict == shown.verdict and later.to_grind.length() == shown.to_grind.length()
+  claim every place in 0..found.joint.ring().girth {
+    later.to_grind.has(place) == shown.to_grind.has(place)
+  }
+
+  same_outcome(later, shown)
+}
+
+// A reading only counts for which side of the limit it's on.
+proof fn same_outcome(a: Assessment, b: Assessment) {
+  require b.standard == a.standard, b.joint.pipe == a.joint.pipe
+  require b.joint.earlier_repairs == a.joint.earlier_repairs,
+    b.joint.flaws.size == a.joint.flaws.size
+  require every index, flaw in a.joint.flaws {
+    (other, limits) = (b.joint.flaws[index], a.standard.limits(flaw.kind))
+    other.kind == flaw.kind
+      and other.arc == flaw.arc
+      and (other.depth is :unknown) == (flaw.depth is :unknown)
+      and is_too_deep(other.depth, a.joint.pipe.wall, limits)
+        == is_too_deep(flaw.depth, a.joint.pipe.wall, limits)
+  }
+
+  claim b.verdict == a.verdict and b.to_grind.length() == a.to_grind.length()
+  claim every place in 0..a.joint.ring().girth { b.to_grind.has(place) == a.to_grind.has(place) }
+
+  prove b.survey.flawed == a.survey.flawed
+  prove b.survey == a.survey
+  prove every index, finding in a.findings {
+    b.findings[index] == Finding { ..finding, flaw: b.joint.flaws[index] }
+  }
+
+  prove is_same_metal(a.to_grind, b.to_grind, 0)
+
+  same_length(a.to_grind, b.to_grind, 0)
+  same_length(a.all_repairs, b.all_repairs, 0)
+}
