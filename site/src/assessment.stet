@@ -88,13 +88,21 @@ pub fn first_broken(findings: [Finding]) -> Clause? {
 pub fn Assessment.questions(self) -> List<Finding> {
   claim result.is_empty() == (@verdict is not :needs_depth)
   claim every finding in result { @findings.has(finding) and depth_matters(finding, @to_grind) }
+  claim every finding in @findings {
+    if @verdict is not :cut_out and depth_matters(finding, @to_grind) { result.has(finding) }
+  }
 
   if @verdict is :cut_out { return [] }
   @findings.filter(finding => depth_matters(finding, @to_grind))
 }
 
 // They're asked one at a time, since each answer may settle the rest.
-pub fn Assessment.question(self) -> Finding? { @questions().first() }
+pub fn Assessment.question(self) -> Finding? {
+  claim (result is none) == (@verdict is not :needs_depth)
+  claim if result is some(finding) { @questions().has(finding) }
+
+  @questions().first()
+}
 
 // The numbers of the other flaws that one acts with.
 pub fn Assessment.neighbors(self, finding: Finding) -> List<Int> {

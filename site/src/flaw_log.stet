@@ -3,6 +3,7 @@ import fields
 import icons { Icon }
 import extra/data_table
 import ./assessment { Assessment }
+import ./fate { Fate, fates }
 import ./finding { Finding }
 import ./interview
 import ./joint { max_entries }
@@ -31,9 +32,9 @@ table Standing | tone: Literal {
   moot         | "muted"
 }
 
-fn row_for(found: Assessment, finding: Finding, is_asked: Bool) -> Row {
+fn row_for(found: Assessment, finding: Finding, fate: Fate) -> Row {
   (flaw, neighbors) = (finding.flaw, found.neighbors(finding))
-  (standing, outcome) = outcome_of(found, finding, is_asked)
+  (standing, outcome) = outcome_of(fate)
   Row {
     number: flaw.number,
     kind: flaw.kind,
@@ -44,7 +45,7 @@ fn row_for(found: Assessment, finding: Finding, is_asked: Bool) -> Row {
     depth: match flaw.depth {
       :measured(reading) => "{reading} mm"
       :unmeasurable => "Worst assumed"
-      :unknown => if is_asked { "To be measured" } else { "Not needed" }
+      :unknown => if fate is :awaits_depth { "To be measured" } else { "Not needed" }
     },
     has_depth: flaw.depth is not :unknown,
     result: outcome,
@@ -52,15 +53,19 @@ fn row_for(found: Assessment, finding: Finding, is_asked: Bool) -> Row {
   }
 }
 
-fn outcome_of(found: Assessment, finding: Finding, is_asked: Bool) -> (Standing, Text) {
-  if finding.breach is some(clause) {
-    return (:rejected, "Rejected: {citation(clause).lower_ascii()}")
+fn outcome_of(fate: Fate) -> (Standing, Text) {
+  match fate {
+    :rejected(clause) => (:rejected, "Rejected: {citation(clause).lower_ascii()}")
+    :awaits_depth => (:open, "Waits for its depth")
+    :goes_with_weld => (:moot, "Goes with the weld")
+    :goes_with_repair => (:moot, "Goes with a repair")
+    :passes => (:passes, "Passes")
   }
+}
 
-  if is_asked { return (:open, "Waits for its depth") }
-  if found.verdict is :cut_out { return (:moot, "Goes with the weld") }
-  if found.to_grind.has_all(finding.flaw.arc) { return (:moot, "Goes with a repair") }
-  (:passes, "Passes")
+fn rows_for(found: Assessment) -> List<Row> {
+  each_fate = fates(found)
+  List.filled_by(each_fate.size, index => row_for(found, found.findings[index], each_fate[index]))
 }
 
 const columns = [
@@ -76,8 +81,7 @@ const columns = [
 pub view FlawLog(found: Assessment) {
   // One page has room for every flaw.
   var query = data_table.Query { page_size: max_entries }
-  live asked = found.questions().map(it => it.flaw.number)
-  live rows = found.findings.map(it => row_for(found, it, @asked.has(it.flaw.number)))
+  live rows = rows_for(found)
   live table =
     data_table.table(@rows, row => "{row.number}", columns, @query, on.query: @query = value)
 

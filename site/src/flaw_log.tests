@@ -65,3 +65,36 @@ test "the log holds sixty flaws, and one more is refused" {
   expect tab.is_visible("A weld can have 60 of these at most.")
   expect column(tab, 2) == List.filled_by(60, index => "{index * 16} mm")
 }
+
+// The crack's section runs from 1003 to 37, across zero. Each pore is too far off to act with it.
+test "a flaw goes with a repair only if the section takes every millimeter of it" {
+  (start, result, removed) = each(
+    (27, "Goes with a repair", "flaws 1 and 2"),
+    (28, "Passes", "flaw 1"),
+    (1003, "Goes with a repair", "flaws 1 and 2"),
+    (1002, "Passes", "flaw 1"),
+  )
+
+  tab = at_flaws()
+  record_flaw(tab, "Crack", 10, 2)
+  record_flaw(tab, "Porosity", start, 10)
+  tab.click("That's every flaw")
+  expect column(tab, 6) == ["Rejected: clause 2, forbidden kinds", result]
+  expect tab.texts(css(".sections strong")) == ["Grind out 1003 to 37 mm, across zero"]
+  expect tab.texts(css(".sections small")) == ["52 mm long, and removes {removed}"]
+}
+
+// The two cracks' sections meet at 127, in the middle of the pore.
+test "a flaw that two margins take between them goes with the one section that they make" {
+  tab = at_flaws()
+  record_flaw(tab, "Crack", 100, 2)
+  record_flaw(tab, "Porosity", 120, 14)
+  record_flaw(tab, "Crack", 152, 2)
+  record_flaw(tab, "Crack", 600, 2)
+  tab.click("That's every flaw")
+  expect column(tab, 6)[1] == "Goes with a repair"
+  expect tab.texts(css(".sections b")) == ["A", "B"]
+    and tab.texts(css(".dial .letter")) == ["A", "B"]
+  expect tab.texts(css(".sections small"))
+    == ["104 mm long, and removes flaws 1, 2 and 3", "52 mm long, and removes flaw 4"]
+}

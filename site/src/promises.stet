@@ -231,6 +231,24 @@ pub proof fn asked_depths_always_matter(found: Assessment, later: Assessment, in
   only_depths_differ(found, later)
 }
 
+// The same holds while there are still questions: a depth that isn't among them never will be, and
+// couldn't add a millimeter to the repairs, however the others turn out.
+pub proof fn needless_depths_stay_needless(found: Assessment, later: Assessment, index: Size) {
+  require fills_in_depths(found, later), found.verdict is :needs_depth, index < found.findings.size
+  require not found.questions().has(found.findings[index])
+  claim not later.questions().has(later.findings[index])
+  claim later.findings[index].breach is none
+    or found.to_grind.has_all(later.findings[index].section)
+
+  only_depths_differ(found, later)
+  prove not depth_matters(found.findings[index], found.to_grind)
+  prove every place in 0..found.joint.ring().girth {
+    if found.to_grind.has(place) { later.to_grind.has(place) }
+  }
+
+  prove not depth_matters(later.findings[index], later.to_grind)
+}
+
 proof fn only_depths_differ(found: Assessment, later: Assessment) {
   require fills_in_depths(found, later)
   claim every index, finding in found.findings {

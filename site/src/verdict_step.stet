@@ -2,6 +2,7 @@
 import icons { Icon }
 import ./assessment { Assessment, repair_allowance }
 import ./depth_step { DepthStep }
+import ./fate { removed_by }
 import ./ring { Arc }
 import ./wording {
   citation, clause_text, flaws_named, headline, joint_facts, reason, section_letter, span, tone,
@@ -53,7 +54,7 @@ view Ruling(found: Assessment) {
 
 view Section(found: Assessment, index: Size, arc: Arc) {
   ring = found.joint.ring()
-  removed = found.joint.flaws.filter(flaw => ring.contains(arc, flaw.arc))
+  removed = removed_by(found.joint, arc)
 
   <li>
     <b>{section_letter(index)}</b>

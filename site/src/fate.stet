@@ -1,0 +1,91 @@
+// What becomes of each flaw, as the log and the list of sections report it. A margin can cut a flaw
+// in two, and such a flaw is still in the pipe.
+import ./assessment { Assessment }
+import ./cover { Cover, is_run }
+import ./finding { Finding }
+import ./joint { Flaw, Joint }
+import ./ring { Arc }
+import ./standard { Clause }
+
+pub type Fate = rejected(Clause) | awaits_depth | goes_with_weld | goes_with_repair | passes
+
+// The fate of each flaw, in the order of the record.
+pub fn fates(found: Assessment) -> List<Fate> {
+  claim result.size == found.findings.size
+  claim every index, fate in result {
+    finding = found.findings[index]
+    is_asked = found.questions().has(finding)
+    match fate {
+      :rejected(clause) => finding.breach == some(clause) and is_gone(found, finding.flaw)
+      :awaits_depth => finding.breach is none and is_asked
+      :goes_with_weld => finding.breach is none and found.verdict is :cut_out
+      :goes_with_repair => finding.breach is none
+        and not is_asked
+        and found.verdict is not :cut_out
+        and is_gone(found, finding.flaw)
+      :passes => finding.breach is none
+        and not is_asked
+        and found.verdict is not :cut_out
+        and not is_gone(found, finding.flaw)
+    }
+  }
+
+  asked = found.questions()
+  found.findings.map(finding => fate_of(found, finding, asked.has(finding)))
+}
+
+fn fate_of(found: Assessment, finding: Finding, is_asked: Bool) -> Fate {
+  require found.joint.ring().holds(finding.flaw.arc)
+
+  if finding.breach is some(clause) { return :rejected(clause) }
+  if is_asked { return :awaits_depth }
+  if found.verdict is :cut_out { return :goes_with_weld }
+  if found.to_grind.has_all(finding.flaw.arc) { :goes_with_repair } else { :passes }
+}
+
+// The flaws that a section leaves nothing of.
+pub fn removed_by(joint: Joint, section: Arc) -> List<Flaw> {
+  require joint.ring().holds(section)
+
+  spec ring = joint.ring()
+  claim every flaw: Flaw {
+    result.has(flaw)
+      == (joint.flaws.has(flaw) and every place in 0..ring.girth {
+        if ring.covers(flaw.arc, place) { ring.covers(section, place) }
+      })
+  }
+
+  joint.flaws.filter(flaw => joint.ring().contains(section, flaw.arc))
+}
+
+spec fn is_gone(found: Assessment, flaw: Flaw) -> Bool {
+  ring = found.joint.ring()
+  ring.holds(flaw.arc) and every place in 0..ring.girth {
+    if ring.covers(flaw.arc, place) { found.to_grind.has(place) }
+  }
+}
+
+// The log and the sections agree: a flaw is ground out whole exactly when a section says so.
+pub proof fn sections_name_the_flaws_that_go(found: Assessment, flaw: Flaw) {
+  require found.joint.flaws.has(flaw)
+  claim is_gone(found, flaw)
+    == any section in found.to_grind.runs() { removed_by(found.joint, section).has(flaw) }
+
+  spec (ring, sections) = (found.joint.ring(), found.to_grind.runs())
+  if is_gone(found, flaw) {
+    prove ring.covers(flaw.arc, flaw.arc.start)
+    if sections.first_where(it => ring.covers(it, flaw.arc.start)) is some(section) {
+      stays_in_its_run(found.to_grind, section, flaw.arc)
+      prove removed_by(found.joint, section).has(flaw)
+    }
+  }
+}
+
+proof fn stays_in_its_run(cover: Cover, run: Arc, arc: Arc) {
+  require is_run(cover, run), cover.ring.holds(arc)
+  require cover.ring.covers(run, arc.start), cover.has_all(arc)
+  claim cover.ring.contains(run, arc)
+
+  prove run.length == cover.ring.girth
+    or not cover.ring.covers(arc, cover.ring.forward(run.start, run.length))
+}
