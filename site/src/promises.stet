@@ -1,5 +1,5 @@
 // What an inspector can rely on, said without the workings. Nothing here runs, and all of it is
-// proved for every joint and every standard. The promise about the zero mark is in zero_mark.stet.
+// proved for every joint and every standard. Two longer ones are in zero_mark and more_flaws.
 import ./assessment { Assessment, depth_matters, first_broken }
 import ./cover { Cover, tally }
 import ./finding { Finding }
