@@ -1,11 +1,55 @@
-// Compares the rules with a slow model that shares none of their code, and groups flaws in another
-// way: pair by pair, and then by the widest gap that each group leaves.
+// Compares the rules with the slow model in model.tests.
+import random
 import ./helpers { arc }
+import ./model { Plain, Row, Weld, girth_of, places, plain_assessment }
 import ./assessment { Verdict }
-import ./joint { Joint, Pipe, Reading }
-import ./standard { Clause, Kind, Limits, Standard }
+import ./fate { Fate, fates }
+import ./joint { Depth, Diameter, Pipe, Reading, Wall }
+import ./standard { Kind, Limits }
 
-const girth = 128
+fn joint_of(weld: Weld) -> Joint {
+  var joint = Joint()
+  joint.set_pipe(weld.pipe)
+  for flaw in weld.flaws {
+    joint.add_flaw(flaw.kind, flaw.arc)
+    joint.set_depth(joint.flaws.size, flaw.depth)
+  }
+
+  for repair in weld.earlier { joint.add_earlier_repair(repair) }
+
+  joint
+}
+
+// What the rules say, with every place read from the top of the pipe.
+fn summary(joint: Joint, standard: Standard) -> Plain {
+  found = Assessment(joint, standard)
+  (girth, each_fate) = (joint.ring().girth, fates(found))
+  ground = found.to_grind.runs().flat_map(run => places(girth, joint.zero + run.start, run.length))
+  Plain {
+    verdict: found.verdict,
+    ground: ground.sorted(),
+    repaired: found.repaired,
+    worst: found.survey.worst()?.load else 0,
+    rows: List.filled_by(each_fate.size, index => Row {
+      acts_as: found.findings[index].group.length,
+      neighbors: found.neighbors(found.findings[index]),
+      fate: each_fate[index],
+    }),
+  }
+}
+
+// Returns the answer that the two agree on.
+fn compare(weld: Weld, shift: Int) -> Plain {
+  plain = plain_assessment(weld)
+  joint = joint_of(weld)
+  expect summary(joint, weld.standard) == plain
+  expect summary(joint.with_zero_moved(shift % girth_of(weld.pipe)), weld.standard) == plain
+
+  // The flaws get other numbers in this order.
+  reversed = Weld { ..weld, flaws: weld.flaws.reversed(), earlier: weld.earlier.reversed() }
+  expect Plain { ..summary(joint_of(reversed), weld.standard), rows: plain.rows } == plain
+  plain
+}
 
 data Drawn { kind: Kind, start: u8, length: u8, depth: u8? }
 
@@ -22,108 +66,7 @@ fn small_standard(gap: u8, stretch: u8, share: u8) -> Standard {
   }
 }
 
-fn small_joint(flaws: [Drawn], earlier: [(u8, u8)]) -> Joint {
-  var joint = Joint()
-  joint.set_pipe(Pipe { diameter: 40.7, wall: 5.0 })
-  for drawn in flaws[..min(flaws.size, 8)] {
-    joint.add_flaw(drawn.kind, arc(drawn.start % 128, drawn.length % 12 + 1))
-    if drawn.depth is some(tenths) {
-      joint.set_depth(joint.flaws.size, :measured(Reading.units(tenths % 51)))
-    }
-  }
-
-  for (start, length) in earlier[..min(earlier.size, 3)] {
-    joint.add_earlier_repair(arc(start % 128, length % 20 + 1))
-  }
-
-  joint
-}
-
-fn places(start: Int, length: Int) -> List<Int> {
-  List.filled_by(min(length, girth), step => (start + step).floor_mod(girth))
-}
-
-fn places_of(flaw: Flaw) -> List<Int> { places(flaw.arc.start, flaw.arc.length) }
-
-fn plain_group(flaw: Flaw, flaws: [Flaw], gap: Int) -> (Int, Int) {
-  var group = Set.of(places_of(flaw))
-  for _ in flaws {
-    for other in flaws {
-      near = places(other.arc.start - gap - 1, other.arc.length + 2 * gap + 2)
-      if near.any(place => group.has(place)) {
-        for place in places_of(other) { group.add(place) }
-      }
-    }
-  }
-
-  members = places(0, girth).filter(place => group.has(place))
-  gaps = List.filled_by(members.size, index => {
-    next = members[(index + 1) % members.size]
-    ((next - members[index] - 1).floor_mod(girth), next)
-  })
-
-  (widest, start) = gaps.max() else panic("a flaw has a length")
-  if widest <= gap { (0, girth) } else { (start, girth - widest) }
-}
-
-data Plain { verdict: Verdict, ground: List<Int>, worst: Int }
-
-fn plain_assessment(joint: Joint, standard: Standard) -> Plain {
-  flawed = Set.of(joint.flaws.flat_map(places_of))
-  stretches = List.filled_by(girth, start => places(start, standard.stretch))
-  loads = stretches.map(stretch => stretch.count(place => flawed.has(place)))
-  overloaded = places(0, girth).filter(start => loads[start] > standard.stretch_allowance)
-  crowded = Set.of(overloaded.flat_map(start => stretches[start]))
-  var ground = Set<Int>(), in_doubt = List<Int>(), clauses = List<Clause>()
-  for flaw in joint.flaws {
-    (start, length) = plain_group(flaw, joint.flaws, standard.merge_gap)
-    section = places(start - standard.margin, length + 2 * standard.margin)
-    limits = standard.limits(flaw.kind)
-    before = clauses.size
-    if limits.longest == 0 { clauses.push(:forbidden) }
-    if length > limits.longest { clauses.push(:length) }
-    if places_of(flaw).any(place => crowded.has(place)) { clauses.push(:stretch) }
-    if length > limits.any_depth_up_to {
-      if flaw.depth is :unknown { in_doubt.extend(section) }
-      if flaw.depth is :measured(depth) and depth.units * 2 > limits.deepest {
-        clauses.push(:depth)
-      }
-    }
-
-    if clauses.size > before {
-      for place in section { ground.add(place) }
-    }
-  }
-
-  earlier = joint.earlier_repairs.flat_map(repair => places(repair.start, repair.length))
-  repaired = places(0, girth).count(place => ground.has(place) or earlier.has(place))
-  verdict: Verdict = if repaired * 100 > girth * standard.repair_share {
-    :cut_out
-  } else if in_doubt.any(place => not ground.has(place)) {
-    :needs_depth
-  } else if clauses.min_by(clause => clause.number()) is some(clause) {
-    :repair(clause)
-  } else {
-    :accept
-  }
-
-  Plain {
-    verdict,
-    ground: places(0, girth).filter(place => ground.has(place)),
-    worst: loads.max() else 0,
-  }
-}
-
-fn summary(joint: Joint, standard: Standard) -> Plain {
-  found = Assessment(joint, standard)
-  ground = found.to_grind.runs().flat_map(run => places(run.start, run.length))
-  Plain {
-    verdict: found.verdict,
-    ground: ground.sorted(),
-    worst: found.survey.worst()?.load else 0,
-  }
-}
-
+// The ring is 128 mm round. These inputs shrink to a small example if they fail.
 test "the rules agree with the model, in either order and from any zero mark" (
   flaws: List<Drawn>,
   earlier: List<(u8, u8)>,
@@ -132,11 +75,110 @@ test "the rules agree with the model, in either order and from any zero mark" (
   share: u8,
   shift: u8,
 ) {
-  standard = small_standard(gap, stretch, share)
-  joint = small_joint(flaws, earlier)
-  plain = plain_assessment(joint, standard)
-  expect summary(joint, standard) == plain
-  expect summary(small_joint(flaws[..min(flaws.size, 8)].reversed(), earlier), standard) == plain
-  moved = summary(joint.with_zero_moved(shift % 128), standard)
-  expect (moved.verdict, moved.worst) == (plain.verdict, plain.worst)
+  weld = Weld {
+    pipe: Pipe { diameter: 40.7, wall: 5.0 },
+    standard: small_standard(gap, stretch, share),
+    flaws: List.filled_by(min(flaws.size, 8), index => Flaw {
+      number: index + 1,
+      kind: flaws[index].kind,
+      arc: arc(flaws[index].start % 128, flaws[index].length % 12 + 1),
+      depth: if flaws[index].depth is some(tenths) {
+        :measured(Reading.units(tenths % 51))
+      } else {
+        :unknown
+      },
+    }),
+    earlier: earlier[..min(earlier.size, 3)].map(
+      ((start, length)) => arc(start % 128, length % 20 + 1)
+    ),
+  }
+
+  _ = compare(weld, shift)
+}
+
+// Mostly up to `usual`, and now and then at one end of what's allowed.
+fn draw(edit rng: random.Rng, usual: Int, least: Int, most: Int) -> Int {
+  match rng.below(24) {
+    0 => least
+    1 => most
+    else => min(least + rng.below(usual + 1), most)
+  }
+}
+
+fn draw_limits(edit rng: random.Rng, girth: Int) -> Limits {
+  Limits {
+    longest: draw(edit rng, girth / 3, 0, 2000),
+    any_depth_up_to: draw(edit rng, girth / 24, 0, 2000),
+    deepest: draw(edit rng, 100, 0, 100),
+  }
+}
+
+// The pipe and every limit vary, and lengths are in proportion to the ring so that they interact.
+fn draw_weld(seed: Int, widest_tenths: Int) -> Weld {
+  var rng = random.new(seed)
+  diameter = draw(edit rng, widest_tenths - 200, 200, widest_tenths)
+  wall = draw(edit rng, 190, 10, min((diameter - 1) / 2, 1000))
+  pipe = Pipe { diameter: Diameter.units(diameter), wall: Wall.units(wall) }
+  girth = girth_of(pipe)
+  standard = Standard {
+    merge_gap: draw(edit rng, girth / 12, 0, 2000),
+    crack: draw_limits(edit rng, girth),
+    fusion: draw_limits(edit rng, girth),
+    penetration: draw_limits(edit rng, girth),
+    slag: draw_limits(edit rng, girth),
+    porosity: draw_limits(edit rng, girth),
+    undercut: draw_limits(edit rng, girth),
+    stretch: draw(edit rng, min(girth / 2, 300), 1, 2000),
+    stretch_allowance: draw(edit rng, girth / 3, 0, 2000),
+    margin: draw(edit rng, girth / 10, 0, 2000),
+    repair_share: 100 - draw(edit rng, 75, 0, 100),
+  }
+
+  var flaws = List<Flaw>(), earlier = List<Arc>()
+  for number in 1..=rng.below(9) {
+    depth: Depth = match rng.below(4) {
+      0 => :unknown
+      1 => :unmeasurable
+      else => :measured(Reading.units(draw(edit rng, wall / 2, 0, wall)))
+    }
+
+    length = if rng.below(60) == 0 { girth - rng.below(3) } else { 1 + rng.below(girth / 16) }
+    flaws.push(Flaw {
+      number,
+      kind: Kind.all[rng.below(6)],
+      arc: arc(rng.below(girth), length),
+      depth,
+    })
+  }
+
+  // There are only five starts, so that repairs often share one.
+  for _ in 0..rng.below(4) {
+    earlier.push(arc(girth - 1 - rng.below(5) * (girth / 5), draw(edit rng, girth / 6, 1, girth)))
+  }
+
+  Weld { pipe, standard, flaws, earlier }
+}
+
+test "they agree on other pipes, under any standard" (seed: u32, shift: u16) {
+  _ = compare(draw_weld(seed, 1000), shift)
+}
+
+test "they agree on pipes up to the widest" {
+  set_time_limit(120s)
+  for seed in 0..20 { _ = compare(draw_weld(seed, 30_000), seed * 997) }
+}
+
+// Agreement would mean little if nearly every weld that's drawn were cut out, or accepted.
+test "they agree on welds that end in every verdict, with flaws that meet every fate" {
+  answers = List.filled_by(600, seed => compare(draw_weld(seed, 700), seed))
+  verdicts: List<Verdict> = [
+    :accept, :cut_out, :needs_depth, :repair(:forbidden), :repair(:length), :repair(:stretch),
+    :repair(:depth),
+  ]
+  for verdict in verdicts { expect answers.count(it => it.verdict == verdict) >= 10 }
+
+  each_fate: List<Fate> = [:awaits_depth, :goes_with_weld, :goes_with_repair, :passes]
+  for it in each_fate {
+    expect answers.count(answer => answer.rows.any(row => row.fate == it)) >= 10
+  }
 }

@@ -1,0 +1,141 @@
+// A slow model of the standard, which shares none of the rules' code. It reads plain lists and not a
+// Joint, and groups flaws in another way: pair by pair, and then by the widest gap that's left.
+import ./assessment { Verdict }
+import ./fate { Fate }
+import ./joint { Flaw, Pipe }
+import ./ring { Arc }
+import ./standard { Clause, Limits, Standard }
+
+pub data Weld { pipe: Pipe, standard: Standard, flaws: List<Flaw>, earlier: List<Arc> }
+
+pub data Row { acts_as: Int, neighbors: List<Int>, fate: Fate }
+
+pub data Plain {
+  verdict: Verdict,
+  ground: List<Int>,
+  repaired: Int,
+  worst: Int,
+  rows: List<Row>,
+}
+
+pub fn girth_of(pipe: Pipe) -> Int {
+  (F64(pipe.diameter.units) * 0.3141592653589793).round().to_int_clamped(0, 10_000)
+}
+
+pub fn places(girth: Int, start: Int, length: Int) -> List<Int> {
+  List.filled_by(min(length, girth), step => (start + step).floor_mod(girth))
+}
+
+fn places_of(girth: Int, arc: Arc) -> List<Int> { places(girth, arc.start, arc.length) }
+
+fn members_of(girth: Int, flaw: Flaw, flaws: [Flaw], gap: Int) -> List<Flaw> {
+  var members: List<Flaw> = [flaw]
+  loop {
+    metal = Set.of(members.flat_map(member => places_of(girth, member.arc)))
+    grown = flaws.filter(other => {
+      near = places(girth, other.arc.start - gap - 1, other.arc.length + 2 * gap + 2)
+      near.any(place => metal.has(place))
+    })
+
+    if grown.size == members.size { return grown }
+    members = grown
+  }
+}
+
+fn extent_of(girth: Int, members: [Flaw], gap: Int) -> (Int, Int) {
+  metal = Set.of(members.flat_map(member => places_of(girth, member.arc)))
+  flawed = places(girth, 0, girth).filter(place => metal.has(place))
+  gaps = List.filled_by(flawed.size, index => {
+    next = flawed[(index + 1) % flawed.size]
+    ((next - flawed[index] - 1).floor_mod(girth), next)
+  })
+
+  (widest, start) = gaps.max() else panic("a flaw has a length")
+  if widest <= gap { (0, girth) } else { (start, girth - widest) }
+}
+
+fn limits_for(standard: Standard, flaw: Flaw) -> Limits {
+  match flaw.kind {
+    :crack => standard.crack
+    :fusion => standard.fusion
+    :penetration => standard.penetration
+    :slag => standard.slag
+    :porosity => standard.porosity
+    :undercut => standard.undercut
+  }
+}
+
+// `in_doubt` means that the flaw would break clause 5 if it went right through the wall.
+data Judged { members: List<Flaw>, length: Int, section: List<Int>, clause: Clause?, in_doubt: Bool }
+
+fn judge(weld: Weld, flaw: Flaw, crowded: Set<Int>) -> Judged {
+  (girth, standard, wall) = (girth_of(weld.pipe), weld.standard, weld.pipe.wall.units)
+  limits = limits_for(standard, flaw)
+  members = members_of(girth, flaw, weld.flaws, standard.merge_gap)
+  (start, length) = extent_of(girth, members, standard.merge_gap)
+  depth = if flaw.depth is :measured(reading) { reading.units } else { wall }
+  is_deep = length > limits.any_depth_up_to and depth * 100 > wall * limits.deepest
+
+  var broken = List<Clause>()
+  if limits.longest == 0 { broken.push(:forbidden) }
+  if length > limits.longest { broken.push(:length) }
+  if places_of(girth, flaw.arc).any(place => crowded.has(place)) { broken.push(:stretch) }
+  if is_deep and flaw.depth is not :unknown { broken.push(:depth) }
+  Judged {
+    members,
+    length,
+    section: places(girth, start - standard.margin, length + 2 * standard.margin),
+    clause: broken.first(),
+    in_doubt: is_deep and flaw.depth is :unknown,
+  }
+}
+
+pub fn plain_assessment(weld: Weld) -> Plain {
+  (girth, standard) = (girth_of(weld.pipe), weld.standard)
+  ring = places(girth, 0, girth)
+  flawed = Set.of(weld.flaws.flat_map(flaw => places_of(girth, flaw.arc)))
+  var worst = 0, crowded = Set<Int>()
+  for start in ring {
+    stretch = places(girth, start, standard.stretch)
+    load = stretch.count(place => flawed.has(place))
+    worst = max(worst, load)
+    if load > standard.stretch_allowance {
+      for place in stretch { crowded.add(place) }
+    }
+  }
+
+  judged = weld.flaws.map(flaw => judge(weld, flaw, crowded))
+  ground = Set.of(judged.filter(it => it.clause is not none).flat_map(it => it.section))
+  earlier = Set.of(weld.earlier.flat_map(repair => places_of(girth, repair)))
+  repaired = ring.count(place => ground.has(place) or earlier.has(place))
+  is_cut_out = repaired * 100 > girth * standard.repair_share
+  rows = List.filled_by(judged.size, index => {
+    (flaw, it) = (weld.flaws[index], judged[index])
+    fate: Fate = if it.clause is some(clause) {
+      :rejected(clause)
+    } else if is_cut_out {
+      :goes_with_weld
+    } else if it.in_doubt and it.section.any(place => not ground.has(place)) {
+      :awaits_depth
+    } else if places_of(girth, flaw.arc).all(place => ground.has(place)) {
+      :goes_with_repair
+    } else {
+      :passes
+    }
+
+    numbers = it.members.map(member => member.number)
+    Row { acts_as: it.length, neighbors: numbers.filter(number => number != flaw.number), fate }
+  })
+
+  verdict: Verdict = if is_cut_out {
+    :cut_out
+  } else if rows.any(row => row.fate is :awaits_depth) {
+    :needs_depth
+  } else if judged.filter_map(it => it.clause).min_by(clause => Int(clause)) is some(clause) {
+    :repair(clause)
+  } else {
+    :accept
+  }
+
+  Plain { verdict, ground: ring.filter(place => ground.has(place)), repaired, worst, rows }
+}
