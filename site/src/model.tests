@@ -1,5 +1,5 @@
-// A slow model of the standard, which shares none of the rules' code. It reads plain lists and not a
-// Joint, and groups flaws in another way: pair by pair, and then by the widest gap that's left.
+// A slow model of the standard, which shares none of the rules' code. It reads plain lists and not
+// a Joint, and groups flaws in another way: pair by pair, and then by the widest gap that's left.
 import ./assessment { Verdict }
 import ./fate { Fate }
 import ./joint { Flaw, Pipe }
@@ -10,13 +10,7 @@ pub data Weld { pipe: Pipe, standard: Standard, flaws: List<Flaw>, earlier: List
 
 pub data Row { acts_as: Int, neighbors: List<Int>, fate: Fate }
 
-pub data Plain {
-  verdict: Verdict,
-  ground: List<Int>,
-  repaired: Int,
-  worst: Int,
-  rows: List<Row>,
-}
+pub data Plain { verdict: Verdict, ground: List<Int>, repaired: Int, worst: Int, rows: List<Row> }
 
 pub fn girth_of(pipe: Pipe) -> Int {
   (F64(pipe.diameter.units) * 0.3141592653589793).round().to_int_clamped(0, 10_000)
@@ -66,7 +60,13 @@ fn limits_for(standard: Standard, flaw: Flaw) -> Limits {
 }
 
 // `in_doubt` means that the flaw would break clause 5 if it went right through the wall.
-data Judged { members: List<Flaw>, length: Int, section: List<Int>, clause: Clause?, in_doubt: Bool }
+data Judged {
+  members: List<Flaw>,
+  length: Int,
+  section: List<Int>,
+  clause: Clause?,
+  in_doubt: Bool,
+}
 
 fn judge(weld: Weld, flaw: Flaw, crowded: Set<Int>) -> Judged {
   (girth, standard, wall) = (girth_of(weld.pipe), weld.standard, weld.pipe.wall.units)

@@ -1,0 +1,191 @@
+// Takes the page through long interviews, and keeps a plain record beside it. After each step, what
+// the page shows has to be what the slow model makes of that record.
+import random
+import test_tabs { BrowserTab, css, role }
+import ./model { Weld, places, plain_assessment }
+import ./page_helpers { at_flaws, place, set_limit }
+import ./fate { Fate }
+import ./joint { Pipe, Reading }
+import ./standard { Kind }
+
+with test_tabs
+
+data Record { weld: Weld, zero: Int = 0, next_number: Int = 1 }
+
+type Step =
+  | add_flaw
+  | change_flaw
+  | remove_flaw
+  | add_repair
+  | remove_repair
+  | give_depth
+  | forget_depth
+  | set_margin
+  | set_gap
+  | slide
+  | undo
+  | reload
+
+// Flaws are bunched round the zero mark, so that they merge, crowd and are cut by margins.
+fn draw_arc(edit rng: random.Rng) -> Arc {
+  Arc { start: (rng.below(12) * 31 - 150).floor_mod(1018), length: 1 + rng.below(24) }
+}
+
+fn open(tab: BrowserTab, title: Str) { tab.click(role(:tab, title)) }
+
+fn reread(arc: Arc, shift: Int) -> Arc { Arc { ..arc, start: (arc.start - shift).floor_mod(1018) } }
+
+// A step that has nothing to act on does nothing.
+fn take_step(tab: BrowserTab, step: Step, edit record: Record, edit rng: random.Rng) {
+  (kind, arc) = (Kind.all[rng.below(6)], draw_arc(edit rng))
+  edit weld = record.weld
+  match step {
+    :add_flaw => {
+      open(tab, "Flaws")
+      page_helpers.record_flaw(tab, kind.label, arc.start, arc.length)
+      weld.flaws.push(Flaw { number: record.next_number, kind, arc })
+      record.next_number += 1
+    }
+    :change_flaw => if not weld.flaws.is_empty() {
+      index = rng.below(weld.flaws.size)
+      tab.click("Change flaw {weld.flaws[index].number}")
+      page_helpers.record_flaw(tab, kind.label, arc.start, arc.length)
+      weld.flaws[index] = Flaw { ..weld.flaws[index], kind, arc }
+    }
+    :remove_flaw => if not weld.flaws.is_empty() {
+      tab.click("Remove flaw {weld.flaws.remove(rng.below(weld.flaws.size)).number}")
+    }
+    :add_repair => {
+      repair = Arc { start: 500 * rng.below(3), length: 1 + rng.below(90) }
+      open(tab, "Earlier repairs")
+      place(tab, repair.start, repair.length)
+      tab.click("Record repair")
+      if not weld.earlier.has(repair) { weld.earlier.push(repair) }
+    }
+    :remove_repair => if not weld.earlier.is_empty() {
+      index = rng.below(weld.earlier.size)
+      open(tab, "Earlier repairs")
+      tab.click(css(".earlier-repairs li:nth-child({index + 1}) button"))
+      _ = weld.earlier.remove(index)
+    }
+    :give_depth => if asked(weld) is some(index) {
+      reading = Reading.units(rng.below(25))
+      if reading > 2.0 {
+        tab.click("Can't measure it: assume the worst")
+        weld.flaws[index].depth = :unmeasurable
+      } else {
+        tab.type("Depth", "{reading}")
+        tab.click("Record depth")
+        weld.flaws[index].depth = :measured(reading)
+      }
+    }
+    :forget_depth => if weld.flaws.find_where(it => it.depth is not :unknown) is some(index) {
+      tab.click("Measure flaw {weld.flaws[index].number} again")
+      weld.flaws[index].depth = :unknown
+    }
+    :set_margin => {
+      weld.standard.margin = rng.below(40)
+      set_limit(tab, "Margin", "{weld.standard.margin}")
+    }
+    :set_gap => {
+      weld.standard.merge_gap = rng.below(20)
+      set_limit(tab, "Gap", "{weld.standard.merge_gap}")
+    }
+    :slide => {
+      zero = rng.below(1018)
+      shift = zero - record.zero
+      tab.type("Move the zero mark", "{zero}")
+      weld.flaws = weld.flaws.map(flaw => Flaw { ..flaw, arc: reread(flaw.arc, shift) })
+      weld.earlier = weld.earlier.map(repair => reread(repair, shift))
+      record.zero = zero
+    }
+    // A crack is recorded by mistake, and taken back.
+    :undo => {
+      open(tab, "Flaws")
+      page_helpers.record_flaw(tab, "Crack", arc.start, arc.length)
+      tab.click("Undo")
+    }
+    :reload => tab.reload()
+  }
+}
+
+fn asked(weld: Weld) -> Int? {
+  plain_assessment(weld).rows.find_where(row => row.fate is :awaits_depth)
+}
+
+table result_text(fate: Fate) -> Str {
+  :rejected(:forbidden) => "Rejected: clause 2, forbidden kinds"
+  :rejected(:length)    => "Rejected: clause 3, length"
+  :rejected(:stretch)   => "Rejected: clause 4, worst stretch"
+  :rejected(_)          => "Rejected: clause 5, depth"
+  :awaits_depth         => "Waits for its depth"
+  :goes_with_weld       => "Goes with the weld"
+  :goes_with_repair     => "Goes with a repair"
+  :passes               => "Passes"
+}
+
+fn column(tab: BrowserTab, number: Int) -> List<Text> {
+  tab.texts(css(".log tbody td:nth-child({number})"))
+}
+
+// The places that the list of sections tells the crew to grind out.
+fn listed_places(tab: BrowserTab) -> List<Int> {
+  tab.texts(css(".sections strong"))
+    .flat_map(text => {
+      numbers = text.words().list().filter_map(word => word.to_int())
+      places(1018, numbers[0], (numbers[1] - numbers[0]).floor_mod(1018))
+    })
+    .sorted()
+}
+
+fn read_back(tab: BrowserTab, weld: Weld) {
+  plain = plain_assessment(weld)
+  open(tab, "Verdict")
+  if not weld.flaws.is_empty() {
+    expect column(tab, 1) == weld.flaws.map(flaw => "{flaw.number} {flaw.kind.label}")
+    expect column(tab, 2) == weld.flaws.map(flaw => "{flaw.arc.start} mm")
+    expect column(tab, 3) == weld.flaws.map(flaw => "{flaw.arc.length} mm")
+    expect column(tab, 6) == plain.rows.map(row => "{result_text(row.fate)}")
+  }
+
+  heading: Text = match plain.verdict {
+    :accept => "Accept"
+    :repair(_) => "Repair"
+    :cut_out => "Cut out"
+    :needs_depth => "How deep is flaw {weld.flaws[asked(weld) else 0].number}?"
+  }
+
+  expect tab.texts(css("#question")) == [heading]
+  if plain.verdict is not :needs_depth {
+    expect tab.texts(css(".gauge p"))
+      == ["{plain.worst} mm of 50 allowed", "{plain.repaired} mm of 254 allowed"]
+  }
+
+  if plain.verdict is :repair(clause) {
+    expect tab.has_text(css("cite"), "Clause {Int(clause) + 1},")
+    expect listed_places(tab) == plain.ground
+  }
+}
+
+test "the page keeps the record and gives the model's verdict, whatever is done in whatever order" {
+  set_time_limit(5m)
+  var rng = random.new(each(0..4))
+  var record = Record {
+    weld: Weld {
+      pipe: Pipe { diameter: 323.9, wall: 9.5 },
+      standard: Standard {},
+      flaws: [],
+      earlier: [],
+    },
+  }
+
+  var steps: List<Step> = Step.all[..]
+    + Step.all
+    + [:add_flaw, :add_flaw, :add_flaw, :add_repair, :give_depth, :give_depth, :give_depth]
+  rng.shuffle(edit steps)
+  tab = at_flaws()
+  for step in [Step.add_flaw, :add_flaw] + steps {
+    take_step(tab, step, edit record, edit rng)
+    read_back(tab, record.weld)
+  }
+}
