@@ -68,3 +68,30 @@ test "each limit shows in its own field and its own clause" {
   expect clauses[3].starts_with("No 280 mm of weld may hold more than 44 mm of flaws.")
   expect clauses[6].contains("with 31 mm more") and clauses[7].contains("more than 18% of the ring")
 }
+
+// The ring is 1018 mm round, and has 88 mm of flaws. The repairs are 90 + 36 + 2 * 38 mm.
+test "the gauges, the graph and the question about repairs follow the edited standard" {
+  tab = answered()
+  for (label, text) in [
+    ("Flaws allowed", "88"), ("Stretch", "2000"), ("Margin", "38"), ("Share of the ring", "20"),
+  ] {
+    set_limit(tab, label, text)
+  }
+
+  expect tab.texts(css(".gauge small"))
+    == ["Flaws in the worst 1018 mm", "Repairs, with earlier ones"]
+  expect tab.texts(css(".gauge p")) == ["88 mm of 88 allowed", "202 mm of 203 allowed"]
+  expect tab.count(css(".gauge.over")) == 0
+  expect tab.attribute(css(".graph .limit"), "d") == "M0 -88H1018"
+  expect tab.texts(css(".graph span"))
+    == ["Flaws in the 1018 mm around each point. The dashed line is the limit, 88 mm."]
+  tab.click("Earlier repairs")
+  expect tab.has_text(css(".why"), "toward the 203 mm that may be repaired")
+}
+
+test "a depth limit can be edited for as long as any length would need it" {
+  tab = open_tab("/")
+  expect not tab.is_visible("Porosity: deepest") and tab.is_visible("Depth never matters")
+  set_limit(tab, "Porosity: any depth up to", "29")
+  expect tab.is_visible("Porosity: deepest") and not tab.is_visible("Depth never matters")
+}

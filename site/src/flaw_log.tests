@@ -93,6 +93,7 @@ test "a flaw that two margins take between them goes with the one section that t
   record_flaw(tab, "Crack", 600, 2)
   tab.click("That's every flaw")
   expect column(tab, 6)[1] == "Goes with a repair"
+  expect tab.texts(css(".strip b")) == ["A", "B"]
   expect tab.texts(css(".sections b")) == ["A", "B"]
     and tab.texts(css(".dial .letter")) == ["A", "B"]
   expect tab.texts(css(".sections small"))

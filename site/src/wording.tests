@@ -1,5 +1,7 @@
 import ./helpers { arc, joint_with }
+import ./joint { Depth }
 import ./ring { Mm }
+import ./standard { Limits }
 
 expect span(Ring { girth: 100 }, arc(90, 10)) == "90 to 100 mm"
 expect span(Ring { girth: 100 }, arc(90, 11)) == "90 to 1 mm, across zero"
@@ -26,4 +28,33 @@ test "the reason for cutting out adds up, even if a new repair overlaps an earli
     == "Earlier repairs cover 250 mm and new ones would add 25 mm, making 275 mm. This ring is allowed 254 mm."
   expect reason_for([], earlier: [(0, 255)]).starts_with("Earlier repairs already cover 255 mm.")
   expect reason_for([(:slag, 0, 205)]).starts_with("The repairs would cover 255 mm.")
+}
+
+const edited = Standard {
+  crack: Limits { longest: 8, any_depth_up_to: 2, deepest: 40 },
+  slag: Limits { longest: 0, any_depth_up_to: 0, deepest: 0 },
+  undercut: Limits { longest: 0, any_depth_up_to: 0, deepest: 0 },
+  repair_share: 10,
+}
+
+fn reason_for_crack(length: Mm, depth: Depth) -> Text {
+  var joint = joint_with([(:crack, 0, length)])
+  joint.set_depth(1, depth)
+  reason(Assessment(joint, edited))
+}
+
+test "each reason quotes the limit in force, and not the sample's" {
+  expect reason_for_crack(9, :unknown) == "Flaw 1 (crack) is 9 mm long, and its limit is 8 mm."
+  expect reason_for_crack(8, :measured(3.9))
+    == "Flaw 1 (crack) is 3.9 mm deep, and its limit is 3.8 mm."
+  expect reason_for_crack(8, :unmeasurable).ends_with("deeper than its limit of 3.8 mm.")
+  expect reason_for_crack(8, :measured(3.8)) == "Every flaw is within its limits."
+  expect reason_for_crack(52, :unknown)
+    == "The repairs would cover 102 mm. This ring is allowed 101 mm."
+}
+
+test "clause 2 lists the kinds that the standard in force forbids" {
+  expect clause_text(:forbidden, edited) == "These are rejected at any length: slag and undercut."
+  expect clause_text(:forbidden, Standard { crack: edited.crack })
+    == "No kind of flaw is forbidden outright."
 }
