@@ -50,6 +50,32 @@ test "Undo takes back a whole slide, and then a removal, and Redo repeats them" 
   expect tab.is_visible("200 mm past the top") and tab.count(css(".dial .flaw")) == 4
 }
 
+test "slides on each side of another change are undone separately" {
+  tab = open_tab("/")
+  tab.type("Move the zero mark", "100")
+  tab.click("Remove flaw 5")
+  tab.type("Move the zero mark", "200")
+  tab.click("Undo")
+  expect tab.is_visible("100 mm past the top") and tab.count(css(".dial .flaw")) == 4
+}
+
+test "a position that was typed from one zero mark doesn't outlast Undo's return to another" {
+  tab = at_flaws()
+  tab.type("Move the zero mark", "100")
+  place(tab, 300, 5)
+  tab.click("Undo")
+  expect tab.is_visible("At the top") and tab.value("Where does it start?") == ""
+}
+
+test "a flaw that's open to be changed is read afresh when the zero mark moves" {
+  tab = open_tab("/")
+  tab.click("Change flaw 4")
+  place(tab, 471, 32)
+  place(tab, 470, 32)
+  tab.type("Move the zero mark", "100")
+  expect tab.value("Where does it start?") == "370"
+}
+
 test "two tabs share the weld, and neither can undo the other's work" {
   first = at_flaws()
   second = open_tab("/")

@@ -43,6 +43,13 @@ pub fn Entry.chosen_kind(self) -> Kind {
 
 pub fn Entry.arc(self, ring: Ring) -> Arc {
   claim if succeeds { ring.holds(result) }
+  claim if succeeds {
+    @start.trim().to_int() == Int(result.start) and @length.trim().to_int() == Int(result.length)
+  }
+
+  claim if @start.trim().to_int() is some(start) and @length.trim().to_int() is some(length) {
+    succeeds == (0 <= start < ring.girth and 1 <= length <= ring.girth)
+  }
 
   Arc {
     start: read_millimeters(@start, :start, 0, ring.girth - 1),

@@ -43,3 +43,21 @@ test "a common size fills in both measurements" {
   expect tab.value("Outside diameter") == "219.1" and tab.value("Wall thickness") == "8.2"
   expect tab.texts(css(".sizes [aria-pressed=true]")) == ["8\u{2033}"]
 }
+
+// From 14 inches up, the nominal size is the outside diameter. Smaller pipe is a little over it.
+test "the common sizes are those of standard-weight pipe" {
+  in_inches = [
+    (4.5, 0.237), (6.625, 0.28), (8.625, 0.322), (12.75, 0.375), (16.0, 0.375), (24.0, 0.375),
+    (36.0, 0.375),
+  ]
+  expect common_sizes.size == in_inches.size
+  for index, (nominal, pipe) in common_sizes {
+    (diameter, wall) = in_inches[index]
+    expect F64(nominal) == diameter.floor()
+
+    // The two largest are listed to the whole millimeter.
+    rounding = if nominal >= 24 { 0.5 } else { 0.05 }
+    expect (F64(pipe.diameter.units) / 10.0 - diameter * 25.4).abs() <= rounding + 1e-9
+    expect (F64(pipe.wall.units) / 10.0 - wall * 25.4).abs() <= 0.05
+  }
+}

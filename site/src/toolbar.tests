@@ -1,4 +1,5 @@
 import test_tabs { css, open_tab, role }
+import ./page_helpers { at_repairs, place }
 
 with test_tabs
 
@@ -25,4 +26,14 @@ test "the inspector's own weld is only replaced after asking" {
   tab.click("New weld")
   tab.click("Replace")
   expect tab.count(css(".dial .flaw")) == 0
+}
+
+test "an earlier repair is work enough to ask about, on a new weld or on an example" {
+  tab = if each(true, false) { at_repairs() } else { open_tab("/") }
+  tab.click(role(:tab, "Earlier repairs"))
+  place(tab, 100, 30)
+  tab.click("Record repair")
+  tab.click("New weld")
+  tab.click("Cancel")
+  expect tab.is_visible("100 to 130 mm")
 }
