@@ -47,13 +47,13 @@ pub proof fn order_and_repeats_change_nothing(a: Assessment, b: Assessment) {
   claim b.verdict == a.verdict and b.repaired == a.repaired
   claim every place in 0..a.joint.ring().girth { b.to_grind.has(place) == a.to_grind.has(place) }
 
+  // Each record is no better than the other, so they're alike.
   more_flaws_never_help(a, b)
   more_flaws_never_help(b, a)
   findings_are_no_better(a, b)
   findings_are_no_better(b, a)
   asks_no_less(a, b)
   asks_no_less(b, a)
-  prove first_broken(b.findings) == first_broken(a.findings)
 }
 
 spec fn is_no_better(ring: Ring, less: Finding, more: Finding) -> Bool {
@@ -76,7 +76,6 @@ proof fn findings_are_no_better(less: Assessment, more: Assessment) {
   require records_no_less(less, more)
   claim are_no_better(less, more)
 
-  same_or_more_flaws(less, more)
   prove every index in 0..less.findings.size {
     any other in more.findings { is_no_better(less.joint.ring(), less.findings[index], other) }
   } by {
@@ -91,11 +90,6 @@ proof fn asks_no_less(less: Assessment, more: Assessment) {
   claim if less.findings.any(it => depth_matters(it, less.to_grind)) {
     more.findings.any(it => depth_matters(it, more.to_grind))
   }
-}
-
-proof fn same_or_more_flaws(less: Assessment, more: Assessment) {
-  require records_no_less(less, more)
-  claim every arc in less.survey.flawed.arcs { more.survey.flawed.arcs.has(arc) }
 }
 
 proof fn grinds_no_less(less: Assessment, more: Assessment) {
@@ -149,6 +143,7 @@ proof fn crowding_grows(less: Survey, more: Survey, flaw: Arc, allowance: Mm) {
     less.flawed.ring.holds(flaw)
   claim if less.crowds(flaw, allowance) { more.crowds(flaw, allowance) }
 
+  // No stretch gets lighter, so one that was overloaded still is.
   prove every start in 0..less.flawed.ring.girth {
     tally(less.flawed, start, less.length) <= tally(more.flawed, start, less.length)
   } by {

@@ -241,12 +241,9 @@ pub proof fn needless_depths_stay_needless(found: Assessment, later: Assessment,
     or found.to_grind.has_all(later.findings[index].section)
 
   only_depths_differ(found, later)
-  prove not depth_matters(found.findings[index], found.to_grind)
   prove every place in 0..found.joint.ring().girth {
     if found.to_grind.has(place) { later.to_grind.has(place) }
   }
-
-  prove not depth_matters(later.findings[index], later.to_grind)
 }
 
 proof fn only_depths_differ(found: Assessment, later: Assessment) {

@@ -78,8 +78,6 @@ proof fn same_outcome(a: Assessment, b: Assessment) {
     b.findings[index] == Finding { ..finding, flaw: b.joint.flaws[index] }
   }
 
-  prove is_same_metal(a.to_grind, b.to_grind, 0)
-
   same_length(a.to_grind, b.to_grind, 0)
   same_length(a.all_repairs, b.all_repairs, 0)
 }
