@@ -19,17 +19,37 @@ These are proved for every joint and every standard that the page can hold.
 
 | Rule | Where, in site/src |
 |-|-|
-| Moving the zero mark never changes the verdict, its clause, the metal to grind out or the length repaired. | zero_mark.stet |
-| Overlapping flaws count each millimeter once, and so do overlapping repairs. | cover.stet |
-| The advice is to cut out exactly when repairs, new and earlier, exceed the allowed share of the ring. | promises.stet |
-| Flaws that are within the gap act as one, however long the chain, and a wider gap is never bridged. | groups.stet |
-| No stretch, wherever it starts, holds more flaws than the one that's called the worst. | stretch.stet |
-| After an acceptance or a repair, every flaw that's left in the pipe is within its limits for length, depth and crowding. | promises.stet |
-| A repair cites a clause that a flaw really breaks, and takes that flaw's whole group with the margin on each side. | promises.stet |
-| A depth that's asked for could add to the repairs. One that isn't can't change the verdict, or the sections of a repair. | promises.stet |
-| Every flaw and repair on record fits the pipe. | joint.stet |
+| Moving the zero mark moves nothing on the pipe, and never changes the verdict, its clause, the metal to grind out or the length repaired. | joint, zero_mark |
+| Every flaw and earlier repair on record is counted. Where they overlap, each millimeter counts once. | cover, promises |
+| The advice is to cut out exactly when repairs, new and earlier, exceed the allowed share of the ring. | promises |
+| Flaws that are within the standard's gap act as one, however long the chain, and a wider gap is never bridged. | groups, promises |
+| No stretch, wherever it starts, holds more flaws than the one that's called the worst. | stretch |
+| After an acceptance or a repair, every flaw that's left in the pipe, even in part, is within its own kind's limits for length, depth and crowding. | promises |
+| A flaw is rejected exactly when it breaks a clause, and a repair cites the lowest-numbered clause that's broken. | promises |
+| The sections take each rejected flaw's whole group, the margin on each side, and nothing else. | promises, cover |
+| A flaw is said to go with a repair, or to be removed by a section, only if none of it is left. | fate |
+| A depth that's asked for could add to the metal that's ground out. One that isn't can't change the verdict, or the sections of a repair. | assessment, promises |
+| The two outcomes that a depth question shows are the ones that follow, for every reading, under the standard in force. | stakes |
+| Another flaw or earlier repair never shrinks the sections, saves a weld from being cut out, or gets one accepted. | more_flaws |
+| Neither the order of the record nor an entry that's made twice changes the verdict, its clause or the metal to grind out. | more_flaws |
+| Every flaw and repair on record fits the pipe, and one that fits is taken while there's room. | joint, promises |
+| Adding, changing or removing one flaw or repair leaves all the others on record, as they were. A change that's refused changes nothing. | joint |
+| Setting one limit changes no other. | setting |
+| A position and a length are read as the whole numbers that were typed, or refused. | entry |
+| The circumference is within 0.5001 mm of pi times the diameter. | joint |
 
-**Only tested:** that a section takes no more than its margins, which clause is cited when a flaw breaks several, and that the order of the flaws makes no difference. A slow, separate model checks those on generated welds. Also only tested are the circumference that's worked out from the diameter, which limits belong to each kind, the reading of what's typed, and all that the page says, draws and saves.
+**Where the proofs stop.** They cover the functions that keep the record and judge it. No proof says that the page calls those with the right weld and standard, or shows their answers. Nor is it proved that the page never panics.
+
+**Only tested:**
+- All that the page says, draws, prints and saves, and Undo and other tabs. interview.tests takes the page through long interviews, and compares what it shows with a slow, separate model after each step.
+- That a question can't be left while it has an entry that isn't recorded. For a depth, a `tested claim` in interview.stet also checks, after each event in the tests, that what's typed is still under its own question.
+- The reading of a diameter, a wall, a depth or a limit, the arc that a drag marks, and the neighbors that are named beside a flaw.
+
+promises.tests also compares the rules with that model, on generated pipes, standards and welds of up to eight flaws.
+
+**Checked at run time:** a saved weld or standard is checked as it's loaded, and one that doesn't fit its pipe or its ranges is reported as unreadable.
+
+**Checked by the compiler:** the page's code makes no request, and only the toolbar may have a link (package.stet).
 
     stet prove --thorough && stet test --thorough --scripts
 
@@ -49,7 +69,7 @@ These are proved for every joint and every standard that the page can hold.
 
 All of it is in site/src.
 
-- **Rules,** with no vars or views: ring, cover, joint, standard, setting, groups, stretch, finding and assessment. promises and zero_mark hold only proofs.
+- **Rules,** with no vars or views: ring, cover, joint, standard, setting, groups, stretch, finding, assessment, fate and stakes. promises, zero_mark and more_flaws hold only proofs.
 - **State:** inspection is what's saved, and interview is what's being typed.
 - **Views:** app, toolbar, a `_step` file for each question, dial and marking for the ring, film for the unrolled weld, flaw_log and clauses.
 
