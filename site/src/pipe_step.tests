@@ -1,4 +1,5 @@
 import test_tabs { css, open_tab, role }
+import ./page_helpers { at_flaws, record_flaw }
 
 with test_tabs
 
@@ -34,6 +35,19 @@ test "a pipe that can't be used keeps the question open until it's mended or dis
   expect tab.is_visible("Flaw 1 wouldn't fit on that pipe. Change or remove it first.")
   tab.click("Discard changes")
   expect tab.value("Outside diameter") == "323.9"
+}
+
+// The pores are 6 mm apart, so they act as 34 mm, which is too long. The mark is slid between them.
+test "correcting the diameter gives the same verdict, wherever the zero mark has been slid" {
+  tab = at_flaws()
+  record_flaw(tab, "Porosity", 100, 14)
+  record_flaw(tab, "Porosity", 120, 14)
+  tab.type("Move the zero mark", each("0", "116"))
+  tab.click(role(:tab, "Pipe"))
+  tab.type("Outside diameter", each("330", "273"))
+  tab.click(role(:tab, "Verdict"))
+  expect tab.texts(css("#question")) == ["Repair"]
+  expect tab.texts(css(".sections strong")) == ["Grind out 75 to 159 mm"]
 }
 
 test "a common size fills in both measurements" {
