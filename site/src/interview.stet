@@ -79,7 +79,7 @@ fn complain(take it: Problem) {
 
 fn record_pipe() -> Bool {
   record(joint => {
-    joint.set_pipe(@entry.pipe())
+    joint = joint.with_pipe(@entry.pipe())
     joint.name = @entry.weld_name()
   })
 }

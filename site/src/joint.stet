@@ -99,6 +99,13 @@ pub fn Joint.set_pipe(edit self, pipe: Pipe) {
   @pipe = pipe
 }
 
+// The same record, once the pipe's size has been corrected.
+pub fn Joint.with_pipe(self, pipe: Pipe) -> Joint {
+  var joint = copy self
+  joint.set_pipe(pipe)
+  joint
+}
+
 pub fn Joint.add_flaw(edit self, kind: Kind, arc: Arc) {
   claim succeeds == (@ring().holds(arc) and old @flaws.size < max_entries)
   claim identical(self, Joint { ..old self, flaws: @flaws, next_number: @next_number })

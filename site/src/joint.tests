@@ -74,3 +74,70 @@ test "a saved joint reads back, unless a flaw is off its ring" {
   expect json.try_decode<Joint>(saved) == some(joint)
   expect json.try_decode<Joint>(saved.replace("400", "4000")) is none
 }
+
+type Deed = add_flaw | move_flaw | lengthen_flaw | remove_flaw | add_repair | remove_repair | slide
+
+// Each position as it was typed, and where the zero mark has stood for those that were typed since
+// the record was last empty.
+data Notebook { flaws: List<Arc> = [], repairs: List<Arc> = [], marks: Set<Int> = Set() }
+
+// A deed that has nothing to act on does nothing.
+fn carry_out(deed: Deed, typed: Arc, edit joint: Joint, edit notes: Notebook) {
+  match deed {
+    :add_flaw => {
+      joint.add_flaw(:slag, typed)
+      notes.flaws.push(typed)
+      notes.marks.add(joint.zero)
+    }
+    :move_flaw => if joint.flaws.first() is some(flaw) and flaw.arc.start != typed.start {
+      joint.amend_flaw(Flaw { ..flaw, arc: typed })
+      notes.flaws[0] = typed
+      notes.marks.add(joint.zero)
+    }
+    :lengthen_flaw => if joint.flaws.first() is some(flaw) {
+      joint.amend_flaw(Flaw { ..flaw, arc: arc(flaw.arc.start, typed.length) })
+      notes.flaws[0].length = typed.length
+    }
+    :remove_flaw => if joint.flaws.first() is some(flaw) {
+      joint.remove_flaw(flaw.number)
+      _ = notes.flaws.remove(0)
+    }
+    :add_repair => {
+      joint.add_earlier_repair(typed)
+      notes.repairs.push(typed)
+      notes.marks.add(joint.zero)
+    }
+    :remove_repair => if joint.earlier_repairs.first() is some(repair) {
+      joint.remove_earlier_repair(repair)
+      _ = notes.repairs.remove(0)
+    }
+    // There are only four places for the mark, so that it often comes back to one.
+    :slide =>
+      joint = joint.with_zero_moved(joint.ring().distance(joint.zero, typed.start / 255 * 255))
+  }
+
+  if notes.flaws.is_empty() and notes.repairs.is_empty() { notes.marks = Set() }
+}
+
+// Every position is below 766 mm, so it fits both of the new sizes.
+test "on a new size, every position is as it was typed, unless they're from different marks" (
+  deeds: List<(Deed, u8)>,
+  is_wider: Bool,
+) {
+  var joint = Joint(), notes = Notebook {}
+  for index, (deed, place) in deeds[..min(deeds.size, 40)] {
+    carry_out(deed, arc(3 * Int(place), index + 1), edit joint, edit notes)
+    pipe = Pipe { diameter: if is_wider { 330.0 } else { 273.0 }, wall: 9.5 }
+    if notes.marks.size > 1 {
+      expect joint.with_pipe(pipe) fails _
+    } else {
+      corrected = joint.with_pipe(pipe)
+      expect corrected.flaws.map(flaw => flaw.arc) == notes.flaws
+      expect corrected.earlier_repairs == notes.repairs
+    }
+
+    // A new wall is always taken, and leaves the readings alone.
+    thicker = joint.with_pipe(Pipe { ..joint.pipe, wall: 12.7 })
+    expect thicker.flaws == joint.flaws and thicker.zero == joint.zero
+  }
+}

@@ -4,7 +4,7 @@ import ./assessment { Assessment, depth_matters }
 import ./cover { Cover, is_run, slides, tally }
 import ./finding { Finding }
 import ./groups { group_of, with_gaps }
-import ./joint { Flaw }
+import ./joint { Flaw, Joint, Pipe }
 import ./ring { Arc, Mm, Ring }
 import ./stretch { Survey }
 
@@ -32,6 +32,27 @@ pub proof fn zero_mark_changes_nothing(before: Assessment, after: Assessment, sh
   } by {
     same_has_all(before.to_grind, after.to_grind, finding.section, shift)
   }
+}
+
+// Nor does it matter later, if the pipe's size turns out to be wrong. The same sizes are taken, and
+// they lead to the same verdict.
+pub proof fn zero_mark_refuses_no_size(joint: Joint, shift: Mm, pipe: Pipe) {
+  require shift < joint.ring().girth
+  claim (joint.with_zero_moved(shift).with_pipe(pipe) succeeds) == (joint.with_pipe(pipe) succeeds)
+}
+
+pub proof fn zero_mark_changes_nothing_on_a_new_size(
+  joint: Joint,
+  shift: Mm,
+  pipe: Pipe,
+  unmoved: Assessment,
+  moved: Assessment,
+) {
+  require shift < joint.ring().girth, moved.standard == unmoved.standard
+  require joint.with_pipe(pipe) returns corrected and unmoved.joint == corrected
+  require joint.with_zero_moved(shift).with_pipe(pipe) returns corrected
+    and moved.joint == corrected
+  claim moved.verdict == unmoved.verdict and moved.repaired == unmoved.repaired
 }
 
 spec fn is_reread(before: Cover, after: Cover, shift: Mm) -> Bool {
