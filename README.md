@@ -20,6 +20,7 @@ These are proved for every joint and every standard that the page can hold.
 | Rule | Where, in site/src |
 |-|-|
 | Moving the zero mark moves nothing on the pipe, and never changes the verdict, its clause, the metal to grind out or the length repaired. | joint, zero_mark |
+| Nor does moving it change which sizes the pipe can then be corrected to, or the verdict on the new size. | joint, zero_mark |
 | Every flaw and earlier repair on record is counted. Where they overlap, each millimeter counts once. | cover, promises |
 | The advice is to cut out exactly when repairs, new and earlier, exceed the allowed share of the ring. | promises |
 | Flaws that are within the standard's gap act as one, however long the chain, and a wider gap is never bridged. | groups, promises |
@@ -62,6 +63,7 @@ promises.tests also compares the rules with that model, on generated pipes, stan
 - If several clauses are broken, the lowest-numbered is cited, unless the weld is cut out.
 - Depths are asked for last, since a later flaw can make one needless. One that can't be measured is taken to be the whole wall. A flaw that's changed keeps its depth until you ask to measure it again.
 - Positions and lengths are whole millimeters. A pipe is 20 to 3000 mm across, with up to 60 flaws and 60 earlier repairs. A new size is refused if anything on record wouldn't fit it.
+- A new diameter keeps each position as it was typed, so the zero mark goes back to where they were typed from. If they were typed from different marks, a new circumference is refused until the record is empty.
 - A question can't be left while it has an entry that isn't recorded. Such an entry is cleared by a reload, by Undo or Redo, by opening another weld, or by a change in another tab, and it goes with its flaw if that's removed.
 - While a depth is typed, changing a limit or removing another flaw is refused if that would take its question away. Other changes keep what's typed.
 

@@ -71,6 +71,7 @@ pub fn explain(refusal: Refusal) -> Problem {
     :no_bore => "The wall has to be less than half of the diameter."
     :strands_flaw(number) => "Flaw {number} wouldn't fit on that pipe. Change or remove it first."
     :strands_repair => "An earlier repair wouldn't fit on that pipe. Remove it first."
+    :zero_has_moved => "The diameter can't be changed, since the positions on record were read from different zero marks. For another size, start a new weld."
   }
 
   Problem { field: :whole_form, message }

@@ -38,6 +38,7 @@ pub type Refusal =
   | no_bore
   | strands_flaw(number: Int)
   | strands_repair
+  | zero_has_moved
 
 pub type Joint {
   pub name: Text = "",
@@ -47,8 +48,13 @@ pub type Joint {
   pub readonly flaws: List<Flaw> = [],
   pub readonly earlier_repairs: List<Arc> = [],
   pub readonly next_number: Int = 1,
+  // How far clockwise the zero mark has moved since a position was last typed. If it has, then the
+  // readings on record were worked out round this ring, and are no good on another.
+  pub readonly slid: Mm = 0,
+  // Whether it has also moved between one typed position and the next.
+  pub readonly has_several_zeros: Bool = false,
 }
-  claim @zero < @pipe.ring().girth
+  claim @zero < @pipe.ring().girth and @slid < @pipe.ring().girth
   claim every flaw in @flaws { @pipe.ring().holds(flaw.arc) and @pipe.allows(flaw.depth) }
   claim @pipe.ring().holds_all(@earlier_repairs)
   claim @flaws.size <= max_entries and @earlier_repairs.size <= max_entries
@@ -78,45 +84,81 @@ pub fn Joint.flawed(self) -> Cover { Cover { ring: @ring(), arcs: @flaws.map(fla
 
 pub fn Joint.repaired_earlier(self) -> Cover { Cover { ring: @ring(), arcs: @earlier_repairs } }
 
+pub fn Joint.is_blank(self) -> Bool { @flaws.is_empty() and @earlier_repairs.is_empty() }
+
+// Whether every reading on record is one that was typed, from the zero mark where it is now.
+pub fn Joint.is_as_typed(self) -> Bool { @is_blank() or (@slid == 0 and not @has_several_zeros) }
+
 // A pipe that something recorded wouldn't fit is refused, so no reading is ever bent to fit.
 pub fn Joint.set_pipe(edit self, pipe: Pipe) {
+  spec is_same_ring = pipe.ring() == old @ring()
   claim succeeds
     == (2 * pipe.wall.units < pipe.diameter.units
+      and (is_same_ring or old @is_as_typed())
       and pipe.ring().holds_all(old @earlier_repairs)
       and every flaw in old @flaws { pipe.ring().holds(flaw.arc) and pipe.allows(flaw.depth) })
-  claim identical(self, Joint { ..old self, pipe: @pipe, zero: @zero })
+  claim identical(self, Joint { ..old self, pipe: @pipe, zero: @zero, slid: @slid })
   claim if fails { identical(self, old self) } else { @pipe == pipe }
+  claim if is_same_ring { @zero == old @zero and @slid == old @slid } else { fails or @slid == 0 }
 
   ring = pipe.ring()
   if 2 * pipe.wall.units >= pipe.diameter.units { fail Refusal.no_bore }
+  if ring != @ring() and not @is_as_typed() { fail Refusal.zero_has_moved }
   if @flaws.first_where(flaw => not (ring.holds(flaw.arc) and pipe.allows(flaw.depth)))
       is some(flaw) {
     fail Refusal.strands_flaw(flaw.number)
   }
 
   if not ring.holds_all(@earlier_repairs) { fail Refusal.strands_repair }
-  @zero = @zero * ring.girth / @pipe.ring().girth
+  if ring != @ring() { (@zero, @slid) = (@zero * ring.girth / @ring().girth, 0) }
   @pipe = pipe
 }
 
-// The same record, once the pipe's size has been corrected.
+// The same record, once the pipe's size has been corrected. For a new circumference, the zero mark
+// first goes back to where the positions were typed from.
 pub fn Joint.with_pipe(self, pipe: Pipe) -> Joint {
-  var joint = copy self
+  spec lag = if pipe.ring() == @ring() { 0 } else { @slid }
+  claim if succeeds {
+    result.pipe == pipe
+      and result.name == @name
+      and result.flaws == @flaws.map(flaw => Flaw { ..flaw, arc: plus(@ring(), flaw.arc, lag) })
+      and result.earlier_repairs == @earlier_repairs.map(arc => plus(@ring(), arc, lag))
+  }
+
+  var joint = if pipe.ring() == @ring() or @is_blank() { copy self } else { @slid_back() }
   joint.set_pipe(pipe)
   joint
 }
 
+pub fn Joint.slid_back(self) -> Joint { @with_zero_moved(@ring().distance(@slid, 0)) }
+
+spec fn plus(ring: Ring, arc: Arc, lag: Int) -> Arc {
+  Arc { ..arc, start: (arc.start + lag) % ring.girth }
+}
+
+// For a position that's about to be recorded, which was read from the zero mark as it now stands.
+fn Joint.note_position(edit self) {
+  claim identical(self, noted(old self))
+
+  (@slid, @has_several_zeros) = (0, not @is_as_typed())
+}
+
+spec fn noted(joint: Joint) -> Joint {
+  Joint { ..joint, slid: 0, has_several_zeros: not joint.is_as_typed() }
+}
+
 pub fn Joint.add_flaw(edit self, kind: Kind, arc: Arc) {
   claim succeeds == (@ring().holds(arc) and old @flaws.size < max_entries)
-  claim identical(self, Joint { ..old self, flaws: @flaws, next_number: @next_number })
   claim if fails {
     identical(self, old self)
   } else {
     @flaws == old @flaws + [Flaw { number: old @next_number, kind, arc }]
+      and identical(self, Joint { ..noted(old self), flaws: @flaws, next_number: @next_number })
   }
 
   if not @ring().holds(arc) { fail Refusal.off_the_ring }
   if @flaws.size >= max_entries { fail Refusal.too_many }
+  @note_position()
   @flaws.push(Flaw { number: @next_number, kind, arc })
   @next_number += 1
 }
@@ -127,16 +169,20 @@ pub fn Joint.amend_flaw(edit self, flaw: Flaw) {
     == ((old @flaws).any(it => it.number == flaw.number)
       and @ring().holds(flaw.arc)
       and @pipe.allows(flaw.depth))
-  claim identical(self, Joint { ..old self, flaws: @flaws })
+  spec is_moved =
+    (old @flaws).any(it => it.number == flaw.number and it.arc.start != flaw.arc.start)
+  spec rest = if is_moved { noted(old self) } else { old self }
   claim if fails {
     identical(self, old self)
   } else {
     @flaws == (old @flaws).map(it => if it.number == flaw.number { flaw } else { it })
+      and identical(self, Joint { ..rest, flaws: @flaws })
   }
 
   index = @flaws.find_where(it => it.number == flaw.number) else fail Refusal.no_such_flaw
   if not @ring().holds(flaw.arc) { fail Refusal.off_the_ring }
   if not @pipe.allows(flaw.depth) { fail Refusal.deeper_than_wall }
+  if @flaws[index].arc.start != flaw.arc.start { @note_position() }
   @flaws[index] = flaw
 }
 
@@ -170,14 +216,13 @@ pub fn Joint.add_earlier_repair(edit self, arc: Arc) {
   claim if fails or is_known {
     identical(self, old self)
   } else {
-    @earlier_repairs == old @earlier_repairs + [arc]
+    identical(self, Joint { ..noted(old self), earlier_repairs: old @earlier_repairs + [arc] })
   }
-
-  claim identical(self, Joint { ..old self, earlier_repairs: @earlier_repairs })
 
   if not @ring().holds(arc) { fail Refusal.off_the_ring }
   if @earlier_repairs.has(arc) { return }
   if @earlier_repairs.size >= max_entries { fail Refusal.too_many }
+  @note_position()
   @earlier_repairs.push(arc)
 }
 
@@ -196,6 +241,8 @@ pub fn Joint.with_zero_moved(self, shift: Mm) -> Joint {
   require shift < @ring().girth
   claim result.name == @name and result.pipe == @pipe and result.next_number == @next_number
   claim result.zero == (@zero + shift) % @ring().girth
+  claim result.slid == (@slid + shift) % @ring().girth
+  claim result.has_several_zeros == @has_several_zeros
   claim result.flaws.size == @flaws.size and result.earlier_repairs.size == @earlier_repairs.size
   claim every index, flaw in @flaws {
     moved = result.flaws[index]
@@ -211,6 +258,7 @@ pub fn Joint.with_zero_moved(self, shift: Mm) -> Joint {
   Joint {
     ..self,
     zero: ring.forward(@zero, shift),
+    slid: ring.forward(@slid, shift),
     flaws: @flaws.map(flaw => Flaw { ..flaw, arc: ring.reread(flaw.arc, shift) }),
     earlier_repairs: @earlier_repairs.map(arc => ring.reread(arc, shift)),
   }

@@ -75,6 +75,12 @@ test "a saved joint reads back, unless a flaw is off its ring" {
   expect json.try_decode<Joint>(saved.replace("400", "4000")) is none
 }
 
+test "a weld that was saved with no note of its slides is taken to be as it was typed" {
+  saved = `{"zero": 500, "earlier_repairs": [{"start": 400, "length": 50}]}`
+  corrected = json.decode<Joint>(saved).with_pipe(Pipe { diameter: 330.0, wall: 9.5 })
+  expect corrected.earlier_repairs == [arc(400, 50)]
+}
+
 type Deed = add_flaw | move_flaw | lengthen_flaw | remove_flaw | add_repair | remove_repair | slide
 
 // Each position as it was typed, and where the zero mark has stood for those that were typed since
@@ -129,7 +135,7 @@ test "on a new size, every position is as it was typed, unless they're from diff
     carry_out(deed, arc(3 * Int(place), index + 1), edit joint, edit notes)
     pipe = Pipe { diameter: if is_wider { 330.0 } else { 273.0 }, wall: 9.5 }
     if notes.marks.size > 1 {
-      expect joint.with_pipe(pipe) fails _
+      expect joint.with_pipe(pipe) fails Refusal.zero_has_moved
     } else {
       corrected = joint.with_pipe(pipe)
       expect corrected.flaws.map(flaw => flaw.arc) == notes.flaws

@@ -50,6 +50,22 @@ test "correcting the diameter gives the same verdict, wherever the zero mark has
   expect tab.texts(css(".sections strong")) == ["Grind out 75 to 159 mm"]
 }
 
+test "positions from two zero marks hold the diameter, even after a reload, but not the wall" {
+  tab = at_flaws()
+  record_flaw(tab, "Porosity", 100, 14)
+  tab.type("Move the zero mark", "116")
+  record_flaw(tab, "Porosity", 4, 14)
+  tab.reload()
+  tab.click(role(:tab, "Pipe"))
+  tab.type("Outside diameter", "330")
+  tab.click(role(:tab, "Verdict"))
+  expect tab.has_text(role(:alert), "were read from different zero marks")
+  tab.click("Discard changes")
+  tab.type("Wall thickness", "12.7")
+  tab.click(role(:tab, "Verdict"))
+  expect tab.texts(css(".sections strong")) == ["Grind out 977 to 43 mm, across zero"]
+}
+
 test "a common size fills in both measurements" {
   tab = open_tab("/")
   tab.click("New weld")

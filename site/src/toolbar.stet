@@ -56,6 +56,5 @@ action replace_weld(joint: Joint, stage: Stage) {
 
 fn has_own_work() -> Bool {
   joint = inspection.joint
-  is_blank = joint.flaws.is_empty() and joint.earlier_repairs.is_empty()
-  not is_blank and not examples.is_example(joint)
+  not joint.is_blank() and not examples.is_example(joint)
 }

@@ -5,6 +5,7 @@ import ./cover { Cover, is_run, slides, tally }
 import ./finding { Finding }
 import ./groups { group_of, with_gaps }
 import ./joint { Flaw, Joint, Pipe }
+import ./more_flaws { order_and_repeats_change_nothing }
 import ./ring { Arc, Mm, Ring }
 import ./stretch { Survey }
 
@@ -39,6 +40,8 @@ pub proof fn zero_mark_changes_nothing(before: Assessment, after: Assessment, sh
 pub proof fn zero_mark_refuses_no_size(joint: Joint, shift: Mm, pipe: Pipe) {
   require shift < joint.ring().girth
   claim (joint.with_zero_moved(shift).with_pipe(pipe) succeeds) == (joint.with_pipe(pipe) succeeds)
+
+  slides_back_alike(joint, shift)
 }
 
 pub proof fn zero_mark_changes_nothing_on_a_new_size(
@@ -53,6 +56,20 @@ pub proof fn zero_mark_changes_nothing_on_a_new_size(
   require joint.with_zero_moved(shift).with_pipe(pipe) returns corrected
     and moved.joint == corrected
   claim moved.verdict == unmoved.verdict and moved.repaired == unmoved.repaired
+
+  if pipe.ring() == joint.ring() {
+    zero_mark_changes_nothing(unmoved, moved, shift)
+  } else {
+    slides_back_alike(joint, shift)
+    prove moved.joint.flaws == unmoved.joint.flaws
+    prove moved.joint.earlier_repairs == unmoved.joint.earlier_repairs
+    order_and_repeats_change_nothing(unmoved, moved)
+  }
+}
+
+proof fn slides_back_alike(joint: Joint, shift: Mm) {
+  require shift < joint.ring().girth
+  claim joint.with_zero_moved(shift).slid_back() == joint.slid_back()
 }
 
 spec fn is_reread(before: Cover, after: Cover, shift: Mm) -> Bool {
