@@ -65,3 +65,16 @@ test "the typed depth is drawn to scale in the wall, which runs from 14 to 86" {
   tab.type("Depth", "9.5")
   expect tab.attribute(css(".notch"), "d") == "M213 14L225 86L237 14Z"
 }
+
+// From the chalk mark that the flaws were measured from, these readings would miss flaw 2.
+test "the report says that its readings are from a zero mark that has been moved" {
+  tab = open_tab("/")
+  tab.type("Depth", "0.9")
+  tab.click("Record depth")
+  tab.type("Move the zero mark", "40")
+  tab.set_printing(true)
+  expect tab.texts(css(".sections strong")) == ["Grind out 939 to 7 mm, across zero"]
+  expect tab.is_visible(
+    "These readings are from a zero mark 40 mm clockwise of the one that was last measured from."
+  )
+}
