@@ -1,6 +1,8 @@
 // These start from the first example. Flaws 1 and 2 act as 36 mm, which makes a section of 86 mm,
 // and 90 mm was repaired earlier. Flaw 4 would add 82 mm, for 258 mm of the 254 that's allowed.
-import test_tabs { css, open_tab }
+import random
+import test_tabs { BrowserTab, css, open_tab }
+import ./page_helpers { at_flaws, record_flaw }
 
 with test_tabs
 
@@ -77,4 +79,27 @@ test "the report says that its readings are from a zero mark that has been moved
   expect tab.is_visible(
     "These readings are from a zero mark 40 mm clockwise of the one that was last measured from."
   )
+}
+
+fn first_number(tab: BrowserTab, selector: Str) -> Int? {
+  text = try tab.texts(css(selector)).first()
+  text.words().list().filter_map(word => word.to_int()).first()
+}
+
+// The inspector's own mark may be anywhere on the drawing, and the report is all that the crew has.
+test "a crew that follows the report from the inspector's mark finds the flaw, after any slides" {
+  var rng = random.new(each(0..3))
+  (chalk, start) = (rng.below(1018), rng.below(1018))
+  tab = at_flaws()
+  tab.type("Move the zero mark", "{chalk}")
+  record_flaw(tab, "Crack", start, 2)
+  tab.click("That's every flaw")
+  for zero in [rng.below(1018), 0, rng.below(1018), chalk] {
+    tab.type("Move the zero mark", "{zero}")
+    tab.reload()
+    moved = first_number(tab, ".interview .moved-zero")
+    section = first_number(tab, ".sections strong") else panic("a crack is ground out")
+    expect ((moved else 0) + section + 25) % 1018 == start
+    expect (moved is none) == (zero == chalk)
+  }
 }
