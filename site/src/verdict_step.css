@@ -15,6 +15,8 @@ cite { font-style: normal; font-weight: 600; color: var(--tone) }
 }
 .sections small { display: block; color: var(--muted-foreground) }
 
+.moved-zero { font-weight: 600 }
+
 .gauges { display: grid; grid-template-columns: repeat(auto-fit, minmax(11rem, 1fr)); gap: 1rem 1.5rem; margin-top: auto }
 .gauge small { color: var(--muted-foreground) }
 .gauge strong { font: 700 1.4rem var(--font-heading) }

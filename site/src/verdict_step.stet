@@ -33,6 +33,11 @@ view Ruling(found: Assessment) {
         }
       </ol>
     }
+    if found.joint.slid > 0 and not found.joint.is_blank() {
+      <p class="moved-zero">
+        "These readings are from a zero mark {found.joint.slid} mm clockwise of the one that was last measured from."
+      </p>
+    }
     <div class="gauges">
       <Gauge
         label="Flaws in the worst {found.survey.length} mm"
