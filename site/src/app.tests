@@ -94,6 +94,14 @@ test "a save that can't be read is reported" {
   expect tab.has_text(css(".alert"), "couldn't be read") and tab.is_visible("How deep is flaw 4?")
 }
 
+// A test can't kill the browser, so this looks in the one area that Stet puts back after a crash.
+test "a flaw that's just been recorded is kept where a killed browser can't lose it" {
+  tab = at_flaws()
+  record_flaw(tab, "Crack", 10, 5)
+  kept = tab.stored(:unsent, "inspection").map(text => json.decode<Inspection>(text))
+  expect kept.map(it => it.joint.flaws.size) == 1
+}
+
 test "the interview goes on when the browser can't save" {
   tab = at_flaws()
   tab.set_storage_full(true)
