@@ -11,7 +11,7 @@ The standard that comes with it is a sample, and isn't any published code. The p
 
 It opens on an example. Press **New weld**, and give the pipe's size, any earlier repairs, and each flaw's kind, position and length. You can type a position, or drag along the ring. The page then asks for any depth that matters, and gives the verdict, which you can print.
 
-The slider moves the zero mark, and the verdict then says how far it is from the mark that you measured from. Every limit of the standard can be edited at the foot of the page. One weld and one standard are kept in the browser, and nothing is sent anywhere.
+The slider moves the zero mark, and the verdict then says how far it is from the mark that you measured from. Every limit of the standard can be edited at the foot of the page. One weld and one standard are kept in the browser, even if it crashes, and nothing is sent anywhere.
 
 ## The rules, and what's proved
 

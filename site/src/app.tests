@@ -1,5 +1,6 @@
 import json
 import test_tabs { css, open_blank_tab, open_tab }
+import ./helpers { joint_with }
 import ./inspection { Inspection }
 import ./joint { Joint, Pipe }
 import ./page_helpers { at_flaws, place, record_flaw }
@@ -100,6 +101,24 @@ test "a flaw that's just been recorded is kept where a killed browser can't lose
   record_flaw(tab, "Crack", 10, 5)
   kept = tab.stored(:unsent, "inspection").map(text => json.decode<Inspection>(text))
   expect kept.map(it => it.joint.flaws.size) == 1
+}
+
+test "a weld from an earlier release is carried on, and never comes back over later work" {
+  joint = joint_with([(:crack, 10, 5), (:slag, 500, 5)])
+  tab = open_blank_tab()
+  tab.store(:local, "inspection", json.encode(Inspection {
+    joint,
+    standard: Standard { margin: 7 },
+    stage: :verdict,
+  }))
+
+  tab.visit("/")
+  tab.click("Remove flaw 2")
+  tab.reload()
+  expect tab.texts(css(".dial .flaw text")) == ["1"] and tab.value("Margin") == "7"
+  tab.store(:unsent, "inspection", "\{\"joint\": 7}")
+  tab.reload()
+  expect tab.has_text(css(".alert"), "couldn't be read") and tab.is_visible("How deep is flaw 4?")
 }
 
 test "the interview goes on when the browser can't save" {

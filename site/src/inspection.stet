@@ -24,7 +24,15 @@ const first_visit = Inspection {
   stage: :verdict,
 }
 
-live saved = storage.slot("inspection", first_visit, on.outside_change: hear_other_tab())
+// This area outlasts a browser that's killed, where the usual one can lose a minute's work.
+live saved =
+  storage.slot("inspection", first_visit, area: :unsent, on.outside_change: hear_other_tab())
+
+// Earlier releases used the usual area, so that's read until something is saved in the new one.
+live inherited = storage.slot("inspection", first_visit)
+live is_inherited = @saved.found is none and not @saved.is_unreadable
+live current = if @is_inherited { @inherited.value } else { @saved.value }
+
 var history = undo.History<Inspection>.new(max_steps: 200)
 
 // A slide of the zero mark is many small moves, which Undo takes back together.
@@ -33,41 +41,41 @@ var is_moving_zero = false
 // Counts the changes that were made in another tab.
 pub var outside_changes = 0
 
-pub live joint = @saved.value.joint
-pub live standard = @saved.value.standard
-pub live stage = @saved.value.stage
+pub live joint = @current.joint
+pub live standard = @current.standard
+pub live stage = @current.stage
 pub live assessment = Assessment(@joint, @standard)
 
 pub live can_undo = @history.can_undo()
 pub live can_redo = @history.can_redo()
-pub live is_unreadable = @saved.is_unreadable
+pub live is_unreadable = if @is_inherited { @inherited.is_unreadable } else { @saved.is_unreadable }
 
 fn commit(take next: Inspection) {
-  if next == @saved.value { return }
-  @history.record(@saved.value)
+  if next == @current { return }
+  @history.record(@current)
   @is_moving_zero = false
   @saved.set(next)
 }
 
 // A change that's refused leaves the joint as it was.
 pub fn change_joint(make_change: fn(edit Joint) fails Refusal) {
-  var changed = copy @saved.value
+  var changed = copy @current
   make_change(edit changed.joint)
   commit(changed)
 }
 
-pub fn set_standard(take next: Standard) { commit(Inspection { ..@saved.value, standard: next }) }
+pub fn set_standard(take next: Standard) { commit(Inspection { ..@current, standard: next }) }
 
 // `place` is how far clockwise from the top of the pipe the mark should be.
 pub fn move_zero(place: Mm) {
   if place == @joint.zero { return }
   moved = @joint.with_zero_moved(@joint.ring().distance(@joint.zero, place))
-  if not @is_moving_zero { @history.record(@saved.value) }
+  if not @is_moving_zero { @history.record(@current) }
   @is_moving_zero = true
-  @saved.set(Inspection { ..@saved.value, joint: moved })
+  @saved.set(Inspection { ..@current, joint: moved })
 }
 
-pub fn set_stage(next: Stage) { @saved.set(Inspection { ..@saved.value, stage: next }) }
+pub fn set_stage(next: Stage) { @saved.set(Inspection { ..@current, stage: next }) }
 
 // The standard stays as it is.
 pub fn begin(take next: Joint, at: Stage) {
@@ -77,7 +85,7 @@ pub fn begin(take next: Joint, at: Stage) {
 pub type Direction = back | forward
 
 pub fn retrace(direction: Direction) {
-  var shown = copy @saved.value
+  var shown = copy @current
   if direction is :back { @history.undo(edit shown) } else { @history.redo(edit shown) }
   @is_moving_zero = false
   @saved.set(shown)
