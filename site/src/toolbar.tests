@@ -1,5 +1,5 @@
 import test_tabs { css, open_tab, role }
-import ./page_helpers { at_repairs, place }
+import ./page_helpers { at_flaws, at_repairs, place }
 
 with test_tabs
 
@@ -36,4 +36,21 @@ test "an earlier repair is work enough to ask about, on a new weld or on an exam
   tab.click("New weld")
   tab.click("Cancel")
   expect tab.is_visible("100 to 130 mm")
+}
+
+test "a sound weld that has been named and accepted is only replaced after asking" {
+  tab = open_tab("/")
+  tab.click("New weld")
+  tab.type("Weld number (optional)", "W-17")
+  tab.click(role(:tab, "Verdict"))
+  tab.click("New weld")
+  expect tab.is_visible("Replace this weld?")
+}
+
+test "a reload asks before it drops a crack that's been typed and not recorded" {
+  tab = at_flaws()
+  tab.click("Crack")
+  place(tab, 100, 5)
+  tab.reload()
+  expect tab.browser_messages() == ["Leave site?"]
 }
