@@ -1,4 +1,4 @@
-import test_tabs { css, open_tab, role }
+import test_tabs { BrowserTab, css, open_tab, role }
 import ./page_helpers { at_flaws, at_repairs, place }
 
 with test_tabs
@@ -53,4 +53,66 @@ test "a reload asks before it drops a crack that's been typed and not recorded" 
   place(tab, 100, 5)
   tab.reload()
   expect tab.browser_messages() == ["Leave site?"]
+}
+
+type Work = name | diameter | wall | repair | flaw
+
+// Starts from a new weld, and leaves the last step untaken unless `is_recorded`.
+fn with_work(work: Work, is_recorded: Bool) -> BrowserTab {
+  tab = at_repairs()
+  if work is :name | :diameter | :wall { tab.click(role(:tab, "Pipe")) }
+  match work {
+    :name => tab.type("Weld number (optional)", "W-17")
+    :diameter => tab.type("Outside diameter", "610")
+    :wall => tab.type("Wall thickness", "12.7")
+    :repair => place(tab, 100, 30)
+    :flaw => {
+      tab.click(role(:tab, "Flaws"))
+      tab.click("Crack")
+      place(tab, 100, 5)
+    }
+  }
+
+  if is_recorded { tab.press("enter") }
+  tab
+}
+
+test "every kind of work, typed or recorded, outlasts a replacement that's declined" {
+  tab = with_work(Work.all[each(0..Work.all.size)], each(true, false))
+  before = tab.screen()
+  if each(true, false) {
+    tab.click("New weld")
+  } else {
+    tab.click("Examples")
+    tab.click("A crowded stretch")
+  }
+
+  tab.click("Cancel")
+  expect tab.screen() == before
+}
+
+test "a reload asks first exactly when it would lose some work" {
+  is_recorded = each(true, false)
+  tab = with_work(Work.all[each(0..Work.all.size)], is_recorded)
+  tab.reload()
+  expect tab.browser_messages().size == Int(not is_recorded)
+}
+
+test "it also asks for a typed depth, and for a change that couldn't be saved" {
+  tab = open_tab("/")
+  if each(true, false) {
+    tab.type("Depth", "1.2")
+  } else {
+    tab.set_storage_full(true)
+    tab.click("Remove flaw 5")
+  }
+
+  tab.reload()
+  expect tab.browser_messages() == ["Leave site?"]
+}
+
+test "a new weld with nothing in it is replaced without asking" {
+  tab = at_flaws()
+  tab.click("New weld")
+  expect tab.is_visible("Which joint is this?")
 }
