@@ -48,6 +48,7 @@ pub live assessment = Assessment(@joint, @standard)
 
 pub live can_undo = @history.can_undo()
 pub live can_redo = @history.can_redo()
+pub live is_unsaved = @saved.has_failed
 pub live is_unreadable = if @is_inherited { @inherited.is_unreadable } else { @saved.is_unreadable }
 
 fn commit(take next: Inspection) {

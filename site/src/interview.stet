@@ -1,4 +1,5 @@
 // The question that's open, and what has been typed in answer to it but not yet recorded.
+import router
 import widgets/toasts
 import ./assessment { Assessment }
 import ./entry { Entry, Problem, explain, read_depth }
@@ -32,6 +33,7 @@ pub live amended: Flaw? = if @amending is some(number) {
 live untouched = Entry.untouched(inspection.joint, amended: @amended)
 pub live entry = @typed else @untouched
 pub live is_unfinished = @entry != @untouched
+live has_unrecorded = @is_unfinished or @typed_depth is not none
 pub live draft: Arc? = some(@entry.arc(inspection.joint.ring())) catch _ { none }
 pub live depth: Text = @typed_depth?.text else ""
 
@@ -162,7 +164,7 @@ fn receipt_for(number: Int) -> Text {
 
 // No question is left while it has an answer that wasn't recorded, so a verdict can't overlook one.
 fn can_leave() -> Bool {
-  if not @is_unfinished and @typed_depth is none { return true }
+  if not @has_unrecorded { return true }
   if inspection.stage is :pipe { return record_pipe() }
   hold_question()
   false
@@ -215,6 +217,12 @@ task follow_other_tabs {
   }
 
   clear()
+}
+
+task warn_before_leaving {
+  run while @has_unrecorded or inspection.is_unsaved
+
+  await router.ask_before_leaving("Leave, and lose what hasn't been saved?")
 }
 
 // The mark stays put while an entry is unfinished, since that was measured from it.

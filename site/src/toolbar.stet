@@ -54,7 +54,9 @@ action replace_weld(joint: Joint, stage: Stage) {
   focus_question()
 }
 
+// A weld with no flaws is work too, once it has a number or a size.
 fn has_own_work() -> Bool {
   joint = inspection.joint
-  not joint.is_blank() and not examples.is_example(joint)
+  is_new = joint.is_blank() and joint.name.is_empty() and joint.pipe == Joint().pipe
+  interview.is_unfinished or not (is_new or examples.is_example(joint))
 }

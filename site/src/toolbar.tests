@@ -116,3 +116,10 @@ test "a new weld with nothing in it is replaced without asking" {
   tab.click("New weld")
   expect tab.is_visible("Which joint is this?")
 }
+
+test "the link to the standard stays on the page, so it asks nothing and keeps what's typed" {
+  tab = with_work(:flaw, false)
+  tab.click("Standard")
+  expect tab.browser_messages() == [] and tab.value("How long is it?") == "5"
+  expect tab.address().ends_with("#standard")
+}
