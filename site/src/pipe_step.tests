@@ -15,6 +15,14 @@ test "a new weld begins with its pipe, and has no verdict yet" {
   expect tab.texts(css(".dial .girth")) == ["1916 mm round"]
 }
 
+test "the drawing has the whole of a weld number that fills its field" {
+  tab = open_tab("/")
+  tab.click("Pipe")
+  tab.type("Weld number (optional)", "Schweißnaht Nr. 1234")
+  tab.click("Verdict")
+  expect tab.texts(css(".dial .name")) == ["Schweißnaht Nr. 1234"]
+}
+
 test "a pipe that's typed is recorded on leaving by a tab" {
   tab = open_tab("/")
   tab.click(role(:tab, "Pipe"))
