@@ -23,6 +23,20 @@ test "the drawing has the whole of a weld number that fills its field" {
   expect tab.texts(css(".dial .name")) == ["Schweißnaht Nr. 1234"]
 }
 
+// The letters take one, two and three bytes each.
+test "a weld number is the same wherever it's shown, in any script and at any length" {
+  name = each("W", "Ш", "溶").repeat(each(1, 9, 18)) + "-7"
+  tab = open_tab("/")
+  tab.click("New weld")
+  tab.type("Weld number (optional)", name)
+  tab.click("Verdict")
+  tab.reload()
+  expect tab.texts(css(".dial .name")) == [name]
+  expect tab.texts(css(".facts"))[0].starts_with("{name}. ")
+  tab.click("Pipe")
+  expect tab.value("Weld number (optional)") == name
+}
+
 test "a pipe that's typed is recorded on leaving by a tab" {
   tab = open_tab("/")
   tab.click(role(:tab, "Pipe"))
