@@ -62,7 +62,7 @@ promises.tests also compares the rules with that model, on generated pipes, stan
 - Every flaw that reaches into an overloaded stretch is ground out, even if removing fewer would do. On a pipe that's smaller than the stretch, the stretch is the whole ring, with the same allowance.
 - If several clauses are broken, the lowest-numbered is cited, unless the weld is cut out.
 - Depths are asked for last, since a later flaw can make one needless. One that can't be measured is taken to be the whole wall. A flaw that's changed keeps its depth until you ask to measure it again.
-- Positions and lengths are whole millimeters. A pipe is 20 to 3000 mm across, with up to 60 flaws and 60 earlier repairs. A new size is refused if anything on record wouldn't fit it.
+- A weld number has up to 20 characters. Positions and lengths are whole millimeters. A pipe is 20 to 3000 mm across, with up to 60 flaws and 60 earlier repairs. A new size is refused if anything on record wouldn't fit it.
 - A new diameter keeps each position as it was typed, so the zero mark goes back to where they were typed from. If they were typed from different marks, a new circumference is refused until the record is empty.
 - A question can't be left while it has an entry that isn't recorded. The page asks before a reload, a closed tab or another weld drops such an entry, except that another weld drops an example's depth unasked. An entry is cleared by Undo or Redo, or by a change in another tab, and it goes with its flaw if that's removed.
 - While a depth is typed, changing a limit or removing another flaw is refused if that would take its question away. Other changes keep what's typed.

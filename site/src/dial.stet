@@ -42,7 +42,7 @@ pub view Dial(found: Assessment, is_complete: Bool, draft: Arc?) {
 
 // Until every flaw is in, the verdict is only a forecast, and isn't shown as anything more.
 view Caption(found: Assessment, is_complete: Bool) {
-  <text class="name" y="-38">{found.joint.name.first_bytes(20)}</text>
+  <text class="name" y="-38">{found.joint.name}</text>
   if is_complete {
     <text class="headline" y="2">{headline(found.verdict)}</text>
   } else {
