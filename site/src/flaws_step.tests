@@ -1,5 +1,5 @@
 import test_tabs { css }
-import ./page_helpers { at_flaws, place, record_flaw }
+import ./page_helpers { at_flaws, place, record_flaw, set_limit }
 
 with test_tabs
 
@@ -17,6 +17,14 @@ test "two flaws that would each pass are rejected as one, across the zero mark" 
   expect tab.is_visible("Flaw 2 is recorded. With flaw 1, it acts as one flaw of 31 mm.")
   tab.click("That's every flaw")
   expect tab.texts(css(".sections strong")) == ["Grind out 975 to 38 mm, across zero"]
+}
+
+test "the receipt doesn't go on saying that flaws act as one once the gap has parted them" {
+  tab = at_flaws()
+  record_flaw(tab, "Porosity", 100, 14)
+  record_flaw(tab, "Porosity", 120, 14)
+  set_limit(tab, "Gap", "5")
+  expect tab.texts(css(".receipt")) == ["Flaw 2 is recorded."]
 }
 
 test "only the depths that matter are asked for, and a double click answers just one" {
