@@ -1,4 +1,4 @@
-import test_tabs { css }
+import test_tabs { css, open_tab }
 import ./page_helpers { at_flaws, place, record_flaw, set_limit }
 
 with test_tabs
@@ -25,6 +25,27 @@ test "the receipt doesn't go on saying that flaws act as one once the gap has pa
   record_flaw(tab, "Porosity", 120, 14)
   set_limit(tab, "Gap", "5")
   expect tab.texts(css(".receipt")) == ["Flaw 2 is recorded."]
+}
+
+// It has to be the one that recording the flaw afresh would give.
+test "a receipt that's still on show is true, whatever has changed since" {
+  tab = at_flaws()
+  set_limit(tab, "Gap", "12")
+  for start in [100, 140, 124] { record_flaw(tab, "Porosity", start, 13) }
+
+  match each("gap", "sample", "slide", "remove", "undo", "other tab") {
+    "gap" => set_limit(tab, "Gap", each("0", "3", "11", "2000"))
+    "sample" => tab.click("Restore the sample")
+    "slide" => tab.type("Move the zero mark", "130")
+    "remove" => tab.click("Remove flaw 1")
+    "undo" => for button in ["Undo", "Redo"] { tab.click(button) }
+    else => set_limit(open_tab("/"), "Gap", "0")
+  }
+
+  shown = tab.texts(css(".receipt")).join("")
+  tab.click("Change flaw 3")
+  tab.click("Record flaw")
+  expect shown.is_empty() or tab.texts(css(".receipt")) == [shown]
 }
 
 test "only the depths that matter are asked for, and a double click answers just one" {
