@@ -21,8 +21,9 @@ var typed_depth: TypedDepth? = none
 
 pub var problem: Problem? = none
 
-// Says what was last recorded, until the next thing is typed.
-pub var receipt = ""
+// The flaw that was last recorded, until the next thing is typed.
+var just_recorded: Int? = none
+pub live receipt: Text = if @just_recorded is some(number) { receipt_for(inspection.assessment, number) } else { "" }
 
 pub live amended: Flaw? = if @amending is some(number) {
   inspection.joint.flaw(number)
@@ -45,7 +46,7 @@ tested claim if @typed_depth is some(it) {
 pub fn enter(make_change: fn(edit Entry)) {
   var changed = copy @entry
   make_change(edit changed)
-  (@typed, @problem, @receipt) = (changed, none, "")
+  (@typed, @problem, @just_recorded) = (changed, none, none)
 }
 
 pub fn enter_depth(flaw: Int, text: Str) {
@@ -54,7 +55,7 @@ pub fn enter_depth(flaw: Int, text: Str) {
 }
 
 pub fn clear() {
-  (@typed, @typed_depth, @amending, @problem, @receipt) = (none, none, none, none, "")
+  (@typed, @typed_depth, @amending, @problem, @just_recorded) = (none, none, none, none, none)
 }
 
 // Returns false, with the problem on show, if the answer can't be recorded.
@@ -108,7 +109,7 @@ pub fn record_flaw() {
   })
 
   if not is_recorded { return }
-  @receipt = receipt_for(number)
+  @just_recorded = number
   Window.focus("question")
 }
 
@@ -135,7 +136,7 @@ pub fn remove_flaw(number: Int) {
   var changed = copy inspection.joint
   changed.remove_flaw(number)
   if not can_change_to(changed, inspection.standard) { return }
-  (@problem, @receipt) = (none, "")
+  (@problem, @just_recorded) = (none, none)
   inspection.change_joint(it => it = copy changed)
 }
 
@@ -154,8 +155,7 @@ pub fn forget_depth(number: Int) {
   advance(:verdict)
 }
 
-fn receipt_for(number: Int) -> Text {
-  found = inspection.assessment
+fn receipt_for(found: Assessment, number: Int) -> Text {
   finding = found.findings.first_where(it => it.flaw.number == number) else return ""
   neighbors = found.neighbors(finding)
   if neighbors.is_empty() { return "Flaw {number} is recorded." }
