@@ -59,6 +59,37 @@ test "a pipe that can't be used keeps the question open until it's mended or dis
   expect tab.value("Outside diameter") == "323.9"
 }
 
+// Neither a flaw's Change button nor the list of repairs can be reached while a size is refused.
+test "the advice about a size that's refused works, if it's followed in order" {
+  (kind, advice, way_there, question) = each(
+    (
+      "flaw",
+      "Flaw 1 wouldn't fit on that pipe. Discard these changes, and then change or remove it.",
+      "Change flaw 1",
+      "What should flaw 1 be?",
+    ),
+    (
+      "repair",
+      "An earlier repair wouldn't fit on that pipe. Discard these changes, and then remove it.",
+      "Earlier repairs",
+      "Has this weld been repaired before?",
+    ),
+  )
+
+  tab = open_tab("/")
+  if kind == "repair" {
+    for number in [1, 5] { tab.click("Remove flaw {number}") }
+  }
+
+  tab.click("Pipe")
+  tab.click("6 inch")
+  tab.click(way_there)
+  expect tab.is_visible("Which joint is this?") and tab.texts(role(:alert)) == [advice]
+  tab.click("Discard changes")
+  tab.click(way_there)
+  expect tab.is_visible(question)
+}
+
 // The pores are 6 mm apart, so they act as 34 mm, which is too long. The mark is slid between them.
 test "correcting the diameter gives the same verdict, wherever the zero mark has been slid" {
   tab = at_flaws()
