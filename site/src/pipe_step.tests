@@ -54,7 +54,9 @@ test "a pipe that can't be used keeps the question open until it's mended or dis
   expect tab.is_focused("Outside diameter")
   tab.type("Outside diameter", "219.1")
   tab.click("Next: earlier repairs")
-  expect tab.is_visible("Flaw 1 wouldn't fit on that pipe. Change or remove it first.")
+  expect tab.is_visible(
+    "Flaw 1 wouldn't fit on that pipe. Discard these changes, and then change or remove it."
+  )
   tab.click("Discard changes")
   expect tab.value("Outside diameter") == "323.9"
 }
