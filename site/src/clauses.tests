@@ -95,3 +95,22 @@ test "a depth limit can be edited for as long as any length would need it" {
   set_limit(tab, "Porosity: any depth up to", "29")
   expect tab.is_visible("Porosity: deepest") and not tab.is_visible("Depth never matters")
 }
+
+// The text that's printed in one cell of the limits for each kind, whether or not it's in a field.
+fn printed_limit(tab: BrowserTab, row: Int, column: Int) -> Text {
+  cell = "#standard tbody tr:nth-child({row}) td:nth-child({column})"
+  shown = tab.texts(css(cell)).join("")
+  if tab.is_visible(css("{cell} input")) {
+    "{tab.value(css("{cell} input"))} {shown}"
+  } else {
+    shown
+  }
+}
+
+test "a limit that's typed and not yet entered isn't printed as if it had been applied" {
+  tab = answered()
+  tab.type("Lack of fusion: longest", "60")
+  tab.set_printing(true)
+  expect tab.has_text(css(".reason"), "its limit is 25 mm")
+  expect printed_limit(tab, 2, 2) == "25 mm"
+}
