@@ -114,3 +114,20 @@ test "a limit that's typed and not yet entered isn't printed as if it had been a
   expect tab.has_text(css(".reason"), "its limit is 25 mm")
   expect printed_limit(tab, 2, 2) == "25 mm"
 }
+
+test "every kind's limits are printed as they're in force, whatever is in their fields" {
+  set_time_limit(120s)
+  tab = answered()
+  set_limit(tab, "Crack: longest", "8")
+  set_limit(tab, "Porosity: longest", "31")
+  in_force = [[8, 0, 10], [25, 10, 15], [35, 12, 20], [50, 25, 25], [31, 30, 25], [50, 15, 10]]
+  for row, kind in Kind.all {
+    for column, setting in [Setting.longest(kind), :any_depth_up_to(kind), :deepest(kind)] {
+      // This is out of range, so it can never come into force.
+      tab.type(setting.label(), "2001")
+      tab.set_printing(true)
+      expect printed_limit(tab, row + 1, column + 2) == "{in_force[row][column]} {setting.unit}"
+      tab.set_printing(false)
+    }
+  }
+}
