@@ -23,6 +23,9 @@ h3 { margin: 0; font-size: 1rem }
 .input input { min-width: 0; color: var(--foreground) }
 .kind::before { content: ""; display: inline-block; width: 0.75rem; height: 0.75rem; margin-right: 0.5rem; border-radius: 50%; background: var(--kind) }
 
+.in-force { display: none }
+
 @media print {
-  .settings { display: none }
+  .settings, .input { display: none }
+  .in-force { display: inline }
 }

@@ -113,4 +113,7 @@ view SettingField(setting: Setting) {
     />
     <span>{setting.unit}</span>
   </span>
+
+  // The field may hold something that hasn't been entered yet, so it's never printed.
+  <span class="in-force">"{@shown} {setting.unit}"</span>
 }
