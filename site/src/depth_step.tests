@@ -157,3 +157,19 @@ test "a flaw that's inside another's section isn't said to stay" {
     == ["Up to 1.4 mm, it goes with a repair", "Any deeper, it needs its own margins"]
   expect tab.texts(css(".stakes dd")) == ["Repair 52 mm", "Repair 74 mm"]
 }
+
+// The two undercuts act as one, so if the second is too deep then the first is ground out with it.
+test "a flaw isn't said to stay while another depth could still take it" {
+  tab = at_flaws()
+  record_flaw(tab, "Undercut", 100, 10)
+  record_flaw(tab, "Undercut", 115, 10)
+  tab.click("That's every flaw")
+  promise = tab.texts(css(".stakes dt"))[0]
+  for depth in ["0.5", "2"] {
+    tab.type("Depth", depth)
+    tab.click("Record depth")
+  }
+
+  expect tab.texts(css(".sections small")) == ["75 mm long, and removes flaws 1 and 2"]
+  expect promise == "Up to 0.9 mm, it may stay"
+}
