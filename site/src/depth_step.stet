@@ -5,8 +5,17 @@ import ./entry { read_depth }
 import ./finding { Finding }
 import ./interview
 import ./joint { Reading, Wall }
-import ./stakes { stakes_of }
+import ./stakes { Outlook, stakes_of }
 import ./wording { headline, length_text, span, tone }
+
+table shallow_fate(outlook: Outlook) -> Str {
+  :stays       => "stays"
+  :goes_anyway => "goes with a repair"
+}
+
+fn deep_fate(outlook: Outlook) -> Str {
+  if outlook is :goes_anyway { "needs its own margins" } else { "goes" }
+}
 
 pub view DepthStep(found: Assessment, finding: Finding) {
   live flaw = finding.flaw
@@ -14,11 +23,6 @@ pub view DepthStep(found: Assessment, finding: Finding) {
   live limits = found.standard.limits(@flaw.kind)
   live stakes = stakes_of(found, @flaw)
   live reading: Reading? = some(read_depth(interview.depth, @wall)) catch _ { none }
-
-  // A flaw that lies in another's section goes either way, and only its own margins are at stake.
-  live goes_anyway = found.to_grind.has_all(@flaw.arc)
-  live shallow_fate: Str = if @goes_anyway { "goes with a repair" } else { "stays" }
-  live deep_fate: Str = if @goes_anyway { "needs its own margins" } else { "goes" }
 
   <form class="step" on.submit={interview.record_depth(@flaw.number)}>
     <h2 id="question" tabindex="-1">"How deep is flaw {@flaw.number}?"</h2>
@@ -33,8 +37,11 @@ pub view DepthStep(found: Assessment, finding: Finding) {
       reading={@reading}
     />
     <dl class="stakes">
-      <Stake label="Up to {@stakes.limit} mm, it {@shallow_fate}" outcome={@stakes.if_within}/>
-      <Stake label="Any deeper, it {@deep_fate}" outcome={@stakes.if_deeper}/>
+      <Stake
+        label="Up to {@stakes.limit} mm, it {shallow_fate(@stakes.outlook)}"
+        outcome={@stakes.if_within}
+      />
+      <Stake label="Any deeper, it {deep_fate(@stakes.outlook)}" outcome={@stakes.if_deeper}/>
     </dl>
     <Measure
       field={:depth}

@@ -173,7 +173,7 @@ pub proof fn no_repair_without_cause(found: Assessment, index: Size) {
 }
 
 // `later` is the same joint under the same standard, with any of its unknown depths filled in.
-spec fn fills_in_depths(found: Assessment, later: Assessment) -> Bool {
+pub spec fn fills_in_depths(found: Assessment, later: Assessment) -> Bool {
   later.standard == found.standard
     and later.joint.pipe == found.joint.pipe
     and later.joint.earlier_repairs == found.joint.earlier_repairs

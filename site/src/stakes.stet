@@ -2,16 +2,23 @@
 import ./assessment { Assessment }
 import ./finding { Finding, depth_limit, is_too_deep }
 import ./joint { Depth, Flaw, Reading }
+import ./promises { fills_in_depths }
 import ./zero_mark { is_same_metal, same_length }
 
-pub data Stakes { limit: Reading, if_within: Assessment, if_deeper: Assessment }
+// What becomes of the flaw itself if it's within its limit. One that lies in another's section goes
+// either way, and only its own margins are at stake.
+pub type Outlook = stays | goes_anyway
+
+pub data Stakes { limit: Reading, outlook: Outlook, if_within: Assessment, if_deeper: Assessment }
 
 pub fn stakes_of(found: Assessment, flaw: Flaw) -> Stakes {
   require found.joint.flaws.has(flaw)
 
+  if_within = supposing(found, flaw, :measured(0.0))
   Stakes {
     limit: depth_limit(found.joint.pipe.wall, found.standard.limits(flaw.kind)),
-    if_within: supposing(found, flaw, :measured(0.0)),
+    outlook: if found.to_grind.has_all(flaw.arc) { :goes_anyway } else { :stays },
+    if_within,
     if_deeper: supposing(found, flaw, :unmeasurable),
   }
 }
@@ -53,6 +60,17 @@ pub proof fn the_stakes_come_true(found: Assessment, later: Assessment, flaw: Fl
   }
 
   same_outcome(later, shown)
+}
+
+// A flaw that's said to stay is still in the pipe at the end, however the other depths turn out.
+pub proof fn a_flaw_that_stays_is_never_taken(found: Assessment, last: Assessment, flaw: Flaw) {
+  require found.joint.flaws.has(flaw)
+
+  spec stakes = stakes_of(found, flaw)
+
+  require stakes.outlook is :stays, fills_in_depths(stakes.if_within, last)
+
+  claim last.verdict is :accept | :repair(_) and not last.to_grind.has_all(flaw.arc)
 }
 
 // A reading only counts for which side of the limit it's on.
