@@ -31,6 +31,7 @@ These are proved for every joint and every standard that the page can hold.
 | A flaw is said to go with a repair, or to be removed by a section, only if none of it is left. | fate |
 | A depth that's asked for could add to the metal that's ground out. One that isn't can't change the verdict, or the sections of a repair. | assessment, promises |
 | The two outcomes that a depth question shows are the ones that follow, for every reading, under the standard in force. | stakes |
+| If a depth question says that a shallow flaw stays, no other depth can then have it ground out whole, or the weld cut out. | stakes |
 | Another flaw or earlier repair never shrinks the sections, saves a weld from being cut out, or gets one accepted. | more_flaws |
 | Neither the order of the record nor an entry that's made twice changes the verdict, its clause or the metal to grind out. | more_flaws |
 | Every flaw and repair on record fits the pipe, and one that fits is taken while there's room. | joint, promises |

@@ -10,6 +10,7 @@ import ./wording { headline, length_text, span, tone }
 
 table shallow_fate(outlook: Outlook) -> Str {
   :stays       => "stays"
+  :may_stay    => "may stay"
   :goes_anyway => "goes with a repair"
 }
 

@@ -2,12 +2,13 @@
 import ./assessment { Assessment }
 import ./finding { Finding, depth_limit, is_too_deep }
 import ./joint { Depth, Flaw, Reading }
-import ./promises { fills_in_depths }
+import ./promises { fills_in_depths, unasked_depths_never_matter }
 import ./zero_mark { is_same_metal, same_length }
 
 // What becomes of the flaw itself if it's within its limit. One that lies in another's section goes
-// either way, and only its own margins are at stake.
-pub type Outlook = stays | goes_anyway
+// either way, and only its own margins are at stake. While there are more depths to ask for, any
+// of those might take it.
+pub type Outlook = stays | may_stay | goes_anyway
 
 pub data Stakes { limit: Reading, outlook: Outlook, if_within: Assessment, if_deeper: Assessment }
 
@@ -17,10 +18,17 @@ pub fn stakes_of(found: Assessment, flaw: Flaw) -> Stakes {
   if_within = supposing(found, flaw, :measured(0.0))
   Stakes {
     limit: depth_limit(found.joint.pipe.wall, found.standard.limits(flaw.kind)),
-    outlook: if found.to_grind.has_all(flaw.arc) { :goes_anyway } else { :stays },
+    outlook: outlook_for(flaw, if_within),
     if_within,
     if_deeper: supposing(found, flaw, :unmeasurable),
   }
+}
+
+fn outlook_for(flaw: Flaw, if_within: Assessment) -> Outlook {
+  require if_within.joint.ring().holds(flaw.arc)
+
+  if if_within.to_grind.has_all(flaw.arc) { return :goes_anyway }
+  if if_within.verdict is :accept | :repair(_) { :stays } else { :may_stay }
 }
 
 fn supposing(found: Assessment, flaw: Flaw, depth: Depth) -> Assessment {
@@ -71,6 +79,8 @@ pub proof fn a_flaw_that_stays_is_never_taken(found: Assessment, last: Assessmen
   require stakes.outlook is :stays, fills_in_depths(stakes.if_within, last)
 
   claim last.verdict is :accept | :repair(_) and not last.to_grind.has_all(flaw.arc)
+
+  unasked_depths_never_matter(stakes.if_within, last)
 }
 
 // A reading only counts for which side of the limit it's on.
