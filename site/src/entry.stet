@@ -70,7 +70,8 @@ pub fn explain(refusal: Refusal) -> Problem {
     :no_such_flaw => "That flaw has been removed."
     :no_bore => "The wall has to be less than half of the diameter."
     :strands_flaw(number) => "Flaw {number} wouldn't fit on that pipe. Discard these changes, and then change or remove it."
-    :strands_repair => "An earlier repair wouldn't fit on that pipe. Discard these changes, and then remove it."
+    :strands_repair =>
+      "An earlier repair wouldn't fit on that pipe. Discard these changes, and then remove it."
     :zero_has_moved => "The diameter can't be changed, since the positions on record were read from different zero marks. For another size, start a new weld."
   }
 

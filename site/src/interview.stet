@@ -23,7 +23,12 @@ pub var problem: Problem? = none
 
 // The flaw that was last recorded, until the next thing is typed.
 var just_recorded: Int? = none
-pub live receipt: Text = if @just_recorded is some(number) { receipt_for(inspection.assessment, number) } else { "" }
+
+pub live receipt: Text = if @just_recorded is some(number) {
+  receipt_for(inspection.assessment, number)
+} else {
+  ""
+}
 
 pub live amended: Flaw? = if @amending is some(number) {
   inspection.joint.flaw(number)

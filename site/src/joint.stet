@@ -87,7 +87,7 @@ pub fn Joint.repaired_earlier(self) -> Cover { Cover { ring: @ring(), arcs: @ear
 pub fn Joint.is_blank(self) -> Bool { @flaws.is_empty() and @earlier_repairs.is_empty() }
 
 // Whether every reading on record is one that was typed, from the zero mark where it is now.
-pub fn Joint.is_as_typed(self) -> Bool { @is_blank() or (@slid == 0 and not @has_several_zeros) }
+fn Joint.is_as_typed(self) -> Bool { @is_blank() or (@slid == 0 and not @has_several_zeros) }
 
 // A pipe that something recorded wouldn't fit is refused, so no reading is ever bent to fit.
 pub fn Joint.set_pipe(edit self, pipe: Pipe) {
@@ -117,22 +117,30 @@ pub fn Joint.set_pipe(edit self, pipe: Pipe) {
 // The same record, once the pipe's size has been corrected. For a new circumference, the zero mark
 // first goes back to where the positions were typed from.
 pub fn Joint.with_pipe(self, pipe: Pipe) -> Joint {
-  spec lag = if pipe.ring() == @ring() { 0 } else { @slid }
+  spec is_direct = pipe.ring() == @ring() or (@flaws.is_empty() and @earlier_repairs.is_empty())
+  spec lag = if is_direct { 0 } else { @slid }
+  spec flaws = @flaws.map(flaw => Flaw { ..flaw, arc: shifted(@ring(), flaw.arc, lag) })
+  spec repairs = @earlier_repairs.map(arc => shifted(@ring(), arc, lag))
+  claim succeeds
+    == (2 * pipe.wall.units < pipe.diameter.units
+      and (is_direct or not @has_several_zeros)
+      and (every arc in repairs { pipe.ring().holds(arc) })
+      and every flaw in flaws { pipe.ring().holds(flaw.arc) and pipe.allows(flaw.depth) })
   claim if succeeds {
-    result.pipe == pipe
-      and result.name == @name
-      and result.flaws == @flaws.map(flaw => Flaw { ..flaw, arc: plus(@ring(), flaw.arc, lag) })
-      and result.earlier_repairs == @earlier_repairs.map(arc => plus(@ring(), arc, lag))
+    result.pipe == pipe and result.flaws == flaws and result.earlier_repairs == repairs
   }
+
+  claim if succeeds { result.name == @name and result.next_number == @next_number }
 
   var joint = if pipe.ring() == @ring() or @is_blank() { copy self } else { @slid_back() }
   joint.set_pipe(pipe)
   joint
 }
 
+// The zero mark goes back to where a position was last typed from.
 pub fn Joint.slid_back(self) -> Joint { @with_zero_moved(@ring().distance(@slid, 0)) }
 
-spec fn plus(ring: Ring, arc: Arc, lag: Int) -> Arc {
+spec fn shifted(ring: Ring, arc: Arc, lag: Int) -> Arc {
   Arc { ..arc, start: (arc.start + lag) % ring.girth }
 }
 
