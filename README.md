@@ -4,6 +4,16 @@ An interview for a pipeline inspector. It asks about the flaws on the ring of we
 
 The standard that comes with it is a sample, and isn't any published code. The page is written in Stet, whose pages are experimental, and it has only been tried in Chromium.
 
+## Open questions for the owner
+
+The brief doesn't settle these. The first two can leave bad metal in a pipe, so settle them before anyone relies on a verdict.
+
+1. **Should changing a flaw clear its depth?** It's kept, so that a typing mistake doesn't cost a measurement. But an undercut that's 0.5 mm deep can be changed to a longer lack of fusion somewhere else, and be accepted with no depth asked. The alternative is to ask again whenever the kind, position or length changes.
+2. **May the same place be repaired again and again?** It counts once toward the share, so a crack inside three earlier repairs still gets Repair. Many real codes forbid a second repair. The alternatives are to count it each time, or to cut out.
+3. **Is it right to refuse a new diameter once positions have been typed from different zero marks?** The inspector then has to enter the weld again. The alternative is to keep the readings on show, which can part neighbors and get a bad weld accepted.
+4. **Can one flaw be its own neighbor?** It is if the rest of the ring is no longer than the gap, and it then acts as the whole ring. With a gap of 50 mm, one 13 mm pore has a 20 mm pipe cut out. The alternative is to judge a lone flaw by its own length.
+5. **Should each tab have its own question open?** They share one, so just going to another question in a second tab clears the first tab's entry and its Undo. The first tab says so if it loses an entry.
+
 ## Using it
 
     stet run --watch    # serves it at http://127.0.0.1:8080, with Node 22.15 or later
@@ -20,7 +30,7 @@ These are proved for every joint and every standard that the page can hold.
 | Rule | Where, in site/src |
 |-|-|
 | Moving the zero mark moves nothing on the pipe, and never changes the verdict, its clause, the metal to grind out or the length repaired. | joint, zero_mark |
-| Nor does moving it change which sizes the pipe can then be corrected to, or the verdict on the new size. | joint, zero_mark |
+| If the pipe's size is corrected after a move of the mark, with nothing entered in between, the move changes neither which sizes are taken nor the verdict. | joint, zero_mark |
 | Every flaw and earlier repair on record is counted. Where they overlap, each millimeter counts once. | cover, promises |
 | The advice is to cut out exactly when repairs, new and earlier, exceed the allowed share of the ring. | promises |
 | Flaws that are within the standard's gap act as one, however long the chain, and a wider gap is never bridged. | groups, promises |
@@ -45,6 +55,8 @@ These are proved for every joint and every standard that the page can hold.
 **Only tested:**
 - All that the page says, draws, prints and saves, and Undo and other tabs. interview.tests takes the page through long interviews, and compares what it shows with a slow, separate model after each step.
 - That a question can't be left while it has an entry that isn't recorded. For a depth, a `tested claim` in interview.stet also checks, after each event in the tests, that what's typed is still under its own question.
+- That a new size has each position as it was typed, after any run of entries and moves of the mark, and that the report says how far the mark has moved.
+- That the page asks before it drops any work. The tests check that the weld is saved in the area that outlasts a crash, but a killed browser has only been tried by hand.
 - The reading of a diameter, a wall, a depth or a limit, the arc that a drag marks, and the neighbors that are named beside a flaw.
 
 promises.tests also compares the rules with that model, on generated pipes, standards and welds of up to eight flaws.
@@ -57,7 +69,7 @@ promises.tests also compares the rules with that model, on generated pipes, stan
 
 ## What was decided where the brief is silent
 
-- A place that's repaired twice counts once toward the share, since that's a share of the ring. Many real codes forbid a second repair, and this sample doesn't.
+- A place that's repaired twice counts once toward the share, since that's a share of the ring.
 - Earlier repairs alone can have a weld cut out. Exactly the allowed share passes, as does any measurement that's exactly at its limit.
 - Flaws of any kinds merge. The group's length includes its gaps, and each flaw in it is judged by that length against its own kind's limits. The worst stretch counts only flawed metal, and not the gaps.
 - Every flaw that reaches into an overloaded stretch is ground out, even if removing fewer would do. On a pipe that's smaller than the stretch, the stretch is the whole ring, with the same allowance.
