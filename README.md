@@ -4,16 +4,6 @@ An interview for a pipeline inspector. It asks about the flaws on the ring of we
 
 The standard that comes with it is a sample, and isn't any published code. The page is written in Stet, whose pages are experimental, and it has only been tried in Chromium.
 
-## Open questions for the owner
-
-The brief doesn't settle these. The first two can leave bad metal in a pipe, so settle them before anyone relies on a verdict.
-
-1. **Should changing a flaw clear its depth?** It's kept, so that a typing mistake doesn't cost a measurement. But an undercut that's 0.5 mm deep can be changed to a longer lack of fusion somewhere else, and be accepted with no depth asked. The alternative is to ask again whenever the kind, position or length changes.
-2. **May the same place be repaired again and again?** It counts once toward the share, so a crack inside three earlier repairs still gets Repair. Many real codes forbid a second repair. The alternatives are to count it each time, or to cut out.
-3. **Is it right to refuse a new diameter once positions have been typed from different zero marks?** The inspector then has to enter the weld again. The alternative is to keep the readings on show, which can part neighbors and get a bad weld accepted.
-4. **Can one flaw be its own neighbor?** It is if the rest of the ring is no longer than the gap, and it then acts as the whole ring. With a gap of 50 mm, one 13 mm pore has a 20 mm pipe cut out. The alternative is to judge a lone flaw by its own length.
-5. **Should each tab have its own question open?** They share one, so just going to another question in a second tab clears the first tab's entry and its Undo. The first tab says so if it loses an entry.
-
 ## Using it
 
     stet run --watch    # serves it at http://127.0.0.1:8080, with Node 22.15 or later
@@ -72,13 +62,16 @@ promises.tests also compares the rules with that model, on generated pipes, stan
 - A place that's repaired twice counts once toward the share, since that's a share of the ring.
 - Earlier repairs alone can have a weld cut out. Exactly the allowed share passes, as does any measurement that's exactly at its limit.
 - Flaws of any kinds merge. The group's length includes its gaps, and each flaw in it is judged by that length against its own kind's limits. The worst stretch counts only flawed metal, and not the gaps.
+- A lone flaw is its own neighbor if the rest of the ring is no longer than the gap, since that errs on the safe side. It then acts as the whole ring.
+- The sample's numbers stay as they are.
 - Every flaw that reaches into an overloaded stretch is ground out, even if removing fewer would do. On a pipe that's smaller than the stretch, the stretch is the whole ring, with the same allowance.
 - If several clauses are broken, the lowest-numbered is cited, unless the weld is cut out.
 - Depths are asked for last, since a later flaw can make one needless. One that can't be measured is taken to be the whole wall. A flaw that's changed keeps its depth until you ask to measure it again.
 - A weld number has up to 20 characters. Positions and lengths are whole millimeters. A pipe is 20 to 3000 mm across, with up to 60 flaws and 60 earlier repairs. A new size is refused if anything on record wouldn't fit it.
-- A new diameter keeps each position as it was typed, so the zero mark goes back to where they were typed from. If they were typed from different marks, a new circumference is refused until the record is empty.
+- A new diameter keeps each position as it was typed, so the zero mark goes back to where they were typed from. If they were typed from different marks, a new circumference is refused until the record is empty, since keeping the readings on show could part neighbors.
 - A question can't be left while it has an entry that isn't recorded. The page asks before a reload, a closed tab or another weld drops such an entry, except that another weld drops an example's depth unasked. An entry is cleared by Undo or Redo, or by a change in another tab, and it goes with its flaw if that's removed.
 - While a depth is typed, changing a limit or removing another flaw is refused if that would take its question away. Other changes keep what's typed.
+- Tabs share the open question, so going to another question in one tab clears another tab's entry and its Undo. That tab says so if it loses an entry.
 
 ## The code
 
