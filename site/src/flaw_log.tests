@@ -99,3 +99,36 @@ test "a flaw that two margins take between them goes with the one section that t
   expect tab.texts(css(".sections small"))
     == ["104 mm long, and removes flaws 1, 2 and 3", "52 mm long, and removes flaw 4"]
 }
+
+fn with_accepted_undercut() -> BrowserTab {
+  tab = at_flaws()
+  record_flaw(tab, "Undercut", 100, 20)
+  tab.click("That's every flaw")
+  tab.type("Depth", "0.5")
+  tab.click("Record depth")
+  expect tab.texts(css("#question")) == ["Accept"]
+  tab
+}
+
+test "a flaw that's changed into another is judged on its own depth, and Undo brings back the old" {
+  tab = with_accepted_undercut()
+  tab.click("Change flaw 1")
+  record_flaw(tab, "Lack of fusion", 600, 25)
+  receipt = tab.texts(css(".receipt"))
+  tab.click("That's every flaw")
+  expect tab.texts(css("#question")) == ["How deep is flaw 1?"]
+  expect receipt == ["Flaw 1 is recorded. Its depth was cleared, since the flaw has changed."]
+  if each(true, false) {
+    tab.click("Undo")
+    expect column(tab, 1) == ["1 Undercut"] and column(tab, 2) == ["100 mm"]
+    expect column(tab, 5) == ["0.5 mm"] and tab.texts(css(".receipt")).join("") == ""
+    tab.click("Verdict")
+    expect tab.texts(css("#question")) == ["Accept"]
+  } else {
+    tab.type("Depth", "1.5")
+    tab.click("Record depth")
+    expect tab.texts(css("#question")) == ["Repair"]
+      and tab.texts(css("cite")) == ["Clause 5, Depth"]
+    expect tab.texts(css(".sections strong")) == ["Grind out 575 to 650 mm"]
+  }
+}
