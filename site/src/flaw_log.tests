@@ -132,3 +132,51 @@ test "a flaw that's changed into another is judged on its own depth, and Undo br
     expect tab.texts(css(".sections strong")) == ["Grind out 575 to 650 mm"]
   }
 }
+
+// The undercut reads 1008 once the zero mark is at 110.
+test "a depth, measured or assumed, is lost exactly when its flaw's kind, start or length changes" {
+  tab = with_accepted_undercut()
+  depth = each("0.5 mm", "Worst assumed")
+  if depth == "Worst assumed" {
+    tab.click("Measure flaw 1 again")
+    tab.click("Can't measure it: assume the worst")
+  }
+
+  (zero, start) = each((0, 100), (110, 1008))
+  (kind, further, length, depth_now, question) = each(
+    ("Undercut", 1, 20, "To be measured", "How deep is flaw 1?"),
+    ("Undercut", 0, 21, "To be measured", "How deep is flaw 1?"),
+    ("Lack of fusion", 0, 20, "To be measured", "How deep is flaw 1?"),
+    ("Undercut", 0, 15, "Not needed", "Accept"),
+    ("Undercut", 0, 20, depth, if depth == "0.5 mm" { "Accept" } else { "Repair" }),
+  )
+
+  tab.type("Move the zero mark", "{zero}")
+  tab.click("Change flaw 1")
+  record_flaw(tab, kind, start + further, length)
+  expect column(tab, 5) == [depth_now]
+  expect tab.has_text(css(".receipt"), "depth was cleared") == (depth_now != depth)
+  tab.click("That's every flaw")
+  expect tab.texts(css("#question")) == [question]
+}
+
+test "a depth is kept when the pipe's size is corrected, and when other flaws change" {
+  tab = with_accepted_undercut()
+  tab.type("Move the zero mark", each("0", "110"))
+  if each(true, false) {
+    tab.click("Pipe")
+    tab.type("Outside diameter", "330")
+  } else {
+    tab.click("Flaws")
+    record_flaw(tab, "Porosity", 500, 5)
+    tab.click("Change flaw 2")
+    record_flaw(tab, "Slag", 600, 6)
+
+    // That flaw had no depth to lose.
+    expect tab.texts(css(".receipt")) == ["Flaw 2 is recorded."]
+    tab.click("Remove flaw 2")
+  }
+
+  tab.click("Verdict")
+  expect column(tab, 5) == ["0.5 mm"] and tab.texts(css("#question")) == ["Accept"]
+}

@@ -50,7 +50,9 @@ fn take_step(tab: BrowserTab, step: Step, edit record: Record, edit rng: random.
       index = rng.below(weld.flaws.size)
       tab.click("Change flaw {weld.flaws[index].number}")
       page_helpers.record_flaw(tab, kind.label, arc.start, arc.length)
-      weld.flaws[index] = Flaw { ..weld.flaws[index], kind, arc }
+      if (kind, arc) != (weld.flaws[index].kind, weld.flaws[index].arc) {
+        weld.flaws[index] = Flaw { number: weld.flaws[index].number, kind, arc, depth: :unknown }
+      }
     }
     :remove_flaw => if not weld.flaws.is_empty() {
       tab.click("Remove flaw {weld.flaws.remove(rng.below(weld.flaws.size)).number}")
@@ -124,6 +126,15 @@ table result_text(fate: Fate) -> Str {
   :passes               => "Passes"
 }
 
+fn depth_text(flaw: Flaw, fate: Fate) -> Text {
+  match flaw.depth {
+    :measured(reading) => "{reading} mm"
+    :unmeasurable => "Worst assumed"
+    :unknown if fate is :awaits_depth => "To be measured"
+    :unknown => "Not needed"
+  }
+}
+
 fn column(tab: BrowserTab, number: Int) -> List<Text> {
   tab.texts(css(".log tbody td:nth-child({number})"))
 }
@@ -145,6 +156,10 @@ fn read_back(tab: BrowserTab, weld: Weld) {
     expect column(tab, 1) == weld.flaws.map(flaw => "{flaw.number} {flaw.kind.label}")
     expect column(tab, 2) == weld.flaws.map(flaw => "{flaw.arc.start} mm")
     expect column(tab, 3) == weld.flaws.map(flaw => "{flaw.arc.length} mm")
+    expect column(tab, 5) == List.filled_by(
+      weld.flaws.size,
+      index => depth_text(weld.flaws[index], plain.rows[index].fate),
+    )
     expect column(tab, 6) == plain.rows.map(row => "{result_text(row.fate)}")
   }
 

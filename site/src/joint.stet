@@ -71,6 +71,10 @@ pub type Joint {
     @flaws.size >= old @flaws.size
       and every index, flaw in old @flaws { @flaws[index].number == flaw.number }
   }
+  // A depth counts only for the flaw as it stood when that depth was given.
+  claim every method except [set_depth] {
+    every flaw in @flaws { flaw.depth is :unknown or (old @flaws).has(flaw) }
+  }
 
 pub Joint is Json
 
