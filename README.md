@@ -36,6 +36,7 @@ These are proved for every joint and every standard that the page can hold.
 | Neither the order of the record nor an entry that's made twice changes the verdict, its clause or the metal to grind out. | more_flaws |
 | Every flaw and repair on record fits the pipe, and one that fits is taken while there's room. | joint, promises |
 | Adding, changing or removing one flaw or repair leaves all the others on record, as they were. A change that's refused changes nothing. | joint |
+| A flaw whose kind, position or length is changed loses its depth. It keeps it if it's recorded again unaltered, or if the zero mark, the pipe's size or another flaw changes. | joint |
 | Setting one limit changes no other. | setting |
 | A position and a length are read as the whole numbers that were typed, or refused. | entry |
 | The circumference is within 0.5001 mm of pi times the diameter. | joint |
@@ -66,7 +67,8 @@ promises.tests also compares the rules with that model, on generated pipes, stan
 - The sample's numbers stay as they are.
 - Every flaw that reaches into an overloaded stretch is ground out, even if removing fewer would do. On a pipe that's smaller than the stretch, the stretch is the whole ring, with the same allowance.
 - If several clauses are broken, the lowest-numbered is cited, unless the weld is cut out.
-- Depths are asked for last, since a later flaw can make one needless. One that can't be measured is taken to be the whole wall. A flaw that's changed keeps its depth until you ask to measure it again.
+- Depths are asked for last, since a later flaw can make one needless. One that can't be measured is taken to be the whole wall.
+- A flaw loses its depth, measured or assumed, when its kind, position or length is changed. The page says so, and asks for the depth again only if it matters. One Undo brings back the old flaw with its depth.
 - A weld number has up to 20 characters. Positions and lengths are whole millimeters. A pipe is 20 to 3000 mm across, with up to 60 flaws and 60 earlier repairs. A new size is refused if anything on record wouldn't fit it.
 - A new diameter keeps each position as it was typed, so the zero mark goes back to where they were typed from. If they were typed from different marks, a new circumference is refused until the record is empty, since keeping the readings on show could part neighbors.
 - A question can't be left while it has an entry that isn't recorded. The page asks before a reload, a closed tab or another weld drops such an entry, except that another weld drops an example's depth unasked. An entry is cleared by Undo or Redo, or by a change in another tab, and it goes with its flaw if that's removed.

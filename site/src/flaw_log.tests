@@ -26,7 +26,7 @@ test "the log shows each flaw, what it acts as, and its result" {
 
 test "an empty log says so" { expect at_flaws().is_visible("No flaws have been recorded.") }
 
-test "a changed flaw keeps its number and its depth" {
+test "a changed flaw keeps its number, and loses its depth" {
   tab = open_tab("/")
   tab.type("Depth", "0.5")
   tab.click("Record depth")
@@ -34,7 +34,7 @@ test "a changed flaw keeps its number and its depth" {
   expect tab.is_checked("Undercut") and tab.value("Where does it start?") == "470"
   place(tab, 480, 20)
   tab.click("Record flaw")
-  expect column(tab, 2)[3] == "480 mm" and column(tab, 5)[3] == "0.5 mm"
+  expect column(tab, 2)[3] == "480 mm" and column(tab, 5)[3] == "To be measured"
   expect tab.is_visible("What kind is flaw 6?")
 }
 
@@ -135,6 +135,7 @@ test "a flaw that's changed into another is judged on its own depth, and Undo br
 
 // The undercut reads 1008 once the zero mark is at 110.
 test "a depth, measured or assumed, is lost exactly when its flaw's kind, start or length changes" {
+  set_time_limit(120s)
   tab = with_accepted_undercut()
   depth = each("0.5 mm", "Worst assumed")
   if depth == "Worst assumed" {

@@ -22,10 +22,12 @@ var typed_depth: TypedDepth? = none
 pub var problem: Problem? = none
 
 // The flaw that was last recorded, until the next thing is typed.
-var just_recorded: Int? = none
+data Recorded { flaw: Int, lost_depth: Bool }
 
-pub live receipt: Text = if @just_recorded is some(number) {
-  receipt_for(inspection.assessment, number)
+var just_recorded: Recorded? = none
+
+pub live receipt: Text = if @just_recorded is some(recorded) {
+  receipt_for(inspection.assessment, recorded)
 } else {
   ""
 }
@@ -104,18 +106,19 @@ pub fn remove_earlier_repair(arc: Arc) {
 
 pub fn record_flaw() {
   number = @amended?.number else inspection.joint.next_number
+  had_depth = has_depth(number)
   is_recorded = record(joint => {
     (kind, arc) = (@entry.chosen_kind(), @entry.arc(joint.ring()))
-    if @amended is some(flaw) {
-      joint.amend_flaw(Flaw { ..flaw, kind, arc })
-    } else {
-      joint.add_flaw(kind, arc)
-    }
+    if @amended is none { joint.add_flaw(kind, arc) } else { joint.amend_flaw(number, kind, arc) }
   })
 
   if not is_recorded { return }
-  @just_recorded = number
+  @just_recorded = Recorded { flaw: number, lost_depth: had_depth and not has_depth(number) }
   Window.focus("question")
+}
+
+fn has_depth(number: Int) -> Bool {
+  inspection.joint.flaw(number) is some(flaw) and flaw.depth is not :unknown
 }
 
 pub fn record_depth(number: Int) {
@@ -160,11 +163,19 @@ pub fn forget_depth(number: Int) {
   advance(:verdict)
 }
 
-fn receipt_for(found: Assessment, number: Int) -> Text {
-  finding = found.findings.first_where(it => it.flaw.number == number) else return ""
+fn receipt_for(found: Assessment, recorded: Recorded) -> Text {
+  finding = found.findings.first_where(it => it.flaw.number == recorded.flaw) else return ""
   neighbors = found.neighbors(finding)
-  if neighbors.is_empty() { return "Flaw {number} is recorded." }
-  "Flaw {number} is recorded. With {flaws_named(neighbors)}, it acts as one flaw of {finding.group.length} mm."
+  var text = "Flaw {recorded.flaw} is recorded."
+  if recorded.lost_depth {
+    text.add(" Its depth was cleared, since the flaw has changed.")
+  }
+
+  if not neighbors.is_empty() {
+    text.add(" With {flaws_named(neighbors)}, it acts as one flaw of {finding.group.length} mm.")
+  }
+
+  text
 }
 
 // No question is left while it has an answer that wasn't recorded, so a verdict can't overlook one.

@@ -175,27 +175,27 @@ pub fn Joint.add_flaw(edit self, kind: Kind, arc: Arc) {
   @next_number += 1
 }
 
-// Replaces the flaw that has the same number.
-pub fn Joint.amend_flaw(edit self, flaw: Flaw) {
-  claim succeeds
-    == ((old @flaws).any(it => it.number == flaw.number)
-      and @ring().holds(flaw.arc)
-      and @pipe.allows(flaw.depth))
-  spec is_moved =
-    (old @flaws).any(it => it.number == flaw.number and it.arc.start != flaw.arc.start)
+// If anything about the flaw changes, it's as a new one with the same number, and has no depth.
+pub fn Joint.amend_flaw(edit self, number: Int, kind: Kind, arc: Arc) {
+  claim succeeds == ((old @flaws).any(it => it.number == number) and @ring().holds(arc))
+  spec is_moved = (old @flaws).any(it => it.number == number and it.arc.start != arc.start)
   spec rest = if is_moved { noted(old self) } else { old self }
   claim if fails {
     identical(self, old self)
   } else {
-    @flaws == (old @flaws).map(it => if it.number == flaw.number { flaw } else { it })
-      and identical(self, Joint { ..rest, flaws: @flaws })
+    identical(self, Joint { ..rest, flaws: @flaws })
+      and @flaws.size == old @flaws.size
+      and every index, was in old @flaws {
+        is_changed = was.number == number and (was.kind != kind or was.arc != arc)
+        @flaws[index] == if is_changed { Flaw { number, kind, arc, depth: :unknown } } else { was }
+      }
   }
 
-  index = @flaws.find_where(it => it.number == flaw.number) else fail Refusal.no_such_flaw
-  if not @ring().holds(flaw.arc) { fail Refusal.off_the_ring }
-  if not @pipe.allows(flaw.depth) { fail Refusal.deeper_than_wall }
-  if @flaws[index].arc.start != flaw.arc.start { @note_position() }
-  @flaws[index] = flaw
+  index = @flaws.find_where(it => it.number == number) else fail Refusal.no_such_flaw
+  if not @ring().holds(arc) { fail Refusal.off_the_ring }
+  if @flaws[index].kind == kind and @flaws[index].arc == arc { return }
+  if @flaws[index].arc.start != arc.start { @note_position() }
+  @flaws[index] = Flaw { number, kind, arc }
 }
 
 pub fn Joint.set_depth(edit self, number: Int, depth: Depth) {
@@ -207,8 +207,9 @@ pub fn Joint.set_depth(edit self, number: Int, depth: Depth) {
     @flaws == (old @flaws).map(it => if it.number == number { Flaw { ..it, depth } } else { it })
   }
 
-  flaw = @flaw(number) else fail Refusal.no_such_flaw
-  @amend_flaw(Flaw { ..flaw, depth })
+  index = @flaws.find_where(it => it.number == number) else fail Refusal.no_such_flaw
+  if not @pipe.allows(depth) { fail Refusal.deeper_than_wall }
+  @flaws[index].depth = depth
 }
 
 // The others keep their numbers, which may be chalked on the pipe.

@@ -96,12 +96,12 @@ fn carry_out(deed: Deed, typed: Arc, edit joint: Joint, edit notes: Notebook) {
       notes.marks.add(joint.zero)
     }
     :move_flaw => if joint.flaws.first() is some(flaw) and flaw.arc.start != typed.start {
-      joint.amend_flaw(Flaw { ..flaw, arc: typed })
+      joint.amend_flaw(flaw.number, flaw.kind, typed)
       notes.flaws[0] = typed
       notes.marks.add(joint.zero)
     }
     :lengthen_flaw => if joint.flaws.first() is some(flaw) {
-      joint.amend_flaw(Flaw { ..flaw, arc: arc(flaw.arc.start, typed.length) })
+      joint.amend_flaw(flaw.number, flaw.kind, arc(flaw.arc.start, typed.length))
       notes.flaws[0].length = typed.length
     }
     :remove_flaw => if joint.flaws.first() is some(flaw) {
