@@ -2,7 +2,7 @@
 // and 90 mm was repaired earlier. Flaw 4 would add 82 mm, for 258 mm of the 254 that's allowed.
 import random
 import test_tabs { BrowserTab, css, open_tab }
-import ./page_helpers { at_flaws, record_flaw }
+import ./page_helpers { at_flaws, at_repairs, place, record_flaw }
 
 with test_tabs
 
@@ -102,4 +102,31 @@ test "a crew that follows the report from the inspector's mark finds the flaw, a
     expect ((moved else 0) + section + 25) % 1018 == start
     expect (moved is none) == (zero == chalk)
   }
+}
+
+const approval = "Repairing the same place again may need approval."
+
+// A new weld, at its verdict. Each repair and each crack is a start and a length.
+fn judged(earlier: [(Int, Int)], cracks: [(Int, Int)]) -> BrowserTab {
+  tab = at_repairs()
+  for (start, length) in earlier {
+    place(tab, start, length)
+    tab.click("Record repair")
+  }
+
+  tab.click("Flaws")
+  for (start, length) in cracks { record_flaw(tab, "Crack", start, length) }
+
+  tab.click("Verdict")
+  tab
+}
+
+test "a repair inside three earlier ones says so, on screen and on paper, and counts once" {
+  tab = judged([(100, 60), (90, 70), (95, 70)], [(120, 10)])
+  tab.set_printing(each(false, true))
+  expect tab.texts(css(".verdict")) == ["Repair"]
+  expect tab.texts(css("cite")) == ["Clause 2, Forbidden kinds"]
+  expect tab.texts(css(".sections strong")) == ["Grind out 95 to 155 mm"]
+  expect tab.texts(css(".gauge p"))[1] == "75 mm of 254 allowed"
+  expect tab.is_visible("60 mm of it has been repaired before") and tab.is_visible(approval)
 }
