@@ -2,7 +2,7 @@
 // the page shows has to be what the slow model makes of that record.
 import random
 import test_tabs { BrowserTab, css, role }
-import ./model { Weld, places, plain_assessment }
+import ./model { Plain, Weld, places, plain_assessment }
 import ./page_helpers { at_flaws, place, set_limit }
 import ./fate { Fate }
 import ./joint { Pipe, Reading }
@@ -139,14 +139,25 @@ fn column(tab: BrowserTab, number: Int) -> List<Text> {
   tab.texts(css(".log tbody td:nth-child({number})"))
 }
 
-// The places that the list of sections tells the crew to grind out.
-fn listed_places(tab: BrowserTab) -> List<Int> {
-  tab.texts(css(".sections strong"))
-    .flat_map(text => {
-      numbers = text.words().list().filter_map(word => word.to_int())
-      places(1018, numbers[0], (numbers[1] - numbers[0]).floor_mod(1018))
-    })
-    .sorted()
+// The places in each of the sections that are listed.
+fn listed_sections(tab: BrowserTab) -> List<List<Int>> {
+  tab.texts(css(".sections strong")).map(text => {
+    numbers = text.words().list().filter_map(word => word.to_int())
+    places(1018, numbers[0], (numbers[1] - numbers[0]).floor_mod(1018))
+  })
+}
+
+fn read_back_sections(tab: BrowserTab, weld: Weld, plain: Plain) {
+  sections = listed_sections(tab)
+  expect sections.flat_map(section => section).sorted() == plain.ground
+  earlier = Set.of(weld.earlier.flat_map(repair => places(1018, repair.start, repair.length)))
+  for index, section in sections {
+    shared = section.count(place => earlier.has(place))
+    expect tab.texts(css(".sections li:nth-child({index + 1}) .repaired-before"))
+      == if shared == 0 { [] } else { ["{shared} mm of it has been repaired before"] }
+  }
+
+  expect tab.count(css(".approval")) == Int(plain.ground.any(place => earlier.has(place)))
 }
 
 fn read_back(tab: BrowserTab, weld: Weld) {
@@ -178,7 +189,7 @@ fn read_back(tab: BrowserTab, weld: Weld) {
 
   if plain.verdict is :repair(clause) {
     expect tab.has_text(css("cite"), "Clause {Int(clause) + 1},")
-    expect listed_places(tab) == plain.ground
+    read_back_sections(tab, weld, plain)
   }
 }
 

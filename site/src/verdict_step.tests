@@ -130,3 +130,33 @@ test "a repair inside three earlier ones says so, on screen and on paper, and co
   expect tab.texts(css(".gauge p"))[1] == "75 mm of 254 allowed"
   expect tab.is_visible("60 mm of it has been repaired before") and tab.is_visible(approval)
 }
+
+// The section runs from 15 to 75. The mark is slid into the shared metal, and into the rest.
+test "a section's length repaired before is the metal that they share, wherever the zero mark is" {
+  (earlier, shared, total) = each(
+    ((1000, 48), 15, 93),
+    ((1000, 33), 0, 93),
+    ((1000, 34), 1, 93),
+    ((74, 10), 1, 69),
+    ((75, 10), 0, 70),
+    ((20, 5), 5, 60),
+  )
+
+  tab = judged([earlier], [(40, 10)])
+  expect tab.texts(css(".sections strong")) == ["Grind out 15 to 75 mm"]
+  for zero in [0, 22, 50] {
+    tab.type("Move the zero mark", "{zero}")
+    expect tab.texts(css(".repaired-before"))
+      == if shared == 0 { [] } else { ["{shared} mm of it has been repaired before"] }
+    expect tab.is_visible(approval) == (shared > 0)
+    expect tab.texts(css(".gauge p"))[1] == "{total} mm of 254 allowed"
+  }
+}
+
+test "each section has its own length repaired before, and approval is spoken of once" {
+  tab = judged([(300, 10), (320, 10), (690, 20)], [(100, 2), (300, 2), (700, 2)])
+  expect tab.texts(css(".sections li:nth-child(1) .repaired-before")) == []
+  expect tab.texts(css(".repaired-before"))
+    == ["17 mm of it has been repaired before", "20 mm of it has been repaired before"]
+  expect tab.texts(css(".approval")) == [approval]
+}
