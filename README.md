@@ -29,6 +29,7 @@ These are proved for every joint and every standard that the page can hold.
 | A flaw is rejected exactly when it breaks a clause, and a repair cites the lowest-numbered clause that's broken. | promises |
 | The sections take each rejected flaw's whole group, the margin on each side, and nothing else. | promises, cover |
 | A flaw is said to go with a repair, or to be removed by a section, only if none of it is left. | fate |
+| A section's length repaired before is exactly the metal that it shares with earlier repairs, each millimeter once, wherever the zero mark is. | fate, zero_mark |
 | A depth that's asked for could add to the metal that's ground out. One that isn't can't change the verdict, or the sections of a repair. | assessment, promises |
 | The two outcomes that a depth question shows are the ones that follow, for every reading, under the standard in force. | stakes |
 | If a depth question says that a shallow flaw stays, no other depth can then have it ground out whole, or the weld cut out. | stakes |
@@ -60,7 +61,7 @@ promises.tests also compares the rules with that model, on generated pipes, stan
 
 ## What was decided where the brief is silent
 
-- A place that's repaired twice counts once toward the share, since that's a share of the ring.
+- A place that's repaired twice counts once toward the share, since that's a share of the ring. Each section says how much of it has been repaired before, and merely touching an earlier repair doesn't count. If any section of a repair says so, the verdict says once that this may need approval.
 - Earlier repairs alone can have a weld cut out. Exactly the allowed share passes, as does any measurement that's exactly at its limit.
 - Flaws of any kinds merge. The group's length includes its gaps, and each flaw in it is judged by that length against its own kind's limits. The worst stretch counts only flawed metal, and not the gaps.
 - A lone flaw is its own neighbor if the rest of the ring is no longer than the gap, since that errs on the safe side. It then acts as the whole ring.

@@ -41,6 +41,35 @@ pub fn Cover.length_in(self, arc: Arc) -> Mm {
   count
 }
 
+// The same count, taken from the zero mark up to `end`, and not along the arc.
+spec fn tally_from_zero(cover: Cover, from: Mm, length: Mm, end: Mm) -> Int {
+  require from < cover.ring.girth, end <= cover.ring.girth
+
+  range_list(0, end).count(place => cover.ring.distance(from, place) < length and cover.has(place))
+}
+
+pub proof fn tally_counts_each_place_once(cover: Cover, from: Mm, length: Mm) {
+  require from < cover.ring.girth, length <= cover.ring.girth
+  decreases length
+  claim tally(cover, from, length) == tally_from_zero(cover, from, length, cover.ring.girth)
+
+  if length > 0 {
+    tally_counts_each_place_once(cover, from, length - 1)
+    one_place_more(cover, from, length - 1, cover.ring.girth)
+  }
+}
+
+proof fn one_place_more(cover: Cover, from: Mm, length: Mm, end: Mm) {
+  require from < cover.ring.girth, length < cover.ring.girth, end <= cover.ring.girth
+  decreases end
+
+  spec added = cover.ring.forward(from, length)
+  claim tally_from_zero(cover, from, length + 1, end)
+    == tally_from_zero(cover, from, length, end) + Int(added < end and cover.has(added))
+
+  if end > 0 { one_place_more(cover, from, length, end - 1) }
+}
+
 pub fn Cover.length(self) -> Mm {
   claim result == range_list(0, @ring.girth).count(place => @has(place))
 

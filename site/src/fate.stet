@@ -1,10 +1,10 @@
-// What becomes of each flaw, as the log and the list of sections report it. A margin can cut a flaw
-// in two, and such a flaw is still in the pipe.
+// What becomes of each flaw, and what each section takes, as the log and the list of sections
+// report them. A margin can cut a flaw in two, and such a flaw is still in the pipe.
 import ./assessment { Assessment }
-import ./cover { Cover, is_run }
+import ./cover { Cover, is_run, tally_counts_each_place_once }
 import ./finding { Finding }
 import ./joint { Flaw, Joint }
-import ./ring { Arc }
+import ./ring { Arc, Mm }
 import ./standard { Clause }
 
 pub type Fate = rejected(Clause) | awaits_depth | goes_with_weld | goes_with_repair | passes
@@ -56,6 +56,19 @@ pub fn removed_by(joint: Joint, section: Arc) -> List<Flaw> {
   }
 
   joint.flaws.filter(flaw => joint.ring().contains(section, flaw.arc))
+}
+
+// How much of a section is metal that has been repaired already.
+pub fn repaired_before(joint: Joint, section: Arc) -> Mm {
+  require joint.ring().holds(section)
+
+  spec ring = joint.ring()
+  claim result == range_list(0, ring.girth).count(place => {
+    ring.covers(section, place) and joint.earlier_repairs.any(repair => ring.covers(repair, place))
+  })
+
+  proof tally_counts_each_place_once(joint.repaired_earlier(), section.start, section.length)
+  joint.repaired_earlier().length_in(section)
 }
 
 spec fn is_gone(found: Assessment, flaw: Flaw) -> Bool {

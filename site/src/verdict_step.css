@@ -14,8 +14,9 @@ cite { font-style: normal; font-weight: 600; color: var(--tone) }
   border: 2px solid var(--grind); border-radius: 6px; font: 700 1.2rem var(--font-heading); color: var(--grind);
 }
 .sections small { display: block; color: var(--muted-foreground) }
+.repaired-before { margin: 0; font-size: 0.9rem; font-weight: 500; color: var(--earlier) }
 
-.moved-zero { font-weight: 600 }
+.approval, .moved-zero { font-weight: 600 }
 
 .gauges { display: grid; grid-template-columns: repeat(auto-fit, minmax(11rem, 1fr)); gap: 1rem 1.5rem; margin-top: auto }
 .gauge small { color: var(--muted-foreground) }

@@ -2,7 +2,8 @@
 import icons { Icon }
 import ./assessment { Assessment, repair_allowance }
 import ./depth_step { DepthStep }
-import ./fate { removed_by }
+import ./fate { removed_by, repaired_before }
+import ./joint { Joint }
 import ./ring { Arc }
 import ./wording {
   citation, clause_text, flaws_named, headline, joint_facts, reason, section_letter, span, tone,
@@ -27,11 +28,7 @@ view Ruling(found: Assessment) {
       <p>{clause_text(@clause, found.standard)}</p>
     </blockquote>
     if found.verdict is :repair(_) {
-      <ol class="sections" aria-label="Sections to grind out">
-        for index, arc in found.to_grind.runs() key index {
-          <Section found={found} index={index} arc={arc}/>
-        }
-      </ol>
+      <RepairSections joint={found.joint} sections={found.to_grind.runs()}/>
     }
     if found.joint.slid > 0 and not found.joint.is_blank() {
       <p class="moved-zero">
@@ -57,17 +54,29 @@ view Ruling(found: Assessment) {
   </div>
 }
 
-view Section(found: Assessment, index: Size, arc: Arc) {
-  ring = found.joint.ring()
-  removed = removed_by(found.joint, arc)
+view RepairSections(joint: Joint, sections: List<Arc>) {
+  <ol class="sections" aria-label="Sections to grind out">
+    for index, arc in sections key index { <Section joint={joint} index={index} arc={arc}/> }
+  </ol>
+  if sections.any(arc => repaired_before(joint, arc) > 0) {
+    <p class="approval">"Repairing the same place again may need approval."</p>
+  }
+}
+
+view Section(joint: Joint, index: Size, arc: Arc) {
+  removed = removed_by(joint, arc)
+  shared = repaired_before(joint, arc)
 
   <li>
     <b>{section_letter(index)}</b>
     <div>
-      <strong>"Grind out {span(ring, arc)}"</strong>
+      <strong>"Grind out {span(joint.ring(), arc)}"</strong>
       <small>
         "{arc.length} mm long, and removes {flaws_named(removed.map(flaw => flaw.number))}"
       </small>
+      if shared > 0 {
+        <p class="repaired-before">"{shared} mm of it has been repaired before"</p>
+      }
     </div>
   </li>
 }

@@ -2,6 +2,7 @@
 // bottom up, and shows that each one gives the same answer for the same metal.
 import ./assessment { Assessment, depth_matters }
 import ./cover { Cover, is_run, slides, tally }
+import ./fate { repaired_before }
 import ./finding { Finding }
 import ./groups { group_of, with_gaps }
 import ./joint { Flaw, Joint, Pipe }
@@ -33,6 +34,24 @@ pub proof fn zero_mark_changes_nothing(before: Assessment, after: Assessment, sh
   } by {
     same_has_all(before.to_grind, after.to_grind, finding.section, shift)
   }
+}
+
+// Each section is read from the new mark, and the same length of it has been repaired before.
+pub proof fn zero_mark_changes_no_length_repaired_before(joint: Joint, section: Arc, shift: Mm) {
+  require joint.ring().holds(section), shift < joint.ring().girth
+
+  spec moved = joint.with_zero_moved(shift)
+  claim repaired_before(moved, joint.ring().reread(section, shift))
+    == repaired_before(joint, section)
+
+  same_metal(joint.repaired_earlier(), moved.repaired_earlier(), shift)
+  same_tally(
+    joint.repaired_earlier(),
+    moved.repaired_earlier(),
+    section.start,
+    section.length,
+    shift,
+  )
 }
 
 // Nor does it matter later, if the pipe's size turns out to be wrong. The same sizes are taken, and
