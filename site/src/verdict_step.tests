@@ -160,3 +160,20 @@ test "each section has its own length repaired before, and approval is spoken of
     == ["17 mm of it has been repaired before", "20 mm of it has been repaired before"]
   expect tab.texts(css(".approval")) == [approval]
 }
+
+const three_cracks: List<(Int, Int)> = [(100, 40), (500, 40), (1000, 40)]
+
+test "a cut-out lists the sections that would need repair, on screen and on paper" {
+  tab = judged([], three_cracks)
+  tab.set_printing(each(false, true))
+  expect tab.texts(css(".verdict")) == ["Cut out"]
+  expect tab.texts(css(".gauge p"))[1] == "270 mm of 254 allowed"
+  expect tab.texts(css(".interview h3")) == ["Would need repair"]
+  expect tab.texts(css(".sections b")) == ["A", "B", "C"]
+  expect tab.texts(css(".sections strong"))
+    == ["75 to 165 mm", "475 to 565 mm", "975 to 47 mm, across zero"]
+  expect tab.texts(css(".sections small"))
+    == List.filled_by(3, index => "90 mm long, and would remove flaw {index + 1}")
+  expect tab.is_visible("975 to 47 mm, across zero") and tab.count(css(".repaired-before")) == 0
+  expect not tab.screen().lower_ascii().contains("grind out")
+}
