@@ -157,7 +157,11 @@ fn read_back_sections(tab: BrowserTab, weld: Weld, plain: Plain) {
       == if shared == 0 { [] } else { ["{shared} mm of it has been repaired before"] }
   }
 
-  expect tab.count(css(".approval")) == Int(plain.ground.any(place => earlier.has(place)))
+  is_cut_out = plain.verdict is :cut_out
+  expect tab.count(css(".approval"))
+    == Int(not is_cut_out and plain.ground.any(place => earlier.has(place)))
+  expect tab.is_visible("Would need repair") == (is_cut_out and not sections.is_empty())
+  expect tab.has_text(css(".interview"), "Grind out") == (plain.verdict is :repair(_))
 }
 
 fn read_back(tab: BrowserTab, weld: Weld) {
@@ -185,11 +189,11 @@ fn read_back(tab: BrowserTab, weld: Weld) {
   if plain.verdict is not :needs_depth {
     expect tab.texts(css(".gauge p"))
       == ["{plain.worst} mm of 50 allowed", "{plain.repaired} mm of 254 allowed"]
+    read_back_sections(tab, weld, plain)
   }
 
   if plain.verdict is :repair(clause) {
     expect tab.has_text(css("cite"), "Clause {Int(clause) + 1},")
-    read_back_sections(tab, weld, plain)
   }
 }
 

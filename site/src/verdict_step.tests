@@ -177,3 +177,33 @@ test "a cut-out lists the sections that would need repair, on screen and on pape
   expect tab.is_visible("975 to 47 mm, across zero") and tab.count(css(".repaired-before")) == 0
   expect not tab.screen().lower_ascii().contains("grind out")
 }
+
+test "a cut-out's section says what was repaired before, and nothing of approval" {
+  tab = judged([(550, 50)], three_cracks)
+  tab.set_printing(each(false, true))
+  expect tab.texts(css(".gauge p"))[1] == "305 mm of 254 allowed"
+  expect tab.texts(css(".sections li:nth-child(2) .repaired-before"))
+    == ["15 mm of it has been repaired before"]
+  expect tab.count(css(".repaired-before")) == 1 and not tab.is_visible(approval)
+}
+
+test "a cut-out with no sections doesn't speak of any, even in the drawing's key" {
+  tab = judged([(100, 300)], [])
+  expect tab.texts(css(".verdict")) == ["Cut out"] and tab.count(css(".sections")) == 0
+  expect not tab.is_visible("Would need repair") and not tab.is_visible("Grind out")
+}
+
+test "a cut-out names every flaw that a section would remove, however many there are" {
+  tab = judged([], List.filled_by(7, index => (100 + 40 * index, 5)))
+  expect tab.texts(css(".sections small"))
+    == ["295 mm long, and would remove flaws 1, 2, 3, 4, 5, 6 and 7"]
+}
+
+test "a cut-out has the letter and the span of each section that's drawn, from any zero mark" {
+  tab = judged([], each(three_cracks, [(0, 1018)]))
+  tab.type("Move the zero mark", each("0", "120", "600"))
+  (letters, spans) = (tab.texts(css(".sections b")), tab.texts(css(".sections strong")))
+  expect letters == tab.texts(css(".dial .letter"))
+  expect List.filled_by(spans.size, index => "Section {letters[index]}: {spans[index]}")
+    == tab.texts(css(".dial .section"))
+}
