@@ -63,6 +63,7 @@ promises.tests also compares the rules with that model, on generated pipes, stan
 
 - A place that's repaired twice counts once toward the share, since that's a share of the ring. Each section says how much of it has been repaired before, and merely touching an earlier repair doesn't count. If any section of a repair says so, the verdict says once that this may need approval.
 - Earlier repairs alone can have a weld cut out. Exactly the allowed share passes, as does any measurement that's exactly at its limit.
+- A cut-out lists any sections that would need repair, with every flaw that each would remove, so that it can be checked on paper. It never says to grind out, or speaks of approval.
 - Flaws of any kinds merge. The group's length includes its gaps, and each flaw in it is judged by that length against its own kind's limits. The worst stretch counts only flawed metal, and not the gaps.
 - A lone flaw is its own neighbor if the rest of the ring is no longer than the gap, since that errs on the safe side. It then acts as the whole ring.
 - The sample's numbers stay as they are.

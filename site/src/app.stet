@@ -34,7 +34,7 @@ view Page() {
       <Interview/>
       <section class="lightbox drawing" aria-label="Drawing">
         <MarkableDial/>
-        <Legend is_cut_out={inspection.assessment.verdict is :cut_out}/>
+        <Legend found={inspection.assessment}/>
         <ZeroSlider/>
       </section>
       <Film found={inspection.assessment}/>

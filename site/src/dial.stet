@@ -156,11 +156,13 @@ view Flaws(joint: Joint, findings: List<Finding>) {
   }
 }
 
-pub view Legend(is_cut_out: Bool) {
+pub view Legend(found: Assessment) {
   <ul class="legend" aria-label="Key to the drawing">
-    <li>
-      <i class="key-section"></i>if is_cut_out { "Would need repair" } else { "Grind out" }
-    </li>
+    if found.verdict is not :cut_out {
+      <li><i class="key-section"></i>"Grind out"</li>
+    } else if not found.to_grind.arcs.is_empty() {
+      <li><i class="key-section"></i>"Would need repair"</li>
+    }
     <li><i class="key-earlier"></i>"Repaired earlier"</li>
     <li><i class="key-group"></i>"Acting as one"</li>
     <li><i class="key-worst"></i>"Worst stretch"</li>

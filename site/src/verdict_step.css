@@ -7,8 +7,9 @@ blockquote {
 }
 cite { font-style: normal; font-weight: 600; color: var(--tone) }
 
+.step .sections-heading { margin: 0; font: 700 1.2rem var(--font-heading); break-after: avoid }
 .sections { display: grid; gap: 0.6rem; margin: 0; padding: 0; list-style: none }
-.sections li { display: flex; align-items: center; gap: 0.75rem; margin: 0 }
+.sections li { display: flex; align-items: center; gap: 0.75rem; margin: 0; break-inside: avoid }
 .sections b {
   display: grid; place-items: center; flex: none; width: 2.25rem; height: 2.25rem;
   border: 2px solid var(--grind); border-radius: 6px; font: 700 1.2rem var(--font-heading); color: var(--grind);

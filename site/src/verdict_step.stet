@@ -6,7 +6,8 @@ import ./fate { removed_by, repaired_before }
 import ./joint { Joint }
 import ./ring { Arc }
 import ./wording {
-  citation, clause_text, flaws_named, headline, joint_facts, reason, section_letter, span, tone,
+  citation, clause_text, flaws_in_full, flaws_named, headline, joint_facts, reason, section_letter,
+  span, tone,
 }
 
 pub view VerdictStep(found: Assessment) {
@@ -27,9 +28,7 @@ view Ruling(found: Assessment) {
       <cite>{citation(@clause)}</cite>
       <p>{clause_text(@clause, found.standard)}</p>
     </blockquote>
-    if found.verdict is :repair(_) {
-      <RepairSections joint={found.joint} sections={found.to_grind.runs()}/>
-    }
+    <Sections found={found}/>
     if found.joint.slid > 0 and not found.joint.is_blank() {
       <p class="moved-zero">
         "These readings are from a zero mark {found.joint.slid} mm clockwise of the one that was last measured from."
@@ -54,26 +53,42 @@ view Ruling(found: Assessment) {
   </div>
 }
 
-view RepairSections(joint: Joint, sections: List<Arc>) {
-  <ol class="sections" aria-label="Sections to grind out">
-    for index, arc in sections key index { <Section joint={joint} index={index} arc={arc}/> }
+// A cut-out's sections are only there to check it by, and mustn't read as work to do.
+view Sections(found: Assessment) {
+  (sections, is_cut_out) = (found.to_grind.runs(), found.verdict is :cut_out)
+
+  if sections.is_empty() { return }
+
+  if is_cut_out { <h3 class="sections-heading">"Would need repair"</h3> }
+  <ol
+    class="sections"
+    aria-label={
+      if is_cut_out { "Sections that would need repair" } else { "Sections to grind out" }
+    }
+  >
+    for index, arc in sections key index {
+      <Section joint={found.joint} index={index} arc={arc} is_cut_out={is_cut_out}/>
+    }
   </ol>
-  if sections.any(arc => repaired_before(joint, arc) > 0) {
+  if not is_cut_out and sections.any(arc => repaired_before(found.joint, arc) > 0) {
     <p class="approval">"Repairing the same place again may need approval."</p>
   }
 }
 
-view Section(joint: Joint, index: Size, arc: Arc) {
-  removed = removed_by(joint, arc)
+view Section(joint: Joint, index: Size, arc: Arc, is_cut_out: Bool) {
+  removed = removed_by(joint, arc).map(flaw => flaw.number)
   shared = repaired_before(joint, arc)
 
   <li>
     <b>{section_letter(index)}</b>
     <div>
-      <strong>"Grind out {span(joint.ring(), arc)}"</strong>
-      <small>
-        "{arc.length} mm long, and removes {flaws_named(removed.map(flaw => flaw.number))}"
-      </small>
+      if is_cut_out {
+        <strong>{span(joint.ring(), arc)}</strong>
+        <small>"{arc.length} mm long, and would remove {flaws_in_full(removed)}"</small>
+      } else {
+        <strong>"Grind out {span(joint.ring(), arc)}"</strong>
+        <small>"{arc.length} mm long, and removes {flaws_named(removed)}"</small>
+      }
       if shared > 0 {
         <p class="repaired-before">"{shared} mm of it has been repaired before"</p>
       }

@@ -38,7 +38,8 @@ test "a tenth deeper, or no reading at all, has the weld cut out" {
   expect tab.texts(css(".verdict")) == ["Cut out"]
   expect tab.texts(css("cite")) == ["Clause 8, Cutting out"]
   expect tab.texts(css(".over p")) == ["258 mm of 254 allowed"]
-  expect tab.count(css(".sections")) == 0 and tab.count(css(".dial .cut-line")) == 1
+  expect tab.texts(css(".sections strong")) == ["445 to 527 mm", "979 to 47 mm, across zero"]
+  expect tab.count(css(".dial .cut-line")) == 1
 }
 
 test "a depth that's blank or more than the wall is refused" {
@@ -199,11 +200,28 @@ test "a cut-out names every flaw that a section would remove, however many there
     == ["295 mm long, and would remove flaws 1, 2, 3, 4, 5, 6 and 7"]
 }
 
+fn letter_drawn_at(tab: BrowserTab, index: Int) -> Int? {
+  style = try tab.attribute(css(".strip b:nth-of-type({index + 1})"), "style")
+  percent = try (try style.cut('%').0.cut(':').1).trim().to_float()
+  (percent * 10.18).round().to_int()
+}
+
 test "a cut-out has the letter and the span of each section that's drawn, from any zero mark" {
-  tab = judged([], each(three_cracks, [(0, 1018)]))
-  tab.type("Move the zero mark", each("0", "120", "600"))
-  (letters, spans) = (tab.texts(css(".sections b")), tab.texts(css(".sections strong")))
-  expect letters == tab.texts(css(".dial .letter"))
-  expect List.filled_by(spans.size, index => "Section {letters[index]}: {spans[index]}")
-    == tab.texts(css(".dial .section"))
+  tab = judged([], three_cracks)
+  (zero, starts) = each((0, [75, 475, 975]), (120, [355, 855, 973]), (600, [375, 493, 893]))
+  tab.type("Move the zero mark", "{zero}")
+  letters = tab.texts(css(".sections b"))
+  expect letters == tab.texts(css(".dial .letter")) and letters == tab.texts(css(".strip b"))
+  for index, start in starts {
+    expect letter_drawn_at(tab, index) == start
+    expect tab.texts(css(".sections strong"))[index]
+      .starts_with("{start} to {(start + 90) % 1018} mm")
+  }
+}
+
+test "a cut-out's section can be the whole ring" {
+  tab = judged([(1000, 48)], [(0, 1018)])
+  expect tab.texts(css(".sections strong")) == ["all the way round"]
+  expect tab.texts(css(".sections small")) == ["1018 mm long, and would remove flaw 1"]
+  expect tab.is_visible("48 mm of it has been repaired before")
 }

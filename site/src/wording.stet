@@ -74,7 +74,10 @@ pub fn listed(items: [Text]) -> Text {
 
 // A long list is only counted, since the drawing shows which they are.
 pub fn flaws_named(numbers: [Int]) -> Text {
-  if numbers.size > 5 { return "{numbers.size} flaws" }
+  if numbers.size > 5 { "{numbers.size} flaws" } else { flaws_in_full(numbers) }
+}
+
+pub fn flaws_in_full(numbers: [Int]) -> Text {
   "{if numbers.size == 1 { "flaw" } else { "flaws" }} {listed(numbers.map(number => "{number}"))}"
 }
 
