@@ -1,5 +1,5 @@
 import test_tabs { BrowserTab, css, open_tab, role }
-import ./page_helpers { at_flaws, at_repairs, place }
+import ./page_helpers { at_flaws, at_repairs, place, record_flaw }
 
 with test_tabs
 
@@ -122,4 +122,24 @@ test "the link to the standard stays on the page, so it asks nothing and keeps w
   tab.click("Standard")
   expect tab.browser_messages() == [] and tab.value("How long is it?") == "5"
   expect tab.address().ends_with("#standard")
+}
+
+const discard_question = "Discard what you've typed?"
+
+test "Undo asks before it drops a crack that's been typed and not recorded" {
+  tab = at_flaws()
+  record_flaw(tab, "Slag", 100, 10)
+  tab.click("Crack")
+  place(tab, 500, 5)
+  tab.click("Undo")
+  expect tab.is_visible(discard_question)
+  tab.click("Cancel")
+  expect tab.texts(css(".flaw-name")) == ["1 Slag"] and tab.is_checked("Crack")
+  expect tab.value("Where does it start?") == "500" and tab.value("How long is it?") == "5"
+  tab.click("Undo")
+  tab.click(css("dialog button", text: "Discard"))
+  expect tab.count(css(".flaw-name")) == 0 and not tab.is_checked("Crack")
+  expect tab.value("Where does it start?") == "" and tab.value("How long is it?") == ""
+  tab.click("Redo")
+  expect tab.texts(css(".flaw-name")) == ["1 Slag"] and not tab.is_visible(discard_question)
 }
