@@ -1,5 +1,5 @@
 import test_tabs { BrowserTab, css, open_tab, role }
-import ./page_helpers { at_flaws, at_repairs, place, record_flaw }
+import ./page_helpers { at_flaws, at_repairs, place, record_flaw, set_limit }
 
 with test_tabs
 
@@ -142,4 +142,55 @@ test "Undo asks before it drops a crack that's been typed and not recorded" {
   expect tab.value("Where does it start?") == "" and tab.value("How long is it?") == ""
   tab.click("Redo")
   expect tab.texts(css(".flaw-name")) == ["1 Slag"] and not tab.is_visible(discard_question)
+}
+
+// The first example, with a step to undo and a step to redo.
+fn with_history(browser: Str) -> BrowserTab {
+  tab = open_tab("/", browser: browser)
+  tab.click("Remove flaw 5")
+  set_limit(tab, "Margin", "20")
+  tab.click("Undo")
+  tab
+}
+
+test "Undo and Redo ask about anything that's typed, and then do nothing or what they always do" {
+  set_time_limit(120s)
+  (way_there, field) = each(
+    ("Pipe", "Weld number (optional)"),
+    ("Pipe", "Outside diameter"),
+    ("Pipe", "Wall thickness"),
+    ("Earlier repairs", "Where does it start?"),
+    ("Flaws", "How long is it?"),
+    ("Change flaw 2", "How long is it?"),
+    ("Verdict", "Depth"),
+  )
+
+  button = each("Undo", "Redo")
+  untyped = with_history("other")
+  untyped.click(way_there)
+  untyped.click(button)
+  expect not untyped.is_visible(discard_question)
+
+  tab = with_history("own")
+  tab.click(way_there)
+  tab.type(field, "7")
+  (before, saved) = (tab.screen(), tab.stored(:unsent, "inspection"))
+  tab.click(button)
+  expect tab.is_visible(discard_question)
+  tab.click("Cancel")
+  expect tab.screen() == before and tab.value(field) == "7"
+  expect tab.stored(:unsent, "inspection") == saved
+  tab.click(button)
+  tab.click(css("dialog button", text: "Discard"))
+  expect tab.screen() == untyped.screen()
+  expect tab.stored(:unsent, "inspection") == untyped.stored(:unsent, "inspection")
+}
+
+test "a yes to Undo doesn't erase what another tab did while the question was open" {
+  tab = with_history("own")
+  tab.type("Depth", "1.2")
+  tab.click("Undo")
+  open_tab("/", browser: "own").click("Remove flaw 3")
+  tab.click(css("dialog button", text: "Discard"))
+  expect tab.texts(css(".dial .flaw text")) == ["1", "2", "4"]
 }
