@@ -73,7 +73,7 @@ promises.tests also compares the rules with that model, on generated pipes, stan
 - A flaw loses its depth, measured or assumed, when its kind, position or length is changed. The page says so, and asks for the depth again only if it matters. One Undo brings back the old flaw with its depth.
 - A weld number has up to 20 characters. Positions and lengths are whole millimeters. A pipe is 20 to 3000 mm across, with up to 60 flaws and 60 earlier repairs. A new size is refused if anything on record wouldn't fit it.
 - A new diameter keeps each position as it was typed, so the zero mark goes back to where they were typed from. If they were typed from different marks, a new circumference is refused until the record is empty, since keeping the readings on show could part neighbors.
-- A question can't be left while it has an entry that isn't recorded. The page asks before a reload, a closed tab or another weld drops such an entry, except that another weld drops an example's depth unasked. An entry is cleared by Undo or Redo, or by a change in another tab, and it goes with its flaw if that's removed.
+- A question can't be left while it has an entry that isn't recorded. The page asks before Undo, Redo, a reload, a closed tab or another weld drops such an entry, except that another weld drops an example's depth unasked. An entry is cleared by a change in another tab, and it goes with its flaw if that's removed.
 - While a depth is typed, changing a limit or removing another flaw is refused if that would take its question away. Other changes keep what's typed.
 - Tabs share the open question, so going to another question in one tab clears another tab's entry and its Undo. That tab says so if it loses an entry.
 

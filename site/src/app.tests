@@ -65,6 +65,7 @@ test "a position that was typed from one zero mark doesn't outlast Undo's return
   tab.type("Move the zero mark", "100")
   place(tab, 300, 5)
   tab.click("Undo")
+  tab.click(css("dialog button", text: "Discard"))
   expect tab.is_visible("At the top") and tab.value("Where does it start?") == ""
 }
 

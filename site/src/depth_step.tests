@@ -98,6 +98,7 @@ test "Undo and Redo clear a typed depth, though the same flaw is asked about" {
   for button in ["Undo", "Redo"] {
     tab.type("Depth", "1.2")
     tab.click(button)
+    tab.click(css("dialog button", text: "Discard"))
     expect tab.is_visible("How deep is flaw 4?") and tab.value("Depth") == ""
   }
 }

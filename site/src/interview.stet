@@ -1,5 +1,6 @@
 // The question that's open, and what has been typed in answer to it but not yet recorded.
 import router
+import widgets/dialog
 import widgets/toasts
 import ./assessment { Assessment }
 import ./entry { Entry, Problem, explain, read_depth }
@@ -220,7 +221,14 @@ pub fn begin(take joint: Joint, at: Stage) {
 }
 
 // What's typed was measured against the joint as it stood, so it can't outlast a jump to another.
-pub fn retrace(direction: Direction) {
+pub action retrace(direction: Direction) {
+  skip if running
+
+  if @has_unrecorded {
+    detail = "It isn't recorded yet, and {if direction is :back { "Undo" } else { "Redo" }} would clear it for good."
+    if not await dialog.confirm("Discard what you've typed?", detail: detail, accept: "Discard") { return }
+  }
+
   clear()
   inspection.retrace(direction)
 }

@@ -194,3 +194,11 @@ test "a yes to Undo doesn't erase what another tab did while the question was op
   tab.click(css("dialog button", text: "Discard"))
   expect tab.texts(css(".dial .flaw text")) == ["1", "2", "4"]
 }
+
+test "with nothing typed, two quick presses of Undo take back two steps" {
+  tab = open_tab("/")
+  for number in [5, 3] { tab.click("Remove flaw {number}") }
+
+  tab.double_click("Undo")
+  expect tab.count(css(".dial .flaw")) == 5
+}
