@@ -96,6 +96,19 @@ test "a save that can't be read is reported" {
   expect tab.has_text(css(".alert"), "couldn't be read") and tab.is_visible("How deep is flaw 4?")
 }
 
+const unreadable_while_open =
+  "The saved copy couldn't be read. This tab still shows the weld that it had."
+
+test "a weld that stays on show, when another tab saves something unreadable, isn't called an example" {
+  tab = at_flaws()
+  record_flaw(tab, "Crack", 500, 5)
+  tab.click("That's every flaw")
+  tab.store(:unsent, "inspection", "\{\"joint\": 7}")
+  expect tab.texts(css(".verdict")) == ["Repair"]
+  expect tab.texts(css(".sections strong")) == ["Grind out 475 to 530 mm"]
+  expect tab.texts(css(".alert")) == [unreadable_while_open]
+}
+
 // A test can't kill the browser, so this looks in the one area that Stet puts back after a crash.
 test "a flaw that's just been recorded is kept where a killed browser can't lose it" {
   tab = at_flaws()
