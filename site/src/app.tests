@@ -1,5 +1,5 @@
 import json
-import test_tabs { css, open_blank_tab, open_tab }
+import test_tabs { BrowserTab, css, open_blank_tab, open_tab }
 import ./helpers { joint_with }
 import ./inspection { Inspection }
 import ./joint { Joint, Pipe }
@@ -107,6 +107,55 @@ test "a weld that stays on show, when another tab saves something unreadable, is
   expect tab.texts(css(".verdict")) == ["Repair"]
   expect tab.texts(css(".sections strong")) == ["Grind out 475 to 530 mm"]
   expect tab.texts(css(".alert")) == [unreadable_while_open]
+}
+
+type Origin = first_visit | recorded | reloaded | inherited | after_unreadable
+
+// A tab at its verdict. Unless it's a first visit, it shows a weld with one crack.
+fn showing(origin: Origin) -> BrowserTab {
+  tab = open_blank_tab()
+  if origin is :inherited {
+    joint = joint_with([(:crack, 500, 5)])
+    saved = Inspection { joint, standard: Standard { margin: 7 }, stage: :verdict }
+    tab.store(:local, "inspection", json.encode(saved))
+  }
+
+  if origin is :after_unreadable { tab.store(:local, "inspection", "7") }
+  tab.visit("/")
+  if origin is :first_visit | :inherited { return tab }
+  for button in ["New weld", "Flaws"] { tab.click(button) }
+
+  record_flaw(tab, "Crack", 500, 5)
+  tab.click("Verdict")
+  if origin is :reloaded { tab.reload() }
+  tab
+}
+
+test "an unreadable save leaves an open tab its weld, wherever that came from, and it says so" {
+  origin = Origin.all[each(0..Origin.all.size)]
+  tab = showing(origin)
+  before = tab.texts(css("main > section"))
+  expect tab.count(css(".alert")) == 0
+
+  // An earlier release saves in the usual area, which only counts until this one has saved.
+  is_by_earlier_release = origin is :first_visit | :inherited and each(false, true)
+  tab.store(if is_by_earlier_release { :local } else { :unsent }, "inspection", "7")
+  expect tab.texts(css("main > section")) == before
+  expect tab.texts(css(".alert")) == [unreadable_while_open]
+  if each(true, false) {
+    tab.reload()
+    expect tab.is_visible("How deep is flaw 4?")
+      and tab.texts(css(".alert")) == [
+        "What was saved in this browser couldn't be read, so this is an example, under the sample standard.",
+      ]
+  } else {
+    // The next change saves this tab's weld again.
+    for button in ["Flaws", "Verdict"] { tab.click(button) }
+
+    expect tab.count(css(".alert")) == 0
+    tab.reload()
+    expect tab.texts(css("main > section")) == before
+  }
 }
 
 // A test can't kill the browser, so this looks in the one area that Stet puts back after a crash.
