@@ -75,6 +75,7 @@ promises.tests also compares the rules with that model, on generated pipes, stan
 - A new diameter keeps each position as it was typed, so the zero mark goes back to where they were typed from. If they were typed from different marks, a new circumference is refused until the record is empty, since keeping the readings on show could part neighbors.
 - A question can't be left while it has an entry that isn't recorded. The page asks before Undo, Redo, a reload, a closed tab or another weld drops such an entry, except that another weld drops an example's depth unasked. An entry is cleared by a change in another tab, and it goes with its flaw if that's removed.
 - While a depth is typed, changing a limit or removing another flaw is refused if that would take its question away. Other changes keep what's typed.
+- If the save can't be read when the page opens, it shows an example and says so. If that happens while it's open, it keeps the weld that it had, says so, and saves that weld again at the next change.
 - Tabs share the open question, so going to another question in one tab clears another tab's entry and its Undo. That tab says so if it loses an entry.
 
 ## The code

@@ -28,7 +28,11 @@ view Page() {
     <main>
       if inspection.is_unreadable {
         <p class="alert warning full-width" role="alert">
-          "What was saved in this browser couldn't be read, so this is an example, under the sample standard."
+          if inspection.is_stand_in {
+            "What was saved in this browser couldn't be read, so this is an example, under the sample standard."
+          } else {
+            "The saved copy couldn't be read. This tab still shows the weld that it had."
+          }
         </p>
       }
       <Interview/>

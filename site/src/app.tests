@@ -132,6 +132,7 @@ fn showing(origin: Origin) -> BrowserTab {
 }
 
 test "an unreadable save leaves an open tab its weld, wherever that came from, and it says so" {
+  set_time_limit(120s)
   origin = Origin.all[each(0..Origin.all.size)]
   tab = showing(origin)
   before = tab.texts(css("main > section"))

@@ -30,8 +30,12 @@ live saved =
 
 // Earlier releases used the usual area, so that's read until something is saved in the new one.
 live inherited = storage.slot("inspection", first_visit)
-live is_inherited = @saved.found is none and not @saved.is_unreadable
-live current = if @is_inherited { @inherited.value } else { @saved.value }
+live is_inherited = @saved.found is none and not (@saved.is_unreadable and @opened_unreadable)
+live found = if @is_inherited { @inherited.found } else { @saved.found }
+live current = @found else first_visit
+
+// What becomes unreadable later doesn't take away the weld that's on show.
+var opened_unreadable = @saved.is_unreadable or (@saved.found is none and @inherited.is_unreadable)
 
 var history = undo.History<Inspection>.new(max_steps: 200)
 
@@ -49,7 +53,10 @@ pub live assessment = Assessment(@joint, @standard)
 pub live can_undo = @history.can_undo()
 pub live can_redo = @history.can_redo()
 pub live is_unsaved = @saved.has_failed
-pub live is_unreadable = if @is_inherited { @inherited.is_unreadable } else { @saved.is_unreadable }
+pub live is_unreadable = @saved.is_unreadable or (@is_inherited and @inherited.is_unreadable)
+
+// Whether the example is only on show because the page opened on a save that it couldn't read.
+pub live is_stand_in = @opened_unreadable and @found is none
 
 fn commit(take next: Inspection) {
   if next == @current { return }

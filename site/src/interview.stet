@@ -226,7 +226,9 @@ pub action retrace(direction: Direction) {
 
   if @has_unrecorded {
     detail = "It isn't recorded yet, and {if direction is :back { "Undo" } else { "Redo" }} would clear it for good."
-    if not await dialog.confirm("Discard what you've typed?", detail: detail, accept: "Discard") { return }
+    if not await dialog.confirm("Discard what you've typed?", detail: detail, accept: "Discard") {
+      return
+    }
   }
 
   clear()
