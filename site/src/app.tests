@@ -4,7 +4,7 @@ import ./helpers { joint_with }
 import ./inspection { Inspection }
 import ./joint { Joint, Pipe }
 import ./page_helpers { at_flaws, place, record_flaw }
-import ./ring { Arc }
+import ./ring { Arc, Mm }
 import ./standard { Kind, Standard }
 
 with test_tabs
@@ -183,6 +183,33 @@ test "a weld from an earlier release is carried on, and never comes back over la
   tab.store(:unsent, "inspection", "\{\"joint\": 7}")
   tab.reload()
   expect tab.has_text(css(".alert"), "couldn't be read") and tab.is_visible("How deep is flaw 4?")
+}
+
+fn saved_with(kind: Kind, start: Mm, length: Mm) -> Text {
+  joint = joint_with([(kind, start, length)])
+  json.encode(Inspection { joint, standard: Standard {}, stage: :verdict })
+}
+
+// An earlier release saves in the usual area, and this one in the other.
+test "a typed depth isn't handed to a flaw that another tab has changed, whichever release that is" {
+  tab = open_blank_tab()
+  tab.store(:local, "inspection", saved_with(:undercut, 100, 20))
+  tab.visit("/")
+  tab.type("Depth", "0.5")
+  tab.store(
+    if each(true, false) { :unsent } else { :local },
+    "inspection",
+    saved_with(:fusion, 600, 25),
+  )
+  expect tab.has_text(css(".why"), "The lack of fusion") and tab.value("Depth") == ""
+  expect tab.is_visible("The weld was changed in another tab, so your entry was cleared.")
+}
+
+test "an earlier release's tab disturbs nothing once this one has saved" {
+  tab = at_flaws()
+  place(tab, 300, 5)
+  tab.store(:local, "inspection", saved_with(:fusion, 600, 25))
+  expect tab.value("Where does it start?") == "300" and not tab.is_disabled("Undo")
 }
 
 test "the interview goes on when the browser can't save" {
