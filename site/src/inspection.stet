@@ -29,7 +29,7 @@ live saved =
   storage.slot("inspection", first_visit, area: :unsent, on.outside_change: hear_other_tab())
 
 // Earlier releases used the usual area, so that's read until something is saved in the new one.
-live inherited = storage.slot("inspection", first_visit)
+live inherited = storage.slot("inspection", first_visit, on.outside_change: hear_earlier_release())
 live is_inherited = @saved.found is none and not (@saved.is_unreadable and @opened_unreadable)
 live found = if @is_inherited { @inherited.found } else { @saved.found }
 live current = @found else first_visit
@@ -104,4 +104,8 @@ fn hear_other_tab() {
   @history.clear()
   @is_moving_zero = false
   @outside_changes += 1
+}
+
+fn hear_earlier_release() {
+  if @is_inherited { hear_other_tab() }
 }
