@@ -48,7 +48,7 @@ These are proved for every joint and every standard that the page can hold.
 - All that the page says, draws, prints and saves, and Undo and other tabs. interview.tests takes the page through long interviews, and compares what it shows with a slow, separate model after each step.
 - That a question can't be left while it has an entry that isn't recorded. For a depth, a `tested claim` in interview.stet also checks, after each event in the tests, that what's typed is still under its own question.
 - That a new size has each position as it was typed, after any run of entries and moves of the mark, and that the report says how far the mark has moved.
-- That the page asks before it drops any work. The tests check that the weld is saved in the area that outlasts a crash, but a killed browser has only been tried by hand.
+- That the page asks before it drops any work, and keeps its weld when a save becomes unreadable. The tests check that the weld is saved in the area that outlasts a crash, but a killed browser has only been tried by hand.
 - The reading of a diameter, a wall, a depth or a limit, the arc that a drag marks, and the neighbors that are named beside a flaw.
 
 promises.tests also compares the rules with that model, on generated pipes, standards and welds of up to eight flaws.

@@ -256,3 +256,26 @@ test "the largest weld is judged and drawn" {
   expect tab.texts(css(".verdict")) == ["Cut out"] and tab.count(css(".dial .flaw")) == 60
   expect tab.texts(css(".gauge p")) == ["293 mm of 50 allowed", "9425 mm of 2356 allowed"]
 }
+
+// Each section is 100 mm long, and an earlier repair takes the last 30 mm of it.
+fn most_sections() -> Text {
+  var joint = Joint()
+  joint.set_pipe(Pipe { diameter: 3000.0, wall: 30.0 })
+  for index in 0..60 {
+    joint.add_flaw(:crack, Arc { start: index * 157 + 25, length: 50 })
+    joint.add_earlier_repair(Arc { start: index * 157 + 70, length: 40 })
+  }
+
+  json.encode(Inspection { joint, standard: Standard {}, stage: :verdict })
+}
+
+test "a cut-out lists all of the most sections that a weld can have" {
+  tab = open_blank_tab()
+  tab.store(:local, "inspection", most_sections())
+  tab.visit("/")
+  expect tab.texts(css(".sections strong"))
+    == List.filled_by(60, index => "{index * 157} to {index * 157 + 100} mm")
+  expect tab.texts(css(".sections b")) == tab.texts(css(".dial .letter"))
+  expect tab.texts(css(".repaired-before"))
+    == List<Text>.filled(60, "30 mm of it has been repaired before")
+}
