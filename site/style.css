@@ -105,7 +105,7 @@ main { display: grid; grid-template-columns: minmax(0, 1fr) minmax(0, 1fr); gap:
   .page { padding: 0; print-color-adjust: exact }
   .masthead p, .toolbar, [role=tablist], .example-note, .zero-slider, main button:not(th *) { display: none }
   main { grid-template-columns: minmax(0, 1fr) minmax(0, 1fr); gap: 0.75rem }
-  .drawing { align-content: center }
   .lightbox { color-scheme: light; border-color: var(--border) }
-  .lightbox, .interview, #standard { break-inside: avoid }
+  /* The verdict's row may break, since a long list of sections would otherwise leave page 1 blank. */
+  .film, #standard { break-inside: avoid }
 }
