@@ -22,9 +22,9 @@ var typed_depth: TypedDepth? = none
 
 pub var problem: Problem? = none
 
-// The flaw that was last recorded, until the next thing is typed.
 data Recorded { flaw: Int, lost_depth: Bool }
 
+// The flaw that was last recorded, until the next thing is typed.
 var just_recorded: Recorded? = none
 
 pub live receipt: Text = if @just_recorded is some(recorded) {

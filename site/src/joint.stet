@@ -175,7 +175,7 @@ pub fn Joint.add_flaw(edit self, kind: Kind, arc: Arc) {
   @next_number += 1
 }
 
-// If anything about the flaw changes, it's as a new one with the same number, and has no depth.
+// The flaw keeps its number, but loses its depth if anything else about it changes.
 pub fn Joint.amend_flaw(edit self, number: Int, kind: Kind, arc: Arc) {
   claim succeeds == ((old @flaws).any(it => it.number == number) and @ring().holds(arc))
   spec is_moved = (old @flaws).any(it => it.number == number and it.arc.start != arc.start)
