@@ -13,6 +13,16 @@ It opens on an example. Press **New weld**, and give the pipe's size, any earlie
 
 The slider moves the zero mark, and the verdict then says how far it is from the mark that you measured from. Every limit of the standard can be edited at the foot of the page. One weld and one standard are kept in the browser, even if it crashes, and nothing is sent anywhere.
 
+## The shortest repair
+
+Clause 4 has a setting, **Grind out**. Under **Every flaw**, which the sample and older saves have, each flaw that reaches into an overloaded stretch is rejected. Such a flaw is *crowded*. A verdict that rejects one under clause 4 offers **Find the shortest repair**, which chooses **Only what's needed**. Under that setting:
+
+- A repair *will do* if it takes whole groups with their margins, takes every group with a flaw that's forbidden, too long or too deep, takes no other unless it has a crowded flaw, and leaves no stretch overloaded. The flaws of the other groups count in full, even in a margin.
+- The one that's chosen is within the allowed share, or else the least over it. Next it grinds out the fewest millimeters, then the fewest that were repaired before, and then its groups hold the lowest-numbered flaw that two repairs differ on.
+- It's chosen as if unknown depths pass, and again after each answer. So an answer may move the sections, and make another depth needed.
+- A crowded flaw that's left reads "Passes after the repair", and a repair of an overloaded weld says how much the worst stretch can hold afterward.
+- With more than 12 crowded flaws, the weld is judged as under Every flaw, and the verdict says so. Flaws with the same position and length count as one.
+
 ## The rules, and what's proved
 
 These are proved for every joint and every standard that the page can hold.
@@ -67,7 +77,7 @@ promises.tests also compares the rules with that model, on generated pipes, stan
 - Flaws of any kinds merge. The group's length includes its gaps, and each flaw in it is judged by that length against its own kind's limits. The worst stretch counts only flawed metal, and not the gaps.
 - A lone flaw is its own neighbor if the rest of the ring is no longer than the gap, since that errs on the safe side. It then acts as the whole ring.
 - The sample's numbers stay as they are.
-- Every flaw that reaches into an overloaded stretch is ground out, even if removing fewer would do. On a pipe that's smaller than the stretch, the stretch is the whole ring, with the same allowance.
+- On a pipe that's smaller than the stretch, the stretch is the whole ring, with the same allowance.
 - If several clauses are broken, the lowest-numbered is cited, unless the weld is cut out.
 - Depths are asked for last, since a later flaw can make one needless. One that can't be measured is taken to be the whole wall.
 - A flaw loses its depth, measured or assumed, when its kind, position or length is changed. The page says so, and asks for the depth again only if it matters. One Undo brings back the old flaw with its depth.
