@@ -2,7 +2,9 @@
 import ./cover { Cover }
 import ./finding { Finding, examine }
 import ./joint { Joint }
+import ./repair { Job }
 import ./ring { Mm, Ring }
+import ./shortest { choose_repair }
 import ./standard { Clause, Percent, Standard }
 import ./stretch { Survey }
 
@@ -13,6 +15,9 @@ pub type Assessment {
   pub readonly standard: Standard,
   pub readonly survey: Survey,
   pub readonly findings: List<Finding>,
+  pub readonly job: Job,
+  // Whether the chosen repair takes each flaw's group, and the metal that it grinds out.
+  pub readonly taken: List<Bool>,
   pub readonly to_grind: Cover,
   // What will have been repaired, now or earlier, and its length.
   pub readonly all_repairs: Cover,
@@ -27,10 +32,10 @@ pub type Assessment {
     @findings[index] == examine(flaw, @survey, @joint.pipe.wall, @standard)
   }
   claim every finding in @findings { @joint.ring().holds(finding.section) }
-  claim @to_grind.ring == @joint.ring()
+  claim @to_grind.ring == @joint.ring() and @taken.size == @findings.size
   claim every place in 0..@joint.ring().girth {
-    @to_grind.has(place) == any finding in @findings {
-      finding.breach is not none and @joint.ring().covers(finding.section, place)
+    @to_grind.has(place) == any index, finding in @findings {
+      @taken[index] and finding.breach is not none and @joint.ring().covers(finding.section, place)
     }
   }
   claim @all_repairs.ring == @joint.ring() and @repaired == @all_repairs.length()
@@ -42,15 +47,34 @@ pub type Assessment {
 pub fn Assessment.new(joint: Joint, standard: Standard) -> Assessment {
   claim result.joint == joint and result.standard == standard
 
-  ring = joint.ring()
   survey = Survey(joint.flawed(), standard.stretch)
   findings = joint.flaws.map(flaw => examine(flaw, survey, joint.pipe.wall, standard))
-  rejected = findings.filter(finding => finding.breach is not none)
-  to_grind = Cover { ring, arcs: rejected.map(finding => finding.section) }
+  job = Job {
+    survey,
+    findings,
+    earlier: joint.repaired_earlier(),
+    grind_out: standard.grind_out,
+    stretch_allowance: standard.stretch_allowance,
+    repair_allowance: repair_allowance(joint.ring(), standard.repair_share),
+  }
+
+  taken = choose_repair(job)
+  to_grind = job.ground(taken)
   all_repairs = to_grind.joined(joint.repaired_earlier())
   repaired = all_repairs.length()
   verdict = decide(findings, to_grind, repaired, standard.repair_share)
-  Assessment { joint, standard, survey, findings, to_grind, all_repairs, repaired, verdict }
+  Assessment {
+    joint,
+    standard,
+    survey,
+    findings,
+    job,
+    taken,
+    to_grind,
+    all_repairs,
+    repaired,
+    verdict,
+  }
 }
 
 // A depth that's unknown can only add repairs, so a joint that's already over its share is cut out

@@ -7,7 +7,7 @@ import ./joint { Flaw, Joint }
 import ./ring { Arc, Mm }
 import ./standard { Clause }
 
-pub type Fate = rejected(Clause) | awaits_depth | goes_with_weld | goes_with_repair | passes
+pub type Fate = rejected(Clause) | awaits_depth | goes_with_weld | goes_with_repair | passes | passes_after_repair
 
 // The fate of each flaw, in the order of the record.
 pub fn fates(found: Assessment) -> List<Fate> {
@@ -15,32 +15,36 @@ pub fn fates(found: Assessment) -> List<Fate> {
   claim every index, fate in result {
     finding = found.findings[index]
     is_asked = found.questions().has(finding)
+    is_rejected = found.taken[index] and finding.breach is not none
     match fate {
-      :rejected(clause) => finding.breach == some(clause) and is_gone(found, finding.flaw)
-      :awaits_depth => finding.breach is none and is_asked
-      :goes_with_weld => finding.breach is none and found.verdict is :cut_out
-      :goes_with_repair => finding.breach is none
+      :rejected(clause) => is_rejected and finding.breach == some(clause) and is_gone(found, finding.flaw)
+      :awaits_depth => not is_rejected and is_asked
+      :goes_with_weld => not is_rejected and found.verdict is :cut_out
+      :goes_with_repair => not is_rejected
         and not is_asked
         and found.verdict is not :cut_out
         and is_gone(found, finding.flaw)
-      :passes => finding.breach is none
+      :passes | :passes_after_repair => not is_rejected
         and not is_asked
         and found.verdict is not :cut_out
         and not is_gone(found, finding.flaw)
+        and finding.breach == if fate is :passes { none } else { some(:stretch) }
     }
   }
 
   asked = found.questions()
-  found.findings.map(finding => fate_of(found, finding, asked.has(finding)))
+  List.filled_by(found.findings.size, index => fate_of(found, index, asked.has(found.findings[index])))
 }
 
-fn fate_of(found: Assessment, finding: Finding, is_asked: Bool) -> Fate {
-  require found.joint.ring().holds(finding.flaw.arc)
+fn fate_of(found: Assessment, index: Size, is_asked: Bool) -> Fate {
+  require index < found.findings.size
 
-  if finding.breach is some(clause) { return :rejected(clause) }
+  finding = found.findings[index]
+  if found.taken[index] and finding.breach is some(clause) { return :rejected(clause) }
   if is_asked { return :awaits_depth }
   if found.verdict is :cut_out { return :goes_with_weld }
-  if found.to_grind.has_all(finding.flaw.arc) { :goes_with_repair } else { :passes }
+  if found.to_grind.has_all(finding.flaw.arc) { return :goes_with_repair }
+  if finding.is_crowded { :passes_after_repair } else { :passes }
 }
 
 // The flaws that a section leaves nothing of.

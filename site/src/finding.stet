@@ -6,8 +6,19 @@ import ./standard { Clause, Limits, Standard }
 import ./stretch { Survey }
 
 // `group` is what the flaw acts as, and `section` is what has to be ground out if it's rejected.
-// A flaw that `awaits_depth` has broken no clause so far, but would if it were deep enough.
-pub data Finding { flaw: Flaw, group: Arc, section: Arc, breach: Clause?, awaits_depth: Bool }
+pub data Finding {
+  flaw: Flaw,
+  group: Arc,
+  section: Arc,
+  // The first clause that it breaks as the weld stands.
+  breach: Clause?,
+  // It reaches into an overloaded stretch.
+  is_crowded: Bool,
+  // It's forbidden, too long or too deep, so it has to go whatever else does.
+  is_unsound: Bool,
+  // It isn't unsound so far, but would be if it were deep enough.
+  awaits_depth: Bool,
+}
 
 pub fn examine(flaw: Flaw, survey: Survey, wall: Wall, standard: Standard) -> Finding {
   require survey.flawed.arcs.has(flaw.arc)
@@ -15,13 +26,16 @@ pub fn examine(flaw: Flaw, survey: Survey, wall: Wall, standard: Standard) -> Fi
   limits = standard.limits(flaw.kind)
   group = group_of(survey.flawed, standard.merge_gap, flaw.arc)
   is_crowded = survey.crowds(flaw.arc, standard.stretch_allowance)
-  breach = first_breach(limits, group.length, is_crowded, is_too_deep(flaw.depth, wall, limits))
+  is_deep = is_too_deep(flaw.depth, wall, limits)
+  is_unsound = first_breach(limits, group.length, false, is_deep) is not none
   Finding {
     flaw,
     group,
     section: survey.flawed.ring.widened(group, standard.margin, standard.margin),
-    breach,
-    awaits_depth: breach is none and flaw.depth is :unknown and limits_depth(limits, group.length),
+    breach: first_breach(limits, group.length, is_crowded, is_deep),
+    is_crowded,
+    is_unsound,
+    awaits_depth: not is_unsound and flaw.depth is :unknown and limits_depth(limits, group.length),
   }
 }
 

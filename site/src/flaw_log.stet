@@ -60,6 +60,7 @@ fn outcome_of(fate: Fate) -> (Standing, Text) {
     :goes_with_weld => (:moot, "Goes with the weld")
     :goes_with_repair => (:moot, "Goes with a repair")
     :passes => (:passes, "Passes")
+    :passes_after_repair => (:passes, "Passes after the repair")
   }
 }
 

@@ -50,6 +50,7 @@ pub fn Setting.value_in(self, standard: Standard) -> Int {
 pub fn Setting.set_in(self, edit standard: Standard, number: Int) {
   require @least <= number <= @most
   claim never panics
+  claim standard.grind_out == old standard.grind_out
   claim every other: Setting {
     other.value_in(standard) == if other == self { number } else { other.value_in(old standard) }
   }

@@ -35,6 +35,12 @@ pub type Percent = Int where 0 <= it <= 100
 // A kind whose `longest` is 0 is forbidden. `deepest` is a share of the wall.
 pub data Limits { longest: Allowance, any_depth_up_to: Allowance, deepest: Percent }
 
+// What clause 4 takes from an overloaded stretch.
+pub table GrindOut | label: Str {
+  every_flaw | "Every flaw"
+  only_needed | "Only what's needed"
+}
+
 pub data Standard {
   merge_gap: Allowance = 10,
   crack: Limits = Limits { longest: 0, any_depth_up_to: 0, deepest: 10 },
@@ -45,6 +51,7 @@ pub data Standard {
   undercut: Limits = Limits { longest: 50, any_depth_up_to: 15, deepest: 10 },
   stretch: Stretch = 300,
   stretch_allowance: Allowance = 50,
+  grind_out: GrindOut = :every_flaw,
   margin: Allowance = 25,
   repair_share: Percent = 25,
 }
