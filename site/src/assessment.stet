@@ -128,6 +128,19 @@ pub fn Assessment.question(self) -> Finding? {
   @questions().first()
 }
 
+// The most flaw that any stretch can hold once an overloaded weld has had only what's needed ground
+// out. It's none for any other weld, verdict or setting.
+pub fn Assessment.worst_after_repair(self) -> Mm? {
+  if @standard.grind_out is :every_flaw or @verdict is not :repair(_) { return none }
+  if not @findings.any(finding => finding.is_crowded) { return none }
+  Survey(@job.left(@taken), @standard.stretch).worst()?.load else 0
+}
+
+// Whether the shortest repair was wanted, but too many flaws are crowded to look for it.
+pub fn Assessment.is_too_crowded(self) -> Bool {
+  @standard.grind_out is :only_needed and not @job.may_spare()
+}
+
 // The numbers of the other flaws that one acts with.
 pub fn Assessment.neighbors(self, finding: Finding) -> List<Int> {
   others = @joint.flaws.filter(flaw => flaw.number != finding.flaw.number)

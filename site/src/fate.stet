@@ -7,7 +7,13 @@ import ./joint { Flaw, Joint }
 import ./ring { Arc, Mm }
 import ./standard { Clause }
 
-pub type Fate = rejected(Clause) | awaits_depth | goes_with_weld | goes_with_repair | passes | passes_after_repair
+pub type Fate =
+  | rejected(Clause)
+  | awaits_depth
+  | goes_with_weld
+  | goes_with_repair
+  | passes
+  | passes_after_repair
 
 // The fate of each flaw, in the order of the record.
 pub fn fates(found: Assessment) -> List<Fate> {
@@ -17,7 +23,8 @@ pub fn fates(found: Assessment) -> List<Fate> {
     is_asked = found.questions().has(finding)
     is_rejected = found.taken[index] and finding.breach is not none
     match fate {
-      :rejected(clause) => is_rejected and finding.breach == some(clause) and is_gone(found, finding.flaw)
+      :rejected(clause) =>
+        is_rejected and finding.breach == some(clause) and is_gone(found, finding.flaw)
       :awaits_depth => not is_rejected and is_asked
       :goes_with_weld => not is_rejected and found.verdict is :cut_out
       :goes_with_repair => not is_rejected
@@ -33,7 +40,10 @@ pub fn fates(found: Assessment) -> List<Fate> {
   }
 
   asked = found.questions()
-  List.filled_by(found.findings.size, index => fate_of(found, index, asked.has(found.findings[index])))
+  List.filled_by(
+    found.findings.size,
+    index => fate_of(found, index, asked.has(found.findings[index])),
+  )
 }
 
 fn fate_of(found: Assessment, index: Size, is_asked: Bool) -> Fate {

@@ -124,7 +124,7 @@ table result_text(fate: Fate) -> Str {
   :goes_with_weld       => "Goes with the weld"
   :goes_with_repair     => "Goes with a repair"
   :passes               => "Passes"
-  :passes_after_repair => "Passes after the repair"
+  :passes_after_repair  => "Passes after the repair"
 }
 
 fn depth_text(flaw: Flaw, fate: Fate) -> Text {

@@ -10,7 +10,15 @@ pub data Weld { pipe: Pipe, standard: Standard, flaws: List<Flaw>, earlier: List
 
 pub data Row { acts_as: Int, neighbors: List<Int>, fate: Fate }
 
-pub data Plain { verdict: Verdict, ground: List<Int>, repaired: Int, worst: Int, rows: List<Row> }
+pub data Plain {
+  verdict: Verdict,
+  ground: List<Int>,
+  repaired: Int,
+  worst: Int,
+  worst_after: Int?,
+  is_past_limit: Bool,
+  rows: List<Row>,
+}
 
 pub fn girth_of(pipe: Pipe) -> Int {
   (F64(pipe.diameter.units) * 0.3141592653589793).round().to_int_clamped(0, 10_000)
@@ -61,10 +69,11 @@ fn limits_for(standard: Standard, flaw: Flaw) -> Limits {
 
 // `in_doubt` means that the flaw would break clause 5 if it went right through the wall.
 data Judged {
+  flaw: Flaw,
   members: List<Flaw>,
   length: Int,
   section: List<Int>,
-  clause: Clause?,
+  broken: List<Clause>,
   in_doubt: Bool,
 }
 
@@ -82,12 +91,62 @@ fn judge(weld: Weld, flaw: Flaw, crowded: Set<Int>) -> Judged {
   if places_of(girth, flaw.arc).any(place => crowded.has(place)) { broken.push(:stretch) }
   if is_deep and flaw.depth is not :unknown { broken.push(:depth) }
   Judged {
+    flaw,
     members,
     length,
     section: places(girth, start - standard.margin, length + 2 * standard.margin),
-    clause: broken.first(),
+    broken,
     in_doubt: is_deep and flaw.depth is :unknown,
   }
+}
+
+fn worst_load(weld: Weld, flaws: [Flaw]) -> Int {
+  girth = girth_of(weld.pipe)
+  flawed = Set.of(flaws.flat_map(flaw => places_of(girth, flaw.arc)))
+  var so_far: List<Int> = [0]
+  for place in 0..2 * girth { so_far.push(so_far[place] + Int(flawed.has(place % girth))) }
+
+  length = min(weld.standard.stretch, girth)
+  List.filled_by(girth, start => so_far[start + length] - so_far[start]).max() else 0
+}
+
+// `numbers` has every flaw in the groups that it takes.
+data Repair { numbers: List<Int>, ground: Set<Int>, again: Int, total: Int, worst_after: Int }
+
+fn repair_of(weld: Weld, judged: [Judged], numbers: [Int]) -> Repair {
+  girth = girth_of(weld.pipe)
+  ground = Set.of(judged.filter(it => numbers.has(it.flaw.number)).flat_map(it => it.section))
+  earlier = Set.of(weld.earlier.flat_map(repair => places_of(girth, repair)))
+  ring = places(girth, 0, girth)
+  Repair {
+    numbers,
+    ground,
+    again: ring.count(place => ground.has(place) and earlier.has(place)),
+    total: ring.count(place => ground.has(place) or earlier.has(place)),
+    worst_after: worst_load(weld, weld.flaws.filter(flaw => not numbers.has(flaw.number))),
+  }
+}
+
+fn in_groups_of(judged: [Judged]) -> List<Int> {
+  judged.flat_map(it => it.members.map(member => member.number))
+}
+
+fn shortest_repair(weld: Weld, judged: [Judged]) -> Repair {
+  required = in_groups_of(judged.filter(it => it.broken.any(clause => clause is not :stretch)))
+  var choices: List<List<Int>> = [required]
+  for it in judged.filter(it => it.broken.has(:stretch)) {
+    lacking = choices.filter(numbers => not numbers.has(it.flaw.number))
+    choices.append(lacking.map(numbers => numbers + in_groups_of([it])))
+  }
+
+  allowed = girth_of(weld.pipe) * weld.standard.repair_share / 100
+  will_do = choices
+    .map(numbers => repair_of(weld, judged, numbers))
+    .filter(it => it.worst_after <= weld.standard.stretch_allowance)
+  will_do.min_by(it => {
+    spared = weld.flaws.map(flaw => not it.numbers.has(flaw.number))
+    (max(it.total - allowed, 0), it.ground.size, it.again, spared)
+  }) else panic("taking every crowded flaw will do")
 }
 
 pub fn plain_assessment(weld: Weld) -> Plain {
@@ -105,13 +164,19 @@ pub fn plain_assessment(weld: Weld) -> Plain {
   }
 
   judged = weld.flaws.map(flaw => judge(weld, flaw, crowded))
-  ground = Set.of(judged.filter(it => it.clause is not none).flat_map(it => it.section))
-  earlier = Set.of(weld.earlier.flat_map(repair => places_of(girth, repair)))
-  repaired = ring.count(place => ground.has(place) or earlier.has(place))
+  is_sparing = standard.grind_out is :only_needed
+  spots = Set.of(judged.filter(it => it.broken.has(:stretch)).map(it => it.flaw.arc))
+  repair = if is_sparing and spots.size <= 12 {
+    shortest_repair(weld, judged)
+  } else {
+    repair_of(weld, judged, in_groups_of(judged.filter(it => not it.broken.is_empty())))
+  }
+
+  (ground, repaired) = (repair.ground, repair.total)
   is_cut_out = repaired * 100 > girth * standard.repair_share
   rows = List.filled_by(judged.size, index => {
     (flaw, it) = (weld.flaws[index], judged[index])
-    fate: Fate = if it.clause is some(clause) {
+    fate: Fate = if repair.numbers.has(flaw.number) and it.broken.first() is some(clause) {
       :rejected(clause)
     } else if is_cut_out {
       :goes_with_weld
@@ -119,6 +184,8 @@ pub fn plain_assessment(weld: Weld) -> Plain {
       :awaits_depth
     } else if places_of(girth, flaw.arc).all(place => ground.has(place)) {
       :goes_with_repair
+    } else if it.broken.has(:stretch) {
+      :passes_after_repair
     } else {
       :passes
     }
@@ -131,11 +198,23 @@ pub fn plain_assessment(weld: Weld) -> Plain {
     :cut_out
   } else if rows.any(row => row.fate is :awaits_depth) {
     :needs_depth
-  } else if judged.filter_map(it => it.clause).min_by(clause => Int(clause)) is some(clause) {
+  } else if judged.flat_map(it => it.broken).min_by(clause => Int(clause)) is some(clause) {
     :repair(clause)
   } else {
     :accept
   }
 
-  Plain { verdict, ground: ring.filter(place => ground.has(place)), repaired, worst, rows }
+  Plain {
+    verdict,
+    ground: ring.filter(place => ground.has(place)),
+    repaired,
+    worst,
+    worst_after: if is_sparing and verdict is :repair(_) and worst > standard.stretch_allowance {
+      repair.worst_after
+    } else {
+      none
+    },
+    is_past_limit: is_sparing and spots.size > 12,
+    rows,
+  }
 }

@@ -30,6 +30,8 @@ fn summary(joint: Joint, standard: Standard) -> Plain {
     ground: ground.sorted(),
     repaired: found.repaired,
     worst: found.survey.worst()?.load else 0,
+    worst_after: found.worst_after_repair().map(it => Int(it)),
+    is_past_limit: found.is_too_crowded(),
     rows: List.filled_by(each_fate.size, index => Row {
       acts_as: found.findings[index].group.length,
       neighbors: found.neighbors(found.findings[index]),
@@ -48,6 +50,19 @@ fn compare(weld: Weld, shift: Int) -> Plain {
   // The flaws get other numbers in this order.
   reversed = Weld { ..weld, flaws: weld.flaws.reversed(), earlier: weld.earlier.reversed() }
   expect Plain { ..summary(joint_of(reversed), weld.standard), rows: plain.rows } == plain
+  plain
+}
+
+fn sparing(weld: Weld) -> Weld {
+  Weld { ..weld, standard: Standard { ..weld.standard, grind_out: :only_needed } }
+}
+
+// The same under "Only what's needed", where the order of the record may decide a tie.
+fn compare_sparing(weld: Weld, shift: Int) -> Plain {
+  (plain, joint, standard) =
+    (plain_assessment(sparing(weld)), joint_of(weld), sparing(weld).standard)
+  expect summary(joint, standard) == plain
+  expect summary(joint.with_zero_moved(shift % girth_of(weld.pipe)), standard) == plain
   plain
 }
 
@@ -94,6 +109,7 @@ test "the rules agree with the model, in either order and from any zero mark" (
   }
 
   _ = compare(weld, shift)
+  _ = compare_sparing(weld, shift)
 }
 
 // Mostly up to `usual`, and now and then at one end of what's allowed.
@@ -161,6 +177,7 @@ fn draw_weld(seed: Int, widest_tenths: Int) -> Weld {
 
 test "they agree on other pipes, under any standard" (seed: u32, shift: u16) {
   _ = compare(draw_weld(seed, 1000), shift)
+  _ = compare_sparing(draw_weld(seed, 1000), shift)
 }
 
 test "they agree on pipes up to the widest" {
@@ -181,4 +198,60 @@ test "they agree on welds that end in every verdict, with flaws that meet every 
   for it in each_fate {
     expect answers.count(answer => answer.rows.any(row => row.fate == it)) >= 10
   }
+}
+
+// Short flaws of a few lengths on a ring of 200 mm, so that many are crowded and repairs often tie.
+fn draw_crowded_weld(seed: Int) -> Weld {
+  var rng = random.new(seed)
+  standard = Standard {
+    merge_gap: rng.below(8),
+    fusion: Limits { longest: 12, any_depth_up_to: 2, deepest: 20 },
+    stretch: draw(edit rng, 150, 20, 2000),
+    stretch_allowance: 4 + rng.below(16),
+    grind_out: :only_needed,
+    margin: rng.below(12),
+    repair_share: 10 + rng.below(60),
+  }
+
+  var flaws = List<Flaw>()
+  for number in 1..=2 + rng.below(15) {
+    kind: Kind = if rng.below(30) == 0 { :crack } else { [Kind.fusion, :porosity][rng.below(2)] }
+    depth = [Depth.unknown, :unmeasurable, :measured(1.0)][min(rng.below(6), 2)]
+    is_repeat = number > 1 and rng.below(10) == 0
+    place = if is_repeat { flaws[0].arc } else { arc(rng.below(200), 2 + rng.below(3)) }
+    flaws.push(Flaw { number, kind, arc: place, depth })
+  }
+
+  earlier = List.filled_by(rng.below(4), _ => arc(rng.below(200), 1 + rng.below(30)))
+  Weld { pipe: Pipe { diameter: 63.7, wall: 5.0 }, standard, flaws, earlier }
+}
+
+test "they agree on the shortest repair of crowded welds, on each side of the limit" {
+  set_time_limit(5m)
+  answers = List.filled_by(300, seed => compare_sparing(draw_crowded_weld(seed), seed))
+  verdicts: List<Verdict> = [
+    :accept, :cut_out, :needs_depth, :repair(:forbidden), :repair(:stretch),
+  ]
+  for verdict in verdicts { expect answers.count(it => it.verdict == verdict) >= 10 }
+
+  expect answers.count(it => it.is_past_limit) >= 10
+  expect answers.count(it => it.rows.any(row => row.fate is :passes_after_repair)) >= 50
+}
+
+// Answers each question with the depth that the flaw really has.
+fn interviewed(weld: Weld) -> Assessment {
+  var joint = joint_of(Weld { ..weld, flaws: weld.flaws.map(it => Flaw { ..it, depth: :unknown }) })
+  loop {
+    found = Assessment(joint, weld.standard)
+    number = found.question()?.flaw.number else return found
+    depth = weld.flaws[number - 1].depth
+    joint.set_depth(number, if depth is :unknown { :measured(0.5) } else { depth })
+  }
+}
+
+test "flaw numbers never change the final verdict, or the length that's ground out" (seed: u32) {
+  weld = draw_crowded_weld(seed)
+  (first, second) = (interviewed(weld), interviewed(Weld { ..weld, flaws: weld.flaws.reversed() }))
+  expect first.verdict == second.verdict
+  expect first.verdict is :cut_out or first.to_grind.length() == second.to_grind.length()
 }

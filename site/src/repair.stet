@@ -33,7 +33,9 @@ pub fn Job.crowded(self) -> List<Size> {
   found
 }
 
-pub fn Job.may_spare(self) -> Bool { @grind_out is :only_needed and @crowded().size <= max_crowded }
+pub fn Job.may_spare(self) -> Bool {
+  @grind_out is :only_needed and @crowded().size <= max_crowded
+}
 
 // A group that goes all the way round starts at whichever flaw it was found from.
 pub fn Job.are_grouped(self, a: Size, b: Size) -> Bool {

@@ -37,8 +37,8 @@ pub data Limits { longest: Allowance, any_depth_up_to: Allowance, deepest: Perce
 
 // What clause 4 takes from an overloaded stretch.
 pub table GrindOut | label: Str {
-  every_flaw | "Every flaw"
-  only_needed | "Only what's needed"
+  every_flaw       | "Every flaw"
+  only_needed      | "Only what's needed"
 }
 
 pub data Standard {
