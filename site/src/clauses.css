@@ -17,8 +17,10 @@ h3 { margin: 0; font-size: 1rem }
 .deciding h3 { color: var(--tone) }
 .deciding h3::after { content: " · decides"; font-weight: 400 }
 
-.settings { display: flex; gap: 0.75rem; margin-top: auto; padding-top: 0.25rem; color: var(--muted-foreground) }
-.settings label { min-width: 0; font-size: 0.85rem; color: inherit }
+.settings { display: flex; flex-wrap: wrap; gap: 0.75rem; margin-top: auto; padding-top: 0.25rem; color: var(--muted-foreground) }
+.settings label { flex: 1 1 0; min-width: 0; font-size: 0.85rem; color: inherit }
+.settings .choice { flex-basis: 100% }
+.choice select { color: var(--foreground) }
 .input { width: 9rem; max-width: 100%; white-space: nowrap }
 .input input { min-width: 0; color: var(--foreground) }
 .kind::before { content: ""; display: inline-block; width: 0.75rem; height: 0.75rem; margin-right: 0.5rem; border-radius: 50%; background: var(--kind) }

@@ -5,7 +5,7 @@ import widgets/toasts
 import ./inspection
 import ./interview
 import ./setting { Setting, settings_of }
-import ./standard { Clause, Kind, Limits, Standard }
+import ./standard { Clause, GrindOut, Kind, Limits, Standard }
 import ./wording { clause_text, headline, tone }
 
 pub view Clauses() {
@@ -49,10 +49,24 @@ view Settings(clause: Clause) {
   for index, setting in settings_of(clause) key index {
     <label>{setting.label()} <SettingField setting={setting}/></label>
   }
+  if clause is :stretch { <GrindOutField/> }
   if clause is :forbidden {
     <small>"To forbid a kind, set its longest to 0 below."</small>
   }
   if clause is :length | :depth { <small>"The limits for each kind are below."</small> }
+}
+
+view GrindOutField() {
+  <label class="choice">
+    "Grind out"
+    <select
+      aria-label="Grind out"
+      value={inspection.standard.grind_out}
+      on.change={interview.change_standard(it => it.grind_out = value)}
+    >
+      for choice in GrindOut.all { <option value={choice.name}>{choice.label}</option> }
+    </select>
+  </label>
 }
 
 data Row { kind: Kind, limits: Limits }

@@ -131,3 +131,32 @@ test "every kind's limits are printed as they're in force, whatever is in their 
     }
   }
 }
+
+const every_flaw_text = "No 300 mm of weld may hold more than 50 mm of flaws. Every flaw that reaches into such a stretch is rejected."
+
+const only_needed_text = "No 300 mm of weld may hold more than 50 mm of flaws. Only what's needed to bring every stretch within that is ground out. If more than 12 flaws reach into overloaded stretches, they're all rejected."
+
+fn shows(tab: BrowserTab, choice: GrindOut) -> Bool {
+  tab.value("Grind out") == choice.name
+    and tab.is_visible(if choice is :every_flaw { every_flaw_text } else { only_needed_text })
+}
+
+test "what to grind out is saved, undone, restored and printed, and clause 4 follows it" {
+  tab = open_tab("/")
+  expect shows(tab, :every_flaw)
+  expect tab.texts(css(".clauses li:nth-child(4) option")) == ["Every flaw", "Only what's needed"]
+  tab.type("Grind out", "Only what's needed")
+  expect shows(tab, :only_needed) and tab.is_visible("Your edited standard")
+  tab.click("Undo")
+  expect shows(tab, :every_flaw) and tab.is_visible("The sample standard")
+  for button in ["Redo", "New weld"] { tab.click(button) }
+
+  set_limit(tab, "Margin", "20")
+  tab.reload()
+  expect shows(tab, :only_needed)
+  tab.set_printing(true)
+  expect tab.is_visible(only_needed_text)
+  tab.set_printing(false)
+  tab.click("Restore the sample")
+  expect shows(tab, :every_flaw)
+}

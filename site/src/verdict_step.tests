@@ -165,8 +165,8 @@ test "each section has its own length repaired before, and approval is spoken of
 const three_cracks: List<(Int, Int)> = [(100, 40), (500, 40), (1000, 40)]
 
 test "a cut-out lists the sections that would need repair, on screen and on paper" {
-  tab = judged([], three_cracks)
-  tab.set_printing(each(false, true))
+  (tab, is_printing) = (judged([], three_cracks), each(false, true))
+  tab.set_printing(is_printing)
   expect tab.texts(css(".verdict")) == ["Cut out"]
   expect tab.texts(css(".gauge p"))[1] == "270 mm of 254 allowed"
   expect tab.texts(css(".interview h3")) == ["Would need repair"]
@@ -176,7 +176,10 @@ test "a cut-out lists the sections that would need repair, on screen and on pape
   expect tab.texts(css(".sections small"))
     == List.filled_by(3, index => "90 mm long, and would remove flaw {index + 1}")
   expect tab.is_visible("975 to 47 mm, across zero") and tab.count(css(".repaired-before")) == 0
-  expect not tab.screen().lower_ascii().contains("grind out")
+
+  // Only the name of clause 4's setting has those words, and that isn't printed.
+  orders = tab.screen().lower_ascii().lines().filter(line => line.contains("grind out"))
+  expect orders.all(line => not is_printing and line.starts_with("4. worst stretch"))
 }
 
 test "a cut-out's section says what was repaired before, and nothing of approval" {
@@ -191,7 +194,8 @@ test "a cut-out's section says what was repaired before, and nothing of approval
 test "a cut-out with no sections doesn't speak of any, even in the drawing's key" {
   tab = judged([(100, 300)], [])
   expect tab.texts(css(".verdict")) == ["Cut out"] and tab.count(css(".sections")) == 0
-  expect not tab.is_visible("Would need repair") and not tab.is_visible("Grind out")
+  expect not tab.is_visible("Would need repair")
+  expect not tab.texts(css("main > section:not(#standard)")).any(it => it.contains("Grind out"))
 }
 
 test "a cut-out names every flaw that a section would remove, however many there are" {

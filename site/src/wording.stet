@@ -2,8 +2,9 @@
 import ./assessment { Assessment, Verdict, repair_allowance }
 import ./finding { Finding, depth_limit }
 import ./joint { Joint }
+import ./repair { max_crowded }
 import ./ring { Arc, Ring }
-import ./standard { Clause, Kind, Standard }
+import ./standard { Clause, GrindOut, Kind, Standard }
 import ./stretch { Worst }
 
 pub table headline(verdict: Verdict) -> Str {
@@ -53,11 +54,18 @@ pub fn clause_text(clause: Clause, standard: Standard) -> Text {
     :forbidden => forbidden_text(standard)
     :length =>
       "No flaw, with the neighbors that it acts with, may be longer than the limit for its kind."
-    :stretch => "No {standard.stretch} mm of weld may hold more than {standard.stretch_allowance} mm of flaws. Every flaw that reaches into such a stretch is rejected."
+    :stretch => "No {standard.stretch} mm of weld may hold more than {standard.stretch_allowance} mm of flaws. {grind_out_text(standard.grind_out)}"
     :depth => "A flaw that's too long to pass at any depth may go no deeper than its kind's share of the wall."
     :acceptance => "A weld is accepted if no flaw breaks clauses 2 to 5, and its earlier repairs are within clause 8."
     :repair => "A rejected flaw is ground out with its neighbors, and with {standard.margin} mm more at each end."
     :cut_out => "If repairs, including earlier ones, cover more than {standard.repair_share}% of the ring, the weld is cut out."
+  }
+}
+
+fn grind_out_text(choice: GrindOut) -> Text {
+  match choice {
+    :every_flaw => "Every flaw that reaches into such a stretch is rejected."
+    :only_needed => "Only what's needed to bring every stretch within that is ground out. If more than {max_crowded} flaws reach into overloaded stretches, they're all rejected."
   }
 }
 
