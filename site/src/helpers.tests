@@ -17,3 +17,7 @@ pub fn joint_with(flaws: [(Kind, Mm, Mm)], earlier: [(Mm, Mm)] = []) -> Joint {
 
   joint
 }
+
+pub fn alike(kind: Kind, length: Mm, starts: [Mm]) -> List<(Kind, Mm, Mm)> {
+  starts.map(start => (kind, start, length))
+}

@@ -1,16 +1,12 @@
 // Unless a test says otherwise, the ring is 1018 mm round and 254 mm may be repaired.
-import ./helpers { arc, joint_with }
+import ./helpers { alike, arc, joint_with }
 import ./assessment { Assessment, Verdict }
 import ./fate { fates }
 import ./joint { Joint, Pipe }
 import ./ring { Mm }
-import ./standard { Kind, Limits, Standard }
+import ./standard { Limits, Standard }
 
 const sparing = Standard { grind_out: :only_needed }
-
-fn alike(kind: Kind, length: Mm, starts: [Mm]) -> List<(Kind, Mm, Mm)> {
-  starts.map(start => (kind, start, length))
-}
 
 // The verdict, and where each section starts and ends.
 fn outcome(joint: Joint, standard: Standard = sparing) -> (Verdict, List<(Mm, Mm)>) {

@@ -17,7 +17,8 @@ cite { font-style: normal; font-weight: 600; color: var(--tone) }
 .sections small { display: block; color: var(--muted-foreground) }
 .repaired-before { margin: 0; font-size: 0.9rem; font-weight: 500; color: var(--earlier) }
 
-.approval, .moved-zero { font-weight: 600 }
+.approval, .moved-zero, .too-crowded { font-weight: 600 }
+.find-shortest { align-self: start }
 
 .gauges { display: grid; grid-template-columns: repeat(auto-fit, minmax(11rem, 1fr)); gap: 1rem 1.5rem; margin-top: auto }
 .gauge small { color: var(--muted-foreground) }

@@ -1,9 +1,12 @@
 // The end of the interview: any depths that matter, one at a time, and then the verdict.
 import icons { Icon }
 import ./assessment { Assessment, repair_allowance }
+import ./controls { focus_question }
 import ./depth_step { DepthStep }
 import ./fate { removed_by, repaired_before }
+import ./interview
 import ./joint { Joint }
+import ./repair { max_crowded }
 import ./ring { Arc }
 import ./wording {
   citation, clause_text, flaws_in_full, flaws_named, headline, joint_facts, reason, section_letter,
@@ -29,6 +32,7 @@ view Ruling(found: Assessment) {
       <p>{clause_text(@clause, found.standard)}</p>
     </blockquote>
     <Sections found={found}/>
+    <ShortestRepair found={found}/>
     if found.joint.slid > 0 and not found.joint.is_blank() {
       <p class="moved-zero">
         "These readings are from a zero mark {found.joint.slid} mm clockwise of the one that was last measured from."
@@ -94,6 +98,28 @@ view Section(joint: Joint, index: Size, arc: Arc, is_cut_out: Bool) {
       }
     </div>
   </li>
+}
+
+view ShortestRepair(found: Assessment) {
+  // The button goes once it's pressed, so the focus has to go elsewhere.
+  fn find() {
+    interview.change_standard(it => it.grind_out = :only_needed)
+    focus_question()
+  }
+
+  if found.standard.grind_out is :every_flaw and found.findings.any(it => it.breach == :stretch) {
+    <button class="find-shortest" on.click={find()}>"Find the shortest repair"</button>
+  }
+  if found.is_too_crowded() {
+    <p class="too-crowded">
+      "More than {max_crowded} flaws are crowded, so the shortest repair wasn't looked for."
+    </p>
+  }
+  if found.worst_after_repair() is some(load) {
+    <p class="after-repair">
+      "After this repair, the worst stretch holds at most {load} mm of flaws."
+    </p>
+  }
 }
 
 // The bar is full at whichever is more, and has a tick at what's allowed.
