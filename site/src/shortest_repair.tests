@@ -7,7 +7,7 @@ import ./inspection { Inspection }
 import ./joint { Joint, Pipe }
 import ./page_helpers { at_flaws, record_flaw }
 import ./ring { Mm }
-import ./standard { GrindOut, Standard }
+import ./standard { GrindOut, Kind, Standard }
 
 with test_tabs
 
@@ -125,6 +125,32 @@ test "a deep flaw moves the section, and makes another depth needed" {
   answer(tab, 3, "0.5")
   expect ruling(tab) == "Repair; Clause 4, Worst stretch; Grind out 175 to 245 mm"
   expect results(tab) == [spared, rejected, spared]
+}
+
+// Flaw 2 lies in flaw 1's margin. If flaw 3 is too deep, taking that relieves the stretch.
+test "a flaw isn't said to go with a section that another depth could move" {
+  (kind, promise, result) = each(
+    (Kind.porosity, "may stay", spared),
+    (Kind.crack, "goes with a repair", "Goes with a repair"),
+  )
+  tab = judged(joint_with([
+    (kind, 100, 5),
+    (:fusion, 116, 11),
+    (:fusion, 200, 20),
+    (:slag, 300, 17),
+  ]))
+  expect tab.texts(css(".stakes dt"))[0] == "Up to 1.4 mm, it {promise}"
+  answer(tab, 2, "0.5")
+  answer(tab, 3, "2.0")
+  expect results(tab)[1] == result
+}
+
+test "it is once no other depth is needed" {
+  tab = judged(joint_with([
+    (:slag, 100, 5), (:fusion, 116, 11), (:slag, 200, 20), (:slag, 300, 17),
+  ]))
+  expect tab.texts(css(".stakes dt"))[0] == "Up to 1.4 mm, it goes with a repair"
+  expect tab.texts(css(".stakes dd")) == ["Repair 55 mm", "Repair 61 mm"]
 }
 
 test "the setting waits for a typed depth, if it would take the question away" {

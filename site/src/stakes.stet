@@ -7,7 +7,7 @@ import ./zero_mark { is_same_metal, same_length }
 
 // What becomes of the flaw itself if it's within its limit. One that lies in another's section goes
 // either way, and only its own margins are at stake. While there are more depths to ask for, any
-// of those might take it.
+// of those might take it, or move a section that only relieves a stretch.
 pub type Outlook = stays | may_stay | goes_anyway
 
 pub data Stakes { limit: Reading, outlook: Outlook, if_within: Assessment, if_deeper: Assessment }
@@ -27,8 +27,10 @@ pub fn stakes_of(found: Assessment, flaw: Flaw) -> Stakes {
 fn outlook_for(flaw: Flaw, if_within: Assessment) -> Outlook {
   require if_within.joint.ring().holds(flaw.arc)
 
-  if if_within.to_grind.has_all(flaw.arc) { return :goes_anyway }
-  if if_within.verdict is :accept | :repair(_) { :stays } else { :may_stay }
+  is_settled = if_within.verdict is :accept | :repair(_)
+  certain = if is_settled { if_within.taken } else { if_within.job.required() }
+  if if_within.job.ground(certain).has_all(flaw.arc) { return :goes_anyway }
+  if is_settled { :stays } else { :may_stay }
 }
 
 fn supposing(found: Assessment, flaw: Flaw, depth: Depth) -> Assessment {
