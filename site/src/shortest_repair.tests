@@ -2,12 +2,12 @@
 // ring is 1018 mm round and 254 mm may be repaired.
 import json
 import test_tabs { BrowserTab, css, open_tab }
-import ./helpers { alike, joint_with }
+import ./helpers { alike, arc, joint_with }
 import ./inspection { Inspection }
 import ./joint { Joint, Pipe }
 import ./page_helpers { at_flaws, record_flaw }
 import ./ring { Mm }
-import ./standard { GrindOut, Kind, Standard }
+import ./standard { GrindOut, Kind, Limits, Standard }
 
 with test_tabs
 
@@ -242,4 +242,45 @@ test "a weld and a standard that were saved before the setting open under Every 
     == "Repair; Clause 4, Worst stretch; Grind out 90 to 150 mm; Grind out 1480 to 2 mm, across zero"
   tab.click(offer)
   expect results(tab) == [spared, rejected, spared, "Passes"]
+}
+
+type Filler = repeats | sound_flaws | cracks | one_chain
+
+// The widest pipe with sixty flaws and sixty earlier repairs. Taking any one of twelve groups will
+// do, so all 4095 repairs are weighed, and a depth question has that done three times.
+fn hardest_search(filler: Filler, margin: Int) -> Text {
+  var joint = Joint()
+  joint.set_pipe(Pipe { diameter: 3000.0, wall: 30.0 })
+  for index in 0..48 {
+    match filler {
+      :repeats => joint.add_flaw(:slag, arc(0, 100))
+      :sound_flaws => joint.add_flaw(:porosity, arc(3800 + 75 * index, 20))
+      :one_chain => joint.add_flaw(:crack, arc(3300 + 99 * index, 50))
+      :cracks => joint.add_flaw(:crack, arc(3800 + 75 * index, 20))
+    }
+  }
+
+  for index in 0..12 { joint.add_flaw(:slag, arc(150 * index, 100)) }
+  for index in 0..60 { joint.add_earlier_repair(arc(157 * index, 40)) }
+
+  standard = Standard {
+    merge_gap: 49,
+    slag: Limits { longest: 100, any_depth_up_to: 25, deepest: 25 },
+    stretch: 2000,
+    stretch_allowance: 1100,
+    grind_out: :only_needed,
+    margin,
+    repair_share: 100,
+  }
+
+  json.encode(Inspection { joint, standard, stage: :verdict })
+}
+
+test "the hardest searches ask for the same depth from any zero mark" {
+  set_time_limit(5m)
+  tab = opened_on(hardest_search(each(Filler.repeats, :sound_flaws, :cracks, :one_chain), 1000))
+  asked = tab.texts(css("#question, .stakes dd"))
+  expect asked[0].starts_with("How deep")
+  tab.type("Move the zero mark", "5000")
+  expect tab.texts(css("#question, .stakes dd")) == asked
 }
