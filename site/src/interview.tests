@@ -6,7 +6,7 @@ import ./model { Plain, Weld, places, plain_assessment }
 import ./page_helpers { at_flaws, place, set_limit }
 import ./fate { Fate }
 import ./joint { Pipe, Reading }
-import ./standard { Kind }
+import ./standard { GrindOut, Kind }
 
 with test_tabs
 
@@ -188,23 +188,36 @@ fn read_back(tab: BrowserTab, weld: Weld) {
 
   expect tab.texts(css("#question")) == [heading]
   if plain.verdict is not :needs_depth {
-    expect tab.texts(css(".gauge p"))
-      == ["{plain.worst} mm of 50 allowed", "{plain.repaired} mm of 254 allowed"]
+    expect tab.texts(css(".gauge p")) == [
+      "{plain.worst} mm of {weld.standard.stretch_allowance} allowed",
+      "{plain.repaired} mm of 254 allowed",
+    ]
     read_back_sections(tab, weld, plain)
   }
+
+  expect tab.texts(css(".after-repair"))
+    == if plain.worst_after is some(load) {
+      ["After this repair, the worst stretch holds at most {load} mm of flaws."]
+    } else {
+      []
+    }
+
+  expect tab.is_visible("Find the shortest repair")
+    == (weld.standard.grind_out is :every_flaw
+      and plain.verdict is not :needs_depth
+      and plain.rows.any(row => row.fate == :rejected(:stretch)))
 
   if plain.verdict is :repair(clause) {
     expect tab.has_text(css("cite"), "Clause {Int(clause) + 1},")
   }
 }
 
-test "the page keeps the record and gives the model's verdict, whatever is done in whatever order" {
-  set_time_limit(5m)
-  var rng = random.new(each(0..4))
+fn run_interview(seed: Int, grind_out: GrindOut, stretch_allowance: Int) {
+  var rng = random.new(seed)
   var record = Record {
     weld: Weld {
       pipe: Pipe { diameter: 323.9, wall: 9.5 },
-      standard: Standard {},
+      standard: Standard { grind_out, stretch_allowance },
       flaws: [],
       earlier: [],
     },
@@ -215,8 +228,21 @@ test "the page keeps the record and gives the model's verdict, whatever is done 
     + [:add_flaw, :add_flaw, :add_flaw, :add_repair, :give_depth, :give_depth, :give_depth]
   rng.shuffle(edit steps)
   tab = at_flaws()
+  tab.type("Grind out", grind_out.label)
+  set_limit(tab, "Flaws allowed", "{stretch_allowance}")
   for step in [Step.add_flaw, :add_flaw] + steps {
     take_step(tab, step, edit record, edit rng)
     read_back(tab, record.weld)
   }
+}
+
+test "the page keeps the record and gives the model's verdict, whatever is done in whatever order" {
+  set_time_limit(5m)
+  run_interview(each(0..4), :every_flaw, 50)
+}
+
+// The allowance is low, so that these few flaws are often crowded.
+test "so it does when only what's needed is ground out" {
+  set_time_limit(5m)
+  run_interview(each(4..7), :only_needed, 25)
 }
