@@ -47,17 +47,8 @@ pub type Assessment {
 pub fn Assessment.new(joint: Joint, standard: Standard) -> Assessment {
   claim result.joint == joint and result.standard == standard
 
-  survey = Survey(joint.flawed(), standard.stretch)
-  findings = joint.flaws.map(flaw => examine(flaw, survey, joint.pipe.wall, standard))
-  job = Job {
-    survey,
-    findings,
-    earlier: joint.repaired_earlier(),
-    grind_out: standard.grind_out,
-    stretch_allowance: standard.stretch_allowance,
-    repair_allowance: repair_allowance(joint.ring(), standard.repair_share),
-  }
-
+  job = Job(joint, standard, repair_allowance(joint.ring(), standard.repair_share))
+  (survey, findings) = (job.survey, job.findings)
   taken = choose_repair(job)
   to_grind = job.ground(taken)
   all_repairs = to_grind.joined(joint.repaired_earlier())

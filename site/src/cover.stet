@@ -84,6 +84,37 @@ pub fn Cover.joined(self, other: Cover) -> Cover {
   Cover { ring: @ring, arcs: @arcs + other.arcs }
 }
 
+pub spec fn is_within(less: Cover, more: Cover) -> Bool {
+  more.ring == less.ring and every place in 0..less.ring.girth {
+    if less.has(place) { more.has(place) }
+  }
+}
+
+pub proof fn tally_grows(less: Cover, more: Cover, from: Mm, length: Mm) {
+  require is_within(less, more), from < less.ring.girth, length <= less.ring.girth
+  decreases length
+  claim tally(less, from, length) <= tally(more, from, length)
+
+  if length > 0 { tally_grows(less, more, from, length - 1) }
+}
+
+pub spec fn length_in_both(a: Cover, b: Cover) -> Int {
+  require b.ring == a.ring
+
+  range_list(0, a.ring.girth).count(place => a.has(place) and b.has(place))
+}
+
+pub spec fn length_in_either(a: Cover, b: Cover) -> Int {
+  require b.ring == a.ring
+
+  range_list(0, a.ring.girth).count(place => a.has(place) or b.has(place))
+}
+
+pub proof fn lengths_add_up(a: Cover, b: Cover) {
+  require b.ring == a.ring
+  claim length_in_either(a, b) + length_in_both(a, b) == a.length() + b.length()
+}
+
 // For each place on the ring, how much is covered in the stretch that starts there.
 pub fn Cover.loads(self, stretch: Mm) -> List<Mm> {
   require 1 <= stretch <= @ring.girth

@@ -1,7 +1,7 @@
 // The harm that no standard may do: finding more wrong with a weld never makes it look better. It
 // follows that neither the order of the record nor an entry that's made twice changes the verdict.
 import ./assessment { Assessment, depth_matters, first_broken }
-import ./cover { Cover, is_run, tally }
+import ./cover { Cover, is_run, is_within, tally, tally_grows }
 import ./finding { Finding }
 import ./groups { group_of, with_gaps }
 import ./joint { Flaw }
@@ -20,12 +20,6 @@ spec fn records_no_less(less: Assessment, more: Assessment) -> Bool {
 
 spec fn is_same_flaw(a: Flaw, b: Flaw) -> Bool {
   a.kind == b.kind and a.arc == b.arc and a.depth == b.depth
-}
-
-spec fn is_within(less: Cover, more: Cover) -> Bool {
-  more.ring == less.ring and every place in 0..less.ring.girth {
-    if less.has(place) { more.has(place) }
-  }
 }
 
 pub proof fn more_flaws_never_help(less: Assessment, more: Assessment) {
@@ -149,12 +143,4 @@ proof fn crowding_grows(less: Survey, more: Survey, flaw: Arc, allowance: Mm) {
   } by {
     tally_grows(less.flawed, more.flawed, start, less.length)
   }
-}
-
-proof fn tally_grows(less: Cover, more: Cover, from: Mm, length: Mm) {
-  require is_within(less, more), from < less.ring.girth, length <= less.ring.girth
-  decreases length
-  claim tally(less, from, length) <= tally(more, from, length)
-
-  if length > 0 { tally_grows(less, more, from, length - 1) }
 }

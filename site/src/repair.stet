@@ -1,28 +1,145 @@
 // Which repairs will do, and which of them is preferred. A repair is a list that says of each flaw,
 // in the order of the record, whether its group is taken.
-import ./cover { Cover }
-import ./finding { Finding }
+import ./cover { Cover, length_in_both, length_in_either, tally }
+import ./finding { Finding, examine }
+import ./joint { Joint, max_entries }
 import ./ring { Arc, Mm, Ring }
-import ./standard { GrindOut }
+import ./standard { GrindOut, Standard }
 import ./stretch { Survey }
 
 // With more crowded flaws than this, the shortest repair isn't looked for.
 pub const max_crowded = 12
 
 // All that the choice of a repair hangs on.
-pub data Job {
-  survey: Survey,
-  findings: List<Finding>,
-  earlier: Cover,
-  grind_out: GrindOut,
-  stretch_allowance: Mm,
-  repair_allowance: Mm,
+pub type Job {
+  pub readonly survey: Survey,
+  pub readonly findings: List<Finding>,
+  pub readonly earlier: Cover,
+  pub readonly grind_out: GrindOut,
+  pub readonly stretch_allowance: Mm,
+  pub readonly repair_allowance: Mm,
+}
+  claim @earlier.ring == @survey.flawed.ring and @findings.size == @survey.flawed.arcs.size
+  claim @findings.size <= max_entries
+  claim every index, it in @findings {
+    it.flaw.arc == @survey.flawed.arcs[index] and @survey.flawed.ring.holds(it.section)
+  }
+  claim every it in @findings {
+    it.is_crowded == @survey.crowds(it.flaw.arc, @stretch_allowance)
+  }
+  claim every it in @findings { (it.breach is not none) == (it.is_crowded or it.is_unsound) }
+  claim every a in @findings {
+    every b in @findings {
+      if a.flaw.arc == b.flaw.arc { a.group == b.group and a.section == b.section }
+    }
+  }
+
+// It will do, and it's preferred to every other repair that will.
+pub spec fn is_chosen(job: Job, taken: [Bool]) -> Bool {
+  opaque
+
+  will_do(job, taken) and every other: List<Bool> {
+    if will_do(job, other) { other == taken or is_preferred(job, taken, other) }
+  }
+}
+
+pub spec fn will_do(job: Job, taken: [Bool]) -> Bool {
+  is_whole_groups(job, taken) and has_required(job, taken) and relieves(job, taken)
+}
+
+// Each group is taken whole or not at all, and only if one of its flaws is unsound or crowded.
+pub spec fn is_whole_groups(job: Job, taken: [Bool]) -> Bool {
+  taken.size == job.findings.size
+    and (every a in 0..taken.size {
+      every b in 0..taken.size {
+        if job.are_grouped(a, b) { taken[a] == taken[b] }
+      }
+    })
+    and every index in 0..taken.size {
+      if taken[index] { may_take(job, index) }
+    }
+}
+
+pub spec fn may_take(job: Job, flaw: Size) -> Bool {
+  require flaw < job.findings.size
+
+  any index, it in job.findings { it.breach is not none and job.are_grouped(flaw, index) }
+}
+
+pub spec fn has_required(job: Job, taken: [Bool]) -> Bool {
+  taken.size == job.findings.size and every index, it in job.findings {
+    if it.is_unsound or (it.is_crowded and not job.may_spare()) { taken[index] }
+  }
+}
+
+pub spec fn relieves(job: Job, taken: [Bool]) -> Bool {
+  opaque
+
+  taken.size == job.findings.size and every start in 0..job.ring().girth {
+    tally(job.left(taken), start, job.survey.length) <= job.stretch_allowance
+  }
+}
+
+pub spec fn is_preferred(job: Job, a: [Bool], b: [Bool]) -> Bool {
+  require a.size == job.findings.size, b.size == job.findings.size
+
+  cost(job, a) < cost(job, b) or (cost(job, a) == cost(job, b) and wins_tie(a, b))
+}
+
+// How far a repair is over the share, its length, and how much of that was repaired before.
+pub spec fn cost(job: Job, taken: [Bool]) -> (Int, Int, Int) {
+  opaque
+
+  require taken.size == job.findings.size
+
+  ground = job.ground(taken)
+  excess = max(length_in_either(ground, job.earlier) - job.repair_allowance, 0)
+  (excess, ground.length(), length_in_both(ground, job.earlier))
+}
+
+// It holds the first flaw that they differ on. The record is in order of number.
+pub spec fn wins_tie(a: [Bool], b: [Bool]) -> Bool {
+  a.size == b.size and any first in 0..a.size {
+    a[first] and not b[first] and every index in 0..first { a[index] == b[index] }
+  }
+}
+
+pub fn Job.new(joint: Joint, standard: Standard, repair_allowance: Mm) -> Job {
+  claim result.survey.flawed == joint.flawed() and result.earlier == joint.repaired_earlier()
+  claim result.survey.length == min(standard.stretch, joint.ring().girth)
+  claim every index, flaw in joint.flaws {
+    result.findings[index] == examine(flaw, result.survey, joint.pipe.wall, standard)
+  }
+
+  survey = Survey(joint.flawed(), standard.stretch)
+  findings = joint.flaws.map(flaw => examine(flaw, survey, joint.pipe.wall, standard))
+  Job {
+    survey,
+    findings,
+    earlier: joint.repaired_earlier(),
+    grind_out: standard.grind_out,
+    stretch_allowance: standard.stretch_allowance,
+    repair_allowance,
+  }
 }
 
 pub fn Job.ring(self) -> Ring { @survey.flawed.ring }
 
 // The indexes of the crowded flaws. One stands for all that have its position and length.
 pub fn Job.crowded(self) -> List<Size> {
+  claim every index in result { index < @findings.size and @findings[index].is_crowded }
+  claim every finding in @findings {
+    if finding.is_crowded {
+      any index in result { @findings[index].flaw.arc == finding.flaw.arc }
+    }
+  }
+
+  claim every later in 0..result.size {
+    every earlier in 0..later {
+      @findings[result[earlier]].flaw.arc != @findings[result[later]].flaw.arc
+    }
+  }
+
   var found = List<Size>()
   for index, finding in @findings {
     if finding.is_crowded and not found.any(it => @findings[it].flaw.arc == finding.flaw.arc) {
@@ -47,6 +164,13 @@ pub fn Job.are_grouped(self, a: Size, b: Size) -> Bool {
 
 // The groups that every repair takes.
 pub fn Job.required(self) -> List<Bool> {
+  claim is_whole_groups(self, result) and has_required(self, result)
+  claim every flaw, is_taken in result {
+    is_taken == any index, it in @findings {
+      (it.is_unsound or (it.is_crowded and not @may_spare())) and @are_grouped(flaw, index)
+    }
+  }
+
   may_spare = @may_spare()
   @whole_groups(@findings.map(it => it.is_unsound or (it.is_crowded and not may_spare)))
 }
@@ -54,6 +178,10 @@ pub fn Job.required(self) -> List<Bool> {
 // The repair that takes the groups of some flaws, and no others.
 pub fn Job.whole_groups(self, flaws: [Bool]) -> List<Bool> {
   require flaws.size == @findings.size
+  claim result.size == flaws.size
+  claim every flaw, is_taken in result {
+    is_taken == any index in 0..flaws.size { flaws[index] and @are_grouped(flaw, index) }
+  }
 
   var taken = List.filled(flaws.size, false)
   for index, is_picked in flaws {
@@ -72,9 +200,22 @@ pub fn Job.with_group(self, taken: [Bool], flaw: Size) -> List<Bool> {
 // The metal that a repair grinds out.
 pub fn Job.ground(self, taken: [Bool]) -> Cover {
   require taken.size == @findings.size
+  claim never panics
+  claim result.ring == @ring()
+  claim every place in 0..@ring().girth {
+    result.has(place) == any index, it in @findings {
+      taken[index] and it.breach is not none and @ring().covers(it.section, place)
+    }
+  }
 
   var arcs = List<Arc>()
   for index, finding in @findings {
+    invariant every arc: Arc {
+      arcs.has(arc) == any done in 0..index {
+        taken[done] and @findings[done].breach is not none and @findings[done].section == arc
+      }
+    }
+
     if taken[index] and finding.breach is not none { arcs.push(finding.section) }
   }
 
@@ -84,9 +225,23 @@ pub fn Job.ground(self, taken: [Bool]) -> Cover {
 // The flaws of the other groups. They count in full, even where they lie in a margin.
 pub fn Job.left(self, taken: [Bool]) -> Cover {
   require taken.size == @findings.size
+  claim never panics
+  claim result.ring == @ring()
+  claim every arc in result.arcs {
+    any it in @findings { it.flaw.arc == arc }
+  }
+
+  claim every place in 0..@ring().girth {
+    result.has(place)
+      == any index, it in @findings { not taken[index] and @ring().covers(it.flaw.arc, place) }
+  }
 
   var arcs = List<Arc>()
   for index, finding in @findings {
+    invariant every arc: Arc {
+      arcs.has(arc) == any done in 0..index { not taken[done] and @findings[done].flaw.arc == arc }
+    }
+
     if not taken[index] { arcs.push(finding.flaw.arc) }
   }
 
