@@ -18,6 +18,10 @@ pub type Patchwork {
     total(@patches, picked) == walked(@cover, @among, @within, picked, @cover.ring.girth)
   }
 
+pub spec fn picked_length(it: Patchwork, picked: [Bool]) -> Int {
+  walked(it.cover, it.among, it.within, picked, it.cover.ring.girth)
+}
+
 pub spec fn is_picked_at(cover: Cover, among: [Size], picked: [Bool], place: Mm) -> Bool {
   require place < cover.ring.girth
 
@@ -77,8 +81,7 @@ fn add_millimeter(edit patches: List<Patch>, take owners: List<Size>) {
 // `picked` says of each of the cover's arcs whether it counts.
 pub fn Patchwork.length(self, picked: [Bool]) -> Int {
   require picked.size == @cover.arcs.size
-  claim result == range_list(0, @cover.ring.girth)
-    .count(place => @within.has(place) and is_picked_at(@cover, @among, picked, place))
+  claim result == picked_length(self, picked)
 
   @patches.sum(patch => if patch.owners.any(index => picked[index]) { patch.length } else { 0 })
 }

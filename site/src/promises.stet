@@ -7,6 +7,7 @@ import ./groups { group_of }
 import ./joint { Flaw, Joint }
 import ./ring { Arc, Mm }
 import ./standard { Clause, Standard }
+import ./stretch { loaded_stretch_has_a_flaw }
 
 // These say what's where from the record alone, so a slip in the rules' helpers can't hide in them.
 spec fn lies_on(arc: Arc, place: Int, girth: Int) -> Bool {
@@ -278,16 +279,6 @@ proof fn same_citation(found: [Finding], later: [Finding]) {
   }
 
   claim first_broken(later) == first_broken(found)
-}
-
-proof fn loaded_stretch_has_a_flaw(flawed: Cover, start: Mm, length: Mm) {
-  require start < flawed.ring.girth, 1 <= length <= flawed.ring.girth
-  decreases length
-  claim if tally(flawed, start, length) > 0 {
-    any arc in flawed.arcs { flawed.ring.overlap(Arc { start, length }, arc) }
-  }
-
-  if length > 1 { loaded_stretch_has_a_flaw(flawed, start, length - 1) }
 }
 
 proof fn more_cover_is_longer(less: Cover, more: Cover, length: Mm) {

@@ -193,6 +193,9 @@ pub fn Job.whole_groups(self, flaws: [Bool]) -> List<Bool> {
 
 pub fn Job.with_group(self, taken: [Bool], flaw: Size) -> List<Bool> {
   require taken.size == @findings.size, flaw < @findings.size
+  claim if is_whole_groups(self, taken) and @findings[flaw].is_crowded {
+    is_whole_groups(self, result)
+  }
 
   List.filled_by(taken.size, index => taken[index] or @are_grouped(index, flaw))
 }

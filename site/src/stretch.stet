@@ -63,9 +63,19 @@ pub fn Survey.crowds(self, flaw: Arc, allowance: Mm) -> Bool {
   false
 }
 
+pub proof fn loaded_stretch_has_a_flaw(flawed: Cover, start: Mm, length: Mm) {
+  require start < flawed.ring.girth, 1 <= length <= flawed.ring.girth
+  decreases length
+  claim if tally(flawed, start, length) > 0 {
+    any arc in flawed.arcs { flawed.ring.overlap(Arc { start, length }, arc) }
+  }
+
+  if length > 1 { loaded_stretch_has_a_flaw(flawed, start, length - 1) }
+}
+
 // A stretch that starts on sound weld loses nothing by sliding on to a flaw, and one that starts
 // inside a flaw loses nothing by sliding back to the start of it.
-proof fn peaks_at_a_flaw(flawed: Cover, length: Mm, start: Mm, peak: Int) {
+pub proof fn peaks_at_a_flaw(flawed: Cover, length: Mm, start: Mm, peak: Int) {
   require length <= flawed.ring.girth, start < flawed.ring.girth, flawed.arcs.size > 0
   require every arc in flawed.arcs { tally(flawed, arc.start, length) <= peak }
   decreases flawed.ring.distance(start, flawed.arcs[0].start)
