@@ -2,7 +2,7 @@
 import ./cover { Cover }
 import ./finding { Finding, examine }
 import ./joint { Joint }
-import ./repair { Job }
+import ./repair { Job, has_required, is_chosen, is_whole_groups }
 import ./ring { Mm, Ring }
 import ./shortest { choose_repair }
 import ./standard { Clause, Percent, Standard }
@@ -32,7 +32,12 @@ pub type Assessment {
     @findings[index] == examine(flaw, @survey, @joint.pipe.wall, @standard)
   }
   claim every finding in @findings { @joint.ring().holds(finding.section) }
-  claim @to_grind.ring == @joint.ring() and @taken.size == @findings.size
+  claim @job.survey == @survey and @job.findings == @findings
+  claim @job.earlier == @joint.repaired_earlier() and @job.grind_out == @standard.grind_out
+  claim @job.stretch_allowance == @standard.stretch_allowance
+  claim @job.repair_allowance == repair_allowance(@joint.ring(), @standard.repair_share)
+  claim is_chosen(@job, @taken) and is_whole_groups(@job, @taken) and has_required(@job, @taken)
+  claim @to_grind == @job.ground(@taken) and @to_grind.ring == @joint.ring()
   claim every place in 0..@joint.ring().girth {
     @to_grind.has(place) == any index, finding in @findings {
       @taken[index] and finding.breach is not none and @joint.ring().covers(finding.section, place)

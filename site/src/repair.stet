@@ -20,7 +20,7 @@ pub type Job {
   pub readonly repair_allowance: Mm,
 }
   claim @earlier.ring == @survey.flawed.ring and @findings.size == @survey.flawed.arcs.size
-  claim @findings.size <= max_entries
+  claim @findings.size <= max_entries and @earlier.arcs.size <= max_entries
   claim every index, it in @findings {
     it.flaw.arc == @survey.flawed.arcs[index] and @survey.flawed.ring.holds(it.section)
   }
@@ -30,9 +30,15 @@ pub type Job {
   claim every it in @findings { (it.breach is not none) == (it.is_crowded or it.is_unsound) }
   claim every a in @findings {
     every b in @findings {
-      if a.flaw.arc == b.flaw.arc { a.group == b.group and a.section == b.section }
+      if a.flaw.arc == b.flaw.arc { a.group == b.group }
     }
   }
+  claim every a in @findings {
+    every b in @findings {
+      if a.group == b.group { a.section == b.section }
+    }
+  }
+  claim every it in @findings { it.group.length <= it.section.length }
 
 // It will do, and it's preferred to every other repair that will.
 pub spec fn is_chosen(job: Job, taken: [Bool]) -> Bool {
@@ -204,7 +210,7 @@ pub fn Job.with_group(self, taken: [Bool], flaw: Size) -> List<Bool> {
 pub fn Job.ground(self, taken: [Bool]) -> Cover {
   require taken.size == @findings.size
   claim never panics
-  claim result.ring == @ring()
+  claim result.ring == @ring() and result.arcs.size <= max_entries
   claim every place in 0..@ring().girth {
     result.has(place) == any index, it in @findings {
       taken[index] and it.breach is not none and @ring().covers(it.section, place)
@@ -249,4 +255,34 @@ pub fn Job.left(self, taken: [Bool]) -> Cover {
   }
 
   Cover { ring: @ring(), arcs }
+}
+
+pub spec fn has_same_limits(a: Job, b: Job) -> Bool {
+  b.ring() == a.ring()
+    and b.survey.length == a.survey.length
+    and b.grind_out == a.grind_out
+    and b.stretch_allowance == a.stretch_allowance
+    and b.repair_allowance == a.repair_allowance
+}
+
+// `more` is read from a zero mark that's `shift` further on.
+pub proof fn crowded_grows(less: Job, more: Job, shift: Mm) {
+  spec ring = less.ring()
+
+  require shift < ring.girth
+  require every it in less.findings {
+    if it.is_crowded {
+      any other in more.findings {
+        other.is_crowded and other.flaw.arc == ring.reread(it.flaw.arc, shift)
+      }
+    }
+  }
+
+  claim less.crowded().size <= more.crowded().size
+
+  pigeonhole(
+    less.crowded().map(index => ring.reread(less.findings[index].flaw.arc, shift)),
+    arc => arc,
+    more.crowded().map(index => more.findings[index].flaw.arc),
+  )
 }

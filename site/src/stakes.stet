@@ -1,9 +1,9 @@
 // What hangs on one flaw's depth, which the inspector is shown before measuring it.
 import ./assessment { Assessment }
-import ./finding { Finding, depth_limit, is_too_deep }
+import ./finding { depth_limit }
 import ./joint { Depth, Flaw, Reading }
 import ./promises { fills_in_depths, unasked_depths_never_matter }
-import ./zero_mark { is_same_metal, same_length }
+import ./zero_mark { same_outcome }
 
 // What becomes of the flaw itself if it's within its limit. One that lies in another's section goes
 // either way, and only its own margins are at stake. While there are more depths to ask for, any
@@ -83,31 +83,4 @@ pub proof fn a_flaw_that_stays_is_never_taken(found: Assessment, last: Assessmen
   claim last.verdict is :accept | :repair(_) and not last.to_grind.has_all(flaw.arc)
 
   unasked_depths_never_matter(stakes.if_within, last)
-}
-
-// A reading only counts for which side of the limit it's on.
-proof fn same_outcome(a: Assessment, b: Assessment) {
-  require b.standard == a.standard, b.joint.pipe == a.joint.pipe
-  require b.joint.earlier_repairs == a.joint.earlier_repairs,
-    b.joint.flaws.size == a.joint.flaws.size
-  require every index, flaw in a.joint.flaws {
-    (other, limits) = (b.joint.flaws[index], a.standard.limits(flaw.kind))
-    other.kind == flaw.kind
-      and other.arc == flaw.arc
-      and (other.depth is :unknown) == (flaw.depth is :unknown)
-      and is_too_deep(other.depth, a.joint.pipe.wall, limits)
-        == is_too_deep(flaw.depth, a.joint.pipe.wall, limits)
-  }
-
-  claim b.verdict == a.verdict and b.to_grind.length() == a.to_grind.length()
-  claim every place in 0..a.joint.ring().girth { b.to_grind.has(place) == a.to_grind.has(place) }
-
-  prove b.survey.flawed == a.survey.flawed
-  prove b.survey == a.survey
-  prove every index, finding in a.findings {
-    b.findings[index] == Finding { ..finding, flaw: b.joint.flaws[index] }
-  }
-
-  same_length(a.to_grind, b.to_grind, 0)
-  same_length(a.all_repairs, b.all_repairs, 0)
 }

@@ -1,12 +1,12 @@
 // The proof that moving the zero mark never changes the verdict. It follows the rules from the
 // bottom up, and shows that each one gives the same answer for the same metal.
 import ./assessment { Assessment, depth_matters }
-import ./cover { Cover, is_run, slides, tally }
+import ./cover { Cover, is_run, length_in_both, length_in_either, lengths_add_up, slides, tally }
 import ./fate { repaired_before }
-import ./finding { Finding }
+import ./finding { Finding, is_too_deep }
 import ./groups { group_of, with_gaps }
-import ./joint { Flaw, Joint, Pipe }
-import ./more_flaws { order_and_repeats_change_nothing }
+import ./joint { Flaw, Joint, Pipe, max_entries }
+import ./repair { Job, cost, crowded_grows, has_same_limits, is_chosen, relieves, will_do }
 import ./ring { Arc, Mm, Ring }
 import ./stretch { Survey }
 
@@ -18,7 +18,7 @@ pub proof fn zero_mark_changes_nothing(before: Assessment, after: Assessment, sh
 
   // The verdict includes its clause.
   claim after.verdict == before.verdict
-  claim after.repaired == before.repaired
+  claim after.repaired == before.repaired and after.taken == before.taken
   claim is_same_metal(before.to_grind, after.to_grind, shift)
 
   prove every index, finding in before.findings {
@@ -27,7 +27,8 @@ pub proof fn zero_mark_changes_nothing(before: Assessment, after: Assessment, sh
     same_finding(before, after, index, shift)
   }
 
-  same_grinding(before, after, shift)
+  same_metal(before.job.earlier, after.job.earlier, shift)
+  same_choice(before.job, after.job, before.taken, after.taken, shift)
   same_repaired(before, after, shift)
   prove every index, finding in before.findings {
     depth_matters(finding, before.to_grind) == depth_matters(after.findings[index], after.to_grind)
@@ -82,8 +83,36 @@ pub proof fn zero_mark_changes_nothing_on_a_new_size(
     slides_back_alike(joint, shift)
     prove moved.joint.flaws == unmoved.joint.flaws
     prove moved.joint.earlier_repairs == unmoved.joint.earlier_repairs
-    order_and_repeats_change_nothing(unmoved, moved)
+    same_outcome(unmoved, moved)
   }
+}
+
+// Only the readings on record count, and a depth only for which side of its limit it's on.
+pub proof fn same_outcome(a: Assessment, b: Assessment) {
+  require b.standard == a.standard, b.joint.pipe == a.joint.pipe
+  require b.joint.earlier_repairs == a.joint.earlier_repairs,
+    b.joint.flaws.size == a.joint.flaws.size
+  require every index, flaw in a.joint.flaws {
+    (other, limits) = (b.joint.flaws[index], a.standard.limits(flaw.kind))
+    other.kind == flaw.kind
+      and other.arc == flaw.arc
+      and (other.depth is :unknown) == (flaw.depth is :unknown)
+      and is_too_deep(other.depth, a.joint.pipe.wall, limits)
+        == is_too_deep(flaw.depth, a.joint.pipe.wall, limits)
+  }
+
+  claim b.verdict == a.verdict and b.to_grind.length() == a.to_grind.length()
+  claim every place in 0..a.joint.ring().girth { b.to_grind.has(place) == a.to_grind.has(place) }
+
+  prove b.survey.flawed == a.survey.flawed
+  prove b.survey == a.survey
+  prove every index, finding in a.findings {
+    b.findings[index] == Finding { ..finding, flaw: b.joint.flaws[index] }
+  }
+
+  same_choice(a.job, b.job, a.taken, b.taken, 0)
+  same_length(a.to_grind, b.to_grind, 0)
+  same_length(a.all_repairs, b.all_repairs, 0)
 }
 
 proof fn slides_back_alike(joint: Joint, shift: Mm) {
@@ -106,9 +135,15 @@ pub spec fn is_same_metal(before: Cover, after: Cover, shift: Mm) -> Bool {
 
 spec fn is_same_finding(ring: Ring, before: Finding, after: Finding, shift: Mm) -> Bool {
   shift < ring.girth
+    and ring.holds(before.flaw.arc)
+    and after.flaw.arc == ring.reread(before.flaw.arc, shift)
+    and ring.holds(before.group)
+    and after.group == ring.reread(before.group, shift)
     and ring.holds(before.section)
     and after.section == ring.reread(before.section, shift)
     and after.breach == before.breach
+    and after.is_crowded == before.is_crowded
+    and after.is_unsound == before.is_unsound
     and after.awaits_depth == before.awaits_depth
 }
 
@@ -238,20 +273,106 @@ proof fn same_finding(before: Assessment, after: Assessment, index: Size, shift:
     == Flaw { ..before.joint.flaws[index], arc: before.joint.ring().reread(arc, shift) }
   prove after.findings[index].group
     == before.joint.ring().reread(before.findings[index].group, shift)
+  prove after.findings[index].is_crowded == before.findings[index].is_crowded
+  prove after.findings[index].is_unsound == before.findings[index].is_unsound
+  prove after.findings[index].breach == before.findings[index].breach
   same_widening(before.joint.ring(), before.findings[index].group, before.standard.margin, shift)
 }
 
-proof fn same_grinding(before: Assessment, after: Assessment, shift: Mm) {
-  spec ring = before.joint.ring()
+spec fn is_same_job(before: Job, after: Job, shift: Mm) -> Bool {
+  is_same_metal(before.earlier, after.earlier, shift)
+    and has_same_limits(before, after)
+    and after.findings.size == before.findings.size
+    and every index, finding in before.findings {
+      is_same_finding(before.ring(), finding, after.findings[index], shift)
+    }
+}
 
-  require shift < ring.girth,
-    after.joint.ring() == ring,
-    after.findings.size == before.findings.size
-  require every index, finding in before.findings {
-    is_same_finding(ring, finding, after.findings[index], shift)
+// Each one's choice would do for the other, at the same cost, so neither can be preferred.
+proof fn same_choice(before: Job, after: Job, first: List<Bool>, second: List<Bool>, shift: Mm) {
+  require is_same_job(before, after, shift), is_chosen(before, first), is_chosen(after, second)
+  claim second == first and is_same_metal(before.ground(first), after.ground(second), shift)
+
+  prove will_do(before, first) and will_do(after, second)
+
+  same_will_do(before, after, first, shift)
+  same_will_do(before, after, second, shift)
+  same_cost(before, after, first, shift)
+  same_cost(before, after, second, shift)
+}
+
+proof fn same_will_do(before: Job, after: Job, taken: [Bool], shift: Mm) {
+  require is_same_job(before, after, shift), taken.size == before.findings.size
+  claim will_do(after, taken) == will_do(before, taken)
+
+  prove every a in 0..taken.size {
+    every b in 0..taken.size { after.are_grouped(a, b) == before.are_grouped(a, b) }
   }
 
-  claim is_same_metal(before.to_grind, after.to_grind, shift)
+  same_count_of_crowded(before, after, shift)
+  same_relief(before, after, taken, shift)
+}
+
+proof fn same_count_of_crowded(before: Job, after: Job, shift: Mm) {
+  require is_same_job(before, after, shift)
+  claim after.may_spare() == before.may_spare()
+
+  (ring, undone) = (before.ring(), before.ring().back(0, shift))
+  prove every index, it in after.findings {
+    before.findings[index].flaw.arc == ring.reread(it.flaw.arc, undone)
+  }
+
+  crowded_grows(before, after, shift)
+  crowded_grows(after, before, undone)
+}
+
+proof fn same_relief(before: Job, after: Job, taken: [Bool], shift: Mm) {
+  require is_same_job(before, after, shift), taken.size == before.findings.size
+  claim relieves(after, taken) == relieves(before, taken)
+
+  prove is_same_metal(before.left(taken), after.left(taken), shift)
+
+  same_loads(before.left(taken), after.left(taken), before.survey.length, shift)
+}
+
+proof fn same_loads(before: Cover, after: Cover, length: Mm, shift: Mm) {
+  spec ring = before.ring
+
+  require is_same_metal(before, after, shift), length <= ring.girth
+
+  claim every start in 0..ring.girth {
+    tally(before, start, length) == tally(after, ring.back(start, shift), length)
+      and tally(after, start, length) == tally(before, ring.forward(start, shift), length)
+  } by {
+    same_tally(before, after, start, length, shift)
+    same_tally(before, after, ring.forward(start, shift), length, shift)
+  }
+}
+
+proof fn same_cost(before: Job, after: Job, taken: [Bool], shift: Mm) {
+  require is_same_job(before, after, shift), taken.size == before.findings.size
+  claim is_same_metal(before.ground(taken), after.ground(taken), shift)
+  claim cost(after, taken) == cost(before, taken)
+
+  prove is_same_metal(before.ground(taken), after.ground(taken), shift)
+
+  same_lengths(before.ground(taken), after.ground(taken), before.earlier, after.earlier, shift)
+}
+
+proof fn same_lengths(a: Cover, moved_a: Cover, b: Cover, moved_b: Cover, shift: Mm) {
+  require b.ring == a.ring, is_same_metal(a, moved_a, shift), is_same_metal(b, moved_b, shift)
+  require every it in [a, moved_a, b, moved_b] { it.arcs.size <= max_entries }
+  claim moved_a.length() == a.length()
+  claim length_in_either(moved_a, moved_b) == length_in_either(a, b)
+  claim length_in_both(moved_a, moved_b) == length_in_both(a, b)
+
+  same_length(a, moved_a, shift)
+  same_length(b, moved_b, shift)
+  same_length(a.joined(b), moved_a.joined(moved_b), shift)
+  prove a.joined(b).length() == length_in_either(a, b)
+  prove moved_a.joined(moved_b).length() == length_in_either(moved_a, moved_b)
+  lengths_add_up(a, b)
+  lengths_add_up(moved_a, moved_b)
 }
 
 proof fn same_repaired(before: Assessment, after: Assessment, shift: Mm) {
