@@ -1,12 +1,12 @@
 // The verdict on a whole joint. The claims on Assessment say exactly what each of its fields is.
-import ./cover { Cover }
+import ./cover { Cover, length_in_either, tally }
 import ./finding { Finding, examine }
 import ./joint { Joint }
-import ./repair { Job, has_required, is_chosen, is_whole_groups }
+import ./repair { Job, cost, has_required, is_chosen, is_whole_groups }
 import ./ring { Mm, Ring }
 import ./shortest { choose_repair }
 import ./standard { Clause, Percent, Standard }
-import ./stretch { Survey }
+import ./stretch { Survey, loaded_stretch_has_a_flaw }
 
 pub type Verdict = accept | repair(Clause) | cut_out | needs_depth
 
@@ -73,8 +73,8 @@ pub fn Assessment.new(joint: Joint, standard: Standard) -> Assessment {
   }
 }
 
-// A depth that's unknown can only add repairs, so a joint that's already over its share is cut out
-// without asking for any.
+// A depth that's unknown can only rule repairs out, so a joint that's already over its share is cut
+// out without asking for any.
 pub fn decide(findings: [Finding], to_grind: Cover, repaired: Mm, share: Percent) -> Verdict {
   require every finding in findings { to_grind.ring.holds(finding.section) }
 
@@ -127,6 +127,19 @@ pub fn Assessment.question(self) -> Finding? {
 // The most flaw that any stretch can hold once an overloaded weld has had only what's needed ground
 // out. It's none for any other weld, verdict or setting.
 pub fn Assessment.worst_after_repair(self) -> Mm? {
+  spec left = @job.left(@taken)
+  claim if result is some(most) {
+    (every start in 0..@joint.ring().girth { tally(left, start, @survey.length) <= most })
+      and any start in 0..@joint.ring().girth { tally(left, start, @survey.length) == most }
+  }
+
+  prove every start in 0..@joint.ring().girth {
+    if left.arcs.is_empty() { tally(left, start, @survey.length) == 0 }
+  } by {
+    loaded_stretch_has_a_flaw(left, start, @survey.length)
+  }
+
+  prove if left.arcs.is_empty() { tally(left, 0, @survey.length) == 0 }
   if @standard.grind_out is :every_flaw or @verdict is not :repair(_) { return none }
   if not @findings.any(finding => finding.is_crowded) { return none }
   Survey(@job.left(@taken), @standard.stretch).worst()?.load else 0
@@ -152,4 +165,11 @@ pub fn Verdict.clause(self) -> Clause {
     :cut_out => :cut_out
     :needs_depth => :depth
   }
+}
+
+pub proof fn cost_is_as_reported(found: Assessment) {
+  claim cost(found.job, found.taken).0 == max(found.repaired - found.job.repair_allowance, 0)
+  claim cost(found.job, found.taken).1 == found.to_grind.length()
+
+  prove found.repaired == length_in_either(found.to_grind, found.job.earlier)
 }

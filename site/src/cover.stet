@@ -91,7 +91,11 @@ pub spec fn is_within(less: Cover, more: Cover) -> Bool {
 }
 
 pub proof fn tally_grows(less: Cover, more: Cover, from: Mm, length: Mm) {
-  require is_within(less, more), from < less.ring.girth, length <= less.ring.girth
+  require more.ring == less.ring, from < less.ring.girth, length <= less.ring.girth
+  require every place in 0..less.ring.girth {
+    if less.ring.distance(from, place) < length and less.has(place) { more.has(place) }
+  }
+
   decreases length
   claim tally(less, from, length) <= tally(more, from, length)
 

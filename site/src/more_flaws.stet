@@ -1,10 +1,15 @@
 // The harm that no standard may do: finding more wrong with a weld never makes it look better. It
 // follows that neither the order of the record nor an entry that's made twice changes the verdict.
-import ./assessment { Assessment, depth_matters, first_broken }
+import ./assessment { Assessment, cost_is_as_reported, depth_matters, first_broken }
 import ./cover { Cover, is_run, is_within, tally, tally_grows }
 import ./finding { Finding }
 import ./groups { group_of, with_gaps }
 import ./joint { Flaw }
+import ./promises { fills_in_depths, unasked_depths_never_matter }
+import ./repair {
+  Job, cost, crowded_grows, grinding_less_costs_less, has_required, has_same_limits, is_chosen,
+  is_whole_groups, leaving_less_relieves, will_do,
+}
 import ./ring { Arc, Mm, Ring }
 import ./stretch { Survey }
 
@@ -24,18 +29,61 @@ spec fn is_same_flaw(a: Flaw, b: Flaw) -> Bool {
 
 pub proof fn more_flaws_never_help(less: Assessment, more: Assessment) {
   require records_no_less(less, more)
-  claim is_within(less.to_grind, more.to_grind) and less.repaired <= more.repaired
   claim if less.verdict is :cut_out { more.verdict is :cut_out }
   claim if more.verdict is :accept { less.verdict is :accept }
+  claim more.verdict is :cut_out or less.to_grind.length() <= more.to_grind.length()
+
+  // The sections can only move where the shortest repair is looked for.
+  claim if not more.job.may_spare() {
+    is_within(less.to_grind, more.to_grind) and less.repaired <= more.repaired
+  }
 
   findings_are_no_better(less, more)
-  grinds_no_less(less, more)
-  prove is_within(less.all_repairs, more.all_repairs)
-  tally_grows(less.all_repairs, more.all_repairs, 0, less.joint.ring().girth)
+  prove is_within(less.job.earlier, more.job.earlier)
+  costs_no_less(less.job, more.job, less.taken, more.taken)
+  cost_is_as_reported(less)
+  cost_is_as_reported(more)
+  if not more.job.may_spare() {
+    grinds_no_less(less, more)
+    prove is_within(less.all_repairs, more.all_repairs)
+    tally_grows(less.all_repairs, more.all_repairs, 0, less.joint.ring().girth)
+  }
 }
 
-pub proof fn order_and_repeats_change_nothing(a: Assessment, b: Assessment) {
+// Flaw numbers can decide a tie, and so the depths that are asked for. `a` and `b` are two finished
+// interviews, and with all their depths filled in they'd have the same record, in any order.
+pub proof fn numbers_never_change_the_final_verdict(
+  a: Assessment,
+  b: Assessment,
+  full_a: Assessment,
+  full_b: Assessment,
+) {
+  require a.verdict is not :needs_depth, fills_in_depths(a, full_a)
+  require b.verdict is not :needs_depth, fills_in_depths(b, full_b)
+  require records_no_less(full_a, full_b), records_no_less(full_b, full_a)
+  claim b.verdict == a.verdict
+  claim a.verdict is :cut_out or b.to_grind.length() == a.to_grind.length()
+
+  unasked_depths_never_matter(a, full_a)
+  unasked_depths_never_matter(b, full_b)
+  same_verdict(full_a, full_b)
+}
+
+proof fn same_verdict(a: Assessment, b: Assessment) {
   require records_no_less(a, b), records_no_less(b, a)
+  require a.verdict is not :needs_depth, b.verdict is not :needs_depth
+  claim b.verdict == a.verdict
+  claim a.verdict is :cut_out or b.to_grind.length() == a.to_grind.length()
+
+  more_flaws_never_help(a, b)
+  more_flaws_never_help(b, a)
+  findings_are_no_better(a, b)
+  findings_are_no_better(b, a)
+}
+
+// Where every crowded flaw is taken, there's no tie to decide.
+pub proof fn order_and_repeats_change_nothing(a: Assessment, b: Assessment) {
+  require records_no_less(a, b), records_no_less(b, a), not a.job.may_spare()
 
   // The verdict includes its clause.
   claim b.verdict == a.verdict and b.repaired == a.repaired
@@ -46,6 +94,7 @@ pub proof fn order_and_repeats_change_nothing(a: Assessment, b: Assessment) {
   more_flaws_never_help(b, a)
   findings_are_no_better(a, b)
   findings_are_no_better(b, a)
+  crowded_grows(a.job, b.job, 0)
   asks_no_less(a, b)
   asks_no_less(b, a)
 }
@@ -54,10 +103,13 @@ spec fn is_no_better(ring: Ring, less: Finding, more: Finding) -> Bool {
   ring.holds(less.section)
     and ring.holds(more.section)
     and ring.contains(more.section, less.section)
+    and more.flaw.arc == less.flaw.arc
+    and (if less.is_crowded { more.is_crowded })
+    and (if less.is_unsound { more.is_unsound })
     and (if less.breach is some(clause) {
       more.breach is some(other) and Int(other) <= Int(clause)
     })
-    and if less.awaits_depth { more.awaits_depth or more.breach is not none }
+    and if less.awaits_depth { more.awaits_depth or more.is_unsound }
 }
 
 spec fn are_no_better(less: Assessment, more: Assessment) -> Bool {
@@ -87,8 +139,74 @@ proof fn asks_no_less(less: Assessment, more: Assessment) {
 }
 
 proof fn grinds_no_less(less: Assessment, more: Assessment) {
-  require are_no_better(less, more)
+  require are_no_better(less, more), not more.job.may_spare()
   claim is_within(less.to_grind, more.to_grind)
+}
+
+spec fn is_no_easier(less: Job, more: Job) -> Bool {
+  has_same_limits(less, more)
+    and is_within(less.earlier, more.earlier)
+    and every finding in less.findings {
+      any other in more.findings { is_no_better(less.ring(), finding, other) }
+    }
+}
+
+// The worse weld's repair, cut down to the flaws that the better one has, would do for that one
+// too.
+proof fn costs_no_less(less: Job, more: Job, first: List<Bool>, second: List<Bool>) {
+  require is_no_easier(less, more), is_chosen(less, first), will_do(more, second)
+  claim cost(less, first) <= cost(more, second)
+
+  trimmed = less.whole_groups(less.findings.map(it => goes_in(more, second, it)))
+  prove is_trimmed(less, more, trimmed, second)
+  trimmed_will_do(less, more, trimmed, second)
+  trimmed_grinds_no_more(less, more, trimmed, second)
+  grinding_less_costs_less(less, trimmed, more, second)
+}
+
+// It's a flaw that may be taken, and this repair leaves nothing that has its position and length.
+spec fn goes_in(job: Job, taken: [Bool], finding: Finding) -> Bool {
+  require taken.size == job.findings.size
+
+  finding.breach is not none and every index, it in job.findings {
+    if it.flaw.arc == finding.flaw.arc { taken[index] }
+  }
+}
+
+spec fn is_trimmed(less: Job, more: Job, trimmed: [Bool], taken: [Bool]) -> Bool {
+  trimmed.size == less.findings.size
+    and taken.size == more.findings.size
+    and every flaw in 0..trimmed.size {
+      trimmed[flaw] == any index, it in less.findings {
+        goes_in(more, taken, it) and less.are_grouped(flaw, index)
+      }
+    }
+}
+
+proof fn trimmed_will_do(less: Job, more: Job, trimmed: [Bool], taken: [Bool]) {
+  require is_no_easier(less, more), will_do(more, taken), is_trimmed(less, more, trimmed, taken)
+  claim will_do(less, trimmed)
+
+  crowded_grows(less, more, 0)
+  prove every index, it in less.findings {
+    if goes_in(more, taken, it) { trimmed[index] }
+  }
+
+  prove is_whole_groups(less, trimmed)
+  prove has_required(less, trimmed)
+  leaving_less_relieves(less, trimmed, more, taken)
+}
+
+proof fn trimmed_grinds_no_more(less: Job, more: Job, trimmed: [Bool], taken: [Bool]) {
+  require is_no_easier(less, more), is_trimmed(less, more, trimmed, taken)
+  claim is_within(less.ground(trimmed), more.ground(taken))
+
+  ring = less.ring()
+  prove every place in 0..ring.girth {
+    if less.ground(trimmed).has(place) {
+      any it in less.findings { goes_in(more, taken, it) and ring.covers(it.section, place) }
+    }
+  }
 }
 
 proof fn finding_is_no_better(less: Assessment, more: Assessment, index: Size, other: Size) {

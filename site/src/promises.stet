@@ -1,11 +1,13 @@
 // What an inspector can rely on, said without the workings. Nothing here runs, and all of it is
-// proved for every joint and every standard. Two longer ones are in zero_mark and more_flaws.
-import ./assessment { Assessment, depth_matters, first_broken }
-import ./cover { Cover, tally }
+// proved for every joint and every standard. Longer ones are in zero_mark and more_flaws.
+import ./assessment { Assessment, cost_is_as_reported, depth_matters, first_broken }
+import ./cover { Cover, is_within, tally, tally_grows }
+import ./deeper_flaws { deeper_costs_no_less, has_deeper_flaws, same_groups, sections_stay }
 import ./finding { Finding }
 import ./groups { group_of }
 import ./joint { Flaw, Joint }
-import ./ring { Arc, Mm }
+import ./repair { is_preferred, relieves, will_do }
+import ./ring { Arc, Mm, Ring }
 import ./standard { Clause, Standard }
 import ./stretch { loaded_stretch_has_a_flaw }
 
@@ -63,6 +65,16 @@ pub proof fn cut_out_exactly_when_over_the_share(found: Assessment) {
   claim found.repaired == range_list(0, girth)
     .count(place => found.to_grind.has(place) or was_repaired(found.joint, place))
   claim (found.verdict is :cut_out) == (found.repaired * 100 > found.standard.repair_share * girth)
+
+  prove every place in 0..girth {
+    found.joint.repaired_earlier().has(place) == was_repaired(found.joint, place)
+  }
+
+  count_same(
+    range_list(0, girth),
+    place => found.all_repairs.has(place),
+    place => found.to_grind.has(place) or was_repaired(found.joint, place),
+  )
 }
 
 // Once the drawn sections are ground out, any flaw that has even a millimeter left is within its
@@ -78,10 +90,83 @@ pub proof fn nothing_bad_is_left_in_the_pipe(found: Assessment, index: Size) {
   }
 
   claim flaw.arc.length <= length <= limits.longest
-  claim not found.survey.crowds(flaw.arc, found.standard.stretch_allowance)
+  claim if found.verdict is :accept or not found.job.may_spare() {
+    not found.survey.crowds(flaw.arc, found.standard.stretch_allowance)
+  }
+
   claim if length > limits.any_depth_up_to {
     worst_depth(found, flaw) * 100 <= found.joint.pipe.wall.units * limits.deepest
   }
+}
+
+// `remains` is any of the flawed metal that isn't ground out. No stretch holds more of it than the
+// standard allows, or than the report says.
+pub proof fn no_stretch_is_left_overloaded(found: Assessment, remains: Cover, start: Mm) {
+  spec ring = found.joint.ring()
+
+  require remains.ring == ring, start < ring.girth
+  require every place in 0..ring.girth {
+    if remains.has(place) {
+      is_flawed(found.joint, place) and not found.to_grind.has(place)
+    }
+  }
+
+  spec load = tally(remains, start, min(found.standard.stretch, ring.girth))
+  claim load <= found.standard.stretch_allowance
+  claim if found.worst_after_repair() is some(most) {
+    load <= most <= found.standard.stretch_allowance
+  }
+
+  every_flaw_is_surveyed(found)
+  prove every index, it in found.findings {
+    if found.taken[index] { found.to_grind.has_all(it.flaw.arc) }
+  } by {
+    taken_groups_are_ground_out(found, index)
+  }
+
+  prove relieves(found.job, found.taken)
+  prove is_within(remains, found.job.left(found.taken))
+  tally_grows(remains, found.job.left(found.taken), start, found.survey.length)
+}
+
+pub proof fn no_repair_is_preferred_to_the_one_shown(found: Assessment, other: List<Bool>) {
+  claim will_do(found.job, found.taken)
+  claim if will_do(found.job, other) { not is_preferred(found.job, other, found.taken) }
+}
+
+// The shortest repair is looked for exactly when it's wanted and up to 12 flaws are crowded, with
+// `crowded` listing the position and length of those once each.
+pub proof fn the_limit_is_twelve(found: Assessment, crowded: List<Arc>) {
+  require crowded.all_distinct(arc => arc)
+  require every arc: Arc {
+    crowded.has(arc) == any flaw in found.joint.flaws {
+      flaw.arc == arc and found.survey.crowds(arc, found.standard.stretch_allowance)
+    }
+  }
+
+  spec is_wanted = found.standard.grind_out is :only_needed
+  claim found.job.may_spare() == (is_wanted and crowded.size <= 12)
+  claim found.is_too_crowded() == (is_wanted and crowded.size > 12)
+
+  counted = found.job.crowded().map(index => found.job.findings[index].flaw.arc)
+  pigeonhole(counted, arc => arc, crowded)
+  prove every it in found.job.findings {
+    if it.is_crowded { counted.has(it.flaw.arc) }
+  }
+
+  prove every index, flaw in found.joint.flaws { found.job.findings[index].flaw == flaw }
+  prove every arc in crowded { counted.has(arc) }
+  pigeonhole(crowded, arc => arc, counted)
+}
+
+pub proof fn sparing_grinds_no_more(spared: Assessment, full: Assessment) {
+  require full.joint == spared.joint
+  require full.standard == Standard { ..spared.standard, grind_out: :every_flaw }
+  claim is_within(spared.to_grind, full.to_grind)
+
+  prove full.survey.flawed == spared.survey.flawed
+  prove full.survey == spared.survey
+  prove every index, finding in spared.findings { full.findings[index] == finding }
 }
 
 // In tenths of a millimeter. A flaw that wasn't measured may go right through the wall.
@@ -112,7 +197,7 @@ pub proof fn an_accepted_weld_has_no_overloaded_stretch(found: Assessment) {
 
 // A rejected flaw is ground out with its whole group, and with the margin on each side of that.
 pub proof fn repairs_have_their_margins(found: Assessment, index: Size, place: Mm) {
-  require index < found.findings.size, found.findings[index].breach is not none
+  require index < found.findings.size, found.taken[index]
 
   spec (ring, group) = (found.joint.ring(), found.findings[index].group)
 
@@ -122,6 +207,9 @@ pub proof fn repairs_have_their_margins(found: Assessment, index: Size, place: M
       or ring.distance(group.start, place) < group.length + found.standard.margin {
     found.to_grind.has(place)
   }
+
+  taken_groups_are_ground_out(found, index)
+  margins_of(ring, group, found.standard.margin, place)
 }
 
 // Nothing is ground out but rejected groups and their margins.
@@ -130,10 +218,17 @@ pub proof fn repairs_take_no_more(found: Assessment, place: Mm) {
 
   require place < ring.girth, found.to_grind.has(place)
 
-  claim any finding in found.findings {
-    finding.breach is not none
+  claim any index, finding in found.findings {
+    found.taken[index]
+      and finding.breach is not none
       and (ring.distance(place, finding.group.start) <= found.standard.margin
         or ring.distance(finding.group.start, place) < finding.group.length + found.standard.margin)
+  }
+
+  prove every it in found.findings {
+    if ring.covers(it.section, place) { is_near(ring, it.group, found.standard.margin, place) }
+  } by {
+    margins_of(ring, it.group, found.standard.margin, place)
   }
 }
 
@@ -154,9 +249,11 @@ spec fn breaks(found: Assessment, index: Size, clause: Clause) -> Bool {
   }
 }
 
-// A flaw that breaks a clause is rejected, and neither it nor the verdict cites a later one.
+// A flaw that breaks a clause is rejected, unless it's only crowded and the shortest repair is
+// looked for. Neither it nor the verdict cites a later clause.
 pub proof fn the_lowest_clause_is_cited(found: Assessment, index: Size, clause: Clause) {
   require index < found.joint.flaws.size, breaks(found, index, clause)
+  claim found.taken[index] or (clause is :stretch and found.job.may_spare())
   claim found.findings[index].breach is some(cited) and cited.number() <= clause.number()
   claim if found.verdict is :repair(cited) { cited.number() <= clause.number() }
   claim found.verdict is not :accept
@@ -197,27 +294,36 @@ pub proof fn unasked_depths_never_matter(found: Assessment, later: Assessment) {
     }
   }
 
+  claim found.verdict is :cut_out or later.to_grind.length() == found.to_grind.length()
+
   only_depths_differ(found, later)
-  prove every place in 0..found.joint.ring().girth {
-    if found.to_grind.has(place) { later.to_grind.has(place) }
+  deeper_costs_no_less(found.job, later.job, found.taken, later.taken)
+  cost_is_as_reported(found)
+  cost_is_as_reported(later)
+  if found.verdict is not :cut_out { a_repair_stands(found, later) }
+}
+
+proof fn a_repair_stands(found: Assessment, later: Assessment) {
+  require fills_in_depths(found, later), found.verdict is :accept | :repair(_)
+  claim later.verdict == found.verdict and later.to_grind.length() == found.to_grind.length()
+  claim is_within(found.to_grind, later.to_grind) and is_within(later.to_grind, found.to_grind)
+
+  only_depths_differ(found, later)
+  prove every it in found.findings {
+    if it.is_unsound or it.awaits_depth { found.to_grind.has_all(it.section) }
   }
 
-  more_cover_is_longer(found.all_repairs, later.all_repairs, found.joint.ring().girth)
-  if found.verdict is not :cut_out {
-    prove every place in 0..found.joint.ring().girth {
-      later.to_grind.has(place) == found.to_grind.has(place)
+  sections_stay(found.job, later.job, found.taken, later.taken)
+  same_cover_is_as_long(found.to_grind, later.to_grind)
+  same_cover_is_as_long(found.all_repairs, later.all_repairs)
+  prove every finding in later.findings { not depth_matters(finding, later.to_grind) }
+  prove every finding in found.findings {
+    if finding.awaits_depth {
+      found.to_grind.has(finding.section.start) and first_broken(found.findings) is not none
     }
-
-    more_cover_is_longer(later.all_repairs, found.all_repairs, found.joint.ring().girth)
-    prove every finding in later.findings { not depth_matters(finding, later.to_grind) }
-    prove every index, finding in found.findings {
-      if finding.awaits_depth {
-        found.to_grind.has(finding.section.start) and first_broken(found.findings) is not none
-      }
-    }
-
-    same_citation(found.findings, later.findings)
   }
+
+  same_citation(found.findings, later.findings)
 }
 
 // If a flaw that's asked about turns out to be too deep, there's more to grind out.
@@ -230,34 +336,51 @@ pub proof fn asked_depths_always_matter(found: Assessment, later: Assessment, in
   }
 
   only_depths_differ(found, later)
+  prove later.findings[index].is_unsound
+  taken_groups_are_ground_out(later, index)
 }
 
-// The same holds while there are still questions: a depth that isn't among them never will be, and
-// couldn't add a millimeter to the repairs, however the others turn out.
+// Unless the shortest repair is looked for, the same holds while there are still questions: a depth
+// that isn't among them never will be, and couldn't add to the repairs, however the others turn
+// out.
 pub proof fn needless_depths_stay_needless(found: Assessment, later: Assessment, index: Size) {
   require fills_in_depths(found, later), found.verdict is :needs_depth, index < found.findings.size
-  require not found.questions().has(found.findings[index])
+  require not found.job.may_spare(), not found.questions().has(found.findings[index])
   claim not later.questions().has(later.findings[index])
   claim later.findings[index].breach is none
     or found.to_grind.has_all(later.findings[index].section)
 
   only_depths_differ(found, later)
+  same_groups(found.job, later.job)
   prove every place in 0..found.joint.ring().girth {
     if found.to_grind.has(place) { later.to_grind.has(place) }
   }
 }
 
+// What every repair has to take is still taken, however the unknown depths turn out.
+pub proof fn required_sections_never_move(found: Assessment, later: Assessment) {
+  require fills_in_depths(found, later)
+  claim is_within(found.job.ground(found.job.required()), later.to_grind)
+
+  only_depths_differ(found, later)
+  same_groups(found.job, later.job)
+  prove every index, is_required in found.job.required() {
+    if is_required { later.taken[index] }
+  }
+}
+
 proof fn only_depths_differ(found: Assessment, later: Assessment) {
   require fills_in_depths(found, later)
+  claim has_deeper_flaws(found.job, later.job)
   claim every index, finding in found.findings {
     other = later.findings[index]
-    other.section == finding.section
-      and other.group == finding.group
-      and if finding.awaits_depth {
-        other.breach is none | some(:depth)
-      } else {
-        other.breach == finding.breach and not other.awaits_depth
-      }
+    if finding.awaits_depth {
+      other.breach == finding.breach or (finding.breach is none and other.breach == some(:depth))
+    } else {
+      other.breach == finding.breach
+        and other.is_unsound == finding.is_unsound
+        and not other.awaits_depth
+    }
   }
 
   prove later.survey.flawed == found.survey.flawed
@@ -281,14 +404,31 @@ proof fn same_citation(found: [Finding], later: [Finding]) {
   claim first_broken(later) == first_broken(found)
 }
 
-proof fn more_cover_is_longer(less: Cover, more: Cover, length: Mm) {
-  require more.ring == less.ring, length <= less.ring.girth
-  require every place in 0..less.ring.girth {
-    if less.has(place) { more.has(place) }
-  }
+proof fn same_cover_is_as_long(a: Cover, b: Cover) {
+  require is_within(a, b), is_within(b, a)
+  claim a.length() == b.length()
 
-  decreases length
-  claim tally(less, 0, length) <= tally(more, 0, length)
+  tally_grows(a, b, 0, a.ring.girth)
+  tally_grows(b, a, 0, a.ring.girth)
+}
 
-  if length > 0 { more_cover_is_longer(less, more, length - 1) }
+proof fn taken_groups_are_ground_out(found: Assessment, index: Size) {
+  require index < found.findings.size, found.taken[index]
+  claim found.to_grind.has_all(found.findings[index].section)
+  claim found.to_grind.has_all(found.findings[index].flaw.arc)
+
+  prove found.to_grind.has_all(found.findings[index].section)
+}
+
+spec fn is_near(ring: Ring, group: Arc, margin: Mm, place: Mm) -> Bool {
+  require ring.holds(group), place < ring.girth
+
+  ring.distance(place, group.start) <= margin
+    or ring.distance(group.start, place) < group.length + margin
+}
+
+proof fn margins_of(ring: Ring, group: Arc, margin: Mm, place: Mm) {
+  require ring.holds(group), place < ring.girth
+  claim ring.covers(ring.widened(group, margin, margin), place)
+    == is_near(ring, group, margin, place)
 }

@@ -1,6 +1,6 @@
 // Which repairs will do, and which of them is preferred. A repair is a list that says of each flaw,
 // in the order of the record, whether its group is taken.
-import ./cover { Cover, length_in_both, length_in_either, tally }
+import ./cover { Cover, is_within, length_in_both, length_in_either, tally, tally_grows }
 import ./finding { Finding, examine }
 import ./joint { Joint, max_entries }
 import ./ring { Arc, Mm, Ring }
@@ -285,4 +285,38 @@ pub proof fn crowded_grows(less: Job, more: Job, shift: Mm) {
     arc => arc,
     more.crowded().map(index => more.findings[index].flaw.arc),
   )
+}
+
+// A repair relieves every stretch if another does, and that one leaves all the crowded flaws that
+// it leaves. The two may be for different welds.
+pub proof fn leaving_less_relieves(job: Job, taken: [Bool], other: Job, other_taken: [Bool]) {
+  require has_same_limits(job, other), taken.size == job.findings.size, relieves(other, other_taken)
+  require every index, it in job.findings {
+    if it.is_crowded and not taken[index] {
+      any at, twin in other.findings { twin.flaw.arc == it.flaw.arc and not other_taken[at] }
+    }
+  }
+
+  claim relieves(job, taken)
+
+  (ring, left, length) = (job.ring(), job.left(taken), job.survey.length)
+  prove every start in 0..ring.girth { tally(left, start, length) <= job.stretch_allowance } by {
+    tally_grows(left, job.survey.flawed, start, length)
+    if tally(job.survey.flawed, start, length) > job.stretch_allowance {
+      prove every it in job.findings {
+        if ring.overlap(Arc { start, length }, it.flaw.arc) { it.is_crowded }
+      }
+
+      tally_grows(left, other.left(other_taken), start, length)
+    }
+  }
+}
+
+pub proof fn grinding_less_costs_less(job: Job, taken: [Bool], other: Job, other_taken: [Bool]) {
+  require has_same_limits(job, other), is_within(job.earlier, other.earlier)
+  require taken.size == job.findings.size, other_taken.size == other.findings.size
+  require is_within(job.ground(taken), other.ground(other_taken))
+
+  spec (less, more) = (cost(job, taken), cost(other, other_taken))
+  claim less.0 <= more.0 and less.1 <= more.1 and less.2 <= more.2
 }

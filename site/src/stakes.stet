@@ -2,7 +2,7 @@
 import ./assessment { Assessment }
 import ./finding { depth_limit }
 import ./joint { Depth, Flaw, Reading }
-import ./promises { fills_in_depths, unasked_depths_never_matter }
+import ./promises { fills_in_depths, required_sections_never_move, unasked_depths_never_matter }
 import ./zero_mark { same_outcome }
 
 // What becomes of the flaw itself if it's within its limit. One that lies in another's section goes
@@ -14,6 +14,9 @@ pub data Stakes { limit: Reading, outlook: Outlook, if_within: Assessment, if_de
 
 pub fn stakes_of(found: Assessment, flaw: Flaw) -> Stakes {
   require found.joint.flaws.has(flaw)
+  claim result.limit == depth_limit(found.joint.pipe.wall, found.standard.limits(flaw.kind))
+  claim is_answered(found, result.if_within, flaw, :measured(0.0))
+  claim is_answered(found, result.if_deeper, flaw, :unmeasurable)
 
   if_within = supposing(found, flaw, :measured(0.0))
   Stakes {
@@ -56,6 +59,7 @@ spec fn is_answered(found: Assessment, later: Assessment, flaw: Flaw, depth: Dep
 // Whatever is measured, what follows is the outcome that was shown for that side of the limit.
 pub proof fn the_stakes_come_true(found: Assessment, later: Assessment, flaw: Flaw, depth: Depth) {
   require found.joint.flaws.has(flaw), depth is not :unknown, is_answered(found, later, flaw, depth)
+  require stakes_of(found, flaw) returns _
 
   spec stakes = stakes_of(found, flaw)
   spec shown = if depth is :measured(reading) and reading <= stakes.limit {
@@ -83,4 +87,21 @@ pub proof fn a_flaw_that_stays_is_never_taken(found: Assessment, last: Assessmen
   claim last.verdict is :accept | :repair(_) and not last.to_grind.has_all(flaw.arc)
 
   unasked_depths_never_matter(stakes.if_within, last)
+}
+
+// Nor is one that's said to go with a repair ever left out of the sections.
+pub proof fn a_flaw_that_goes_is_never_left(found: Assessment, last: Assessment, flaw: Flaw) {
+  require found.joint.flaws.has(flaw)
+
+  spec stakes = stakes_of(found, flaw)
+
+  require stakes.outlook is :goes_anyway, fills_in_depths(stakes.if_within, last)
+
+  claim last.to_grind.has_all(flaw.arc)
+
+  if stakes.if_within.verdict is :accept | :repair(_) {
+    unasked_depths_never_matter(stakes.if_within, last)
+  } else {
+    required_sections_never_move(stakes.if_within, last)
+  }
 }
