@@ -168,12 +168,20 @@ data Stretch { start: Mm, flaws: Patchwork }
 fn overloaded_stretches(job: Job) -> List<Stretch> {
   claim are_the_overloaded(job, result)
 
-  crowded = job.crowded()
-  starts = crowded.map(index => job.findings[index].flaw.arc.start)
-  starts.filter(start => job.survey.loads[start] > job.stretch_allowance).map(start => {
+  starts = job.crowded().map(index => job.findings[index].flaw.arc.start)
+  overloaded = starts.filter(start => job.survey.loads[start] > job.stretch_allowance)
+  var stretches = List<Stretch>()
+  for index, start in overloaded {
+    invariant stretches.size == index
+    invariant every done, it in stretches {
+      it.start == overloaded[done] and is_overloaded(job, it)
+    }
+
     within = Cover { ring: job.ring(), arcs: [Arc { start, length: job.survey.length }] }
-    Stretch { start, flaws: Patchwork(job.survey.flawed, crowded, within) }
-  })
+    stretches.push(Stretch { start, flaws: Patchwork(job.survey.flawed, job.crowded(), within) })
+  }
+
+  stretches
 }
 
 fn leaves_an_overload(job: Job, stretches: [Stretch], taken: [Bool]) -> Bool {

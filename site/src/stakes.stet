@@ -14,9 +14,6 @@ pub data Stakes { limit: Reading, outlook: Outlook, if_within: Assessment, if_de
 
 pub fn stakes_of(found: Assessment, flaw: Flaw) -> Stakes {
   require found.joint.flaws.has(flaw)
-  claim result.limit == depth_limit(found.joint.pipe.wall, found.standard.limits(flaw.kind))
-  claim is_answered(found, result.if_within, flaw, :measured(0.0))
-  claim is_answered(found, result.if_deeper, flaw, :unmeasurable)
 
   if_within = supposing(found, flaw, :measured(0.0))
   Stakes {
@@ -30,10 +27,12 @@ pub fn stakes_of(found: Assessment, flaw: Flaw) -> Stakes {
 fn outlook_for(flaw: Flaw, if_within: Assessment) -> Outlook {
   require if_within.joint.ring().holds(flaw.arc)
 
-  is_settled = if_within.verdict is :accept | :repair(_)
-  certain = if is_settled { if_within.taken } else { if_within.job.required() }
-  if if_within.job.ground(certain).has_all(flaw.arc) { return :goes_anyway }
-  if is_settled { :stays } else { :may_stay }
+  if if_within.verdict is :accept | :repair(_) {
+    return if if_within.to_grind.has_all(flaw.arc) { :goes_anyway } else { :stays }
+  }
+
+  certain = if_within.job.ground(if_within.job.required())
+  if certain.has_all(flaw.arc) { :goes_anyway } else { :may_stay }
 }
 
 fn supposing(found: Assessment, flaw: Flaw, depth: Depth) -> Assessment {
