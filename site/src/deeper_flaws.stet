@@ -77,7 +77,6 @@ proof fn narrowed_will_do(job: Job, later: Job, taken: [Bool], narrow: [Bool]) {
 
   same_groups(job, later)
   prove is_whole_groups(job, narrow)
-  prove has_required(job, narrow)
   leaving_less_relieves(job, narrow, later, taken)
   grinding_less_costs_less(job, narrow, later, taken)
 }
@@ -118,7 +117,6 @@ proof fn tie_carries_over(
   require narrow == narrowed(job, second), wide == widened(later, first)
   claim if wins_tie(second, wide) { narrow != first and not wins_tie(first, narrow) }
 
-  same_groups(job, later)
   prove every index in 0..first.size {
     (if second[index] and not wide[index] { narrow[index] and not first[index] })
       and if first[index] and second[index] == wide[index] { narrow[index] }

@@ -158,7 +158,6 @@ proof fn costs_no_less(less: Job, more: Job, first: List<Bool>, second: List<Boo
   claim cost(less, first) <= cost(more, second)
 
   trimmed = less.whole_groups(less.findings.map(it => goes_in(more, second, it)))
-  prove is_trimmed(less, more, trimmed, second)
   trimmed_will_do(less, more, trimmed, second)
   trimmed_grinds_no_more(less, more, trimmed, second)
   grinding_less_costs_less(less, trimmed, more, second)
@@ -188,12 +187,6 @@ proof fn trimmed_will_do(less: Job, more: Job, trimmed: [Bool], taken: [Bool]) {
   claim will_do(less, trimmed)
 
   crowded_grows(less, more, 0)
-  prove every index, it in less.findings {
-    if goes_in(more, taken, it) { trimmed[index] }
-  }
-
-  prove is_whole_groups(less, trimmed)
-  prove has_required(less, trimmed)
   leaving_less_relieves(less, trimmed, more, taken)
 }
 

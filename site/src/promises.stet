@@ -69,12 +69,6 @@ pub proof fn cut_out_exactly_when_over_the_share(found: Assessment) {
   prove every place in 0..girth {
     found.joint.repaired_earlier().has(place) == was_repaired(found.joint, place)
   }
-
-  count_same(
-    range_list(0, girth),
-    place => found.all_repairs.has(place),
-    place => found.to_grind.has(place) or was_repaired(found.joint, place),
-  )
 }
 
 // Once the drawn sections are ground out, any flaw that has even a millimeter left is within its
@@ -154,8 +148,6 @@ pub proof fn the_limit_is_twelve(found: Assessment, crowded: List<Arc>) {
     if it.is_crowded { counted.has(it.flaw.arc) }
   }
 
-  prove every index, flaw in found.joint.flaws { found.job.findings[index].flaw == flaw }
-  prove every arc in crowded { counted.has(arc) }
   pigeonhole(crowded, arc => arc, counted)
 }
 
@@ -407,9 +399,6 @@ proof fn same_citation(found: [Finding], later: [Finding]) {
 proof fn same_cover_is_as_long(a: Cover, b: Cover) {
   require is_within(a, b), is_within(b, a)
   claim a.length() == b.length()
-
-  tally_grows(a, b, 0, a.ring.girth)
-  tally_grows(b, a, 0, a.ring.girth)
 }
 
 proof fn taken_groups_are_ground_out(found: Assessment, index: Size) {

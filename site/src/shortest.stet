@@ -18,10 +18,8 @@ pub fn choose_repair(job: Job) -> List<Bool> {
     if will_do(job, other) { only_adds(job, required, crowded, other) }
   }
 
-  if crowded.all(index => required[index]) {
-    proof taking_every_crowded_flaw_relieves(job, required)
-    return required
-  }
+  // There's nothing to choose if every crowded flaw has to go, as under "Every flaw".
+  if crowded.all(index => required[index]) { return required }
 
   best = Scales(job).best(required, crowded)
 
@@ -135,7 +133,6 @@ fn Scales.weigh(self, taken: [Bool]) -> Weighed? {
   if leaves_an_overload(@job, @stretches, taken) { return none }
   (length, again) = (length_ground(@job, @ground, taken), length_ground(@job, @ground_again, taken))
   proof lengths_add_up(@job.ground(taken), @job.earlier)
-  prove length == @job.ground(taken).length()
   excess = max(@earlier_length + length - again - @job.repair_allowance, 0)
   Weighed { taken, cost: (excess, length, again) }
 }
@@ -307,7 +304,6 @@ proof fn no_other_stretch_matters(job: Job, stretches: [Stretch], taken: [Bool])
     }
 
     prove every start in 0..job.ring().girth { tally(left, start, length) <= allowance } by {
-      loaded_stretch_has_a_flaw(left, start, length)
       if left.arcs.size > 0 { peaks_at_a_flaw(left, length, start, allowance) }
     }
   }

@@ -344,6 +344,7 @@ proof fn same_loads(before: Cover, after: Cover, length: Mm, shift: Mm) {
     tally(before, start, length) == tally(after, ring.back(start, shift), length)
       and tally(after, start, length) == tally(before, ring.forward(start, shift), length)
   } by {
+    // Once for a stretch that's named by its old reading, and once by its new one.
     same_tally(before, after, start, length, shift)
     same_tally(before, after, ring.forward(start, shift), length, shift)
   }
@@ -366,6 +367,7 @@ proof fn same_lengths(a: Cover, moved_a: Cover, b: Cover, moved_b: Cover, shift:
   claim length_in_either(moved_a, moved_b) == length_in_either(a, b)
   claim length_in_both(moved_a, moved_b) == length_in_both(a, b)
 
+  // Each length and their union are unchanged, so what they share is too.
   same_length(a, moved_a, shift)
   same_length(b, moved_b, shift)
   same_length(a.joined(b), moved_a.joined(moved_b), shift)
