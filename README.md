@@ -25,7 +25,7 @@ Clause 4 has a setting, **Grind out**. Under **Every flaw**, which the sample an
 
 ## The rules, and what's proved
 
-These are proved for every joint and every standard that the page can hold.
+These are proved for every joint and every standard that the page can hold. A sentence that starts with \* holds only where the shortest repair isn't looked for: under Every flaw, or with more than 12 crowded flaws. Where it is, another flaw, an earlier repair or the flaws' numbers may move the sections, and change which depths are asked for.
 
 | Rule | Where, in site/src |
 |-|-|
@@ -35,16 +35,19 @@ These are proved for every joint and every standard that the page can hold.
 | The advice is to cut out exactly when repairs, new and earlier, exceed the allowed share of the ring. | promises |
 | Flaws that are within the standard's gap act as one, however long the chain, and a wider gap is never bridged. | groups, promises |
 | No stretch, wherever it starts, holds more flaws than the one that's called the worst. | stretch |
-| After an acceptance or a repair, every flaw that's left in the pipe, even in part, is within its own kind's limits for length, depth and crowding. | promises |
-| A flaw is rejected exactly when it breaks a clause, and a repair cites the lowest-numbered clause that's broken. | promises |
+| After an acceptance or a repair, every flaw that's left in the pipe, even in part, is within its own kind's limits for length and depth. No stretch then holds more flaws than is allowed, or than the figure that's given for after the repair. \*No flaw that's left was crowded. | promises |
+| The chosen repair will do, and no repair that will do is preferred to it. | repair, shortest, promises |
+| It grinds no metal that Every flaw would spare. | promises |
+| The shortest repair is looked for exactly when it's asked for and up to 12 flaws are crowded. | promises |
+| A flaw is rejected only if it breaks a clause, and always if it's forbidden, too long or too deep. A repair cites the lowest-numbered clause that's broken as the weld stands. \*Every crowded flaw is rejected. | promises, fate |
 | The sections take each rejected flaw's whole group, the margin on each side, and nothing else. | promises, cover |
 | A flaw is said to go with a repair, or to be removed by a section, only if none of it is left. | fate |
 | A section's length repaired before is exactly the metal that it shares with earlier repairs, each millimeter once, wherever the zero mark is. | fate, zero_mark |
-| A depth that's asked for could add to the metal that's ground out. One that isn't can't change the verdict, or the sections of a repair. | assessment, promises |
+| A depth that's asked for could have metal ground out that's now spared. One that isn't can't change the verdict, or the sections of a repair. | assessment, promises |
 | The two outcomes that a depth question shows are the ones that follow, for every reading, under the standard in force. | stakes |
-| If a depth question says that a shallow flaw stays, no other depth can then have it ground out whole, or the weld cut out. | stakes |
-| Another flaw or earlier repair never shrinks the sections, saves a weld from being cut out, or gets one accepted. | more_flaws |
-| Neither the order of the record nor an entry that's made twice changes the verdict, its clause or the metal to grind out. | more_flaws |
+| If a depth question says that a shallow flaw stays, no other depth can then have it ground out whole, or the weld cut out. If it says that the flaw goes with a repair, no other depth can leave it out of the sections. | stakes |
+| Another flaw or earlier repair never shortens a repair, saves a weld from being cut out, or gets one accepted. \*The sections keep all the metal that they had. | more_flaws |
+| Neither the order of the record nor an entry that's made twice changes the final verdict, its clause or a repair's length. \*Nor do they change the metal to grind out, or whether a depth is needed. | more_flaws |
 | Every flaw and repair on record fits the pipe, and one that fits is taken while there's room. | joint, promises |
 | Adding, changing or removing one flaw or repair leaves all the others on record, as they were. A change that's refused changes nothing. | joint |
 | A flaw whose kind, position or length is changed loses its depth. It keeps it if it's recorded again unaltered, or if the zero mark, the pipe's size or another flaw changes. | joint |
@@ -59,9 +62,12 @@ These are proved for every joint and every standard that the page can hold.
 - That a question can't be left while it has an entry that isn't recorded. For a depth, a `tested claim` in interview.stet also checks, after each event in the tests, that what's typed is still under its own question.
 - That a new size has each position as it was typed, after any run of entries and moves of the mark, and that the report says how far the mark has moved.
 - That the page asks before it drops any work, and keeps its weld when a save becomes unreadable. The tests check that the weld is saved in the area that outlasts a crash, but a killed browser has only been tried by hand.
+- Which verdicts offer the button, and which give a figure for after the repair.
 - The reading of a diameter, a wall, a depth or a limit, the arc that a drag marks, and the neighbors that are named beside a flaw.
 
-promises.tests also compares the rules with that model, on generated pipes, standards and welds of up to eight flaws.
+promises.tests also compares the rules with that model, on generated pipes, standards and welds of up to eight flaws, under both settings, and on crowded welds of up to sixteen.
+
+**Measured by hand:** with the hardest searches on the largest weld, a move of the zero mark redraws in 60 to 120 ms and a removal in 130 to 200 ms, in Chromium without a GPU. No test fails if that slows.
 
 **Checked at run time:** a saved weld or standard is checked as it's loaded, and one that doesn't fit its pipe or its ranges is reported as unreadable.
 
@@ -77,6 +83,10 @@ promises.tests also compares the rules with that model, on generated pipes, stan
 - Flaws of any kinds merge. The group's length includes its gaps, and each flaw in it is judged by that length against its own kind's limits. The worst stretch counts only flawed metal, and not the gaps.
 - A lone flaw is its own neighbor if the rest of the ring is no longer than the gap, since that errs on the safe side. It then acts as the whole ring.
 - The sample's numbers stay as they are.
+- Past the limit of 12, a repair under Only what's needed still says what the worst stretch holds afterward. Under Every flaw the button is offered however many flaws are crowded, on a repair or a cut-out, but not on a depth question.
+- Like the other limits beside a clause, Grind out is printed through the clause's text. So a printed cut-out still never has the words "grind out".
+- While more depths are needed, a question says that a flaw "may stay" if it lies only in a section that another answer could move.
+- A cut-out's list is the repair that's least over the share, with unknown depths passing. It isn't work to do, and another flaw or earlier repair can shorten it.
 - On a pipe that's smaller than the stretch, the stretch is the whole ring, with the same allowance.
 - If several clauses are broken, the lowest-numbered is cited, unless the weld is cut out.
 - Depths are asked for last, since a later flaw can make one needless. One that can't be measured is taken to be the whole wall.
@@ -92,7 +102,7 @@ promises.tests also compares the rules with that model, on generated pipes, stan
 
 All of it is in site/src.
 
-- **Rules,** with no vars or views: ring, cover, joint, standard, setting, groups, stretch, finding, assessment, fate and stakes. promises, zero_mark and more_flaws hold only proofs.
+- **Rules,** with no vars or views: ring, cover, joint, standard, setting, groups, stretch, finding, assessment, fate and stakes. repair says which repair is preferred, and shortest finds it, measuring with patchwork. promises, zero_mark, more_flaws and deeper_flaws hold only proofs.
 - **State:** inspection is what's saved, and interview is what's being typed.
 - **Views:** app, toolbar, a `_step` file for each question, dial and marking for the ring, film for the unrolled weld, flaw_log and clauses.
 
