@@ -18,14 +18,16 @@ The slider moves the zero mark, and the verdict then says how far it is from the
 Clause 4 has a setting, **Grind out**. Under **Every flaw**, which the sample and older saves have, each flaw that reaches into an overloaded stretch is rejected. Such a flaw is *crowded*. A verdict that rejects one under clause 4 offers **Find the shortest repair**, which chooses **Only what's needed**. Under that setting:
 
 - A repair *will do* if it takes whole groups with their margins, takes every group with a flaw that's forbidden, too long or too deep, takes no other unless it has a crowded flaw, and leaves no stretch overloaded. The flaws of the other groups count in full, even in a margin.
-- The one that's chosen is within the allowed share, or else the least over it. Next it grinds out the fewest millimeters, then the fewest that were repaired before, and then its groups hold the lowest-numbered flaw that two repairs differ on.
+- The one that's chosen is within the allowed share, or else the least over it. Next it grinds out the fewest millimeters, then the fewest that were repaired before. Of two that are still equal, look at the flaws that only one of them takes: the repair with the one that starts first along the inspector's tape is preferred.
+- The *tape* runs clockwise from the zero mark that the flaws were measured from. Moving the mark afterward changes the readings on show, but not which flaw is first, so it never moves a section on the pipe.
+- The order in which flaws are recorded, or one that's recorded twice, never changes a finished repair's sections. Depths are asked for lowest number first, so the order may change which are asked for.
 - It's chosen as if unknown depths pass, and again after each answer. So an answer may move the sections, and make another depth needed.
 - A crowded flaw that's left reads "Passes after the repair", and a repair of an overloaded weld says how much the worst stretch can hold afterward.
 - With more than 12 crowded flaws, the weld is judged as under Every flaw, and the verdict says so. Flaws with the same position and length count as one.
 
 ## The rules, and what's proved
 
-These are proved for every joint and every standard that the page can hold. A sentence that starts with \* holds only where the shortest repair isn't looked for: under Every flaw, or with more than 12 crowded flaws. Where it is, another flaw, an earlier repair or the flaws' numbers may move the sections, and change which depths are asked for.
+These are proved for every joint and every standard that the page can hold. A sentence that starts with \* holds only where the shortest repair isn't looked for: under Every flaw, or with more than 12 crowded flaws. Where it is, another flaw or an earlier repair may move the sections, and change which depths are asked for.
 
 | Rule | Where, in site/src |
 |-|-|
@@ -84,6 +86,7 @@ promises.tests also compares the rules with that model, on generated pipes, stan
 - A lone flaw is its own neighbor if the rest of the ring is no longer than the gap, since that errs on the safe side. It then acts as the whole ring.
 - The sample's numbers stay as they are.
 - Past the limit of 12, a repair under Only what's needed still says what the worst stretch holds afterward. Under Every flaw the button is offered however many flaws are crowded, on a repair or a cut-out, but not on a depth question.
+- If the zero mark is moved between one flaw and the next, the tape stays at the mark that the first was measured from, until no flaw is left on record. So recording a flaw again after a move never moves a section, but which mark was used first can decide a tie. A weld that an earlier release saved has its tape at the mark that was last measured from.
 - Like the other limits beside a clause, Grind out is printed through the clause's text. So a printed cut-out still never has the words "grind out".
 - While more depths are needed, a question says that a flaw "may stay" if it lies only in a section that another answer could move.
 - A cut-out's list is the repair that's least over the share, with unknown depths passing. It isn't work to do, and another flaw or earlier repair can shorten it.
