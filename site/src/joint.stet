@@ -53,8 +53,11 @@ pub type Joint {
   pub readonly slid: Mm = 0,
   // Whether it has also moved between one typed position and the next.
   pub readonly has_several_zeros: Bool = false,
+  // How far it moved between the typing of the first flaw and of the last position.
+  pub readonly slid_earlier: Mm = 0,
 }
   claim @zero < @pipe.ring().girth and @slid < @pipe.ring().girth
+  claim @slid_earlier < @pipe.ring().girth
   claim every flaw in @flaws { @pipe.ring().holds(flaw.arc) and @pipe.allows(flaw.depth) }
   claim @pipe.ring().holds_all(@earlier_repairs)
   claim @flaws.size <= max_entries and @earlier_repairs.size <= max_entries
@@ -75,6 +78,13 @@ pub type Joint {
   claim every method except [set_depth] {
     every flaw in @flaws { flaw.depth is :unknown or (old @flaws).has(flaw) }
   }
+  // The tape stays where it is until the flaws are all gone, or the circumference changes.
+  claim every method {
+    ring = @pipe.ring()
+    if ring == old @pipe.ring() and not (old @flaws).is_empty() {
+      ring.forward(@slid_earlier, @slid) == ring.forward(old @slid_earlier, old @slid)
+    }
+  }
 
 pub Joint is Json
 
@@ -90,6 +100,10 @@ pub fn Joint.repaired_earlier(self) -> Cover { Cover { ring: @ring(), arcs: @ear
 
 pub fn Joint.is_blank(self) -> Bool { @flaws.is_empty() and @earlier_repairs.is_empty() }
 
+// Where the inspector's tape starts, as that place now reads. It's the zero mark that the first
+// flaw was measured from, so it stays put on the pipe when the mark is moved.
+pub fn Joint.tape_start(self) -> Mm { @ring().back(0, @ring().forward(@slid_earlier, @slid)) }
+
 // Whether every reading on record is one that was typed, from the zero mark where it is now.
 fn Joint.is_as_typed(self) -> Bool { @is_blank() or (@slid == 0 and not @has_several_zeros) }
 
@@ -101,9 +115,17 @@ pub fn Joint.set_pipe(edit self, pipe: Pipe) {
       and (is_same_ring or old @is_as_typed())
       and pipe.ring().holds_all(old @earlier_repairs)
       and every flaw in old @flaws { pipe.ring().holds(flaw.arc) and pipe.allows(flaw.depth) })
-  claim identical(self, Joint { ..old self, pipe: @pipe, zero: @zero, slid: @slid })
+  claim identical(self, Joint {
+    ..old self,
+    pipe: @pipe,
+    zero: @zero,
+    slid: @slid,
+    slid_earlier: @slid_earlier,
+  })
+
   claim if fails { identical(self, old self) } else { @pipe == pipe }
   claim if is_same_ring { @zero == old @zero and @slid == old @slid } else { fails or @slid == 0 }
+  claim if is_same_ring { @slid_earlier == old @slid_earlier } else { fails or @slid_earlier == 0 }
 
   ring = pipe.ring()
   if 2 * pipe.wall.units >= pipe.diameter.units { fail Refusal.no_bore }
@@ -114,7 +136,10 @@ pub fn Joint.set_pipe(edit self, pipe: Pipe) {
   }
 
   if not ring.holds_all(@earlier_repairs) { fail Refusal.strands_repair }
-  if ring != @ring() { (@zero, @slid) = (@zero * ring.girth / @ring().girth, 0) }
+  if ring != @ring() {
+    (@zero, @slid, @slid_earlier) = (@zero * ring.girth / @ring().girth, 0, 0)
+  }
+
   @pipe = pipe
 }
 
@@ -152,15 +177,23 @@ spec fn shifted(ring: Ring, arc: Arc, lag: Int) -> Arc {
 fn Joint.note_position(edit self) {
   claim identical(self, noted(old self))
 
+  @slid_earlier = if @flaws.is_empty() { 0 } else { @ring().forward(@slid_earlier, @slid) }
   (@slid, @has_several_zeros) = (0, not @is_as_typed())
 }
 
 spec fn noted(joint: Joint) -> Joint {
-  Joint { ..joint, slid: 0, has_several_zeros: not joint.is_as_typed() }
+  slid_earlier = if joint.flaws.is_empty() {
+    0
+  } else {
+    joint.ring().forward(joint.slid_earlier, joint.slid)
+  }
+
+  Joint { ..joint, slid: 0, slid_earlier, has_several_zeros: not joint.is_as_typed() }
 }
 
 pub fn Joint.add_flaw(edit self, kind: Kind, arc: Arc) {
   claim succeeds == (@ring().holds(arc) and old @flaws.size < max_entries)
+  claim if succeeds and (old @flaws).is_empty() { @tape_start() == 0 }
   claim if fails {
     identical(self, old self)
   } else {
@@ -255,7 +288,8 @@ pub fn Joint.with_zero_moved(self, shift: Mm) -> Joint {
   claim result.name == @name and result.pipe == @pipe and result.next_number == @next_number
   claim result.zero == (@zero + shift) % @ring().girth
   claim result.slid == (@slid + shift) % @ring().girth
-  claim result.has_several_zeros == @has_several_zeros
+  claim result.has_several_zeros == @has_several_zeros and result.slid_earlier == @slid_earlier
+  claim result.tape_start() == @ring().back(@tape_start(), shift)
   claim result.flaws.size == @flaws.size and result.earlier_repairs.size == @earlier_repairs.size
   claim every index, flaw in @flaws {
     moved = result.flaws[index]

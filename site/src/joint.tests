@@ -147,3 +147,33 @@ test "on a new size, every position is as it was typed, unless they're from diff
     expect thicker.flaws == joint.flaws and thicker.zero == joint.zero
   }
 }
+
+test "the tape stays at the mark that the first flaw was measured from, whatever is done later" (
+  deeds: List<(Deed, u8)>,
+) {
+  var joint = Joint(), notes = Notebook {}, first_mark = 0
+  for index, (deed, place) in deeds[..min(deeds.size, 40)] {
+    if notes.flaws.is_empty() { first_mark = joint.zero }
+    carry_out(deed, arc(3 * Int(place), index + 1), edit joint, edit notes)
+    expect notes.flaws.is_empty() or (joint.zero + joint.tape_start()) % 1018 == first_mark
+  }
+}
+
+test "on a new size, the tape starts where the positions were typed from" {
+  moved = joint_with([(:slag, 400, 5)]).with_zero_moved(110)
+  expect moved.with_pipe(Pipe { diameter: 330.0, wall: 9.5 }).tape_start() == 0
+  expect moved.with_pipe(Pipe { diameter: 323.9, wall: 12.7 }).tape_start() == 908
+}
+
+test "an emptied record can have a pipe that's smaller than its mark had moved" {
+  var joint = joint_with([(:slag, 400, 5)]).with_zero_moved(900)
+  joint.add_flaw(:slag, arc(10, 5))
+  for number in 1..=2 { joint.remove_flaw(number) }
+
+  expect joint.with_pipe(Pipe { diameter: 114.3, wall: 6.0 }).tape_start() == 0
+}
+
+test "a weld that was saved with no note of its tape has it at the mark last measured from" {
+  saved = `{"zero": 500, "slid": 110, "has_several_zeros": true}`
+  expect json.decode<Joint>(saved).tape_start() == 908
+}
