@@ -35,6 +35,7 @@ pub type Assessment {
   claim @job.survey == @survey and @job.findings == @findings
   claim @job.earlier == @joint.repaired_earlier() and @job.grind_out == @standard.grind_out
   claim @job.stretch_allowance == @standard.stretch_allowance
+  claim @job.tape_start == @joint.tape_start()
   claim @job.repair_allowance == repair_allowance(@joint.ring(), @standard.repair_share)
   claim is_chosen(@job, @taken) and is_whole_groups(@job, @taken) and has_required(@job, @taken)
   claim @to_grind == @job.ground(@taken) and @to_grind.ring == @joint.ring()

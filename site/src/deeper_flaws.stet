@@ -115,7 +115,7 @@ proof fn tie_carries_over(
 ) {
   require has_deeper_flaws(job, later), is_whole_groups(job, first), is_whole_groups(later, second)
   require narrow == narrowed(job, second), wide == widened(later, first)
-  claim if wins_tie(second, wide) { narrow != first and not wins_tie(first, narrow) }
+  claim if wins_tie(later, second, wide) { narrow != first and not wins_tie(job, first, narrow) }
 
   prove every index in 0..first.size {
     (if second[index] and not wide[index] { narrow[index] and not first[index] })

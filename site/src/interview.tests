@@ -43,6 +43,7 @@ fn take_step(tab: BrowserTab, step: Step, edit record: Record, edit rng: random.
     :add_flaw => {
       open(tab, "Flaws")
       page_helpers.record_flaw(tab, kind.label, arc.start, arc.length)
+      if weld.flaws.is_empty() { weld.tape_start = 0 }
       weld.flaws.push(Flaw { number: record.next_number, kind, arc })
       record.next_number += 1
     }
@@ -99,6 +100,7 @@ fn take_step(tab: BrowserTab, step: Step, edit record: Record, edit rng: random.
       tab.type("Move the zero mark", "{zero}")
       weld.flaws = weld.flaws.map(flaw => Flaw { ..flaw, arc: reread(flaw.arc, shift) })
       weld.earlier = weld.earlier.map(repair => reread(repair, shift))
+      weld.tape_start = (weld.tape_start - shift).floor_mod(1018)
       record.zero = zero
     }
     // A crack is recorded by mistake, and taken back.

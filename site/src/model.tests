@@ -6,7 +6,14 @@ import ./joint { Flaw, Pipe }
 import ./ring { Arc }
 import ./standard { Clause, Limits, Standard }
 
-pub data Weld { pipe: Pipe, standard: Standard, flaws: List<Flaw>, earlier: List<Arc> }
+// `tape_start` is the reading of the mark that the flaws were measured from.
+pub data Weld {
+  pipe: Pipe,
+  standard: Standard,
+  flaws: List<Flaw>,
+  earlier: List<Arc>,
+  tape_start: Int = 0,
+}
 
 pub data Row { acts_as: Int, neighbors: List<Int>, fate: Fate }
 
@@ -139,12 +146,15 @@ fn shortest_repair(weld: Weld, judged: [Judged]) -> Repair {
     choices.append(lacking.map(numbers => numbers + in_groups_of([it])))
   }
 
-  allowed = girth_of(weld.pipe) * weld.standard.repair_share / 100
+  girth = girth_of(weld.pipe)
+  allowed = girth * weld.standard.repair_share / 100
+  along_tape = places(girth, weld.tape_start, girth)
+    .flat_map(place => weld.flaws.filter(flaw => flaw.arc.start == place))
   will_do = choices
     .map(numbers => repair_of(weld, judged, numbers))
     .filter(it => it.worst_after <= weld.standard.stretch_allowance)
   will_do.min_by(it => {
-    spared = weld.flaws.map(flaw => not it.numbers.has(flaw.number))
+    spared = along_tape.map(flaw => not it.numbers.has(flaw.number))
     (max(it.total - allowed, 0), it.ground.size, it.again, spared)
   }) else panic("taking every crowded flaw will do")
 }

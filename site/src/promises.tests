@@ -57,15 +57,6 @@ fn sparing(weld: Weld) -> Weld {
   Weld { ..weld, standard: Standard { ..weld.standard, grind_out: :only_needed } }
 }
 
-// The same under "Only what's needed", where the order of the record may decide a tie.
-fn compare_sparing(weld: Weld, shift: Int) -> Plain {
-  (plain, joint, standard) =
-    (plain_assessment(sparing(weld)), joint_of(weld), sparing(weld).standard)
-  expect summary(joint, standard) == plain
-  expect summary(joint.with_zero_moved(shift % girth_of(weld.pipe)), standard) == plain
-  plain
-}
-
 data Drawn { kind: Kind, start: u8, length: u8, depth: u8? }
 
 fn small_standard(gap: u8, stretch: u8, share: u8) -> Standard {
@@ -109,7 +100,7 @@ test "the rules agree with the model, in either order and from any zero mark" (
   }
 
   _ = compare(weld, shift)
-  _ = compare_sparing(weld, shift)
+  _ = compare(sparing(weld), shift)
 }
 
 // Mostly up to `usual`, and now and then at one end of what's allowed.
@@ -177,7 +168,7 @@ fn draw_weld(seed: Int, widest_tenths: Int) -> Weld {
 
 test "they agree on other pipes, under any standard" (seed: u32, shift: u16) {
   _ = compare(draw_weld(seed, 1000), shift)
-  _ = compare_sparing(draw_weld(seed, 1000), shift)
+  _ = compare(sparing(draw_weld(seed, 1000)), shift)
 }
 
 test "they agree on pipes up to the widest" {
@@ -228,7 +219,7 @@ fn draw_crowded_weld(seed: Int) -> Weld {
 
 test "they agree on the shortest repair of crowded welds, on each side of the limit" {
   set_time_limit(5m)
-  answers = List.filled_by(300, seed => compare_sparing(draw_crowded_weld(seed), seed))
+  answers = List.filled_by(300, seed => compare(draw_crowded_weld(seed), seed))
   verdicts: List<Verdict> = [
     :accept, :cut_out, :needs_depth, :repair(:forbidden), :repair(:stretch),
   ]
@@ -249,9 +240,16 @@ fn interviewed(weld: Weld) -> Assessment {
   }
 }
 
-test "flaw numbers never change the final verdict, or the length that's ground out" (seed: u32) {
+test "neither the order of the flaws nor a repeat changes the final verdict, or a repair's sections" (
+  seed: u32,
+) {
   weld = draw_crowded_weld(seed)
-  (first, second) = (interviewed(weld), interviewed(Weld { ..weld, flaws: weld.flaws.reversed() }))
-  expect first.verdict == second.verdict
-  expect first.verdict is :cut_out or first.to_grind.length() == second.to_grind.length()
+  var rng = random.new(seed), shuffled = weld.flaws + [weld.flaws[seed % weld.flaws.size]]
+  rng.shuffle(edit shuffled)
+  first = interviewed(weld)
+  for flaws in [weld.flaws.reversed(), shuffled] {
+    second = interviewed(Weld { ..weld, flaws })
+    expect first.verdict == second.verdict
+    expect first.verdict is :cut_out or first.to_grind.runs() == second.to_grind.runs()
+  }
 }

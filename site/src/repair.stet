@@ -18,7 +18,9 @@ pub type Job {
   pub readonly grind_out: GrindOut,
   pub readonly stretch_allowance: Mm,
   pub readonly repair_allowance: Mm,
+  pub readonly tape_start: Mm,
 }
+  claim @tape_start < @survey.flawed.ring.girth
   claim @earlier.ring == @survey.flawed.ring and @findings.size == @survey.flawed.arcs.size
   claim @findings.size <= max_entries and @earlier.arcs.size <= max_entries
   claim every index, it in @findings {
@@ -30,7 +32,7 @@ pub type Job {
   claim every it in @findings { (it.breach is not none) == (it.is_crowded or it.is_unsound) }
   claim every a in @findings {
     every b in @findings {
-      if a.flaw.arc == b.flaw.arc { a.group == b.group }
+      if a.flaw.arc.start == b.flaw.arc.start { a.group == b.group }
     }
   }
   claim every a in @findings {
@@ -89,7 +91,7 @@ pub spec fn relieves(job: Job, taken: [Bool]) -> Bool {
 pub spec fn is_preferred(job: Job, a: [Bool], b: [Bool]) -> Bool {
   require a.size == job.findings.size, b.size == job.findings.size
 
-  cost(job, a) < cost(job, b) or (cost(job, a) == cost(job, b) and wins_tie(a, b))
+  cost(job, a) < cost(job, b) or (cost(job, a) == cost(job, b) and wins_tie(job, a, b))
 }
 
 // How far a repair is over the share, its length, and how much of that was repaired before.
@@ -103,10 +105,12 @@ pub spec fn cost(job: Job, taken: [Bool]) -> (Int, Int, Int) {
   (excess, ground.length(), length_in_both(ground, job.earlier))
 }
 
-// It holds the first flaw that they differ on. The record is in order of number.
-pub spec fn wins_tie(a: [Bool], b: [Bool]) -> Bool {
-  a.size == b.size and any first in 0..a.size {
-    a[first] and not b[first] and every index in 0..first { a[index] == b[index] }
+// Of the flaws that only one of them takes, `a` has the one that comes first along the tape.
+pub spec fn wins_tie(job: Job, a: [Bool], b: [Bool]) -> Bool {
+  a.size == job.findings.size and b.size == a.size and any first in 0..a.size {
+    a[first] and not b[first] and every index in 0..a.size {
+      if b[index] and not a[index] { job.along_tape(first) < job.along_tape(index) }
+    }
   }
 }
 
@@ -126,10 +130,18 @@ pub fn Job.new(joint: Joint, standard: Standard, repair_allowance: Mm) -> Job {
     grind_out: standard.grind_out,
     stretch_allowance: standard.stretch_allowance,
     repair_allowance,
+    tape_start: joint.tape_start(),
   }
 }
 
 pub fn Job.ring(self) -> Ring { @survey.flawed.ring }
+
+// How far along the inspector's tape a flaw starts.
+pub fn Job.along_tape(self, flaw: Size) -> Mm {
+  require flaw < @findings.size
+
+  @ring().distance(@tape_start, @findings[flaw].flaw.arc.start)
+}
 
 // The indexes of the crowded flaws. One stands for all that have its position and length.
 pub fn Job.crowded(self) -> List<Size> {

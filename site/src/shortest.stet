@@ -36,19 +36,23 @@ pub fn choose_repair(job: Job) -> List<Bool> {
 // `cost` is how far it's over the share, its length, and how much of that was repaired before.
 data Weighed { taken: List<Bool>, cost: (Int, Int, Int) }
 
-fn Weighed.beats(self, other: Weighed) -> Bool {
-  require other.taken.size == @taken.size
-  claim result == (@cost < other.cost or (@cost == other.cost and wins_tie(@taken, other.taken)))
+fn Weighed.beats(self, other: Weighed, job: Job) -> Bool {
+  proved require is_whole_groups(job, @taken), is_whole_groups(job, other.taken)
+  claim result
+    == (@cost < other.cost or (@cost == other.cost and wins_tie(job, @taken, other.taken)))
   claim if not result and @cost == other.cost {
-    @taken == other.taken or wins_tie(other.taken, @taken)
+    @taken == other.taken or wins_tie(job, other.taken, @taken)
   }
 
   if @cost != other.cost { return @cost < other.cost }
+  var first: Size? = none
   for index, is_taken in @taken {
-    if is_taken != other.taken[index] { return is_taken }
+    if is_taken == other.taken[index] { continue }
+    if first is some(it) and job.along_tape(it) <= job.along_tape(index) { continue }
+    first = index
   }
 
-  false
+  first is some(it) and @taken[it]
 }
 
 // What's worked out once, so that each repair is quick to weigh.
@@ -107,11 +111,11 @@ fn Scales.best(self, taken: [Bool], undecided: [Size]) -> Weighed? {
 
 fn better(job: Job, take a: Weighed?, take b: Weighed?) -> Weighed? {
   proved require if a is some(it) {
-    it.taken.size == job.findings.size and it.cost == cost(job, it.taken)
+    is_whole_groups(job, it.taken) and it.cost == cost(job, it.taken)
   }
 
   proved require if b is some(it) {
-    it.taken.size == job.findings.size and it.cost == cost(job, it.taken)
+    is_whole_groups(job, it.taken) and it.cost == cost(job, it.taken)
   }
 
   claim result == a or result == b
@@ -121,7 +125,7 @@ fn better(job: Job, take a: Weighed?, take b: Weighed?) -> Weighed? {
 
   first = a else return b
   second = b else return a
-  if first.beats(second) { a } else { b }
+  if first.beats(second, job) { a } else { b }
 }
 
 // It's none if the repair leaves a stretch overloaded.

@@ -16,10 +16,46 @@ fn outcome(joint: Joint, standard: Standard = sparing) -> (Verdict, List<(Mm, Mm
 
 const four = alike(:porosity, 13, [100, 180, 260, 340])
 
-test "of equal repairs, the one with the lowest-numbered flaw is chosen, wherever zero is" {
+test "of equal repairs, the one that's first along the tape is chosen, wherever zero is moved" {
   expect outcome(joint_with(four)) == (:repair(:stretch), [(75, 138)])
   expect outcome(joint_with(four).with_zero_moved(110)) == (:repair(:stretch), [(983, 28)])
-  expect outcome(joint_with(four.reversed())) == (:repair(:stretch), [(315, 378)])
+  expect outcome(joint_with(four.reversed())) == (:repair(:stretch), [(75, 138)])
+}
+
+// From the top of the pipe, the flaw that reads 260 would be first.
+test "the tape starts at the mark that the flaws were measured from, and not at the top" {
+  var joint = joint_with([], earlier: [(600, 10)]).with_zero_moved(800)
+  for (kind, start, length) in four { joint.add_flaw(kind, arc(start, length)) }
+
+  expect outcome(joint) == (:repair(:stretch), [(75, 138)])
+}
+
+// Once the mark has moved, the flaws read 1008, 70, 150 and 230.
+test "recording something from a mark that has moved doesn't move the tape" {
+  var joint = joint_with(four).with_zero_moved(110)
+  match each("again", "removed and again", "repair") {
+    "again" => joint.add_flaw(:porosity, arc(230, 13))
+    "removed and again" => {
+      joint.remove_flaw(1)
+      joint.add_flaw(:porosity, arc(1008, 13))
+    }
+    else => joint.add_earlier_repair(arc(600, 10))
+  }
+
+  expect outcome(joint) == (:repair(:stretch), [(983, 28)])
+}
+
+test "a flaw that lies across zero goes by its start, and one that starts at zero is first" {
+  expect outcome(joint_with(alike(:porosity, 13, [1012, 80, 160, 240])))
+    == (:repair(:stretch), [(55, 118)])
+  expect outcome(joint_with(alike(:porosity, 13, [940, 80, 160, 0])))
+    == (:repair(:stretch), [(993, 38)])
+}
+
+// Two flaws have to go, and the one at 100 is a crack.
+test "a flaw that both repairs take decides nothing" {
+  joint = joint_with(alike(:porosity, 13, [380, 310, 240, 170]) + alike(:crack, 13, [100]))
+  expect outcome(joint) == (:repair(:forbidden), [(75, 138), (145, 208)])
 }
 
 test "a small pipe is repaired where taking every flaw would cut it out" {
@@ -60,12 +96,12 @@ test "a longer repair that's within the share is preferred to a shorter one that
   expect outcome(joint_with(flaws, earlier: [(300, 192)])) == (:repair(:stretch), [(315, 395)])
 }
 
-// Only the stretch from 100 to 400 is overloaded. Flaw 1 is outside it, but acts with flaw 4.
+// Only the stretch from 715 to 1015 is overloaded. Flaw 1 is outside it, but acts with flaw 4.
 test "a flaw that isn't crowded can win a tie for its group" {
   joint = joint_with([
-    (:porosity, 405, 4), (:porosity, 100, 20), (:porosity, 250, 20), (:porosity, 389, 11),
+    (:porosity, 2, 4), (:porosity, 715, 20), (:porosity, 865, 20), (:porosity, 1004, 11),
   ])
-  expect outcome(joint) == (:repair(:stretch), [(364, 434)])
+  expect outcome(joint) == (:repair(:stretch), [(979, 31)])
   expect fates(Assessment(joint, sparing))
     == [:goes_with_repair, :passes_after_repair, :passes_after_repair, :rejected(:stretch)]
 }
