@@ -244,6 +244,87 @@ test "a weld and a standard that were saved before the setting open under Every 
   expect results(tab) == [spared, rejected, spared, "Passes"]
 }
 
+const first_on_the_tape = "Repair; Clause 4, Worst stretch; Grind out 75 to 138 mm"
+
+test "the section is the first along the tape, in whatever order the flaws are typed" {
+  orders: List<List<Int>> = [[340, 260, 180, 100], [180, 260, 340, 100], [340, 260, 180, 100, 340]]
+  starts = orders[each(0..3)]
+  tab = at_flaws()
+  tab.type("Grind out", "Only what's needed")
+  tab.type("Move the zero mark", each("0", "800"))
+  for start in starts { record_flaw(tab, "Porosity", start, 13) }
+
+  tab.click("That's every flaw")
+  expect ruling(tab) == first_on_the_tape
+  expect results(tab) == starts.map(start => Text(if start == 100 { rejected } else { spared }))
+}
+
+// As the release that chose by the flaw's number wrote it. That one showed 315 to 378 mm.
+const numbered_save = `{"joint":{"name":"","pipe":{"diameter":323.9,"wall":9.5},"zero":0,"flaws":[{"number":1,"kind":"porosity","arc":{"start":340,"length":13},"depth":"unknown"},{"number":2,"kind":"porosity","arc":{"start":260,"length":13},"depth":"unknown"},{"number":3,"kind":"porosity","arc":{"start":180,"length":13},"depth":"unknown"},{"number":4,"kind":"porosity","arc":{"start":100,"length":13},"depth":"unknown"}],"earlier_repairs":[],"next_number":5,"slid":0,"has_several_zeros":false},"standard":{"merge_gap":10,"crack":{"longest":0,"any_depth_up_to":0,"deepest":10},"fusion":{"longest":25,"any_depth_up_to":10,"deepest":15},"penetration":{"longest":35,"any_depth_up_to":12,"deepest":20},"slag":{"longest":50,"any_depth_up_to":25,"deepest":25},"porosity":{"longest":30,"any_depth_up_to":30,"deepest":25},"undercut":{"longest":50,"any_depth_up_to":15,"deepest":10},"stretch":300,"stretch_allowance":50,"grind_out":"only_needed","margin":25,"repair_share":25},"stage":"verdict"}`
+
+test "a weld that was saved when numbers decided opens with the section that's first on the tape" {
+  tab = opened_on(numbered_save)
+  expect ruling(tab) == first_on_the_tape and results(tab) == [spared, spared, spared, rejected]
+}
+
+test "a flaw that's removed and recorded again has the same section, even from a moved mark" {
+  (zero, start, section) =
+    each(("0", 100, "75 to 138 mm"), ("110", 1008, "983 to 28 mm, across zero"))
+  tab = judged(joint_with(four))
+  expect ruling(tab) == first_on_the_tape
+  tab.type("Move the zero mark", zero)
+  tab.click("Remove flaw 1")
+  expect tab.texts(css(".verdict")) == ["Accept"]
+  tab.click("Flaws")
+  record_flaw(tab, "Porosity", start, 13)
+  tab.click("Verdict")
+  if each(true, false) { tab.reload() }
+  expect ruling(tab) == "Repair; Clause 4, Worst stretch; Grind out {section}"
+  expect tab.texts(css(".sections small")) == ["63 mm long, and removes flaw 5"]
+}
+
+test "a shorter repair wins over one that's earlier on the tape" {
+  tab = judged(joint_with(alike(:slag, 20, [100, 200]) + alike(:slag, 15, [300])))
+  expect ruling(tab) == "Repair; Clause 4, Worst stretch; Grind out 275 to 340 mm"
+}
+
+test "so does one that spares an earlier repair" {
+  tab = judged(joint_with(four.reversed(), earlier: [(60, 40)]))
+  expect ruling(tab) == "Repair; Clause 4, Worst stretch; Grind out 155 to 218 mm"
+  expect tab.texts(css(".sections small")) == ["63 mm long, and removes flaw 3"]
+  expect total(tab) == "103 mm of 254 allowed"
+}
+
+test "of twelve flaws that are typed backward, the last two are taken" {
+  tab = judged(joint_with(alike(:porosity, 5, List.filled_by(12, index => Mm(320 - 20 * index)))))
+  expect ruling(tab) == "Repair; Clause 4, Worst stretch; Grind out 75 to 150 mm"
+  expect leaves_at_most(tab, 50)
+  expect results(tab)[8..] == [spared, "Goes with a repair", rejected, rejected]
+}
+
+test "depths are asked for lowest number first, wherever the flaws are on the tape" {
+  tab = judged(joint_with(fusions.reversed()))
+  if each(true, false) {
+    answer(tab, 1, "0.5")
+    answer(tab, 2, "0.5")
+    expect ruling(tab) == "Repair; Clause 4, Worst stretch; Grind out 75 to 145 mm"
+    expect tab.texts(css(".log .depth")) == ["0.5 mm", "0.5 mm", "Not needed"]
+  } else {
+    answer(tab, 1, "2.0")
+    answer(tab, 2, "0.5")
+    answer(tab, 3, "0.5")
+    expect ruling(tab) == "Repair; Clause 4, Worst stretch; Grind out 275 to 345 mm"
+  }
+}
+
+test "a cut-out's list is chosen by the tape too" {
+  joint = joint_with(alike(:slag, 20, [250, 150, 50]), earlier: [(400, 100)])
+  tab = judged(joint.with_pipe(Pipe { diameter: 168.3, wall: 7.1 }))
+  expect ruling(tab) == "Cut out; Clause 8, Cutting out; 25 to 95 mm"
+  expect tab.is_visible("Would need repair") and total(tab) == "170 mm of 132 allowed"
+  expect results(tab) == ["Goes with the weld", "Goes with the weld", rejected]
+}
+
 type Filler = repeats | sound_flaws | cracks | one_chain
 
 // The widest pipe with sixty flaws and sixty earlier repairs. Taking any one of twelve groups will
