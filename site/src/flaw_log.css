@@ -7,6 +7,11 @@
   background: var(--kind); color: #10161f; font-size: 0.85rem;
 }
 
+/* On a phone each flaw is a card, which is too narrow for some results to fit on one line. */
+@media (max-width: 30rem) {
+  .status { white-space: normal }
+}
+
 @media print {
   .log :global(:is(th, td):last-child) { display: none }
   .log :global(td), .status { white-space: normal; font-size: 0.9rem }

@@ -41,7 +41,7 @@ fn row_for(found: Assessment, finding: Finding, fate: Fate) -> Row {
     start: flaw.arc.start,
     length: flaw.arc.length,
     acts_as: finding.group.length,
-    neighbors: if neighbors.is_empty() { "" } else { "with {flaws_named(neighbors)}" },
+    neighbors: if neighbors.is_empty() { "" } else { ", with {flaws_named(neighbors)}" },
     depth: match flaw.depth {
       :measured(reading) => "{reading} mm"
       :unmeasurable => "Worst assumed"
@@ -101,7 +101,7 @@ view Cell(row: Row, field: Str) {
     </span>
     "start" => "{row.start} mm"
     "length" => "{row.length} mm"
-    "acts_as" => <span><small class="muted">{row.neighbors}</small> " {row.acts_as} mm"</span>
+    "acts_as" => <span>"{row.acts_as} mm" <small class="muted">{row.neighbors}</small></span>
     "depth" => <DepthCell row={row}/>
     "result" => <span class="status {row.standing.tone}">{row.result}</span>
     else => <Actions number={row.number}/>

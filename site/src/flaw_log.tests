@@ -1,5 +1,9 @@
+import json
 import test_tabs { BrowserTab, css, open_tab }
+import ./helpers { alike, joint_with }
+import ./inspection { Inspection }
 import ./page_helpers { at_flaws, place, record_flaw }
+import ./standard { Standard }
 
 with test_tabs
 
@@ -12,7 +16,7 @@ test "the log shows each flaw, what it acts as, and its result" {
   expect column(tab, 1) == ["1 Lack of fusion", "2 Slag", "3 Porosity", "4 Undercut", "5 Slag"]
   expect column(tab, 2) == ["1004 mm", "4 mm", "330 mm", "470 mm", "800 mm"]
   expect column(tab, 3) == ["12 mm", "18 mm", "14 mm", "32 mm", "12 mm"]
-  expect column(tab, 4) == ["with flaw 2 36 mm", "with flaw 1 36 mm", "14 mm", "32 mm", "12 mm"]
+  expect column(tab, 4) == ["36 mm, with flaw 2", "36 mm, with flaw 1", "14 mm", "32 mm", "12 mm"]
   expect column(tab, 5)
     == ["Not needed", "Not needed", "Not needed", "To be measured", "Not needed"]
   expect column(tab, 6) == [
@@ -22,6 +26,38 @@ test "the log shows each flaw, what it acts as, and its result" {
     "Waits for its depth",
     "Passes",
   ]
+}
+
+test "the length that a flaw acts as comes before its neighbors" {
+  tab = at_flaws()
+  record_flaw(tab, "Slag", 100, 15)
+  record_flaw(tab, "Slag", 120, 16)
+  expect column(tab, 4) == ["36 mm, with flaw 2", "36 mm, with flaw 1"]
+}
+
+// The first is four crowded pores, and the others have the rest of the results and a long chain.
+const phone_welds = [
+  alike(:porosity, 13, [340, 260, 180, 100]),
+  [(:crack, 100, 2), (:porosity, 115, 5), (:fusion, 500, 30), (:undercut, 800, 20)],
+  alike(:crack, 2, [100, 110, 120, 130, 140, 150]) + [(:crack, 500, 200), (:slag, 900, 5)],
+]
+
+test "every result can be read whole on a phone" {
+  joint = joint_with(phone_welds[each(0..3)])
+  standard = Standard { grind_out: :only_needed }
+  tab = open_tab("/")
+  tab.store(:unsent, "inspection", json.encode(Inspection { joint, standard, stage: :verdict }))
+  tab.resize(360, 740)
+  expect not tab.overflows_horizontally(css("html"))
+  for number in 1..=joint.flaws.size {
+    row = ".log tbody tr:nth-child({number})"
+    (card, result) = (tab.bounding_box(css(row)), tab.bounding_box(css("{row} .status")))
+    expect result.x + result.width <= card.x + card.width
+    expect result.y + result.height <= card.y + card.height
+    for part in ["td:nth-child(4)", "td:nth-child(6)", ".status"] {
+      expect not tab.overflows_horizontally(css("{row} {part}"))
+    }
+  }
 }
 
 test "an empty log says so" { expect at_flaws().is_visible("No flaws have been recorded.") }
