@@ -9,6 +9,7 @@ import ./repair {
 pub spec fn has_deeper_flaws(job: Job, later: Job) -> Bool {
   has_same_limits(job, later)
     and later.earlier == job.earlier
+    and later.tape_start == job.tape_start
     and later.findings.size == job.findings.size
     and every index, it in job.findings {
       other = later.findings[index]

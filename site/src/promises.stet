@@ -266,6 +266,7 @@ pub proof fn no_repair_without_cause(found: Assessment, index: Size) {
 pub spec fn fills_in_depths(found: Assessment, later: Assessment) -> Bool {
   later.standard == found.standard
     and later.joint.pipe == found.joint.pipe
+    and later.joint.tape_start() == found.joint.tape_start()
     and later.joint.earlier_repairs == found.joint.earlier_repairs
     and later.joint.flaws.size == found.joint.flaws.size
     and every index, flaw in found.joint.flaws {

@@ -277,6 +277,10 @@ pub spec fn has_same_limits(a: Job, b: Job) -> Bool {
     and b.repair_allowance == a.repair_allowance
 }
 
+pub proof fn only_one_wins(job: Job, a: [Bool], b: [Bool]) {
+  claim not (wins_tie(job, a, b) and wins_tie(job, b, a))
+}
+
 // `more` is read from a zero mark that's `shift` further on.
 pub proof fn crowded_grows(less: Job, more: Job, shift: Mm) {
   spec ring = less.ring()

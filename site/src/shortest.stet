@@ -47,9 +47,22 @@ fn Weighed.beats(self, other: Weighed, job: Job) -> Bool {
   if @cost != other.cost { return @cost < other.cost }
   var first: Size? = none
   for index, is_taken in @taken {
+    invariant if first is some(it) { it < index and @taken[it] != other.taken[it] }
+    invariant every done in 0..index {
+      @taken[done] == other.taken[done]
+        or (first is some(it) and job.along_tape(it) <= job.along_tape(done))
+    }
+
     if is_taken == other.taken[index] { continue }
     if first is some(it) and job.along_tape(it) <= job.along_tape(index) { continue }
     first = index
+  }
+
+  // Flaws that start together are in one group, so the two repairs can't have one of them each.
+  prove every a in 0..@taken.size {
+    every b in 0..@taken.size {
+      if job.along_tape(a) == job.along_tape(b) { job.are_grouped(a, b) }
+    }
   }
 
   first is some(it) and @taken[it]

@@ -48,6 +48,7 @@ fn supposing(found: Assessment, flaw: Flaw, depth: Depth) -> Assessment {
 spec fn is_answered(found: Assessment, later: Assessment, flaw: Flaw, depth: Depth) -> Bool {
   later.standard == found.standard
     and later.joint.pipe == found.joint.pipe
+    and later.joint.tape_start() == found.joint.tape_start()
     and later.joint.earlier_repairs == found.joint.earlier_repairs
     and later.joint.flaws.size == found.joint.flaws.size
     and every index, it in found.joint.flaws {

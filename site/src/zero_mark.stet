@@ -6,7 +6,10 @@ import ./fate { repaired_before }
 import ./finding { Finding, is_too_deep }
 import ./groups { group_of, with_gaps }
 import ./joint { Flaw, Joint, Pipe, max_entries }
-import ./repair { Job, cost, crowded_grows, has_same_limits, is_chosen, relieves, will_do }
+import ./repair {
+  Job, cost, crowded_grows, has_same_limits, is_chosen, is_preferred, only_one_wins, relieves,
+  will_do, wins_tie,
+}
 import ./ring { Arc, Mm, Ring }
 import ./stretch { Survey }
 
@@ -87,9 +90,11 @@ pub proof fn zero_mark_changes_nothing_on_a_new_size(
   }
 }
 
-// Only the readings on record count, and a depth only for which side of its limit it's on.
+// Only the readings on record and the tape count, and a depth only for which side of its limit it's
+// on.
 pub proof fn same_outcome(a: Assessment, b: Assessment) {
   require b.standard == a.standard, b.joint.pipe == a.joint.pipe
+  require b.joint.tape_start() == a.joint.tape_start()
   require b.joint.earlier_repairs == a.joint.earlier_repairs,
     b.joint.flaws.size == a.joint.flaws.size
   require every index, flaw in a.joint.flaws {
@@ -113,6 +118,9 @@ pub proof fn same_outcome(a: Assessment, b: Assessment) {
   same_choice(a.job, b.job, a.taken, b.taken, 0)
   same_length(a.to_grind, b.to_grind, 0)
   same_length(a.all_repairs, b.all_repairs, 0)
+  prove every index, finding in a.findings {
+    depth_matters(finding, a.to_grind) == depth_matters(b.findings[index], b.to_grind)
+  }
 }
 
 proof fn slides_back_alike(joint: Joint, shift: Mm) {
@@ -282,6 +290,7 @@ proof fn same_finding(before: Assessment, after: Assessment, index: Size, shift:
 spec fn is_same_job(before: Job, after: Job, shift: Mm) -> Bool {
   is_same_metal(before.earlier, after.earlier, shift)
     and has_same_limits(before, after)
+    and after.tape_start == before.ring().back(before.tape_start, shift)
     and after.findings.size == before.findings.size
     and every index, finding in before.findings {
       is_same_finding(before.ring(), finding, after.findings[index], shift)
@@ -299,6 +308,21 @@ proof fn same_choice(before: Job, after: Job, first: List<Bool>, second: List<Bo
   same_will_do(before, after, second, shift)
   same_cost(before, after, first, shift)
   same_cost(before, after, second, shift)
+  same_tie(before, after, second, first, shift)
+  prove second == first or is_preferred(before, first, second)
+  prove second == first or is_preferred(after, second, first)
+  only_one_wins(before, first, second)
+  prove second == first
+}
+
+// The tape stays put on the pipe, so each flaw is as far along it as it was.
+proof fn same_tie(before: Job, after: Job, a: [Bool], b: [Bool], shift: Mm) {
+  require is_same_job(before, after, shift)
+  claim wins_tie(after, a, b) == wins_tie(before, a, b)
+
+  prove every index in 0..before.findings.size {
+    after.along_tape(index) == before.along_tape(index)
+  }
 }
 
 proof fn same_will_do(before: Job, after: Job, taken: [Bool], shift: Mm) {
