@@ -11,6 +11,7 @@ import ./repair {
   is_whole_groups, leaving_less_relieves, will_do,
 }
 import ./ring { Arc, Mm, Ring }
+import ./same_flaws { are_twins, has_twins_in, same_sections }
 import ./stretch { Survey }
 
 // Everything in the first record is in the second too, under any number and in any order.
@@ -45,13 +46,12 @@ pub proof fn more_flaws_never_help(less: Assessment, more: Assessment) {
   cost_is_as_reported(more)
   if not more.job.may_spare() {
     grinds_no_less(less, more)
-    prove is_within(less.all_repairs, more.all_repairs)
-    tally_grows(less.all_repairs, more.all_repairs, 0, less.joint.ring().girth)
+    repairs_no_less(less, more)
   }
 }
 
-// Flaw numbers can decide a tie, and so the depths that are asked for. `a` and `b` are two finished
-// interviews, and with all their depths filled in they'd have the same record, in any order.
+// Flaw numbers decide which depths are asked for. `a` and `b` are two finished interviews, and with
+// all their depths filled in they'd have the same record, in any order.
 pub proof fn numbers_never_change_the_final_verdict(
   a: Assessment,
   b: Assessment,
@@ -63,27 +63,38 @@ pub proof fn numbers_never_change_the_final_verdict(
   require records_no_less(full_a, full_b), records_no_less(full_b, full_a)
   claim b.verdict == a.verdict
   claim a.verdict is :cut_out or b.to_grind.length() == a.to_grind.length()
+  claim if a.verdict is not :cut_out and b.joint.tape_start() == a.joint.tape_start() {
+    every place in 0..a.joint.ring().girth { b.to_grind.has(place) == a.to_grind.has(place) }
+  }
 
   unasked_depths_never_matter(a, full_a)
   unasked_depths_never_matter(b, full_b)
-  same_verdict(full_a, full_b)
+  the_tape_only_decides_ties(full_a, full_b)
+  if b.joint.tape_start() == a.joint.tape_start() {
+    order_and_repeats_change_nothing(full_a, full_b)
+  }
 }
 
-proof fn same_verdict(a: Assessment, b: Assessment) {
+// The two records have the same flaws, but their tapes may start anywhere.
+pub proof fn the_tape_only_decides_ties(a: Assessment, b: Assessment) {
   require records_no_less(a, b), records_no_less(b, a)
   require a.verdict is not :needs_depth, b.verdict is not :needs_depth
-  claim b.verdict == a.verdict
-  claim a.verdict is :cut_out or b.to_grind.length() == a.to_grind.length()
+  claim b.verdict == a.verdict and b.to_grind.length() == a.to_grind.length()
 
   more_flaws_never_help(a, b)
   more_flaws_never_help(b, a)
   findings_are_no_better(a, b)
   findings_are_no_better(b, a)
+  costs_no_less(a.job, b.job, a.taken, b.taken)
+  costs_no_less(b.job, a.job, b.taken, a.taken)
+  cost_is_as_reported(a)
+  cost_is_as_reported(b)
 }
 
-// Where every crowded flaw is taken, there's no tie to decide.
+// Where every crowded flaw is taken, there's no tie to decide, so even the tapes may differ.
 pub proof fn order_and_repeats_change_nothing(a: Assessment, b: Assessment) {
-  require records_no_less(a, b), records_no_less(b, a), not a.job.may_spare()
+  require records_no_less(a, b), records_no_less(b, a)
+  require b.joint.tape_start() == a.joint.tape_start() or not a.job.may_spare()
 
   // The verdict includes its clause.
   claim b.verdict == a.verdict and b.repaired == a.repaired
@@ -95,8 +106,51 @@ pub proof fn order_and_repeats_change_nothing(a: Assessment, b: Assessment) {
   findings_are_no_better(a, b)
   findings_are_no_better(b, a)
   crowded_grows(a.job, b.job, 0)
+  if b.joint.tape_start() == a.joint.tape_start() {
+    findings_have_twins(a, b)
+    findings_have_twins(b, a)
+    same_sections(a.job, b.job, a.taken, b.taken)
+    same_sections(b.job, a.job, b.taken, a.taken)
+  }
+
+  repairs_no_less(a, b)
+  repairs_no_less(b, a)
   asks_no_less(a, b)
   asks_no_less(b, a)
+}
+
+proof fn findings_have_twins(a: Assessment, b: Assessment) {
+  require records_no_less(a, b), records_no_less(b, a), b.joint.tape_start() == a.joint.tape_start()
+  claim has_twins_in(a.job, b.job)
+
+  prove is_within(a.job.earlier, b.job.earlier)
+  prove every index in 0..a.findings.size {
+    any twin in b.findings { are_twins(a.findings[index], twin) }
+  } by {
+    if b.joint.flaws.find_where(it => is_same_flaw(a.joint.flaws[index], it)) is some(other) {
+      finding_has_a_twin(a, b, index, other)
+    }
+  }
+}
+
+proof fn finding_has_a_twin(a: Assessment, b: Assessment, index: Size, other: Size) {
+  require records_no_less(a, b), records_no_less(b, a)
+  require index < a.findings.size, other < b.findings.size
+  require is_same_flaw(a.joint.flaws[index], b.joint.flaws[other])
+  claim are_twins(a.findings[index], b.findings[other])
+
+  finding_is_no_better(a, b, index, other)
+  finding_is_no_better(b, a, other, index)
+  same_group(a.survey.flawed, b.survey.flawed, a.standard.merge_gap, a.joint.flaws[index].arc)
+}
+
+proof fn same_group(a: Cover, b: Cover, gap: Mm, flaw: Arc) {
+  require b.ring == a.ring, a.arcs.has(flaw)
+  require every arc: Arc { a.arcs.has(arc) == b.arcs.has(arc) }
+  claim group_of(b, gap, flaw) == group_of(a, gap, flaw)
+
+  group_grows(a, b, gap, flaw)
+  group_grows(b, a, gap, flaw)
 }
 
 spec fn is_no_better(ring: Ring, less: Finding, more: Finding) -> Bool {
@@ -141,6 +195,15 @@ proof fn asks_no_less(less: Assessment, more: Assessment) {
 proof fn grinds_no_less(less: Assessment, more: Assessment) {
   require are_no_better(less, more), not more.job.may_spare()
   claim is_within(less.to_grind, more.to_grind)
+}
+
+proof fn repairs_no_less(less: Assessment, more: Assessment) {
+  require is_within(less.to_grind, more.to_grind), is_within(less.job.earlier, more.job.earlier)
+  claim less.repaired <= more.repaired
+
+  prove is_within(less.all_repairs, more.all_repairs)
+
+  tally_grows(less.all_repairs, more.all_repairs, 0, less.joint.ring().girth)
 }
 
 spec fn is_no_easier(less: Job, more: Job) -> Bool {

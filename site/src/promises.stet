@@ -128,6 +128,16 @@ pub proof fn no_repair_is_preferred_to_the_one_shown(found: Assessment, other: L
   claim if will_do(found.job, other) { not is_preferred(found.job, other, found.taken) }
 }
 
+// A flaw's place on the tape is its reading now, plus how far the mark has moved since the first
+// flaw was typed.
+pub proof fn flaws_go_by_their_start(found: Assessment, index: Size) {
+  require index < found.joint.flaws.size
+
+  spec joint = found.joint
+  claim found.job.along_tape(index)
+    == (joint.flaws[index].arc.start + joint.slid_earlier + joint.slid) % joint.ring().girth
+}
+
 // The shortest repair is looked for exactly when it's wanted and up to 12 flaws are crowded, with
 // `crowded` listing the position and length of those once each.
 pub proof fn the_limit_is_twelve(found: Assessment, crowded: List<Arc>) {

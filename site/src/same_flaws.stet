@@ -1,0 +1,109 @@
+// The proof that two records of the same flaws, along the same tape, have the same repair, whatever
+// their order and however often each is listed.
+import ./cover { is_within }
+import ./finding { Finding }
+import ./repair {
+  Job, cost, crowded_grows, grinding_less_costs_less, has_required, has_same_limits, is_chosen,
+  is_preferred, is_whole_groups, leaving_less_relieves, may_take, only_one_wins, will_do, wins_tie,
+}
+import ./ring { Arc }
+
+// They're judged alike, though their numbers may differ.
+pub spec fn are_twins(a: Finding, b: Finding) -> Bool {
+  b.flaw.arc == a.flaw.arc
+    and b.group == a.group
+    and b.section == a.section
+    and b.is_crowded == a.is_crowded
+    and b.is_unsound == a.is_unsound
+}
+
+pub spec fn has_twins_in(job: Job, other: Job) -> Bool {
+  has_same_limits(job, other)
+    and other.tape_start == job.tape_start
+    and is_within(job.earlier, other.earlier)
+    and every it in job.findings {
+      any twin in other.findings { are_twins(it, twin) }
+    }
+}
+
+// Each one's choice would do for the other, at the same cost, so neither can be preferred.
+pub proof fn same_sections(a: Job, b: Job, first: List<Bool>, second: List<Bool>) {
+  require has_twins_in(a, b), has_twins_in(b, a), is_chosen(a, first), is_chosen(b, second)
+  claim is_within(a.ground(first), b.ground(second))
+
+  prove will_do(a, first) and will_do(b, second)
+
+  (first_in_b, second_in_a) = (carried(a, first, b), carried(b, second, a))
+  carried_agrees(a, first, b)
+  carried_agrees(b, second, a)
+  will_do_alike(a, first, b, first_in_b)
+  will_do_alike(b, second, a, second_in_a)
+  costs_alike(a, first, b, first_in_b)
+  costs_alike(a, second_in_a, b, second)
+  ties_alike(b, second, first_in_b, a, second_in_a, first)
+  prove second_in_a == first or is_preferred(a, first, second_in_a)
+  prove first_in_b == second or is_preferred(b, second, first_in_b)
+  only_one_wins(a, first, second_in_a)
+  prove agree(a, first, b, second)
+  grinds_alike(a, first, b, second)
+}
+
+// The same repair, for the flaws as the other record lists them.
+spec fn carried(job: Job, taken: [Bool], other: Job) -> List<Bool> {
+  other.findings.map(twin => takes(job, taken, twin.flaw.arc))
+}
+
+spec fn takes(job: Job, taken: [Bool], arc: Arc) -> Bool {
+  taken.size == job.findings.size
+    and any index, it in job.findings { taken[index] and it.flaw.arc == arc }
+}
+
+// The two repairs take or leave alike any flaws that have the same position and length.
+spec fn agree(job: Job, taken: [Bool], other: Job, other_taken: [Bool]) -> Bool {
+  taken.size == job.findings.size
+    and other_taken.size == other.findings.size
+    and every index, it in job.findings {
+      every at, twin in other.findings {
+        if twin.flaw.arc == it.flaw.arc { other_taken[at] == taken[index] }
+      }
+    }
+}
+
+proof fn carried_agrees(job: Job, taken: [Bool], other: Job) {
+  require is_whole_groups(job, taken)
+  claim agree(job, taken, other, carried(job, taken, other))
+}
+
+proof fn will_do_alike(job: Job, taken: [Bool], other: Job, other_taken: [Bool]) {
+  require has_twins_in(job, other), has_twins_in(other, job)
+  require will_do(job, taken), agree(job, taken, other, other_taken)
+  claim will_do(other, other_taken)
+
+  crowded_grows(job, other, 0)
+  crowded_grows(other, job, 0)
+  prove other.may_spare() == job.may_spare()
+  prove has_required(other, other_taken)
+  prove is_whole_groups(other, other_taken)
+  leaving_less_relieves(other, other_taken, job, taken)
+}
+
+proof fn grinds_alike(job: Job, taken: [Bool], other: Job, other_taken: [Bool]) {
+  require has_twins_in(job, other), agree(job, taken, other, other_taken)
+  claim is_within(job.ground(taken), other.ground(other_taken))
+}
+
+proof fn costs_alike(job: Job, taken: [Bool], other: Job, other_taken: [Bool]) {
+  require has_twins_in(job, other), has_twins_in(other, job), agree(job, taken, other, other_taken)
+  claim cost(other, other_taken) == cost(job, taken)
+
+  grinds_alike(job, taken, other, other_taken)
+  grinds_alike(other, other_taken, job, taken)
+  grinding_less_costs_less(job, taken, other, other_taken)
+  grinding_less_costs_less(other, other_taken, job, taken)
+}
+
+proof fn ties_alike(job: Job, a: [Bool], b: [Bool], other: Job, other_a: [Bool], other_b: [Bool]) {
+  require has_twins_in(job, other), has_twins_in(other, job)
+  require agree(job, a, other, other_a), agree(job, b, other, other_b)
+  claim if wins_tie(job, a, b) { wins_tie(other, other_a, other_b) }
+}
