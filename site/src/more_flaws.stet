@@ -201,8 +201,6 @@ proof fn repairs_no_less(less: Assessment, more: Assessment) {
   require is_within(less.to_grind, more.to_grind), is_within(less.job.earlier, more.job.earlier)
   claim less.repaired <= more.repaired
 
-  prove is_within(less.all_repairs, more.all_repairs)
-
   tally_grows(less.all_repairs, more.all_repairs, 0, less.joint.ring().girth)
 }
 

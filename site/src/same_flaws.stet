@@ -3,8 +3,8 @@
 import ./cover { is_within }
 import ./finding { Finding }
 import ./repair {
-  Job, cost, crowded_grows, grinding_less_costs_less, has_required, has_same_limits, is_chosen,
-  is_preferred, is_whole_groups, leaving_less_relieves, may_take, only_one_wins, will_do, wins_tie,
+  Job, cost, crowded_grows, grinding_less_costs_less, has_same_limits, is_chosen, is_preferred,
+  is_whole_groups, leaving_less_relieves, may_take, only_one_wins, will_do, wins_tie,
 }
 import ./ring { Arc }
 
@@ -34,8 +34,6 @@ pub proof fn same_sections(a: Job, b: Job, first: List<Bool>, second: List<Bool>
   prove will_do(a, first) and will_do(b, second)
 
   (first_in_b, second_in_a) = (carried(a, first, b), carried(b, second, a))
-  carried_agrees(a, first, b)
-  carried_agrees(b, second, a)
   will_do_alike(a, first, b, first_in_b)
   will_do_alike(b, second, a, second_in_a)
   costs_alike(a, first, b, first_in_b)
@@ -44,7 +42,6 @@ pub proof fn same_sections(a: Job, b: Job, first: List<Bool>, second: List<Bool>
   prove second_in_a == first or is_preferred(a, first, second_in_a)
   prove first_in_b == second or is_preferred(b, second, first_in_b)
   only_one_wins(a, first, second_in_a)
-  prove agree(a, first, b, second)
   grinds_alike(a, first, b, second)
 }
 
@@ -69,20 +66,14 @@ spec fn agree(job: Job, taken: [Bool], other: Job, other_taken: [Bool]) -> Bool 
     }
 }
 
-proof fn carried_agrees(job: Job, taken: [Bool], other: Job) {
-  require is_whole_groups(job, taken)
-  claim agree(job, taken, other, carried(job, taken, other))
-}
-
 proof fn will_do_alike(job: Job, taken: [Bool], other: Job, other_taken: [Bool]) {
   require has_twins_in(job, other), has_twins_in(other, job)
   require will_do(job, taken), agree(job, taken, other, other_taken)
   claim will_do(other, other_taken)
 
+  // As many flaws are crowded in each, so they're on the same side of the limit.
   crowded_grows(job, other, 0)
   crowded_grows(other, job, 0)
-  prove other.may_spare() == job.may_spare()
-  prove has_required(other, other_taken)
   prove is_whole_groups(other, other_taken)
   leaving_less_relieves(other, other_taken, job, taken)
 }
@@ -96,6 +87,7 @@ proof fn costs_alike(job: Job, taken: [Bool], other: Job, other_taken: [Bool]) {
   require has_twins_in(job, other), has_twins_in(other, job), agree(job, taken, other, other_taken)
   claim cost(other, other_taken) == cost(job, taken)
 
+  // Each grinds no more than the other, and so costs no more.
   grinds_alike(job, taken, other, other_taken)
   grinds_alike(other, other_taken, job, taken)
   grinding_less_costs_less(job, taken, other, other_taken)

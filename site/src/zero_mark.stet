@@ -311,6 +311,8 @@ proof fn same_choice(before: Job, after: Job, first: List<Bool>, second: List<Bo
   same_tie(before, after, second, first, shift)
   prove second == first or is_preferred(before, first, second)
   prove second == first or is_preferred(after, second, first)
+
+  // If they differed, each would have to win the tie.
   only_one_wins(before, first, second)
   prove second == first
 }
