@@ -20,7 +20,7 @@ Clause 4 has a setting, **Grind out**. Under **Every flaw**, which the sample an
 - A repair *will do* if it takes whole groups with their margins, takes every group with a flaw that's forbidden, too long or too deep, takes no other unless it has a crowded flaw, and leaves no stretch overloaded. The flaws of the other groups count in full, even in a margin.
 - The one that's chosen is within the allowed share, or else the least over it. Next it grinds out the fewest millimeters, then the fewest that were repaired before. Of two that are still equal, look at the flaws that only one of them takes: the repair with the one that starts first along the inspector's tape is preferred.
 - The *tape* runs clockwise from the zero mark that the flaws were measured from. Moving the mark afterward changes the readings on show, but not which flaw is first, so it never moves a section on the pipe.
-- The order in which flaws are recorded, or one that's recorded twice, never changes a finished repair's sections. Depths are asked for lowest number first, so the order may change which are asked for.
+- Along the same tape, the order in which flaws are recorded, or one that's recorded twice, never changes a finished repair's sections. Depths are asked for lowest number first, so the order may change which are asked for.
 - It's chosen as if unknown depths pass, and again after each answer. So an answer may move the sections, and make another depth needed.
 - A crowded flaw that's left reads "Passes after the repair", and a repair of an overloaded weld says how much the worst stretch can hold afterward.
 - With more than 12 crowded flaws, the weld is judged as under Every flaw, and the verdict says so. Flaws with the same position and length count as one.
@@ -49,7 +49,9 @@ These are proved for every joint and every standard that the page can hold. A se
 | The two outcomes that a depth question shows are the ones that follow, for every reading, under the standard in force. | stakes |
 | If a depth question says that a shallow flaw stays, no other depth can then have it ground out whole, or the weld cut out. If it says that the flaw goes with a repair, no other depth can leave it out of the sections. | stakes |
 | Another flaw or earlier repair never shortens a repair, saves a weld from being cut out, or gets one accepted. \*The sections keep all the metal that they had. | more_flaws |
-| Neither the order of the record nor an entry that's made twice changes the final verdict, its clause or a repair's length. \*Nor do they change the metal to grind out, or whether a depth is needed. | more_flaws |
+| Given the same depths, neither the order of the record nor an entry that's made twice changes the final verdict, its clause or a repair's length. Along the same tape, they don't change the metal to grind out either, or whether a depth is needed. \*Nor does the tape. | more_flaws, same_flaws |
+| The tape only decides between equal repairs. Wherever it starts, a record that needs no more depths has the same verdict, clause and length to grind out. | more_flaws |
+| The tape starts at the zero mark that the first flaw was measured from, and a flaw goes by where it starts. While any flaw is on record, moving the mark or changing the record leaves the tape where it is on the pipe. | joint, promises |
 | Every flaw and repair on record fits the pipe, and one that fits is taken while there's room. | joint, promises |
 | Adding, changing or removing one flaw or repair leaves all the others on record, as they were. A change that's refused changes nothing. | joint |
 | A flaw whose kind, position or length is changed loses its depth. It keeps it if it's recorded again unaltered, or if the zero mark, the pipe's size or another flaw changes. | joint |
@@ -62,12 +64,12 @@ These are proved for every joint and every standard that the page can hold. A se
 **Only tested:**
 - All that the page says, draws, prints and saves, and Undo and other tabs. interview.tests takes the page through long interviews, and compares what it shows with a slow, separate model after each step.
 - That a question can't be left while it has an entry that isn't recorded. For a depth, a `tested claim` in interview.stet also checks, after each event in the tests, that what's typed is still under its own question.
-- That a new size has each position as it was typed, after any run of entries and moves of the mark, and that the report says how far the mark has moved.
+- That a new size has each position as it was typed, after any run of entries and moves of the mark, with the tape starting where they were typed from, and that the report says how far the mark has moved.
 - That the page asks before it drops any work, and keeps its weld when a save becomes unreadable. The tests check that the weld is saved in the area that outlasts a crash, but a killed browser has only been tried by hand.
 - Which verdicts offer the button, and which give a figure for after the repair.
 - The reading of a diameter, a wall, a depth or a limit, the arc that a drag marks, and the neighbors that are named beside a flaw.
 
-promises.tests also compares the rules with that model, on generated pipes, standards and welds of up to eight flaws, under both settings, and on crowded welds of up to sixteen.
+promises.tests also compares the rules with that model, on generated pipes, standards and welds of up to eight flaws, under both settings and in either order, and on crowded welds of up to sixteen.
 
 **Measured by hand:** with the hardest searches on the largest weld, a move of the zero mark redraws in 60 to 120 ms and a removal in 130 to 200 ms, in Chromium without a GPU. No test fails if that slows.
 
@@ -105,7 +107,7 @@ promises.tests also compares the rules with that model, on generated pipes, stan
 
 All of it is in site/src.
 
-- **Rules,** with no vars or views: ring, cover, joint, standard, setting, groups, stretch, finding, assessment, fate and stakes. repair says which repair is preferred, and shortest finds it, measuring with patchwork. promises, zero_mark, more_flaws and deeper_flaws hold only proofs.
+- **Rules,** with no vars or views: ring, cover, joint, standard, setting, groups, stretch, finding, assessment, fate and stakes. repair says which repair is preferred, and shortest finds it, measuring with patchwork. promises, zero_mark, more_flaws, same_flaws and deeper_flaws hold only proofs.
 - **State:** inspection is what's saved, and interview is what's being typed.
 - **Views:** app, toolbar, a `_step` file for each question, dial and marking for the ring, film for the unrolled weld, flaw_log and clauses.
 
