@@ -51,7 +51,7 @@ These are proved for every joint and every standard that the page can hold. A se
 | Another flaw or earlier repair never shortens a repair, saves a weld from being cut out, or gets one accepted. \*The sections keep all the metal that they had. | more_flaws |
 | Given the same depths, neither the order of the record nor an entry that's made twice changes the final verdict, its clause or a repair's length. Along the same tape, they don't change the metal to grind out either, or whether a depth is needed. \*Nor does the tape. | more_flaws, same_flaws |
 | The tape only decides between equal repairs. Wherever it starts, a record that needs no more depths has the same verdict, clause and length to grind out. | more_flaws |
-| The tape starts at the zero mark that the first flaw was measured from, and a flaw goes by where it starts. While any flaw is on record, moving the mark or changing the record leaves the tape where it is on the pipe. | joint, promises |
+| The tape starts at the zero mark that the first flaw was measured from, and a flaw goes by where it starts. While any flaw is on record, it stays put on the pipe when the mark is moved, or an entry is added, changed or removed. | joint, promises |
 | Every flaw and repair on record fits the pipe, and one that fits is taken while there's room. | joint, promises |
 | Adding, changing or removing one flaw or repair leaves all the others on record, as they were. A change that's refused changes nothing. | joint |
 | A flaw whose kind, position or length is changed loses its depth. It keeps it if it's recorded again unaltered, or if the zero mark, the pipe's size or another flaw changes. | joint |
