@@ -27,7 +27,10 @@ Clause 4 has a setting, **Grind out**. Under **Every flaw**, which the sample an
 
 ## The rules, and what's proved
 
-These are proved for every joint and every standard that the page can hold. A sentence that starts with \* holds only where the shortest repair isn't looked for: under Every flaw, or with more than 12 crowded flaws. Where it is, another flaw or an earlier repair may move the sections, and change which depths are asked for.
+These are proved for every joint and every standard that the page can hold. A sentence that starts with \* holds only under Every flaw, or with more than 12 crowded flaws. Otherwise the page looks for the shortest repair, and two things can happen:
+
+- Another flaw, an earlier repair or the answer to a depth question may move the sections. A depth that read "Not needed" may then be asked for.
+- If the zero mark is moved between one flaw and the next, the order of recording decides where the tape starts. That can change which of two equal repairs is chosen.
 
 | Rule | Where, in site/src |
 |-|-|
@@ -36,7 +39,7 @@ These are proved for every joint and every standard that the page can hold. A se
 | Every flaw and earlier repair on record is counted. Where they overlap, each millimeter counts once. | cover, promises |
 | The advice is to cut out exactly when repairs, new and earlier, exceed the allowed share of the ring. | promises |
 | Flaws that are within the standard's gap act as one, however long the chain, and a wider gap is never bridged. | groups, promises |
-| No stretch, wherever it starts, holds more flaws than the one that's called the worst. | stretch |
+| No stretch, wherever it starts, holds more millimeters of flaw than the one that's called the worst. | stretch |
 | After an acceptance or a repair, every flaw that's left in the pipe, even in part, is within its own kind's limits for length and depth. No stretch then holds more flaws than is allowed, or than the figure that's given for after the repair. \*No flaw that's left was crowded. | promises |
 | The chosen repair will do, and no repair that will do is preferred to it. | repair, shortest, promises |
 | It grinds no metal that Every flaw would spare. | promises |
@@ -45,16 +48,16 @@ These are proved for every joint and every standard that the page can hold. A se
 | The sections take each rejected flaw's whole group, the margin on each side, and nothing else. | promises, cover |
 | A flaw is said to go with a repair, or to be removed by a section, only if none of it is left. | fate |
 | A section's length repaired before is exactly the metal that it shares with earlier repairs, each millimeter once, wherever the zero mark is. | fate, zero_mark |
-| A depth that's asked for could have metal ground out that's now spared. One that isn't can't change the verdict, or the sections of a repair. | assessment, promises |
+| A depth is asked for only if a deep reading would have metal ground out that's now spared. Once there's a verdict, no depth that wasn't asked for could change it, or the sections of a repair. | assessment, promises |
 | The two outcomes that a depth question shows are the ones that follow, for every reading, under the standard in force. | stakes |
 | If a depth question says that a shallow flaw stays, no other depth can then have it ground out whole, or the weld cut out. If it says that the flaw goes with a repair, no other depth can leave it out of the sections. | stakes |
 | Another flaw or earlier repair never shortens a repair, saves a weld from being cut out, or gets one accepted. \*The sections keep all the metal that they had. | more_flaws |
-| Given the same depths, neither the order of the record nor an entry that's made twice changes the final verdict, its clause or a repair's length. Along the same tape, they don't change the metal to grind out either, or whether a depth is needed. \*Nor does the tape. | more_flaws, same_flaws |
-| The tape only decides between equal repairs. Wherever it starts, a record that needs no more depths has the same verdict, clause and length to grind out. | more_flaws |
-| The tape starts at the zero mark that the first flaw was measured from, and a flaw goes by where it starts. While any flaw is on record, it stays put on the pipe when the mark is moved, or an entry is added, changed or removed. | joint, promises |
+| Given the same depths, recording in another order, or making an entry twice, never changes the final verdict, its clause or a repair's length. If the tape starts at the same place, a finished repair has the same sections too. Which depths are asked for may differ. | more_flaws, same_flaws |
+| The tape only decides between equal repairs. Where it starts may change which depths are asked for, but given the same depths, it never changes the final verdict, its clause or a repair's length. \*It doesn't change the sections either. | more_flaws |
+| The tape starts at the zero mark that the first flaw was measured from, and flaws are ranked along it by where they start. While any flaw is on record, the tape stays put on the pipe when the mark is moved, or an entry is added, changed or removed, even that first flaw. | joint, promises |
 | Every flaw and repair on record fits the pipe, and one that fits is taken while there's room. | joint, promises |
 | Adding, changing or removing one flaw or repair leaves all the others on record, as they were. A change that's refused changes nothing. | joint |
-| A flaw whose kind, position or length is changed loses its depth. It keeps it if it's recorded again unaltered, or if the zero mark, the pipe's size or another flaw changes. | joint |
+| A flaw whose kind, position or length is changed loses its depth. It keeps it if Change is used and nothing is altered, or if the zero mark, the pipe's size or another flaw changes. | joint |
 | Setting one limit changes no other. | setting |
 | A position and a length are read as the whole numbers that were typed, or refused. | entry |
 | The circumference is within 0.5001 mm of pi times the diameter. | joint |
