@@ -14,10 +14,11 @@ import ./marking { MarkableDial }
 import ./pipe_step { PipeStep }
 import ./repairs_step { RepairsStep }
 import ./toolbar { Toolbar }
+import ./undo_keys { keep_undo_at_cursor }
 import ./verdict_step { VerdictStep }
 
 view Page() {
-  <div class="page">
+  <div class="page" on.beforeinput={keep_undo_at_cursor(event.handle)}>
     <header class="masthead">
       <hgroup>
         <h1>"Accept or Repair the Weld"</h1>
