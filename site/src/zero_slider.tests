@@ -1,3 +1,4 @@
+import random
 import test_tabs { BoundingBox, BrowserTab, css, open_blank_tab, wait }
 import ./page_helpers { record_flaw }
 
@@ -51,4 +52,39 @@ test "a swipe down from the slider only scrolls, and a drag of its handle moves 
   expect mark(tab) == "509 mm past the top"
   tab.finger_up()
   expect mark(tab) == "509 mm past the top"
+}
+
+fn draw_between(edit rng: random.Rng, low: Int, high: Int) -> F64 {
+  F64(low + rng.below(high - low + 1))
+}
+
+// Undo and Redo each have a step, so a move of the mark that's put back afterward would show too.
+test "no swipe up or down changes the weld, Undo or Redo, from any part of the slider, at any slant" {
+  set_time_limit(5m)
+  var rng = random.new(each(0..3))
+  tab = on_a_phone()
+  tab.type(slider, "509")
+  record_flaw(tab, "Porosity", 300, 5)
+  tab.type(slider, "100")
+  tab.click("Undo")
+  saved = tab.stored(:unsent, "inspection")
+  for _ in 0..8 {
+    width = centered(tab).width
+
+    // Half of them start on the handle, which is in the middle.
+    reach = [8, 135][rng.below(2)]
+    (x, y) = (width / 2.0 + draw_between(edit rng, -reach, reach), draw_between(edit rng, 2, 22))
+    length = [12, 30, 250][rng.below(3)]
+    to_x = (x + draw_between(edit rng, -length, length)).clamp(0.0, width)
+    tab.finger_down(slider, x, y)
+    tab.finger_move(slider, to_x, y + F64([length, -length][rng.below(2)]))
+    tab.finger_up()
+    expect tab.stored(:unsent, "inspection") == saved and tab.value(slider) == "509"
+  }
+
+  tab.click("Redo")
+  expect mark(tab) == "100 mm past the top"
+  for _ in 0..2 { tab.click("Undo") }
+
+  expect mark(tab) == "509 mm past the top" and tab.count(css(".dial .flaw")) == 1
 }
