@@ -70,6 +70,7 @@ These are proved for every joint and every standard that the page can hold. A se
 - That a new size has each position as it was typed, after any run of entries and moves of the mark, with the tape starting where they were typed from, and that the report says how far the mark has moved.
 - That the page asks before it drops any work, and keeps its weld when a save becomes unreadable. The tests check that the weld is saved in the area that outlasts a crash, but a killed browser has only been tried by hand.
 - That the keys for undo and redo touch only the field with the cursor, in Chromium.
+- That a swipe from the slider leaves the weld, Undo and Redo alone. Touch was emulated, and no real phone was tried.
 - Which verdicts offer the button, and which give a figure for after the repair.
 - The reading of a diameter, a wall, a depth or a limit, the arc that a drag marks, and the neighbors that are named beside a flaw.
 
@@ -104,6 +105,7 @@ promises.tests also compares the rules with that model, on generated pipes, stan
 - A new diameter keeps each position as it was typed, so the zero mark goes back to where they were typed from. If they were typed from different marks, a new circumference is refused until the record is empty, since keeping the readings on show could part neighbors.
 - A question can't be left while it has an entry that isn't recorded. The page asks before Undo, Redo, a reload, a closed tab or another weld drops such an entry, except that another weld drops an example's depth unasked. An entry is cleared by a change in another tab, and it goes with its flaw if that's removed.
 - The keys for undo and redo only take back or restore typing in the field that has the cursor, and do nothing outside a field. The browser keeps one list of typing for the page, so they also do nothing once the next step on it is another field's.
+- A swipe up or down from the slider only scrolls. A sideways drag moves the mark, and so does a tap, once the finger is lifted. A finger that stops a moving page isn't a tap.
 - While a depth is typed, changing a limit or removing another flaw is refused if that would take its question away. Other changes keep what's typed.
 - If the save can't be read when the page opens, it shows an example and says so. If that happens while it's open, it keeps the weld that it had, says so, and saves that weld again at the next change.
 - Tabs share the open question, so going to another question in one tab clears another tab's entry and its Undo. That tab says so if it loses an entry.
@@ -114,6 +116,6 @@ All of it is in site/src.
 
 - **Rules,** with no vars or views: ring, cover, joint, standard, setting, groups, stretch, finding, assessment, fate and stakes. repair says which repair is preferred, and shortest finds it, measuring with patchwork. promises, zero_mark, more_flaws, same_flaws and deeper_flaws hold only proofs.
 - **State:** inspection is what's saved, and interview is what's being typed.
-- **Views:** app, toolbar, a `_step` file for each question, dial and marking for the ring, film for the unrolled weld, flaw_log and clauses. undo_keys keeps the browser's own Undo in one field.
+- **Views:** app, toolbar, a `_step` file for each question, dial, marking and zero_slider for the ring, film for the unrolled weld, flaw_log and clauses. undo_keys keeps the browser's own Undo in one field.
 
 It uses Stet's look, data_table, undo, tabs, menus, dialog, toasts, tooltips and icons. It leaves out extra/zoomable and extra/gestures, which turn a drag into a pan, since here a drag marks an arc.

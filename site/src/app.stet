@@ -16,6 +16,7 @@ import ./repairs_step { RepairsStep }
 import ./toolbar { Toolbar }
 import ./undo_keys { keep_undo_at_cursor }
 import ./verdict_step { VerdictStep }
+import ./zero_slider { ZeroSlider }
 
 view Page() {
   <div class="page" on.beforeinput={keep_undo_at_cursor(event.handle)}>
@@ -79,24 +80,4 @@ view Interview() {
       }
     </tabs.Panel>
   </section>
-}
-
-view ZeroSlider() {
-  live zero: Int = inspection.joint.zero
-
-  <div class="zero-slider">
-    <label for="zero">"Move the zero mark"</label>
-    <input
-      type="range"
-      id="zero"
-      min="0"
-      max={inspection.joint.ring().girth - 1}
-      value={@zero}
-      disabled={interview.is_unfinished}
-      on.input={interview.move_zero(value)}
-    />
-    <small>
-      if @zero == 0 { "At the top" } else { "{@zero} mm past the top" }
-    </small>
-  </div>
 }

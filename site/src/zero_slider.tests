@@ -88,3 +88,58 @@ test "no swipe up or down changes the weld, Undo or Redo, from any part of the s
 
   expect mark(tab) == "509 mm past the top" and tab.count(css(".dial .flaw")) == 1
 }
+
+test "nor does a swipe that wobbles first, one with two fingers, or a finger that stops a scroll" {
+  set_time_limit(120s)
+  tab = on_a_phone()
+  _ = centered(tab)
+  match each("wobble", "two fingers", "stop") {
+    "wobble" => {
+      tab.finger_down(slider, 100.0, 12.0)
+      tab.finger_move(slider, 120.0, 14.0)
+      tab.finger_move(slider, 160.0, 262.0)
+    }
+    "two fingers" => {
+      tab.finger_down(slider, 100.0, 12.0)
+      tab.finger_down(slider, 200.0, 12.0, finger: 2)
+      tab.finger_move(slider, 100.0, 112.0)
+      tab.finger_move(slider, 200.0, 112.0, finger: 2)
+      tab.finger_up(finger: 2)
+    }
+    else => {
+      tab.scroll_by(slider, 0.0, 40.0)
+      tab.finger_down(slider, 100.0, 12.0)
+    }
+  }
+
+  tab.finger_up()
+  expect mark(tab) == "At the top" and tab.value(slider) == "0"
+}
+
+test "after a swipe, a tap, the mouse and the keys still move the mark, and one Undo takes it back" {
+  set_time_limit(120s)
+  tab = on_a_phone()
+  middle = centered(tab).width / 2.0
+  tab.finger_down(slider, 50.0, 12.0)
+  tab.finger_move(slider, 50.0, 112.0)
+  tab.finger_up()
+  wait(1s)
+  match each("tap", "mouse", "keys") {
+    "tap" => tab.tap(slider)
+    "mouse" => {
+      tab.point_at(slider, 8.0, 12.0)
+      tab.pointer_down()
+      tab.point_at(slider, middle, 80.0)
+      tab.pointer_up()
+    }
+    else => {
+      for _ in 0..5 { tab.press_in(slider, "pageup") }
+
+      tab.press("left")
+    }
+  }
+
+  expect mark(tab) == "509 mm past the top" and tab.value(slider) == "509"
+  tab.click("Undo")
+  expect mark(tab) == "At the top" and tab.count(css(".dial .flaw")) == 1
+}
