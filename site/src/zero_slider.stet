@@ -17,6 +17,7 @@ pub view ZeroSlider() {
   live zero: Int = inspection.joint.zero
 
   task follow_scrolling {
+    if not Window.matches_media("(any-pointer: coarse)") { return }
     loop {
       await Window.wait_for(["scroll"])
       @scrolled_at = Clock.now()
