@@ -1,5 +1,5 @@
 import test_tabs { BrowserTab, css, open_tab }
-import ./page_helpers { set_limit }
+import ./page_helpers { at_flaws, record_flaw, set_limit }
 
 with test_tabs
 
@@ -159,4 +159,46 @@ test "what to grind out is saved, undone, restored and printed, and clause 4 fol
   tab.set_printing(false)
   tab.click("Restore the sample")
   expect shows(tab, :every_flaw)
+}
+
+// Types wherever the cursor is, as someone does who's copying from a code book.
+fn type_on(tab: BrowserTab, keys: Str) {
+  for key in keys.words() { tab.press(key) }
+}
+
+fn limits_of(tab: BrowserTab, kind: Kind) -> List<Text> {
+  [Setting.longest(kind), :any_depth_up_to(kind), :deepest(kind)]
+    .filter(setting => tab.is_visible(setting.label()))
+    .map(setting => tab.value(setting.label()))
+}
+
+test "Tab goes to a limit that has just appeared, and past those that have just gone" {
+  set_time_limit(120s)
+  tab = at_flaws()
+  record_flaw(tab, "Undercut", 100, 25)
+  tab.click("That's every flaw")
+  tab.type("Depth", "0.5")
+  tab.click("Record depth")
+  match each(Kind.porosity, :crack, :fusion) {
+    :porosity => {
+      tab.type("Porosity: any depth up to", "15")
+      type_on(tab, "tab 2 0 tab")
+      expect limits_of(tab, :porosity) == ["30", "15", "20"]
+      expect limits_of(tab, :undercut) == ["50", "15", "10"]
+    }
+    :crack => {
+      tab.type("Crack: longest", "4")
+      type_on(tab, "tab 2 tab 5 tab")
+      expect limits_of(tab, :crack) == ["4", "2", "5"]
+      expect limits_of(tab, :fusion) == ["25", "10", "15"]
+    }
+    else => {
+      tab.type("Lack of fusion: longest", "0")
+      type_on(tab, "tab 4 0 tab")
+      expect limits_of(tab, :fusion) == ["0"]
+      expect limits_of(tab, :penetration) == ["40", "12", "20"]
+    }
+  }
+
+  expect tab.texts(css(".verdict")) == ["Accept"]
 }
