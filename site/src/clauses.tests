@@ -1,3 +1,4 @@
+import random
 import test_tabs { BrowserTab, css, open_tab }
 import ./page_helpers { at_flaws, record_flaw, set_limit }
 
@@ -201,4 +202,44 @@ test "Tab goes to a limit that has just appeared, and past those that have just 
   }
 
   expect tab.texts(css(".verdict")) == ["Accept"]
+}
+
+// The table's fields in reading order. A kind has no field for a limit that couldn't matter.
+fn fields_under(standard: Standard) -> List<Setting> {
+  Kind.all.flat_map(kind => {
+    limits = standard.limits(kind)
+    count = if limits.longest == 0 {
+      1
+    } else if limits.any_depth_up_to >= limits.longest {
+      2
+    } else {
+      3
+    }
+
+    [Setting.longest(kind), :any_depth_up_to(kind), :deepest(kind)][..count].map(it => it)
+  })
+}
+
+// 2001 is out of every limit's range, and the others make fields come and go.
+test "Tab and Shift+Tab go by the table as it then stands, and each number replaces the one there" {
+  set_time_limit(5m)
+  var rng = random.new(each(0..4)), standard = Standard {}, cursor = 0
+  tab = at_flaws()
+  tab.press_in("Lack of fusion: longest", "shift+tab")
+  for _ in 0..25 {
+    if rng.below(4) > 0 {
+      (setting, number) = (fields_under(standard)[cursor], [0, 5, 30, 60, 2001][rng.below(5)])
+      for digit in "{number}".chars { tab.press("{digit}") }
+
+      if number <= setting.most { setting.set_in(edit standard, number) }
+    }
+
+    shown = fields_under(standard)
+    is_back = cursor == shown.size - 1 or (cursor > 0 and rng.below(4) == 0)
+    tab.press(if is_back { "shift+tab" } else { "tab" })
+    cursor += if is_back { -1 } else { 1 }
+    expect tab.is_focused(shown[cursor].label())
+    expect tab.count(css("#standard tbody input")) == shown.size
+    expect shown.map(it => tab.value(it.label())) == shown.map(it => "{it.value_in(standard)}")
+  }
 }
