@@ -71,6 +71,7 @@ These are proved for every joint and every standard that the page can hold. A se
 - That the page asks before it drops any work, and keeps its weld when a save becomes unreadable. The tests check that the weld is saved in the area that outlasts a crash, but a killed browser has only been tried by hand.
 - That the keys for undo and redo touch only the field with the cursor, in Chromium.
 - That a swipe from the slider leaves the weld, Undo and Redo alone. Touch was emulated, and no real phone was tried.
+- Where Tab and Shift+Tab go among the limits.
 - Which verdicts offer the button, and which give a figure for after the repair.
 - The reading of a diameter, a wall, a depth or a limit, the arc that a drag marks, and the neighbors that are named beside a flaw.
 
@@ -106,6 +107,7 @@ promises.tests also compares the rules with that model, on generated pipes, stan
 - A question can't be left while it has an entry that isn't recorded. The page asks before Undo, Redo, a reload, a closed tab or another weld drops such an entry, except that another weld drops an example's depth unasked. An entry is cleared by a change in another tab, and it goes with its flaw if that's removed.
 - The keys for undo and redo only take back or restore typing in the field that has the cursor, and do nothing outside a field. The browser keeps one list of typing for the page, so they also do nothing once the next step on it is another field's.
 - A swipe up or down from the slider only scrolls. A sideways drag moves the mark, and so does a tap, once the finger is lifted. A finger that stops a moving page isn't a tap.
+- Tab puts a typed limit in force, and then goes to the next field of the table as that leaves it.
 - While a depth is typed, changing a limit or removing another flaw is refused if that would take its question away. Other changes keep what's typed.
 - If the save can't be read when the page opens, it shows an example and says so. If that happens while it's open, it keeps the weld that it had, says so, and saves that weld again at the next change.
 - Tabs share the open question, so going to another question in one tab clears another tab's entry and its Undo. That tab says so if it loses an entry.

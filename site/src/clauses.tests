@@ -243,3 +243,20 @@ test "Tab and Shift+Tab go by the table as it then stands, and each number repla
     expect shown.map(it => tab.value(it.label())) == shown.map(it => "{it.value_in(standard)}")
   }
 }
+
+test "Tab doesn't put back a limit that another tab changed while the cursor was in it" {
+  tab = open_tab("/")
+  if each(true, false) { set_limit(tab, "Slag: longest", "40") } else { tab.focus("Slag: longest") }
+  set_limit(open_tab("/"), "Slag: longest", "45")
+  tab.press("tab")
+  expect tab.value("Slag: longest") == "45" and tab.is_focused("Slag: any depth up to")
+}
+
+test "a limit that's entered by Tab is one step for Undo, and one that's refused is told of once" {
+  tab = open_tab("/")
+  tab.type("Slag: longest", "40")
+  type_on(tab, "tab x tab")
+  expect tab.screen().split_text("has to be a whole number").size == 2
+  tab.click("Undo")
+  expect tab.is_visible("The sample standard") and tab.is_disabled("Undo")
+}

@@ -63,7 +63,16 @@ test "a limit that would end the question, or put another first, waits for the t
   expect tab.value("Depth") == "1.2" and tab.value(label) == in_force
 }
 
-test "so does restoring the sample" {
+test "after Tab, such a limit leaves the focus on the question, so the next number goes nowhere" {
+  tab = with_typed_depth()
+  tab.type("Porosity: any depth up to", "5")
+  tab.press("tab")
+  expect tab.is_visible(not_recorded) and tab.is_focused(css("#question"))
+  tab.press("2")
+  expect tab.value("Depth") == "1.2" and tab.is_visible("The sample standard")
+}
+
+test "restoring the sample waits for the typed depth too" {
   tab = open_tab("/")
   set_limit(tab, "Porosity: any depth up to", "5")
   tab.type("Depth", "1.2")
