@@ -229,3 +229,103 @@ test "a cut-out's section can be the whole ring" {
   expect tab.texts(css(".sections small")) == ["1018 mm long, and would remove flaw 1"]
   expect tab.is_visible("48 mm of it has been repaired before")
 }
+
+const mixed_marks = "The zero mark was moved between entries, so check their positions."
+
+fn first_mark(reading: Int) -> Text {
+  "The flaws were first measured from the mark that now reads {reading} mm."
+}
+
+fn slide(tab: BrowserTab, zero: Int) { tab.type("Move the zero mark", "{zero}") }
+
+fn record_repair(tab: BrowserTab, start: Int, length: Int) {
+  tab.click("Earlier repairs")
+  place(tab, start, length)
+  tab.click("Record repair")
+}
+
+fn about_marks(tab: BrowserTab) -> List<Text> { tab.texts(css(".moved-zero")) }
+
+test "the report says that two marks were used, though an entry is removed, until none is left" {
+  set_time_limit(120s)
+  tab = at_flaws()
+  record_flaw(tab, "Crack", 100, 10)
+  slide(tab, 300)
+  if each(true, false) {
+    record_flaw(tab, "Porosity", 400, 5)
+    tab.click("Remove flaw 2")
+  } else {
+    record_repair(tab, 400, 5)
+    tab.click("Remove repair 400 to 405 mm")
+  }
+
+  tab.click("Verdict")
+  for is_printing in [true, false] {
+    tab.set_printing(is_printing)
+    expect tab.texts(css("cite")) == ["Clause 2, Forbidden kinds"]
+    expect tab.texts(css(".sections strong")) == ["Grind out 793 to 853 mm"]
+    expect about_marks(tab) == [mixed_marks, first_mark(718)]
+    tab.reload()
+  }
+
+  tab.click("Remove flaw 1")
+  expect tab.texts(css(".verdict")) == ["Accept"] and about_marks(tab) == []
+  tab.click("Flaws")
+  record_flaw(tab, "Crack", 100, 10)
+  tab.click("Verdict")
+  expect tab.texts(css(".sections strong")) == ["Grind out 75 to 135 mm"] and about_marks(tab) == []
+}
+
+test "an acceptance says so too, and a later move is told of as well" {
+  tab = at_flaws()
+  record_flaw(tab, "Slag", 100, 20)
+  slide(tab, 300)
+  record_flaw(tab, "Slag", 125, 35)
+  tab.click("Verdict")
+  tab.type("Depth", "1.0")
+  tab.click("Record depth")
+  expect tab.texts(css(".verdict")) == ["Accept"]
+  expect about_marks(tab) == [mixed_marks, first_mark(718)]
+  slide(tab, 400)
+  expect about_marks(tab) == [
+    mixed_marks,
+    first_mark(618),
+    "These readings are from a zero mark 100 mm clockwise of the one that was last measured from.",
+  ]
+}
+
+test "a mark that's moved before the first entry, or put back before the next, is one mark" {
+  (before, between) = each((300, [300, 300]), (0, [300, 0]))
+  tab = at_flaws()
+  slide(tab, before)
+  record_flaw(tab, "Slag", 100, 20)
+  for zero in between { slide(tab, zero) }
+
+  record_flaw(tab, "Slag", 125, 35)
+  tab.click("Verdict")
+  expect tab.texts(css("cite")) == ["Clause 3, Length"] and about_marks(tab) == []
+  expect tab.texts(css(".sections strong")) == ["Grind out 75 to 185 mm"]
+}
+
+test "earlier repairs from two marks are told of, with nothing about flaws, until Undo" {
+  tab = at_repairs()
+  record_repair(tab, 100, 200)
+  slide(tab, 300)
+  record_repair(tab, 100, 100)
+  tab.click("Verdict")
+  expect tab.texts(css(".verdict")) == ["Cut out"] and about_marks(tab) == [mixed_marks]
+  expect tab.texts(css(".gauge p"))[1] == "300 mm of 254 allowed"
+  for button in ["Undo", "Verdict"] { tab.click(button) }
+
+  expect tab.texts(css(".verdict")) == ["Accept"] and not tab.is_visible(mixed_marks)
+}
+
+// If the move was forgotten, these are two repairs, and the weld should be cut out.
+test "so is a repair from a second mark that reads the same as one on record" {
+  tab = at_repairs()
+  record_repair(tab, 400, 200)
+  slide(tab, 300)
+  record_repair(tab, 100, 200)
+  tab.click("Verdict")
+  expect tab.texts(css(".verdict")) == ["Accept"] and tab.is_visible(mixed_marks)
+}
