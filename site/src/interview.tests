@@ -10,7 +10,8 @@ import ./standard { GrindOut, Kind }
 
 with test_tabs
 
-data Record { weld: Weld, zero: Int = 0, next_number: Int = 1 }
+// `marks` has where the zero mark stood for each position since the record was last empty.
+data Record { weld: Weld, zero: Int = 0, next_number: Int = 1, marks: Set<Int> = Set() }
 
 type Step =
   | add_flaw
@@ -46,11 +47,13 @@ fn take_step(tab: BrowserTab, step: Step, edit record: Record, edit rng: random.
       if weld.flaws.is_empty() { weld.tape_start = 0 }
       weld.flaws.push(Flaw { number: record.next_number, kind, arc })
       record.next_number += 1
+      record.marks.add(record.zero)
     }
     :change_flaw => if not weld.flaws.is_empty() {
       index = rng.below(weld.flaws.size)
       tab.click("Change flaw {weld.flaws[index].number}")
       page_helpers.record_flaw(tab, kind.label, arc.start, arc.length)
+      if arc.start != weld.flaws[index].arc.start { record.marks.add(record.zero) }
       if (kind, arc) != (weld.flaws[index].kind, weld.flaws[index].arc) {
         weld.flaws[index] = Flaw { number: weld.flaws[index].number, kind, arc, depth: :unknown }
       }
@@ -64,6 +67,7 @@ fn take_step(tab: BrowserTab, step: Step, edit record: Record, edit rng: random.
       place(tab, repair.start, repair.length)
       tab.click("Record repair")
       if not weld.earlier.has(repair) { weld.earlier.push(repair) }
+      record.marks.add(record.zero)
     }
     :remove_repair => if not weld.earlier.is_empty() {
       index = rng.below(weld.earlier.size)
@@ -111,6 +115,8 @@ fn take_step(tab: BrowserTab, step: Step, edit record: Record, edit rng: random.
     }
     :reload => tab.reload()
   }
+
+  if weld.flaws.is_empty() and weld.earlier.is_empty() { record.marks = Set() }
 }
 
 fn asked(weld: Weld) -> Int? {
@@ -167,7 +173,20 @@ fn read_back_sections(tab: BrowserTab, weld: Weld, plain: Plain) {
   expect tab.has_text(css(".interview"), "Grind out") == (plain.verdict is :repair(_))
 }
 
-fn read_back(tab: BrowserTab, weld: Weld) {
+fn read_back_marks(tab: BrowserTab, record: Record) {
+  (weld, is_mixed) = (record.weld, record.marks.size > 1)
+  said = tab.texts(css(".moved-zero"))
+  expect said.has("The zero mark was moved between entries, so check their positions.") == is_mixed
+  expect said.filter(sentence => sentence.starts_with("The flaws"))
+    == if is_mixed and not weld.flaws.is_empty() {
+      ["The flaws were first measured from the mark that now reads {weld.tape_start} mm."]
+    } else {
+      []
+    }
+}
+
+fn read_back(tab: BrowserTab, record: Record) {
+  weld = record.weld
   plain = plain_assessment(weld)
   open(tab, "Verdict")
   if not weld.flaws.is_empty() {
@@ -195,6 +214,7 @@ fn read_back(tab: BrowserTab, weld: Weld) {
       "{plain.repaired} mm of 254 allowed",
     ]
     read_back_sections(tab, weld, plain)
+    read_back_marks(tab, record)
   }
 
   expect tab.texts(css(".after-repair"))
@@ -234,7 +254,7 @@ fn run_interview(seed: Int, grind_out: GrindOut, stretch_allowance: Int) {
   set_limit(tab, "Flaws allowed", "{stretch_allowance}")
   for step in [Step.add_flaw, :add_flaw] + steps {
     take_step(tab, step, edit record, edit rng)
-    read_back(tab, record.weld)
+    read_back(tab, record)
   }
 }
 

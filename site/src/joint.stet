@@ -85,6 +85,11 @@ pub type Joint {
       ring.forward(@slid_earlier, @slid) == ring.forward(old @slid_earlier, old @slid)
     }
   }
+  // That different marks were used is only forgotten once the record is empty.
+  claim every method {
+    was_blank = (old @flaws).is_empty() and (old @earlier_repairs).is_empty()
+    if old @has_several_zeros and not was_blank { @has_several_zeros }
+  }
 
 pub Joint is Json
 
@@ -103,6 +108,14 @@ pub fn Joint.is_blank(self) -> Bool { @flaws.is_empty() and @earlier_repairs.is_
 // Where the inspector's tape starts, as that place now reads. It's the zero mark that the first
 // flaw was measured from, so it stays put on the pipe when the mark is moved.
 pub fn Joint.tape_start(self) -> Mm { @ring().back(0, @ring().forward(@slid_earlier, @slid)) }
+
+// Whether positions have been typed from different zero marks since the record was last empty.
+pub fn Joint.has_mixed_marks(self) -> Bool { @has_several_zeros and not @is_blank() }
+
+// Whether that will be so once another position is typed.
+spec fn would_mix_marks(joint: Joint) -> Bool {
+  joint.has_mixed_marks() or (joint.slid > 0 and not joint.is_blank())
+}
 
 // Whether every reading on record is one that was typed, from the zero mark where it is now.
 fn Joint.is_as_typed(self) -> Bool { @is_blank() or (@slid == 0 and not @has_several_zeros) }
@@ -160,6 +173,7 @@ pub fn Joint.with_pipe(self, pipe: Pipe) -> Joint {
   }
 
   claim if succeeds { result.name == @name and result.next_number == @next_number }
+  claim if succeeds { result.has_mixed_marks() == @has_mixed_marks() }
 
   var joint = if pipe.ring() == @ring() or @is_blank() { copy self } else { @slid_back() }
   joint.set_pipe(pipe)
@@ -193,6 +207,7 @@ spec fn noted(joint: Joint) -> Joint {
 
 pub fn Joint.add_flaw(edit self, kind: Kind, arc: Arc) {
   claim succeeds == (@ring().holds(arc) and old @flaws.size < max_entries)
+  claim if succeeds { @has_mixed_marks() == would_mix_marks(old self) }
   claim if succeeds and (old @flaws).is_empty() { @tape_start() == 0 }
   claim if fails {
     identical(self, old self)
@@ -212,6 +227,7 @@ pub fn Joint.add_flaw(edit self, kind: Kind, arc: Arc) {
 pub fn Joint.amend_flaw(edit self, number: Int, kind: Kind, arc: Arc) {
   claim succeeds == ((old @flaws).any(it => it.number == number) and @ring().holds(arc))
   spec is_moved = (old @flaws).any(it => it.number == number and it.arc.start != arc.start)
+  claim if succeeds and is_moved { @has_mixed_marks() == would_mix_marks(old self) }
   spec rest = if is_moved { noted(old self) } else { old self }
   claim if fails {
     identical(self, old self)
@@ -259,6 +275,7 @@ pub fn Joint.remove_flaw(edit self, number: Int) {
 pub fn Joint.add_earlier_repair(edit self, arc: Arc) {
   spec is_known = (old @earlier_repairs).has(arc)
   claim succeeds == (@ring().holds(arc) and (is_known or old @earlier_repairs.size < max_entries))
+  claim if succeeds { @has_mixed_marks() == would_mix_marks(old self) }
   claim if fails or is_known {
     identical(self, old self)
   } else {

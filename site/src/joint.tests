@@ -81,7 +81,15 @@ test "a weld that was saved with no note of its slides is taken to be as it was 
   expect corrected.earlier_repairs == [arc(400, 50)]
 }
 
-type Deed = add_flaw | move_flaw | lengthen_flaw | remove_flaw | add_repair | remove_repair | slide
+type Deed =
+  | add_flaw
+  | move_flaw
+  | lengthen_flaw
+  | remove_flaw
+  | add_repair
+  | repeat_repair
+  | remove_repair
+  | slide
 
 // Each position as it was typed, and where the zero mark has stood for those that were typed since
 // the record was last empty.
@@ -111,6 +119,10 @@ fn carry_out(deed: Deed, typed: Arc, edit joint: Joint, edit notes: Notebook) {
     :add_repair => {
       joint.add_earlier_repair(typed)
       notes.repairs.push(typed)
+      notes.marks.add(joint.zero)
+    }
+    :repeat_repair => if joint.earlier_repairs.first() is some(repair) {
+      joint.add_earlier_repair(repair)
       notes.marks.add(joint.zero)
     }
     :remove_repair => if joint.earlier_repairs.first() is some(repair) {
@@ -156,6 +168,16 @@ test "the tape stays at the mark that the first flaw was measured from, whatever
     if notes.flaws.is_empty() { first_mark = joint.zero }
     carry_out(deed, arc(3 * Int(place), index + 1), edit joint, edit notes)
     expect notes.flaws.is_empty() or (joint.zero + joint.tape_start()) % 1018 == first_mark
+  }
+}
+
+test "marks are mixed exactly when positions came from several, since the record was last empty" (
+  deeds: List<(Deed, u8)>,
+) {
+  var joint = Joint(), notes = Notebook {}
+  for index, (deed, place) in deeds[..min(deeds.size, 40)] {
+    carry_out(deed, arc(3 * Int(place), index + 1), edit joint, edit notes)
+    expect joint.has_mixed_marks() == (notes.marks.size > 1)
   }
 }
 
