@@ -11,7 +11,7 @@ The standard that comes with it is a sample, and isn't any published code. The p
 
 It opens on an example. Press **New weld**, and give the pipe's size, any earlier repairs, and each flaw's kind, position and length. You can type a position, or drag along the ring. The page then asks for any depth that matters, and gives the verdict, which you can print.
 
-The slider moves the zero mark, and the verdict then says how far it is from the mark that you measured from. Every limit of the standard can be edited at the foot of the page. One weld and one standard are kept in the browser, even if it crashes, and nothing is sent anywhere.
+The slider moves the zero mark, and the verdict then says how far it is from the mark that you measured from, and whether it was moved between entries. Every limit of the standard can be edited at the foot of the page. One weld and one standard are kept in the browser, even if it crashes, and nothing is sent anywhere.
 
 ## The shortest repair
 
@@ -55,6 +55,7 @@ These are proved for every joint and every standard that the page can hold. A se
 | Given the same depths, recording in another order, or making an entry twice, never changes the final verdict, its clause or a repair's length. If the tape starts at the same place, a finished repair has the same sections too. Which depths are asked for may differ. | more_flaws, same_flaws |
 | The tape only decides between equal repairs. Where it starts may change which depths are asked for, but given the same depths, it never changes the final verdict, its clause or a repair's length. \*It doesn't change the sections either. | more_flaws |
 | The tape starts at the zero mark that the first flaw was measured from, and flaws are ranked along it by where they start. While any flaw is on record, the tape stays put on the pipe when the mark is moved, or an entry is added, changed or removed, even that first flaw. | joint, promises |
+| The record notes that different zero marks were used exactly when a position is entered while the mark is away from where the last one was typed, with something on record. No removal, move of the mark or other change forgets that, until the record is empty. | joint |
 | Every flaw and repair on record fits the pipe, and one that fits is taken while there's room. | joint, promises |
 | Adding, changing or removing one flaw or repair leaves all the others on record, as they were. A change that's refused changes nothing. | joint |
 | A flaw whose kind, position or length is changed loses its depth. It keeps it if Change is used and nothing is altered, or if the zero mark, the pipe's size or another flaw changes. | joint |
@@ -67,7 +68,7 @@ These are proved for every joint and every standard that the page can hold. A se
 **Only tested:**
 - All that the page says, draws, prints and saves, and Undo and other tabs. interview.tests takes the page through long interviews, and compares what it shows with a slow, separate model after each step.
 - That a question can't be left while it has an entry that isn't recorded. For a depth, a `tested claim` in interview.stet also checks, after each event in the tests, that what's typed is still under its own question.
-- That a new size has each position as it was typed, after any run of entries and moves of the mark, with the tape starting where they were typed from, and that the report says how far the mark has moved.
+- That a new size has each position as it was typed, after any run of entries and moves of the mark, with the tape starting where they were typed from, and that the report says how far the mark has moved, and that it was moved between entries.
 - That the page asks before it drops any work, and keeps its weld when a save becomes unreadable. The tests check that the weld is saved in the area that outlasts a crash, but a killed browser has only been tried by hand.
 - That the keys for undo and redo touch only the field with the cursor, in Chromium.
 - That a swipe from the slider leaves the weld, Undo and Redo alone. Touch was emulated, and no real phone was tried.
@@ -95,6 +96,7 @@ promises.tests also compares the rules with that model, on generated pipes, stan
 - The sample's numbers stay as they are.
 - Past the limit of 12, a repair under Only what's needed still says what the worst stretch holds afterward. Under Every flaw the button is offered however many flaws are crowded, on a repair or a cut-out, but not on a depth question.
 - If the zero mark is moved between one flaw and the next, the tape stays at the mark that the first was measured from, until no flaw is left on record. So recording a flaw again after a move never moves a section, but which mark was used first can decide a tie. A weld that an earlier release saved has its tape at the mark that was last measured from.
+- Once positions have been typed from different marks, for flaws or earlier repairs, every verdict says so. If any flaw is on record, it also says where the tape starts. **That stays even if the entry is removed,** until the record is empty or Undo takes the entry back, since the page can't know whether the move was meant. A repair that reads the same as one on record isn't listed twice, but its mark counts. Changing only a flaw's kind or length types no position.
 - Like the other limits beside a clause, Grind out is printed through the clause's text. So a printed cut-out still never has the words "grind out".
 - While more depths are needed, a question says that a flaw "may stay" if it lies only in a section that another answer could move.
 - A cut-out's list is the repair that's least over the share, with unknown depths passing. It isn't work to do, and another flaw or earlier repair can shorten it.

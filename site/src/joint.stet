@@ -271,19 +271,26 @@ pub fn Joint.remove_flaw(edit self, number: Int) {
   if @flaws.find_where(flaw => flaw.number == number) is some(index) { _ = @flaws.remove(index) }
 }
 
-// A repair that's on record already isn't listed twice.
+// A repair that's on record already isn't listed twice. From another mark it may only read the same,
+// so that mark still counts.
 pub fn Joint.add_earlier_repair(edit self, arc: Arc) {
   spec is_known = (old @earlier_repairs).has(arc)
   claim succeeds == (@ring().holds(arc) and (is_known or old @earlier_repairs.size < max_entries))
   claim if succeeds { @has_mixed_marks() == would_mix_marks(old self) }
-  claim if fails or is_known {
+  claim if fails {
     identical(self, old self)
+  } else if is_known {
+    identical(self, Joint { ..old self, has_several_zeros: @has_several_zeros })
   } else {
     identical(self, Joint { ..noted(old self), earlier_repairs: old @earlier_repairs + [arc] })
   }
 
   if not @ring().holds(arc) { fail Refusal.off_the_ring }
-  if @earlier_repairs.has(arc) { return }
+  if @earlier_repairs.has(arc) {
+    @has_several_zeros = not @is_as_typed()
+    return
+  }
+
   if @earlier_repairs.size >= max_entries { fail Refusal.too_many }
   @note_position()
   @earlier_repairs.push(arc)

@@ -33,11 +33,7 @@ view Ruling(found: Assessment) {
     </blockquote>
     <Sections found={found}/>
     <ShortestRepair found={found}/>
-    if found.joint.slid > 0 and not found.joint.is_blank() {
-      <p class="moved-zero">
-        "These readings are from a zero mark {found.joint.slid} mm clockwise of the one that was last measured from."
-      </p>
-    }
+    <MovedZero joint={found.joint}/>
     <div class="gauges">
       <Gauge
         label="Flaws in the worst {found.survey.length} mm"
@@ -118,6 +114,22 @@ view ShortestRepair(found: Assessment) {
   if found.worst_after_repair() is some(load) {
     <p class="after-repair">
       "After this repair, the worst stretch holds at most {load} mm of flaws."
+    </p>
+  }
+}
+
+view MovedZero(joint: Joint) {
+  if joint.has_mixed_marks() {
+    <p class="moved-zero">"The zero mark was moved between entries, so check their positions."</p>
+    if not joint.flaws.is_empty() {
+      <p class="moved-zero">
+        "The flaws were first measured from the mark that now reads {joint.tape_start()} mm."
+      </p>
+    }
+  }
+  if joint.slid > 0 and not joint.is_blank() {
+    <p class="moved-zero">
+      "These readings are from a zero mark {joint.slid} mm clockwise of the one that was last measured from."
     </p>
   }
 }
