@@ -1,4 +1,4 @@
-import test_tabs { css, open_tab, role }
+import test_tabs { BrowserTab, css, open_tab, role }
 import ./page_helpers { at_flaws, record_flaw }
 
 with test_tabs
@@ -145,4 +145,41 @@ test "the common sizes are those of standard-weight pipe" {
     expect (F64(pipe.diameter.units) / 10.0 - diameter * 25.4).abs() <= rounding + 1e-9
     expect (F64(pipe.wall.units) / 10.0 - wall * 25.4).abs() <= 0.05
   }
+}
+
+const number_field = "Weld number (optional)"
+const too_long = "A weld number can have up to 40 characters."
+
+fn with_pasted(name: Str) -> BrowserTab {
+  tab = open_tab("/")
+  tab.click("New weld")
+  tab.paste(number_field, name)
+  tab
+}
+
+test "a long weld number is whole in the verdict, on a phone, after a reload and in print" {
+  set_time_limit(120s)
+  name: Text = each("KP1234.567-ML-W-0123-R1", "W".repeat(40))
+  tab = with_pasted(name)
+  tab.resize(360, 740)
+  tab.click("Verdict")
+  tab.reload()
+  for is_printing in [false, true] {
+    tab.set_printing(is_printing)
+    expect tab.texts(css(".facts"))[0].starts_with("{name}. ")
+    expect not tab.overflows_horizontally(css("html, .interview, .facts"))
+
+    // The drawing is 600 across, and the band for the worst stretch starts 143 from its center.
+    (dial, label) = (tab.bounding_box(css(".dial")), tab.bounding_box(css(".dial .name")))
+    (x, y) = (dial.x + dial.width / 2.0, dial.y + dial.height / 2.0)
+    (across, up) = (max(x - label.x, label.x + label.width - x), y - label.y)
+    expect (across * across + up * up).sqrt() < dial.width * 143.0 / 600.0
+  }
+}
+
+test "a weld number of 41 characters is refused, and stays in its field" {
+  tab = with_pasted("W".repeat(41))
+  tab.click("Next: earlier repairs")
+  expect tab.texts(role(:alert)) == [too_long] and tab.is_focused(number_field)
+  expect tab.value(number_field) == "W".repeat(41)
 }
