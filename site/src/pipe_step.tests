@@ -183,3 +183,26 @@ test "a weld number of 41 characters is refused, and stays in its field" {
   expect tab.texts(role(:alert)) == [too_long] and tab.is_focused(number_field)
   expect tab.value(number_field) == "W".repeat(41)
 }
+
+// The last letter takes two of the units that a browser counts in. The spaces aren't counted.
+test "any weld number is reported whole or refused, whichever way its question is left" {
+  set_time_limit(120s)
+  length = each(21, 40, 41, 300)
+  name = each("W", "溶", "𠮷").repeat(length - 2) + "R1"
+  tab = with_pasted(" {name} ")
+  if each(true, false) { tab.press("enter") }
+  tab.click("Verdict")
+  if length <= 40 {
+    expect tab.texts(css(".facts"))[0].starts_with("{name}. ")
+  } else {
+    expect tab.texts(role(:alert)) == [too_long] and tab.value(number_field) == " {name} "
+  }
+}
+
+test "no field lets the browser cut short what's typed" {
+  tab = open_tab("/")
+  for stage in ["Pipe", "Earlier repairs", "Flaws", "Verdict"] {
+    tab.click(stage)
+    expect tab.count(css(".interview input")) > 0 and tab.count(css("[maxlength]")) == 0
+  }
+}
