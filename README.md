@@ -74,11 +74,11 @@ These are proved for every joint and every standard that the page can hold. A se
 - That a swipe from the slider leaves the weld, Undo and Redo alone. Touch was emulated, and no real phone was tried.
 - Where Tab and Shift+Tab go among the limits.
 - Which verdicts offer the button, and which give a figure for after the repair.
-- The reading of a diameter, a wall, a depth or a limit, the arc that a drag marks, and the neighbors that are named beside a flaw.
+- The reading of a weld number, a diameter, a wall, a depth or a limit, the arc that a drag marks, and the neighbors that are named beside a flaw.
 
 promises.tests also compares the rules with that model, on generated pipes, standards and welds of up to eight flaws, under both settings and in either order, and on crowded welds of up to sixteen.
 
-**Measured by hand:** with the hardest searches on the largest weld, a move of the zero mark redraws in 60 to 120 ms and a removal in 130 to 200 ms, in Chromium without a GPU. No test fails if that slows.
+**Measured by hand:** with the hardest searches on the largest weld, a move of the zero mark redraws in 60 to 120 ms and a removal in 130 to 200 ms, in Chromium without a GPU. No test fails if that slows. The "…" in the drawing has only been checked by eye.
 
 **Checked at run time:** a saved weld or standard is checked as it's loaded, and one that doesn't fit its pipe or its ranges is reported as unreadable.
 
@@ -104,7 +104,8 @@ promises.tests also compares the rules with that model, on generated pipes, stan
 - If several clauses are broken, the lowest-numbered is cited, unless the weld is cut out.
 - Depths are asked for last, since a later flaw can make one needless. One that can't be measured is taken to be the whole wall.
 - A flaw loses its depth, measured or assumed, when its kind, position or length is changed. The page says so, and asks for the depth again only if it matters. One Undo brings back the old flaw with its depth.
-- A weld number has up to 20 characters. Positions and lengths are whole millimeters. A pipe is 20 to 3000 mm across, with up to 60 flaws and 60 earlier repairs. A new size is refused if anything on record wouldn't fit it.
+- A weld number has up to 40 characters, not counting spaces at its ends, and a longer one is refused. The verdict gives it whole, and the drawing ends it with "…" if it doesn't fit.
+- Positions and lengths are whole millimeters. A pipe is 20 to 3000 mm across, with up to 60 flaws and 60 earlier repairs. A new size is refused if anything on record wouldn't fit it.
 - A new diameter keeps each position as it was typed, so the zero mark goes back to where they were typed from. If they were typed from different marks, a new circumference is refused until the record is empty, since keeping the readings on show could part neighbors.
 - A question can't be left while it has an entry that isn't recorded. The page asks before Undo, Redo, a reload, a closed tab or another weld drops such an entry, except that another weld drops an example's depth unasked. An entry is cleared by a change in another tab, and it goes with its flaw if that's removed.
 - The keys for undo and redo only take back or restore typing in the field that has the cursor, and do nothing outside a field. The browser keeps one list of typing for the page, so they also do nothing once the next step on it is another field's.

@@ -25,7 +25,11 @@ pattern rect { fill: var(--earlier) }
 .flaw circle { fill: var(--kind) }
 .flaw text { fill: #10161f; font-size: 16px; font-weight: 700 }
 
-.name, .girth { font-size: 16px; fill: var(--box-muted) }
+.name {
+  overflow: hidden; text-overflow: ellipsis; white-space: nowrap; text-align: center;
+  font-size: 16px; line-height: 28px; color: var(--box-muted);
+}
+.girth { font-size: 16px; fill: var(--box-muted) }
 .headline { font: 700 44px var(--font-heading); text-transform: uppercase; fill: var(--tone) }
 .count { font: 700 36px var(--font-heading) }
 .forecast { font-size: 16px; fill: var(--tone) }

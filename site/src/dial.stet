@@ -42,7 +42,10 @@ pub view Dial(found: Assessment, is_complete: Bool, draft: Arc?) {
 
 // Until every flaw is in, the verdict is only a forecast, and isn't shown as anything more.
 view Caption(found: Assessment, is_complete: Bool) {
-  <text class="name" y="-38">{found.joint.name}</text>
+  // SVG's own text can't be shortened to fit.
+  <foreignObject x="-130" y="-52" width="260" height="28">
+    <div class="name">{found.joint.name}</div>
+  </foreignObject>
   if is_complete {
     <text class="headline" y="2">{headline(found.verdict)}</text>
   } else {

@@ -4,7 +4,9 @@ import ./joint { Diameter, Flaw, Joint, Pipe, Reading, Refusal, Tenths, Wall, ma
 import ./ring { Arc, Mm, Ring }
 import ./standard { Kind }
 
-pub type Field = diameter | wall | kind | start | length | depth | whole_form
+const max_name_length = 40
+
+pub type Field = name | diameter | wall | kind | start | length | depth | whole_form
 
 pub data Problem { field: Field, message: Text }
 
@@ -24,7 +26,11 @@ pub fn Entry.untouched(joint: Joint, amended: Flaw? = none) -> Entry {
   Entry { ..blank, kind: flaw.kind, start: "{flaw.arc.start}", length: "{flaw.arc.length}" }
 }
 
-pub fn Entry.weld_name(self) -> Text { unicode.trim(@name) }
+pub fn Entry.weld_name(self) -> Text {
+  name = unicode.trim(@name)
+  if name.char_count() <= max_name_length { return name }
+  fail Problem { field: :name, message: "A weld number can have up to {max_name_length} characters." }
+}
 
 pub fn Entry.pipe(self) -> Pipe {
   diameter = Diameter.of(read_tenths(@diameter) else 0.0) else fail Problem {

@@ -90,8 +90,8 @@ fn complain(take it: Problem) {
 
 fn record_pipe() -> Bool {
   record(joint => {
-    joint = joint.with_pipe(@entry.pipe())
     joint.name = @entry.weld_name()
+    joint = joint.with_pipe(@entry.pipe())
   })
 }
 

@@ -21,15 +21,7 @@ pub view PipeStep() {
     <p class="why">
       "Wrap a tape round the weld, clockwise from a zero mark. The mark can go anywhere, since the verdict doesn't depend on it."
     </p>
-    <label>
-      "Weld number (optional)"
-      <input
-        maxlength="20"
-        autocomplete="off"
-        value={interview.entry.name}
-        on.input={interview.enter(it => it.name = copy value)}
-      />
-    </label>
+    <WeldNumber/>
     <CommonSizes/>
     <div class="fields">
       <Measure
@@ -57,6 +49,25 @@ pub view PipeStep() {
       }
     </footer>
   </form>
+}
+
+view WeldNumber() {
+  live problem = if interview.problem?.field == :name { interview.problem } else { none }
+
+  <div class="weld-number">
+    <label for="field-name">"Weld number (optional)"</label>
+    <input
+      id="field-name"
+      autocomplete="off"
+      aria-invalid={@problem is not none}
+      aria-describedby={if @problem is not none { some("about-name") } else { none }}
+      value={interview.entry.name}
+      on.input={interview.enter(it => it.name = copy value)}
+    />
+    if @problem is some(problem) {
+      <small id="about-name" class="field-error" role="alert">{problem.message}</small>
+    }
+  </div>
 }
 
 view CommonSizes() {

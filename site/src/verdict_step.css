@@ -30,4 +30,4 @@ cite { font-style: normal; font-weight: 600; color: var(--tone) }
 .over strong { color: var(--destructive) }
 
 .step footer { align-items: center; margin-top: 0; padding-top: 1rem; border-top: 1px solid var(--border) }
-.facts { flex: 1 1 14rem; color: var(--muted-foreground) }
+.facts { flex: 1 1 14rem; overflow-wrap: anywhere; color: var(--muted-foreground) }
