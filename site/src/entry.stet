@@ -29,7 +29,10 @@ pub fn Entry.untouched(joint: Joint, amended: Flaw? = none) -> Entry {
 pub fn Entry.weld_name(self) -> Text {
   name = unicode.trim(@name)
   if name.char_count() <= max_name_length { return name }
-  fail Problem { field: :name, message: "A weld number can have up to {max_name_length} characters." }
+  fail Problem {
+    field: :name,
+    message: "A weld number can have up to {max_name_length} characters.",
+  }
 }
 
 pub fn Entry.pipe(self) -> Pipe {

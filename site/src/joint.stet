@@ -271,8 +271,8 @@ pub fn Joint.remove_flaw(edit self, number: Int) {
   if @flaws.find_where(flaw => flaw.number == number) is some(index) { _ = @flaws.remove(index) }
 }
 
-// A repair that's on record already isn't listed twice. From another mark it may only read the same,
-// so that mark still counts.
+// A repair that's on record already isn't listed twice. From another mark it may only read the
+// same, so that mark still counts.
 pub fn Joint.add_earlier_repair(edit self, arc: Arc) {
   spec is_known = (old @earlier_repairs).has(arc)
   claim succeeds == (@ring().holds(arc) and (is_known or old @earlier_repairs.size < max_entries))
