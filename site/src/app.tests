@@ -3,7 +3,7 @@ import test_tabs { BrowserTab, css, open_blank_tab, open_tab }
 import ./helpers { joint_with }
 import ./inspection { Inspection }
 import ./joint { Joint, Pipe }
-import ./page_helpers { at_flaws, place, record_flaw }
+import ./page_helpers { answer, at_flaws, place, record_flaw, slide }
 import ./ring { Arc, Mm }
 import ./standard { Kind, Standard }
 
@@ -18,10 +18,9 @@ test "the first visit draws an example" {
 
 test "moving the zero mark changes the readings, but not the verdict or the drawing" {
   tab = open_tab("/")
-  tab.type("Depth", "0.5")
-  tab.click("Record depth")
+  answer(tab, 4, "0.5")
   drawn = tab.attribute(css(".dial .worst"), "d")
-  tab.type("Move the zero mark", "480")
+  slide(tab, 480)
   expect tab.is_visible("480 mm past the top")
   expect tab.texts(css(".verdict")) == ["Repair"] and tab.texts(css("cite")) == ["Clause 3, Length"]
   expect tab.texts(css(".sections strong")) == ["Grind out 499 to 585 mm"]
@@ -40,8 +39,8 @@ test "Undo takes back a whole slide, and then a removal, and Redo repeats them" 
   tab = open_tab("/")
   expect tab.is_disabled("Undo")
   tab.click("Remove flaw 5")
-  tab.type("Move the zero mark", "100")
-  tab.type("Move the zero mark", "200")
+  slide(tab, 100)
+  slide(tab, 200)
   tab.click("Undo")
   expect tab.is_visible("At the top") and tab.count(css(".dial .flaw")) == 4
   tab.click("Undo")
@@ -53,16 +52,16 @@ test "Undo takes back a whole slide, and then a removal, and Redo repeats them" 
 
 test "slides on each side of another change are undone separately" {
   tab = open_tab("/")
-  tab.type("Move the zero mark", "100")
+  slide(tab, 100)
   tab.click("Remove flaw 5")
-  tab.type("Move the zero mark", "200")
+  slide(tab, 200)
   tab.click("Undo")
   expect tab.is_visible("100 mm past the top") and tab.count(css(".dial .flaw")) == 4
 }
 
 test "a position that was typed from one zero mark doesn't outlast Undo's return to another" {
   tab = at_flaws()
-  tab.type("Move the zero mark", "100")
+  slide(tab, 100)
   place(tab, 300, 5)
   tab.click("Undo")
   tab.click(css("dialog button", text: "Discard"))
@@ -74,7 +73,7 @@ test "a flaw that's open to be changed is read afresh when the zero mark moves" 
   tab.click("Change flaw 4")
   place(tab, 471, 32)
   place(tab, 470, 32)
-  tab.type("Move the zero mark", "100")
+  slide(tab, 100)
   expect tab.value("Where does it start?") == "370"
 }
 
@@ -252,7 +251,7 @@ test "the largest weld is judged and drawn" {
   tab = open_blank_tab()
   tab.store(:local, "inspection", largest_inspection())
   tab.visit("/")
-  tab.type("Move the zero mark", "5000")
+  slide(tab, 5000)
   expect tab.texts(css(".verdict")) == ["Cut out"] and tab.count(css(".dial .flaw")) == 60
   expect tab.texts(css(".gauge p")) == ["293 mm of 50 allowed", "9425 mm of 2356 allowed"]
 }

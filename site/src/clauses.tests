@@ -1,13 +1,12 @@
 import random
 import test_tabs { BrowserTab, css, open_tab }
-import ./page_helpers { at_flaws, record_flaw, set_limit }
+import ./page_helpers { answer, at_flaws, record_flaw, set_limit }
 
 with test_tabs
 
 fn answered() -> BrowserTab {
   tab = open_tab("/")
-  tab.type("Depth", "0.5")
-  tab.click("Record depth")
+  answer(tab, 4, "0.5")
   tab
 }
 
@@ -178,8 +177,7 @@ test "Tab goes to a limit that has just appeared, and past those that have just 
   tab = at_flaws()
   record_flaw(tab, "Undercut", 100, 25)
   tab.click("That's every flaw")
-  tab.type("Depth", "0.5")
-  tab.click("Record depth")
+  answer(tab, 1, "0.5")
   match each(Kind.porosity, :crack, :fusion) {
     :porosity => {
       tab.type("Porosity: any depth up to", "15")

@@ -1,6 +1,6 @@
 // These start from the first example, which asks for the depth of flaw 4, an undercut of 32 mm.
 import test_tabs { BrowserTab, css, open_tab }
-import ./page_helpers { at_flaws, record_flaw, set_limit }
+import ./page_helpers { answer, at_flaws, record_flaw, set_limit, slide }
 
 with test_tabs
 
@@ -19,8 +19,7 @@ fn with_neighbors() -> BrowserTab {
   record_flaw(tab, "Undercut", 600, 20)
   record_flaw(tab, "Undercut", 110, 10)
   tab.click("That's every flaw")
-  tab.type("Depth", "0.1")
-  tab.click("Record depth")
+  answer(tab, 2, "0.1")
   tab.type("Depth", "1.2")
   tab
 }
@@ -85,7 +84,7 @@ test "changes that leave the question standing are made, and keep the typed dept
   tab = with_typed_depth()
   set_limit(tab, "Undercut: deepest", "20")
   tab.click("Remove flaw 5")
-  tab.type("Move the zero mark", "300")
+  slide(tab, 300)
   expect tab.is_visible("Up to 1.9 mm, it stays") and tab.is_visible("300 mm past the top")
   expect tab.value("Depth") == "1.2" and tab.count(css(".dial .flaw")) == 4
 }
@@ -93,8 +92,7 @@ test "changes that leave the question standing are made, and keep the typed dept
 test "a typed depth, or a complaint about one, goes with its flaw and isn't handed to the next" {
   tab = open_tab("/")
   set_limit(tab, "Slag: any depth up to", "11")
-  tab.type("Depth", each("", "9.6"))
-  tab.click("Record depth")
+  answer(tab, 4, each("", "9.6"))
   expect tab.count(css(".field-error")) == 1
   tab.click("Remove flaw 4")
   expect tab.is_visible("How deep is flaw 5?") and tab.value("Depth") == ""
@@ -141,8 +139,7 @@ test "the question and both of its outcomes follow the edited standard, and come
   expect tab.texts(css(".stakes dd")) == ["Repair 56 mm", "Repair 108 mm"]
   expect tab.texts(css(".limit-label")) == ["Limit 2.8 mm"]
   (depth, repaired) = each(("2.8", 90 + 56), ("2.9", 90 + 108))
-  tab.type("Depth", depth)
-  tab.click("Record depth")
+  answer(tab, 4, depth)
   expect tab.texts(css(".gauge p"))[1] == "{repaired} mm of 254 allowed"
 }
 
@@ -152,8 +149,7 @@ test "an outcome can be an acceptance, or another question" {
   record_flaw(tab, "Undercut", 600, 20)
   tab.click("That's every flaw")
   expect tab.texts(css(".stakes dd")) == ["Another depth needed", "Another depth needed"]
-  tab.type("Depth", "0")
-  tab.click("Record depth")
+  answer(tab, 1, "0")
   expect tab.texts(css(".stakes dd")) == ["Accept", "Repair 70 mm"]
 }
 
@@ -175,11 +171,8 @@ test "a flaw isn't said to stay while another depth could still take it" {
   record_flaw(tab, "Undercut", 115, 10)
   tab.click("That's every flaw")
   promise = tab.texts(css(".stakes dt"))[0]
-  for depth in ["0.5", "2"] {
-    tab.type("Depth", depth)
-    tab.click("Record depth")
-  }
-
+  answer(tab, 1, "0.5")
+  answer(tab, 2, "2")
   expect tab.texts(css(".sections small")) == ["75 mm long, and removes flaws 1 and 2"]
   expect promise == "Up to 0.9 mm, it may stay"
 }

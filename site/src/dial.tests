@@ -1,5 +1,5 @@
 import test_tabs { css, open_tab }
-import ./page_helpers { at_repairs, place, record_flaw }
+import ./page_helpers { at_repairs, record_flaw, record_repair }
 
 with test_tabs
 
@@ -7,8 +7,7 @@ with test_tabs
 // 1018 mm ring, 509 mm is straight down, and the zero mark is straight up.
 test "a section and an earlier repair are drawn where they are on the pipe" {
   tab = at_repairs()
-  place(tab, 509, 100)
-  tab.click("Record repair")
+  record_repair(tab, 509, 100)
   tab.click("That's all of them")
   record_flaw(tab, "Crack", 25, 10)
   section = tab.attribute(css(".dial .section"), "d") else ""

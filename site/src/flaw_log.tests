@@ -2,14 +2,10 @@ import json
 import test_tabs { BrowserTab, css, open_tab }
 import ./helpers { alike, joint_with }
 import ./inspection { Inspection }
-import ./page_helpers { at_flaws, place, record_flaw }
+import ./page_helpers { answer, at_flaws, column, place, record_flaw, slide }
 import ./standard { Standard }
 
 with test_tabs
-
-fn column(tab: BrowserTab, number: Int) -> List<Text> {
-  tab.texts(css(".log tbody td:nth-child({number})"))
-}
 
 test "the log shows each flaw, what it acts as, and its result" {
   tab = open_tab("/")
@@ -64,8 +60,7 @@ test "an empty log says so" { expect at_flaws().is_visible("No flaws have been r
 
 test "a changed flaw keeps its number, and loses its depth" {
   tab = open_tab("/")
-  tab.type("Depth", "0.5")
-  tab.click("Record depth")
+  answer(tab, 4, "0.5")
   tab.click("Change flaw 4")
   expect tab.is_checked("Undercut") and tab.value("Where does it start?") == "470"
   place(tab, 480, 20)
@@ -140,8 +135,7 @@ fn with_accepted_undercut() -> BrowserTab {
   tab = at_flaws()
   record_flaw(tab, "Undercut", 100, 20)
   tab.click("That's every flaw")
-  tab.type("Depth", "0.5")
-  tab.click("Record depth")
+  answer(tab, 1, "0.5")
   expect tab.texts(css("#question")) == ["Accept"]
   tab
 }
@@ -161,8 +155,7 @@ test "a flaw that's changed into another is judged on its own depth, and Undo br
     tab.click("Verdict")
     expect tab.texts(css("#question")) == ["Accept"]
   } else {
-    tab.type("Depth", "1.5")
-    tab.click("Record depth")
+    answer(tab, 1, "1.5")
     expect tab.texts(css("#question")) == ["Repair"]
       and tab.texts(css("cite")) == ["Clause 5, Depth"]
     expect tab.texts(css(".sections strong")) == ["Grind out 575 to 650 mm"]
@@ -188,7 +181,7 @@ test "a depth, measured or assumed, is lost exactly when its flaw's kind, start 
     ("Undercut", 0, 20, depth, if depth == "0.5 mm" { "Accept" } else { "Repair" }),
   )
 
-  tab.type("Move the zero mark", "{zero}")
+  slide(tab, zero)
   tab.click("Change flaw 1")
   record_flaw(tab, kind, start + further, length)
   expect column(tab, 5) == [depth_now]
@@ -199,7 +192,7 @@ test "a depth, measured or assumed, is lost exactly when its flaw's kind, start 
 
 test "a depth is kept when the pipe's size is corrected, and when other flaws change" {
   tab = with_accepted_undercut()
-  tab.type("Move the zero mark", each("0", "110"))
+  slide(tab, each(0, 110))
   if each(true, false) {
     tab.click("Pipe")
     tab.type("Outside diameter", "330")

@@ -1,5 +1,5 @@
 import test_tabs { css, open_tab }
-import ./page_helpers { at_flaws, place, record_flaw, set_limit }
+import ./page_helpers { answer, at_flaws, place, record_flaw, set_limit, slide }
 
 with test_tabs
 
@@ -36,7 +36,7 @@ test "a receipt that's still on show is true, whatever has changed since" {
   match each("gap", "sample", "slide", "remove", "undo", "other tab") {
     "gap" => set_limit(tab, "Gap", each("0", "3", "11", "2000"))
     "sample" => tab.click("Restore the sample")
-    "slide" => tab.type("Move the zero mark", "130")
+    "slide" => slide(tab, 130)
     "remove" => tab.click("Remove flaw 1")
     "undo" => for button in ["Undo", "Redo"] { tab.click(button) }
     else => set_limit(open_tab("/"), "Gap", "0")
@@ -58,8 +58,7 @@ test "only the depths that matter are asked for, and a double click answers just
   tab.type("Depth", "0.2")
   tab.double_click("Can't measure it: assume the worst")
   expect tab.is_visible("How deep is flaw 3?") and tab.value("Depth") == ""
-  tab.type("Depth", "2.4")
-  tab.click("Record depth")
+  answer(tab, 3, "2.4")
   expect tab.texts(css("cite")) == ["Clause 5, Depth"]
   expect tab.texts(css(".reason")) == [
     "Flaw 2 (undercut) couldn't be measured, so it's taken to be deeper than its limit of 0.9 mm.",

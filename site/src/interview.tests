@@ -3,7 +3,7 @@
 import random
 import test_tabs { BrowserTab, css, role }
 import ./model { Plain, Weld, places, plain_assessment }
-import ./page_helpers { at_flaws, place, set_limit }
+import ./page_helpers { answer, at_flaws, column, record_repair, set_limit, slide }
 import ./fate { Fate }
 import ./joint { Pipe, Reading }
 import ./standard { GrindOut, Kind }
@@ -63,9 +63,7 @@ fn take_step(tab: BrowserTab, step: Step, edit record: Record, edit rng: random.
     }
     :add_repair => {
       repair = Arc { start: 500 * rng.below(3), length: 1 + rng.below(90) }
-      open(tab, "Earlier repairs")
-      place(tab, repair.start, repair.length)
-      tab.click("Record repair")
+      record_repair(tab, repair.start, repair.length)
       if not weld.earlier.has(repair) { weld.earlier.push(repair) }
       record.marks.add(record.zero)
     }
@@ -81,8 +79,7 @@ fn take_step(tab: BrowserTab, step: Step, edit record: Record, edit rng: random.
         tab.click("Can't measure it: assume the worst")
         weld.flaws[index].depth = :unmeasurable
       } else {
-        tab.type("Depth", "{reading}")
-        tab.click("Record depth")
+        answer(tab, weld.flaws[index].number, "{reading}")
         weld.flaws[index].depth = :measured(reading)
       }
     }
@@ -101,7 +98,7 @@ fn take_step(tab: BrowserTab, step: Step, edit record: Record, edit rng: random.
     :slide => {
       zero = rng.below(1018)
       shift = zero - record.zero
-      tab.type("Move the zero mark", "{zero}")
+      slide(tab, zero)
       weld.flaws = weld.flaws.map(flaw => Flaw { ..flaw, arc: reread(flaw.arc, shift) })
       weld.earlier = weld.earlier.map(repair => reread(repair, shift))
       weld.tape_start = (weld.tape_start - shift).floor_mod(1018)
@@ -142,10 +139,6 @@ fn depth_text(flaw: Flaw, fate: Fate) -> Text {
     :unknown if fate is :awaits_depth => "To be measured"
     :unknown => "Not needed"
   }
-}
-
-fn column(tab: BrowserTab, number: Int) -> List<Text> {
-  tab.texts(css(".log tbody td:nth-child({number})"))
 }
 
 // The places in each of the sections that are listed.

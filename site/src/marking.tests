@@ -1,5 +1,5 @@
 import test_tabs { BrowserTab, css, open_tab }
-import ./page_helpers { at_flaws, place }
+import ./page_helpers { at_flaws, place, slide }
 
 with test_tabs
 
@@ -28,7 +28,7 @@ test "a drag marks the same arc in either direction, and ends when it's let go" 
 
 test "a click sets just the start, measured from wherever the zero mark is" {
   tab = at_flaws()
-  tab.type("Move the zero mark", "100")
+  slide(tab, 100)
   place(tab, 1, 20)
   point(tab, 0.75, 0.25)
   tab.pointer_down()

@@ -1,4 +1,5 @@
-import test_tabs { BrowserTab, open_tab }
+// The steps and readings that the tests of the page share.
+import test_tabs { BrowserTab, css, open_tab }
 
 // A new weld on the default pipe, which is 1018 mm round, at the question about earlier repairs.
 pub fn at_repairs() -> BrowserTab {
@@ -25,7 +26,28 @@ pub fn record_flaw(tab: BrowserTab, kind: Str, start: Int, length: Int) {
   tab.click("Record flaw")
 }
 
+pub fn record_repair(tab: BrowserTab, start: Int, length: Int) {
+  tab.click("Earlier repairs")
+  place(tab, start, length)
+  tab.click("Record repair")
+}
+
+// The page has to be asking for the depth of that flaw.
+pub fn answer(tab: BrowserTab, flaw: Int, depth: Str) {
+  expect tab.texts(css("#question")) == ["How deep is flaw {flaw}?"]
+  tab.type("Depth", depth)
+  tab.click("Record depth")
+}
+
+// Puts the zero mark that many millimeters past the top.
+pub fn slide(tab: BrowserTab, zero: Int) { tab.type("Move the zero mark", "{zero}") }
+
 pub fn set_limit(tab: BrowserTab, label: Str, text: Str) {
   tab.type(label, text)
   tab.press("enter")
+}
+
+// A column of the table of flaws, counting from 1.
+pub fn column(tab: BrowserTab, number: Int) -> List<Text> {
+  tab.texts(css(".log tbody td:nth-child({number})"))
 }

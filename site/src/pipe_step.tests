@@ -1,5 +1,5 @@
 import test_tabs { BrowserTab, css, open_tab, role }
-import ./page_helpers { at_flaws, record_flaw }
+import ./page_helpers { at_flaws, record_flaw, slide }
 
 with test_tabs
 
@@ -97,7 +97,7 @@ test "correcting the diameter gives the same verdict, wherever the zero mark has
   tab = at_flaws()
   record_flaw(tab, "Porosity", 100, 14)
   record_flaw(tab, "Porosity", 120, 14)
-  tab.type("Move the zero mark", each("0", "116"))
+  slide(tab, each(0, 116))
   tab.click(role(:tab, "Pipe"))
   tab.type("Outside diameter", each("330", "273"))
   tab.click(role(:tab, "Verdict"))
@@ -108,7 +108,7 @@ test "correcting the diameter gives the same verdict, wherever the zero mark has
 test "positions from two zero marks hold the diameter, even after a reload, but not the wall" {
   tab = at_flaws()
   record_flaw(tab, "Porosity", 100, 14)
-  tab.type("Move the zero mark", "116")
+  slide(tab, 116)
   record_flaw(tab, "Porosity", 4, 14)
   tab.reload()
   tab.click(role(:tab, "Pipe"))

@@ -1,14 +1,11 @@
 import test_tabs { css }
-import ./page_helpers { at_repairs, place, record_flaw }
+import ./page_helpers { at_repairs, place, record_flaw, record_repair }
 
 with test_tabs
 
 test "earlier repairs count each millimeter once, and can tip a repair into a cut-out" {
   tab = at_repairs()
-  for (start, length) in [(500, 150), (600, 101), (500, 150)] {
-    place(tab, start, length)
-    tab.click("Record repair")
-  }
+  for (start, length) in [(500, 150), (600, 101), (500, 150)] { record_repair(tab, start, length) }
 
   expect tab.texts(css(".earlier-repairs span")) == ["500 to 650 mm", "600 to 701 mm"]
   expect tab.is_visible("Repaired so far: 201 mm")
@@ -24,10 +21,7 @@ test "earlier repairs count each millimeter once, and can tip a repair into a cu
 
 test "removing a repair leaves another that has the same start in the share" {
   tab = at_repairs()
-  for length in [255, 20] {
-    place(tab, 500, length)
-    tab.click("Record repair")
-  }
+  for length in [255, 20] { record_repair(tab, 500, length) }
 
   expect tab.texts(css(".earlier-repairs span")) == ["500 to 755 mm", "500 to 520 mm"]
   tab.click("Remove repair 500 to 520 mm")

@@ -5,7 +5,7 @@ import test_tabs { BrowserTab, css, open_tab }
 import ./helpers { alike, arc, joint_with }
 import ./inspection { Inspection }
 import ./joint { Joint, Pipe }
-import ./page_helpers { at_flaws, record_flaw }
+import ./page_helpers { answer, at_flaws, record_flaw, slide }
 import ./ring { Mm }
 import ./standard { GrindOut, Kind, Limits, Standard }
 
@@ -63,7 +63,7 @@ test "the button finds the shortest repair, which a reload keeps and one Undo ta
   expect tab.texts(css(".gauge p")) == ["52 mm of 50 allowed", "63 mm of 254 allowed"]
   expect leaves_at_most(tab, 39) and not tab.is_visible(offer) and not tab.is_visible(too_crowded)
   expect tab.count(css(".dial .section")) == 1 and tab.count(css(".strip .section")) == 1
-  tab.type("Move the zero mark", "110")
+  slide(tab, 110)
   expect tab.texts(css(".sections strong")) == ["Grind out 983 to 28 mm, across zero"]
 }
 
@@ -103,12 +103,6 @@ test "one section relieves two stretches" {
 }
 
 const fusions = alike(:fusion, 20, [100, 200, 300])
-
-fn answer(tab: BrowserTab, flaw: Int, depth: Str) {
-  expect tab.texts(css("#question")) == ["How deep is flaw {flaw}?"]
-  tab.type("Depth", depth)
-  tab.click("Record depth")
-}
 
 test "the depths of the crowded flaws that would be left are asked for, and no others" {
   tab = judged(joint_with(fusions))
@@ -251,7 +245,7 @@ test "the section is the first along the tape, in whatever order the flaws are t
   starts = orders[each(0..3)]
   tab = at_flaws()
   tab.type("Grind out", "Only what's needed")
-  tab.type("Move the zero mark", each("0", "800"))
+  slide(tab, each(0, 800))
   for start in starts { record_flaw(tab, "Porosity", start, 13) }
 
   tab.click("That's every flaw")
@@ -268,11 +262,10 @@ test "a weld that was saved when numbers decided opens with the section that's f
 }
 
 test "a flaw that's removed and recorded again has the same section, even from a moved mark" {
-  (zero, start, section) =
-    each(("0", 100, "75 to 138 mm"), ("110", 1008, "983 to 28 mm, across zero"))
+  (zero, start, section) = each((0, 100, "75 to 138 mm"), (110, 1008, "983 to 28 mm, across zero"))
   tab = judged(joint_with(four))
   expect ruling(tab) == first_on_the_tape
-  tab.type("Move the zero mark", zero)
+  slide(tab, zero)
   tab.click("Remove flaw 1")
   expect tab.texts(css(".verdict")) == ["Accept"]
   tab.click("Flaws")
@@ -362,6 +355,6 @@ test "the hardest searches ask for the same depth from any zero mark" {
   tab = opened_on(hardest_search(each(Filler.repeats, :sound_flaws, :cracks, :one_chain), 1000))
   asked = tab.texts(css("#question, .stakes dd"))
   expect asked[0].starts_with("How deep")
-  tab.type("Move the zero mark", "5000")
+  slide(tab, 5000)
   expect tab.texts(css("#question, .stakes dd")) == asked
 }

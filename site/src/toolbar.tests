@@ -1,5 +1,5 @@
 import test_tabs { BrowserTab, css, open_tab, role }
-import ./page_helpers { at_flaws, at_repairs, place, record_flaw, set_limit }
+import ./page_helpers { at_flaws, at_repairs, place, record_flaw, record_repair, set_limit }
 
 with test_tabs
 
@@ -30,9 +30,7 @@ test "the inspector's own weld is only replaced after asking" {
 
 test "an earlier repair is work enough to ask about, on a new weld or on an example" {
   tab = if each(true, false) { at_repairs() } else { open_tab("/") }
-  tab.click(role(:tab, "Earlier repairs"))
-  place(tab, 100, 30)
-  tab.click("Record repair")
+  record_repair(tab, 100, 30)
   tab.click("New weld")
   tab.click("Cancel")
   expect tab.is_visible("100 to 130 mm")

@@ -2,7 +2,7 @@
 // and 90 mm was repaired earlier. Flaw 4 would add 82 mm, for 258 mm of the 254 that's allowed.
 import random
 import test_tabs { BrowserTab, css, open_tab }
-import ./page_helpers { at_flaws, at_repairs, place, record_flaw }
+import ./page_helpers { answer, at_flaws, at_repairs, record_flaw, record_repair, slide }
 
 with test_tabs
 
@@ -15,8 +15,7 @@ test "the question says what each answer leads to" {
 
 test "a shallow reading leaves one section to repair" {
   tab = open_tab("/")
-  tab.type("Depth", "0.9")
-  tab.click("Record depth")
+  answer(tab, 4, "0.9")
   expect tab.texts(css(".verdict")) == ["Repair"] and tab.is_focused(css(".verdict"))
   expect tab.texts(css("cite")) == ["Clause 3, Length"]
   expect tab.texts(css(".sections strong")) == ["Grind out 979 to 47 mm, across zero"]
@@ -44,8 +43,7 @@ test "a tenth deeper, or no reading at all, has the weld cut out" {
 
 test "a depth that's blank or more than the wall is refused" {
   tab = open_tab("/")
-  tab.type("Depth", each("", "9.6"))
-  tab.click("Record depth")
+  answer(tab, 4, each("", "9.6"))
   expect tab.is_visible("Enter a depth from 0 to 9.5 mm, with one decimal at most.")
   expect tab.is_visible("How deep is flaw 4?")
 }
@@ -72,9 +70,8 @@ test "the typed depth is drawn to scale in the wall, which runs from 14 to 86" {
 // From the chalk mark that the flaws were measured from, these readings would miss flaw 2.
 test "the report says that its readings are from a zero mark that has been moved" {
   tab = open_tab("/")
-  tab.type("Depth", "0.9")
-  tab.click("Record depth")
-  tab.type("Move the zero mark", "40")
+  answer(tab, 4, "0.9")
+  slide(tab, 40)
   tab.set_printing(true)
   expect tab.texts(css(".sections strong")) == ["Grind out 939 to 7 mm, across zero"]
   expect tab.is_visible(
@@ -92,11 +89,11 @@ test "a crew that follows the report from the inspector's mark finds the flaw, a
   var rng = random.new(each(0..3))
   (chalk, start) = (rng.below(1018), rng.below(1018))
   tab = at_flaws()
-  tab.type("Move the zero mark", "{chalk}")
+  slide(tab, chalk)
   record_flaw(tab, "Crack", start, 2)
   tab.click("That's every flaw")
   for zero in [rng.below(1018), 0, rng.below(1018), chalk] {
-    tab.type("Move the zero mark", "{zero}")
+    slide(tab, zero)
     tab.reload()
     moved = first_number(tab, ".interview .moved-zero")
     section = first_number(tab, ".sections strong") else panic("a crack is ground out")
@@ -110,10 +107,7 @@ const approval = "Repairing the same place again may need approval."
 // A new weld, at its verdict. Each repair and each crack is a start and a length.
 fn judged(earlier: [(Int, Int)], cracks: [(Int, Int)]) -> BrowserTab {
   tab = at_repairs()
-  for (start, length) in earlier {
-    place(tab, start, length)
-    tab.click("Record repair")
-  }
+  for (start, length) in earlier { record_repair(tab, start, length) }
 
   tab.click("Flaws")
   for (start, length) in cracks { record_flaw(tab, "Crack", start, length) }
@@ -146,7 +140,7 @@ test "a section's length repaired before is the metal that they share, wherever 
   tab = judged([earlier], [(40, 10)])
   expect tab.texts(css(".sections strong")) == ["Grind out 15 to 75 mm"]
   for zero in [0, 22, 50] {
-    tab.type("Move the zero mark", "{zero}")
+    slide(tab, zero)
     expect tab.texts(css(".repaired-before"))
       == if shared == 0 { [] } else { ["{shared} mm of it has been repaired before"] }
     expect tab.is_visible(approval) == (shared > 0)
@@ -213,7 +207,7 @@ fn letter_drawn_at(tab: BrowserTab, index: Int) -> Int? {
 test "a cut-out has the letter and the span of each section that's drawn, from any zero mark" {
   tab = judged([], three_cracks)
   (zero, starts) = each((0, [75, 475, 975]), (120, [355, 855, 973]), (600, [375, 493, 893]))
-  tab.type("Move the zero mark", "{zero}")
+  slide(tab, zero)
   letters = tab.texts(css(".sections b"))
   expect letters == tab.texts(css(".dial .letter")) and letters == tab.texts(css(".strip b"))
   for index, start in starts {
@@ -234,14 +228,6 @@ const mixed_marks = "The zero mark was moved between entries, so check their pos
 
 fn first_mark(reading: Int) -> Text {
   "The flaws were first measured from the mark that now reads {reading} mm."
-}
-
-fn slide(tab: BrowserTab, zero: Int) { tab.type("Move the zero mark", "{zero}") }
-
-fn record_repair(tab: BrowserTab, start: Int, length: Int) {
-  tab.click("Earlier repairs")
-  place(tab, start, length)
-  tab.click("Record repair")
 }
 
 fn about_marks(tab: BrowserTab) -> List<Text> { tab.texts(css(".moved-zero")) }
@@ -282,8 +268,7 @@ test "an acceptance says so too, and a later move is told of as well" {
   slide(tab, 300)
   record_flaw(tab, "Slag", 125, 35)
   tab.click("Verdict")
-  tab.type("Depth", "1.0")
-  tab.click("Record depth")
+  answer(tab, 2, "1.0")
   expect tab.texts(css(".verdict")) == ["Accept"]
   expect about_marks(tab) == [mixed_marks, first_mark(718)]
   slide(tab, 400)

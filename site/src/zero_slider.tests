@@ -1,6 +1,6 @@
 import random
 import test_tabs { BoundingBox, BrowserTab, css, open_blank_tab, wait }
-import ./page_helpers { record_flaw }
+import ./page_helpers { column, record_flaw, slide }
 
 with test_tabs
 
@@ -37,7 +37,7 @@ test "a swipe down from the slider only scrolls, and a drag of its handle moves 
   tab.finger_up()
   expect tab.bounding_box(slider).y > box.y + 200.0
   expect mark(tab) == "At the top" and tab.value(slider) == "0"
-  expect tab.texts(css(".log tbody td:nth-child(2)")) == ["100 mm"]
+  expect column(tab, 2) == ["100 mm"]
 
   record_flaw(tab, "Slag", 125, 35)
   tab.click("That's every flaw")
@@ -63,9 +63,9 @@ test "no swipe up or down changes the weld, Undo or Redo, from any part of the s
   set_time_limit(5m)
   var rng = random.new(each(0..3))
   tab = on_a_phone()
-  tab.type(slider, "509")
+  slide(tab, 509)
   record_flaw(tab, "Porosity", 300, 5)
-  tab.type(slider, "100")
+  slide(tab, 100)
   tab.click("Undo")
   saved = tab.stored(:unsent, "inspection")
   for _ in 0..8 {
