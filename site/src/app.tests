@@ -3,7 +3,7 @@ import test_tabs { BrowserTab, css, open_blank_tab, open_tab }
 import ./helpers { joint_with }
 import ./inspection { Inspection }
 import ./joint { Joint, Pipe }
-import ./page_helpers { answer, at_flaws, place, record_flaw, slide }
+import ./page_helpers { answer, at_flaws, opened_on, place, record_flaw, save_of, slide }
 import ./ring { Arc, Mm }
 import ./standard { Kind, Standard }
 
@@ -77,6 +77,14 @@ test "a flaw that's open to be changed is read afresh when the zero mark moves" 
   expect tab.value("Where does it start?") == "370"
 }
 
+// The page, opened on what an earlier release saved, which is in the usual area.
+fn inheriting(save: Str) -> BrowserTab {
+  tab = open_blank_tab()
+  tab.store(:local, "inspection", save)
+  tab.visit("/")
+  tab
+}
+
 test "two tabs share the weld, and neither can undo the other's work" {
   first = at_flaws()
   second = open_tab("/")
@@ -89,9 +97,7 @@ test "two tabs share the weld, and neither can undo the other's work" {
 }
 
 test "a save that can't be read is reported" {
-  tab = open_blank_tab()
-  tab.store(:local, "inspection", "\{\"joint\": 7}")
-  tab.visit("/")
+  tab = inheriting("\{\"joint\": 7}")
   expect tab.has_text(css(".alert"), "couldn't be read") and tab.is_visible("How deep is flaw 4?")
 }
 
@@ -112,15 +118,13 @@ type Origin = first_visit | recorded | reloaded | inherited | after_unreadable
 
 // A tab at its verdict. Unless it's a first visit, it shows a weld with one crack.
 fn showing(origin: Origin) -> BrowserTab {
-  tab = open_blank_tab()
-  if origin is :inherited {
-    joint = joint_with([(:crack, 500, 5)])
-    saved = Inspection { joint, standard: Standard { margin: 7 }, stage: :verdict }
-    tab.store(:local, "inspection", json.encode(saved))
+  earlier_save = save_of(joint_with([(:crack, 500, 5)]), standard: Standard { margin: 7 })
+  tab = match origin {
+    :inherited => inheriting(earlier_save)
+    :after_unreadable => inheriting("7")
+    else => open_tab("/")
   }
 
-  if origin is :after_unreadable { tab.store(:local, "inspection", "7") }
-  tab.visit("/")
   if origin is :first_visit | :inherited { return tab }
   for button in ["New weld", "Flaws"] { tab.click(button) }
 
@@ -168,14 +172,7 @@ test "a flaw that's just been recorded is kept where a killed browser can't lose
 
 test "a weld from an earlier release is carried on, and never comes back over later work" {
   joint = joint_with([(:crack, 10, 5), (:slag, 500, 5)])
-  tab = open_blank_tab()
-  tab.store(:local, "inspection", json.encode(Inspection {
-    joint,
-    standard: Standard { margin: 7 },
-    stage: :verdict,
-  }))
-
-  tab.visit("/")
+  tab = inheriting(save_of(joint, standard: Standard { margin: 7 }))
   tab.click("Remove flaw 2")
   tab.reload()
   expect tab.texts(css(".dial .flaw text")) == ["1"] and tab.value("Margin") == "7"
@@ -184,22 +181,13 @@ test "a weld from an earlier release is carried on, and never comes back over la
   expect tab.has_text(css(".alert"), "couldn't be read") and tab.is_visible("How deep is flaw 4?")
 }
 
-fn saved_with(kind: Kind, start: Mm, length: Mm) -> Text {
-  joint = joint_with([(kind, start, length)])
-  json.encode(Inspection { joint, standard: Standard {}, stage: :verdict })
-}
-
 // An earlier release saves in the usual area, and this one in the other.
 test "a typed depth isn't handed to a flaw that another tab has changed, whichever release that is" {
-  tab = open_blank_tab()
-  tab.store(:local, "inspection", saved_with(:undercut, 100, 20))
-  tab.visit("/")
+  tab = inheriting(save_of(joint_with([(:undercut, 100, 20)])))
   tab.type("Depth", "0.5")
-  tab.store(
-    if each(true, false) { :unsent } else { :local },
-    "inspection",
-    saved_with(:fusion, 600, 25),
-  )
+  tab.store(if each(true, false) { :unsent } else { :local }, "inspection", save_of(joint_with([
+    (:fusion, 600, 25),
+  ])))
   expect tab.has_text(css(".why"), "The lack of fusion") and tab.value("Depth") == ""
   expect tab.is_visible("The weld was changed in another tab, so your entry was cleared.")
 }
@@ -207,7 +195,7 @@ test "a typed depth isn't handed to a flaw that another tab has changed, whichev
 test "an earlier release's tab disturbs nothing once this one has saved" {
   tab = at_flaws()
   place(tab, 300, 5)
-  tab.store(:local, "inspection", saved_with(:fusion, 600, 25))
+  tab.store(:local, "inspection", save_of(joint_with([(:fusion, 600, 25)])))
   expect tab.value("Where does it start?") == "300" and not tab.is_disabled("Undo")
 }
 
@@ -244,13 +232,11 @@ fn largest_inspection() -> Text {
     joint.add_flaw(Kind.all[index % 6], Arc { start: index * 157, length: 150 })
   }
 
-  json.encode(Inspection { joint, standard: Standard {}, stage: :verdict })
+  save_of(joint)
 }
 
 test "the largest weld is judged and drawn" {
-  tab = open_blank_tab()
-  tab.store(:local, "inspection", largest_inspection())
-  tab.visit("/")
+  tab = opened_on(largest_inspection())
   slide(tab, 5000)
   expect tab.texts(css(".verdict")) == ["Cut out"] and tab.count(css(".dial .flaw")) == 60
   expect tab.texts(css(".gauge p")) == ["293 mm of 50 allowed", "9425 mm of 2356 allowed"]
@@ -265,13 +251,11 @@ fn most_sections() -> Text {
     joint.add_earlier_repair(Arc { start: index * 157 + 70, length: 40 })
   }
 
-  json.encode(Inspection { joint, standard: Standard {}, stage: :verdict })
+  save_of(joint)
 }
 
 test "a cut-out lists all of the most sections that a weld can have" {
-  tab = open_blank_tab()
-  tab.store(:local, "inspection", most_sections())
-  tab.visit("/")
+  tab = opened_on(most_sections())
   expect tab.texts(css(".sections strong"))
     == List.filled_by(60, index => "{index * 157} to {index * 157 + 100} mm")
   expect tab.texts(css(".sections b")) == tab.texts(css(".dial .letter"))

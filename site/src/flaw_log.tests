@@ -1,8 +1,6 @@
-import json
 import test_tabs { BrowserTab, css, open_tab }
 import ./helpers { alike, joint_with }
-import ./inspection { Inspection }
-import ./page_helpers { answer, at_flaws, column, place, record_flaw, slide }
+import ./page_helpers { answer, at_flaws, column, opened_on, place, record_flaw, save_of, slide }
 import ./standard { Standard }
 
 with test_tabs
@@ -40,9 +38,7 @@ const phone_welds = [
 
 test "every result can be read whole on a phone" {
   joint = joint_with(phone_welds[each(0..3)])
-  standard = Standard { grind_out: :only_needed }
-  tab = open_tab("/")
-  tab.store(:unsent, "inspection", json.encode(Inspection { joint, standard, stage: :verdict }))
+  tab = opened_on(save_of(joint, standard: Standard { grind_out: :only_needed }))
   tab.resize(360, 740)
   expect not tab.overflows_horizontally(css("html"))
   for number in 1..=joint.flaws.size {

@@ -1,5 +1,9 @@
 // The steps and readings that the tests of the page share.
+import json
 import test_tabs { BrowserTab, css, open_tab }
+import ./inspection { Inspection }
+import ./joint { Joint }
+import ./standard { Standard }
 
 // A new weld on the default pipe, which is 1018 mm round, at the question about earlier repairs.
 pub fn at_repairs() -> BrowserTab {
@@ -12,6 +16,19 @@ pub fn at_repairs() -> BrowserTab {
 pub fn at_flaws() -> BrowserTab {
   tab = at_repairs()
   tab.click("No, never")
+  tab
+}
+
+// The text that's saved for a weld at its verdict.
+pub fn save_of(joint: Joint, standard: Standard = Standard {}) -> Text {
+  json.encode(Inspection { joint, standard, stage: :verdict })
+}
+
+// A test can only write to this area once the page is open, so the page is opened twice.
+pub fn opened_on(save: Str) -> BrowserTab {
+  tab = open_tab("/")
+  tab.store(:unsent, "inspection", save)
+  tab.reload()
   tab
 }
 

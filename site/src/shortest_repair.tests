@@ -1,11 +1,9 @@
 // The shortest repair, as the page offers, reports and prints it. Unless a test says otherwise, the
 // ring is 1018 mm round and 254 mm may be repaired.
-import json
-import test_tabs { BrowserTab, css, open_tab }
+import test_tabs { BrowserTab, css }
 import ./helpers { alike, arc, joint_with }
-import ./inspection { Inspection }
 import ./joint { Joint, Pipe }
-import ./page_helpers { answer, at_flaws, record_flaw, slide }
+import ./page_helpers { answer, at_flaws, opened_on, record_flaw, save_of, slide }
 import ./ring { Mm }
 import ./standard { GrindOut, Kind, Limits, Standard }
 
@@ -18,14 +16,8 @@ const spared = "Passes after the repair"
 
 const four = alike(:porosity, 13, [100, 180, 260, 340])
 
-fn opened_on(saved: Str) -> BrowserTab {
-  tab = open_tab("/")
-  tab.store(:unsent, "inspection", saved)
-  tab
-}
-
-fn judged(joint: Joint, grind_out: GrindOut = :only_needed) -> BrowserTab {
-  opened_on(json.encode(Inspection { joint, standard: Standard { grind_out }, stage: :verdict }))
+fn opened_with(joint: Joint, grind_out: GrindOut = :only_needed) -> BrowserTab {
+  opened_on(save_of(joint, standard: Standard { grind_out }))
 }
 
 // The verdict, its clause and its sections.
@@ -68,7 +60,7 @@ test "the button finds the shortest repair, which a reload keeps and one Undo ta
 }
 
 test "what the worst stretch will hold is printed, and the button isn't" {
-  tab = judged(joint_with(four), grind_out: :every_flaw)
+  tab = opened_with(joint_with(four), grind_out: :every_flaw)
   tab.set_printing(true)
   expect not tab.is_visible(offer)
   tab.set_printing(false)
@@ -79,7 +71,10 @@ test "what the worst stretch will hold is printed, and the button isn't" {
 
 test "the button saves a small pipe's weld from being cut out" {
   pipe = Pipe { diameter: 168.3, wall: 7.1 }
-  tab = judged(joint_with(alike(:slag, 20, [50, 150, 250])).with_pipe(pipe), grind_out: :every_flaw)
+  tab = opened_with(
+    joint_with(alike(:slag, 20, [50, 150, 250])).with_pipe(pipe),
+    grind_out: :every_flaw,
+  )
   expect tab.texts(css(".verdict")) == ["Cut out"] and total(tab) == "210 mm of 132 allowed"
   tab.click(offer)
   expect ruling(tab) == "Repair; Clause 4, Worst stretch; Grind out 25 to 95 mm"
@@ -91,7 +86,7 @@ test "the button saves a small pipe's weld from being cut out" {
 }
 
 test "one section relieves two stretches" {
-  tab = judged(
+  tab = opened_with(
     joint_with(
       alike(:slag, 20, [100, 200]) + alike(:slag, 24, [330]) + alike(:slag, 20, [470, 570])
     )
@@ -105,7 +100,7 @@ test "one section relieves two stretches" {
 const fusions = alike(:fusion, 20, [100, 200, 300])
 
 test "the depths of the crowded flaws that would be left are asked for, and no others" {
-  tab = judged(joint_with(fusions))
+  tab = opened_with(joint_with(fusions))
   answer(tab, 2, "0.5")
   answer(tab, 3, "0.5")
   expect ruling(tab) == "Repair; Clause 4, Worst stretch; Grind out 75 to 145 mm"
@@ -113,7 +108,7 @@ test "the depths of the crowded flaws that would be left are asked for, and no o
 }
 
 test "a deep flaw moves the section, and makes another depth needed" {
-  tab = judged(joint_with(fusions))
+  tab = opened_with(joint_with(fusions))
   answer(tab, 2, "2.0")
   answer(tab, 1, "0.5")
   answer(tab, 3, "0.5")
@@ -127,7 +122,7 @@ test "a flaw isn't said to go with a section that another depth could move" {
     (Kind.porosity, "may stay", spared),
     (Kind.crack, "goes with a repair", "Goes with a repair"),
   )
-  tab = judged(joint_with([
+  tab = opened_with(joint_with([
     (kind, 100, 5),
     (:fusion, 116, 11),
     (:fusion, 200, 20),
@@ -140,7 +135,7 @@ test "a flaw isn't said to go with a section that another depth could move" {
 }
 
 test "it is once no other depth is needed" {
-  tab = judged(joint_with([
+  tab = opened_with(joint_with([
     (:slag, 100, 5), (:fusion, 116, 11), (:slag, 200, 20), (:slag, 300, 17),
   ]))
   expect tab.texts(css(".stakes dt"))[0] == "Up to 1.4 mm, it goes with a repair"
@@ -148,7 +143,7 @@ test "it is once no other depth is needed" {
 }
 
 test "the setting waits for a typed depth, if it would take the question away" {
-  tab = judged(joint_with(fusions))
+  tab = opened_with(joint_with(fusions))
   tab.type("Depth", "0.5")
   tab.type("Grind out", "Every flaw")
   expect tab.is_visible("This one isn't recorded yet. Record it or discard it first.")
@@ -156,18 +151,18 @@ test "the setting waits for a typed depth, if it would take the question away" {
 }
 
 test "earlier repairs move the section, and count toward the share" {
-  spare = judged(joint_with(four, earlier: [(60, 40)]))
+  spare = opened_with(joint_with(four, earlier: [(60, 40)]))
   expect ruling(spare) == "Repair; Clause 4, Worst stretch; Grind out 155 to 218 mm"
   expect total(spare) == "103 mm of 254 allowed"
 
-  tight = judged(joint_with(four, earlier: [(300, 100), (600, 150)]))
+  tight = opened_with(joint_with(four, earlier: [(300, 100), (600, 150)]))
   expect ruling(tight) == "Repair; Clause 4, Worst stretch; Grind out 315 to 378 mm"
   expect tight.is_visible("63 mm of it has been repaired before")
   expect tight.count(css(".approval")) == 1 and total(tight) == "250 mm of 254 allowed"
 }
 
 test "a cut-out lists only the repair that's least over the share" {
-  tab = judged(joint_with(four, earlier: [(350, 100), (600, 150)]))
+  tab = opened_with(joint_with(four, earlier: [(350, 100), (600, 150)]))
   expect ruling(tab) == "Cut out; Clause 8, Cutting out; 315 to 378 mm"
   expect tab.is_visible("Would need repair") and total(tab) == "285 mm of 254 allowed"
   expect tab.is_visible("28 mm of it has been repaired before")
@@ -178,7 +173,7 @@ test "a cut-out lists only the repair that's least over the share" {
 
 test "a flaw in a crack's margin counts in full, until its own group is taken" {
   (length, end, result, load) = each((14, 155, rejected, 39), (11, 130, "Goes with a repair", 50))
-  tab = judged(
+  tab = opened_with(
     joint_with(
       alike(:crack, 5, [100])
         + alike(:porosity, length, [116])
@@ -190,7 +185,9 @@ test "a flaw in a crack's margin counts in full, until its own group is taken" {
 }
 
 test "twelve crowded flaws have a shortest repair, and a thirteenth is said to be too many" {
-  tab = judged(joint_with(alike(:porosity, 5, List.filled_by(12, index => Mm(100 + 20 * index)))))
+  tab = opened_with(
+    joint_with(alike(:porosity, 5, List.filled_by(12, index => Mm(100 + 20 * index))))
+  )
   shortest = "Repair; Clause 4, Worst stretch; Grind out 75 to 150 mm"
   expect ruling(tab) == shortest and leaves_at_most(tab, 50)
   expect results(tab)[..4] == [rejected, rejected, "Goes with a repair", spared]
@@ -206,7 +203,7 @@ test "twelve crowded flaws have a shortest repair, and a thirteenth is said to b
 
 test "a repair of too many crowded flaws takes them all, and says what it leaves" {
   thirteen = alike(:porosity, 4, List.filled_by(13, index => Mm(100 + 15 * index)))
-  tab = judged(joint_with(thirteen + alike(:slag, 7, [700])), grind_out: :every_flaw)
+  tab = opened_with(joint_with(thirteen + alike(:slag, 7, [700])), grind_out: :every_flaw)
   expect not tab.is_visible(too_crowded)
   tab.click(offer)
   expect ruling(tab) == "Repair; Clause 4, Worst stretch; Grind out 75 to 309 mm"
@@ -214,15 +211,18 @@ test "a repair of too many crowded flaws takes them all, and says what it leaves
 }
 
 test "a lone crack is repaired alike under either setting, with no button and nothing added" {
-  tab = judged(joint_with([(:crack, 500, 5)]), grind_out: each(GrindOut.every_flaw, :only_needed))
+  tab = opened_with(
+    joint_with([(:crack, 500, 5)]),
+    grind_out: each(GrindOut.every_flaw, :only_needed),
+  )
   expect ruling(tab) == "Repair; Clause 2, Forbidden kinds; Grind out 475 to 530 mm"
   expect not tab.is_visible(offer) and tab.count(css(".after-repair, .too-crowded")) == 0
 }
 
 test "the button needs a flaw that's rejected under clause 4, whichever clause is cited" {
   cracks = alike(:crack, 30, [100, 200])
-  expect not judged(joint_with(cracks), grind_out: :every_flaw).is_visible(offer)
-  expect judged(joint_with(cracks + alike(:slag, 5, [300])), grind_out: :every_flaw)
+  expect not opened_with(joint_with(cracks), grind_out: :every_flaw).is_visible(offer)
+  expect opened_with(joint_with(cracks + alike(:slag, 5, [300])), grind_out: :every_flaw)
     .is_visible(offer)
 }
 
@@ -263,7 +263,7 @@ test "a weld that was saved when numbers decided opens with the section that's f
 
 test "a flaw that's removed and recorded again has the same section, even from a moved mark" {
   (zero, start, section) = each((0, 100, "75 to 138 mm"), (110, 1008, "983 to 28 mm, across zero"))
-  tab = judged(joint_with(four))
+  tab = opened_with(joint_with(four))
   expect ruling(tab) == first_on_the_tape
   slide(tab, zero)
   tab.click("Remove flaw 1")
@@ -277,26 +277,28 @@ test "a flaw that's removed and recorded again has the same section, even from a
 }
 
 test "a shorter repair wins over one that's earlier on the tape" {
-  tab = judged(joint_with(alike(:slag, 20, [100, 200]) + alike(:slag, 15, [300])))
+  tab = opened_with(joint_with(alike(:slag, 20, [100, 200]) + alike(:slag, 15, [300])))
   expect ruling(tab) == "Repair; Clause 4, Worst stretch; Grind out 275 to 340 mm"
 }
 
 test "so does one that spares an earlier repair" {
-  tab = judged(joint_with(four.reversed(), earlier: [(60, 40)]))
+  tab = opened_with(joint_with(four.reversed(), earlier: [(60, 40)]))
   expect ruling(tab) == "Repair; Clause 4, Worst stretch; Grind out 155 to 218 mm"
   expect tab.texts(css(".sections small")) == ["63 mm long, and removes flaw 3"]
   expect total(tab) == "103 mm of 254 allowed"
 }
 
 test "of twelve flaws that are typed backward, the last two are taken" {
-  tab = judged(joint_with(alike(:porosity, 5, List.filled_by(12, index => Mm(320 - 20 * index)))))
+  tab = opened_with(
+    joint_with(alike(:porosity, 5, List.filled_by(12, index => Mm(320 - 20 * index))))
+  )
   expect ruling(tab) == "Repair; Clause 4, Worst stretch; Grind out 75 to 150 mm"
   expect leaves_at_most(tab, 50)
   expect results(tab)[8..] == [spared, "Goes with a repair", rejected, rejected]
 }
 
 test "depths are asked for lowest number first, wherever the flaws are on the tape" {
-  tab = judged(joint_with(fusions.reversed()))
+  tab = opened_with(joint_with(fusions.reversed()))
   if each(true, false) {
     answer(tab, 1, "0.5")
     answer(tab, 2, "0.5")
@@ -312,7 +314,7 @@ test "depths are asked for lowest number first, wherever the flaws are on the ta
 
 test "a cut-out's list is chosen by the tape too" {
   joint = joint_with(alike(:slag, 20, [250, 150, 50]), earlier: [(400, 100)])
-  tab = judged(joint.with_pipe(Pipe { diameter: 168.3, wall: 7.1 }))
+  tab = opened_with(joint.with_pipe(Pipe { diameter: 168.3, wall: 7.1 }))
   expect ruling(tab) == "Cut out; Clause 8, Cutting out; 25 to 95 mm"
   expect tab.is_visible("Would need repair") and total(tab) == "170 mm of 132 allowed"
   expect results(tab) == ["Goes with the weld", "Goes with the weld", rejected]
@@ -347,7 +349,7 @@ fn hardest_search(filler: Filler, margin: Int) -> Text {
     repair_share: 100,
   }
 
-  json.encode(Inspection { joint, standard, stage: :verdict })
+  save_of(joint, standard: standard)
 }
 
 test "the hardest searches ask for the same depth from any zero mark" {

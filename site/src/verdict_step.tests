@@ -105,7 +105,7 @@ test "a crew that follows the report from the inspector's mark finds the flaw, a
 const approval = "Repairing the same place again may need approval."
 
 // A new weld, at its verdict. Each repair and each crack is a start and a length.
-fn judged(earlier: [(Int, Int)], cracks: [(Int, Int)]) -> BrowserTab {
+fn with_cracks(earlier: [(Int, Int)], cracks: [(Int, Int)]) -> BrowserTab {
   tab = at_repairs()
   for (start, length) in earlier { record_repair(tab, start, length) }
 
@@ -117,7 +117,7 @@ fn judged(earlier: [(Int, Int)], cracks: [(Int, Int)]) -> BrowserTab {
 }
 
 test "a repair inside three earlier ones says so, on screen and on paper, and counts once" {
-  tab = judged([(100, 60), (90, 70), (95, 70)], [(120, 10)])
+  tab = with_cracks([(100, 60), (90, 70), (95, 70)], [(120, 10)])
   tab.set_printing(each(false, true))
   expect tab.texts(css(".verdict")) == ["Repair"]
   expect tab.texts(css("cite")) == ["Clause 2, Forbidden kinds"]
@@ -137,7 +137,7 @@ test "a section's length repaired before is the metal that they share, wherever 
     ((20, 5), 5, 60),
   )
 
-  tab = judged([earlier], [(40, 10)])
+  tab = with_cracks([earlier], [(40, 10)])
   expect tab.texts(css(".sections strong")) == ["Grind out 15 to 75 mm"]
   for zero in [0, 22, 50] {
     slide(tab, zero)
@@ -149,7 +149,7 @@ test "a section's length repaired before is the metal that they share, wherever 
 }
 
 test "each section has its own length repaired before, and approval is spoken of once" {
-  tab = judged([(300, 10), (320, 10), (690, 20)], [(100, 2), (300, 2), (700, 2)])
+  tab = with_cracks([(300, 10), (320, 10), (690, 20)], [(100, 2), (300, 2), (700, 2)])
   expect tab.texts(css(".sections li:nth-child(1) .repaired-before")) == []
   expect tab.texts(css(".repaired-before"))
     == ["17 mm of it has been repaired before", "20 mm of it has been repaired before"]
@@ -159,7 +159,7 @@ test "each section has its own length repaired before, and approval is spoken of
 const three_cracks: List<(Int, Int)> = [(100, 40), (500, 40), (1000, 40)]
 
 test "a cut-out lists the sections that would need repair, on screen and on paper" {
-  (tab, is_printing) = (judged([], three_cracks), each(false, true))
+  (tab, is_printing) = (with_cracks([], three_cracks), each(false, true))
   tab.set_printing(is_printing)
   expect tab.texts(css(".verdict")) == ["Cut out"]
   expect tab.texts(css(".gauge p"))[1] == "270 mm of 254 allowed"
@@ -177,7 +177,7 @@ test "a cut-out lists the sections that would need repair, on screen and on pape
 }
 
 test "a cut-out's section says what was repaired before, and nothing of approval" {
-  tab = judged([(550, 50)], three_cracks)
+  tab = with_cracks([(550, 50)], three_cracks)
   tab.set_printing(each(false, true))
   expect tab.texts(css(".gauge p"))[1] == "305 mm of 254 allowed"
   expect tab.texts(css(".sections li:nth-child(2) .repaired-before"))
@@ -186,14 +186,14 @@ test "a cut-out's section says what was repaired before, and nothing of approval
 }
 
 test "a cut-out with no sections doesn't speak of any, even in the drawing's key" {
-  tab = judged([(100, 300)], [])
+  tab = with_cracks([(100, 300)], [])
   expect tab.texts(css(".verdict")) == ["Cut out"] and tab.count(css(".sections")) == 0
   expect not tab.is_visible("Would need repair")
   expect not tab.texts(css("main > section:not(#standard)")).any(it => it.contains("Grind out"))
 }
 
 test "a cut-out names every flaw that a section would remove, however many there are" {
-  tab = judged([], List.filled_by(7, index => (100 + 40 * index, 5)))
+  tab = with_cracks([], List.filled_by(7, index => (100 + 40 * index, 5)))
   expect tab.texts(css(".sections small"))
     == ["295 mm long, and would remove flaws 1, 2, 3, 4, 5, 6 and 7"]
 }
@@ -205,7 +205,7 @@ fn letter_drawn_at(tab: BrowserTab, index: Int) -> Int? {
 }
 
 test "a cut-out has the letter and the span of each section that's drawn, from any zero mark" {
-  tab = judged([], three_cracks)
+  tab = with_cracks([], three_cracks)
   (zero, starts) = each((0, [75, 475, 975]), (120, [355, 855, 973]), (600, [375, 493, 893]))
   slide(tab, zero)
   letters = tab.texts(css(".sections b"))
@@ -218,7 +218,7 @@ test "a cut-out has the letter and the span of each section that's drawn, from a
 }
 
 test "a cut-out's section can be the whole ring" {
-  tab = judged([(1000, 48)], [(0, 1018)])
+  tab = with_cracks([(1000, 48)], [(0, 1018)])
   expect tab.texts(css(".sections strong")) == ["all the way round"]
   expect tab.texts(css(".sections small")) == ["1018 mm long, and would remove flaw 1"]
   expect tab.is_visible("48 mm of it has been repaired before")
