@@ -1,4 +1,4 @@
-// These start from the first example, which asks for the depth of flaw 4, an undercut of 32 mm.
+// The page opens on the first example, which asks for the depth of flaw 4, an undercut of 32 mm.
 import test_tabs { BrowserTab, css, open_tab }
 import ./page_helpers { answer, at_flaws, record_flaw, set_limit, slide }
 
@@ -62,7 +62,7 @@ test "a limit that would end the question, or put another first, waits for the t
   expect tab.value("Depth") == "1.2" and tab.value(label) == in_force
 }
 
-test "after Tab, such a limit leaves the focus on the question, so the next number goes nowhere" {
+test "after Tab, a limit that waits for a typed depth leaves the focus on the question" {
   tab = with_typed_depth()
   tab.type("Porosity: any depth up to", "5")
   tab.press("tab")
@@ -71,7 +71,7 @@ test "after Tab, such a limit leaves the focus on the question, so the next numb
   expect tab.value("Depth") == "1.2" and tab.is_visible("The sample standard")
 }
 
-test "restoring the sample waits for the typed depth too" {
+test "restoring the sample waits for a typed depth, if it would put another question first" {
   tab = open_tab("/")
   set_limit(tab, "Porosity: any depth up to", "5")
   tab.type("Depth", "1.2")
@@ -110,7 +110,7 @@ test "Undo and Redo clear a typed depth, though the same flaw is asked about" {
   }
 }
 
-test "so does opening the example afresh" {
+test "opening the example afresh clears a typed depth" {
   tab = with_typed_depth()
   tab.click("Examples")
   tab.click("One depth decides it")
@@ -143,7 +143,7 @@ test "the question and both of its outcomes follow the edited standard, and come
   expect tab.texts(css(".gauge p"))[1] == "{repaired} mm of 254 allowed"
 }
 
-test "an outcome can be an acceptance, or another question" {
+test "a depth's outcome can be an acceptance, or another question" {
   tab = at_flaws()
   record_flaw(tab, "Undercut", 100, 16)
   record_flaw(tab, "Undercut", 600, 20)

@@ -23,7 +23,7 @@ test "a chain that meets itself is the whole ring" {
   expect groups([(0, 495), (500, 494)], 5) == [arc(0, 994), arc(0, 994)]
 }
 
-test "so is a single flaw whose two ends are within the gap of each other, the long way round" {
+test "a lone flaw is the whole ring if its two ends are within the gap, the long way round" {
   expect groups([(100, 5)], 995) == [arc(100, 1000)]
   expect groups([(100, 5)], 994) == [arc(100, 5)]
 }

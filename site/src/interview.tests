@@ -257,7 +257,7 @@ test "the page keeps the record and gives the model's verdict, whatever is done 
 }
 
 // The allowance is low, so that these few flaws are often crowded.
-test "so it does when only what's needed is ground out" {
+test "the page keeps the record and gives the model's verdict when only what's needed is ground out" {
   set_time_limit(5m)
   run_interview(each(4..7), :only_needed, 25)
 }

@@ -16,7 +16,7 @@ fn cover_for(drawn: [Drawn]) -> Cover {
   cover_of(64, drawn.map(it => (Mm(it.start % 64), Mm(it.length % 64 + 1))))
 }
 
-test "it measures what a walk round the ring does" (arcs: List<Drawn>, windows: List<Drawn>) {
+test "a patchwork measures what a walk does" (arcs: List<Drawn>, windows: List<Drawn>) {
   among = List.filled_by(arcs.size, index => Size(index)).filter(index => arcs[index].is_among)
   (counted, within) =
     (cover_for(arcs.filter(it => it.is_among and it.is_picked)), cover_for(windows))

@@ -15,7 +15,7 @@ test "a new weld begins with its pipe, and has no verdict yet" {
   expect tab.texts(css(".dial .girth")) == ["1916 mm round"]
 }
 
-test "the drawing has the whole of a weld number of 20 characters" {
+test "the drawing has a weld number as it was typed, with its spaces and its ß" {
   tab = open_tab("/")
   tab.click("Pipe")
   tab.type("Weld number (optional)", "Schweißnaht Nr. 1234")

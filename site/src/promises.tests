@@ -166,18 +166,18 @@ fn draw_weld(seed: Int, widest_tenths: Int) -> Weld {
   Weld { pipe, standard, flaws, earlier }
 }
 
-test "they agree on other pipes, under any standard" (seed: u32, shift: u16) {
+test "the rules agree with the model on other pipes, under any standard" (seed: u32, shift: u16) {
   _ = compare(draw_weld(seed, 1000), shift)
   _ = compare(sparing(draw_weld(seed, 1000)), shift)
 }
 
-test "they agree on pipes up to the widest" {
+test "the rules agree with the model on pipes up to the widest" {
   set_time_limit(120s)
   for seed in 0..20 { _ = compare(draw_weld(seed, 30_000), seed * 997) }
 }
 
 // Agreement would mean little if nearly every weld that's drawn were cut out, or accepted.
-test "they agree on welds that end in every verdict, with flaws that meet every fate" {
+test "the rules agree with the model on welds with every verdict, and flaws with every fate" {
   answers = List.filled_by(600, seed => compare(draw_weld(seed, 700), seed))
   verdicts: List<Verdict> = [
     :accept, :cut_out, :needs_depth, :repair(:forbidden), :repair(:length), :repair(:stretch),
@@ -217,7 +217,7 @@ fn draw_crowded_weld(seed: Int) -> Weld {
   Weld { pipe: Pipe { diameter: 63.7, wall: 5.0 }, standard, flaws, earlier }
 }
 
-test "they agree on the shortest repair of crowded welds, on each side of the limit" {
+test "the rules agree with the model on the shortest repair, on each side of 12 crowded flaws" {
   set_time_limit(5m)
   answers = List.filled_by(300, seed => compare(draw_crowded_weld(seed), seed))
   verdicts: List<Verdict> = [

@@ -33,7 +33,7 @@ fn leaves_at_most(tab: BrowserTab, load: Int) -> Bool {
   tab.is_visible("After this repair, the worst stretch holds at most {load} mm of flaws.")
 }
 
-test "the button finds the shortest repair, which a reload keeps and one Undo takes back" {
+test "a button finds the shortest repair, which a reload keeps and one Undo takes back" {
   tab = at_flaws()
   for start in [100, 180, 260, 340] { record_flaw(tab, "Porosity", start, 13) }
 
@@ -59,7 +59,7 @@ test "the button finds the shortest repair, which a reload keeps and one Undo ta
   expect tab.texts(css(".sections strong")) == ["Grind out 983 to 28 mm, across zero"]
 }
 
-test "what the worst stretch will hold is printed, and the button isn't" {
+test "what the worst stretch will hold is printed, and the offer of the shortest repair isn't" {
   tab = opened_with(joint_with(four), grind_out: :every_flaw)
   tab.set_printing(true)
   expect not tab.is_visible(offer)
@@ -69,7 +69,7 @@ test "what the worst stretch will hold is printed, and the button isn't" {
   expect leaves_at_most(tab, 39)
 }
 
-test "the button saves a small pipe's weld from being cut out" {
+test "finding the shortest repair saves a small pipe's weld from being cut out" {
   pipe = Pipe { diameter: 168.3, wall: 7.1 }
   tab = opened_with(
     joint_with(alike(:slag, 20, [50, 150, 250])).with_pipe(pipe),
@@ -134,7 +134,7 @@ test "a flaw isn't said to go with a section that another depth could move" {
   expect results(tab)[1] == result
 }
 
-test "it is once no other depth is needed" {
+test "a flaw in a margin is said to go with the repair once no other depth is needed" {
   tab = opened_with(joint_with([
     (:slag, 100, 5), (:fusion, 116, 11), (:slag, 200, 20), (:slag, 300, 17),
   ]))
@@ -142,7 +142,7 @@ test "it is once no other depth is needed" {
   expect tab.texts(css(".stakes dd")) == ["Repair 55 mm", "Repair 61 mm"]
 }
 
-test "the setting waits for a typed depth, if it would take the question away" {
+test "a change to Grind out waits for a typed depth, if it would take the question away" {
   tab = opened_with(joint_with(fusions))
   tab.type("Depth", "0.5")
   tab.type("Grind out", "Every flaw")
@@ -210,7 +210,7 @@ test "a repair of too many crowded flaws takes them all, and says what it leaves
   expect tab.is_visible(too_crowded) and leaves_at_most(tab, 7) and results(tab)[13] == "Passes"
 }
 
-test "a lone crack is repaired alike under either setting, with no button and nothing added" {
+test "a lone crack is repaired alike under either Grind out, with no offer and nothing added" {
   tab = opened_with(
     joint_with([(:crack, 500, 5)]),
     grind_out: each(GrindOut.every_flaw, :only_needed),
@@ -219,7 +219,7 @@ test "a lone crack is repaired alike under either setting, with no button and no
   expect not tab.is_visible(offer) and tab.count(css(".after-repair, .too-crowded")) == 0
 }
 
-test "the button needs a flaw that's rejected under clause 4, whichever clause is cited" {
+test "the shortest repair is only offered if clause 4 rejects a flaw, whichever clause is cited" {
   cracks = alike(:crack, 30, [100, 200])
   expect not opened_with(joint_with(cracks), grind_out: :every_flaw).is_visible(offer)
   expect opened_with(joint_with(cracks + alike(:slag, 5, [300])), grind_out: :every_flaw)
@@ -229,7 +229,7 @@ test "the button needs a flaw that's rejected under clause 4, whichever clause i
 // As the release before this setting wrote it, with margins of 20 mm.
 const older_save = `{"joint":{"name":"W7","pipe":{"diameter":508.0,"wall":12.7},"zero":0,"flaws":[{"number":1,"kind":"slag","arc":{"start":1500,"length":22},"depth":"unknown"},{"number":2,"kind":"porosity","arc":{"start":1560,"length":18},"depth":"unknown"},{"number":3,"kind":"slag","arc":{"start":110,"length":20},"depth":"unknown"},{"number":4,"kind":"penetration","arc":{"start":760,"length":10},"depth":"unknown"}],"earlier_repairs":[],"next_number":5,"slid":0,"has_several_zeros":false},"standard":{"merge_gap":10,"crack":{"longest":0,"any_depth_up_to":0,"deepest":10},"fusion":{"longest":25,"any_depth_up_to":10,"deepest":15},"penetration":{"longest":35,"any_depth_up_to":12,"deepest":20},"slag":{"longest":50,"any_depth_up_to":25,"deepest":25},"porosity":{"longest":30,"any_depth_up_to":30,"deepest":25},"undercut":{"longest":50,"any_depth_up_to":15,"deepest":10},"stretch":300,"stretch_allowance":50,"margin":20,"repair_share":25},"stage":"verdict"}`
 
-test "a weld and a standard that were saved before the setting open under Every flaw" {
+test "a weld and a standard that were saved before Grind out was added open under Every flaw" {
   tab = opened_on(older_save)
   expect tab.value("Grind out") == "every_flaw" and tab.count(css(".alert")) == 0
   expect ruling(tab)
@@ -281,7 +281,7 @@ test "a shorter repair wins over one that's earlier on the tape" {
   expect ruling(tab) == "Repair; Clause 4, Worst stretch; Grind out 275 to 340 mm"
 }
 
-test "so does one that spares an earlier repair" {
+test "a repair that spares an earlier one wins over one that's earlier on the tape" {
   tab = opened_with(joint_with(four.reversed(), earlier: [(60, 40)]))
   expect ruling(tab) == "Repair; Clause 4, Worst stretch; Grind out 155 to 218 mm"
   expect tab.texts(css(".sections small")) == ["63 mm long, and removes flaw 3"]
@@ -312,7 +312,7 @@ test "depths are asked for lowest number first, wherever the flaws are on the ta
   }
 }
 
-test "a cut-out's list is chosen by the tape too" {
+test "of equal repairs, a cut-out lists the one that's first along the tape" {
   joint = joint_with(alike(:slag, 20, [250, 150, 50]), earlier: [(400, 100)])
   tab = opened_with(joint.with_pipe(Pipe { diameter: 168.3, wall: 7.1 }))
   expect ruling(tab) == "Cut out; Clause 8, Cutting out; 25 to 95 mm"

@@ -96,7 +96,7 @@ test "a reload asks first exactly when it would lose some work" {
   expect tab.browser_messages().size == Int(not is_recorded)
 }
 
-test "it also asks for a typed depth, and for a change that couldn't be saved" {
+test "a reload asks before it drops a typed depth, or a change that couldn't be saved" {
   tab = open_tab("/")
   if each(true, false) {
     tab.type("Depth", "1.2")

@@ -65,7 +65,7 @@ fn press_any(tab: BrowserTab, focused: Str, edit rng: random.Rng) {
   expect tab.is_focused(focused) and tab.stored(:unsent, "inspection") == saved
 }
 
-test "whatever was typed and wherever the focus is, the keys touch only the field with the cursor" {
+test "wherever the focus is, the keys for undo and redo touch only the field with the cursor" {
   set_time_limit(5m)
   var rng = random.new(each(0..3))
   tab = with_20_allowed()

@@ -1,19 +1,19 @@
-// These start from the first example. Flaws 1 and 2 act as 36 mm, which makes a section of 86 mm,
-// and 90 mm was repaired earlier. Flaw 4 would add 82 mm, for 258 mm of the 254 that's allowed.
 import random
 import test_tabs { BrowserTab, css, open_tab }
 import ./page_helpers { answer, at_flaws, at_repairs, record_flaw, record_repair, slide }
 
 with test_tabs
 
-test "the question says what each answer leads to" {
+// In the first example, flaws 1 and 2 act as 36 mm, which makes a section of 86 mm, and 90 mm was
+// repaired earlier. Flaw 4 would add 82 mm, for 258 mm of the 254 that's allowed.
+test "a depth question says what each answer leads to" {
   tab = open_tab("/")
   expect tab.is_visible("How deep is flaw 4?")
   expect tab.texts(css(".stakes dt")) == ["Up to 0.9 mm, it stays", "Any deeper, it goes"]
   expect tab.texts(css(".stakes dd")) == ["Repair 86 mm", "Cut out"]
 }
 
-test "a shallow reading leaves one section to repair" {
+test "a depth at its limit leaves the first example with one section to repair" {
   tab = open_tab("/")
   answer(tab, 4, "0.9")
   expect tab.texts(css(".verdict")) == ["Repair"] and tab.is_focused(css(".verdict"))
@@ -25,7 +25,7 @@ test "a shallow reading leaves one section to repair" {
   expect tab.texts(css(".verdict")) == ["Repair"]
 }
 
-test "a tenth deeper, or no reading at all, has the weld cut out" {
+test "a depth a tenth past its limit, or no reading at all, has the first example cut out" {
   tab = open_tab("/")
   if each(true, false) {
     tab.type("Depth", "1")
@@ -262,7 +262,7 @@ test "the report says that two marks were used, though an entry is removed, unti
   expect tab.texts(css(".sections strong")) == ["Grind out 75 to 135 mm"] and about_marks(tab) == []
 }
 
-test "an acceptance says so too, and a later move is told of as well" {
+test "an acceptance says that two marks were used, and how far the mark has moved since" {
   tab = at_flaws()
   record_flaw(tab, "Slag", 100, 20)
   slide(tab, 300)
@@ -306,7 +306,7 @@ test "earlier repairs from two marks are told of, with nothing about flaws, unti
 }
 
 // If the move was forgotten, these are two repairs, and the weld should be cut out.
-test "so is a repair from a second mark that reads the same as one on record" {
+test "a second mark is told of, though its repair reads the same as one on record" {
   tab = at_repairs()
   record_repair(tab, 400, 200)
   slide(tab, 300)

@@ -89,7 +89,7 @@ test "no swipe up or down changes the weld, Undo or Redo, from any part of the s
   expect mark(tab) == "509 mm past the top" and tab.count(css(".dial .flaw")) == 1
 }
 
-test "nor does a swipe that wobbles first, one with two fingers, or a finger that stops a scroll" {
+test "the mark stays put for a swipe that wobbles, two fingers, or a finger that stops a scroll" {
   set_time_limit(120s)
   tab = on_a_phone()
   _ = centered(tab)
