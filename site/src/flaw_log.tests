@@ -52,6 +52,20 @@ test "every result can be read whole on a phone" {
   }
 }
 
+test "a log that's sorted by position follows the zero mark, and Remove takes the flaw it names" {
+  tab = at_flaws()
+  record_flaw(tab, "Porosity", 700, 9)
+  record_flaw(tab, "Slag", 80, 20)
+  record_flaw(tab, "Crack", 400, 2)
+  tab.click("Starts at")
+  expect column(tab, 1) == ["2 Slag", "3 Crack", "1 Porosity"]
+  slide(tab, 100)
+  expect column(tab, 1) == ["3 Crack", "1 Porosity", "2 Slag"]
+  expect column(tab, 2) == ["300 mm", "600 mm", "998 mm"]
+  tab.click("Remove flaw 3")
+  expect column(tab, 1) == ["1 Porosity", "2 Slag"]
+}
+
 test "an empty log says so" { expect at_flaws().is_visible("No flaws have been recorded.") }
 
 test "a changed flaw keeps its number, and loses its depth" {

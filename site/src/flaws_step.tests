@@ -1,5 +1,5 @@
-import test_tabs { css, open_tab }
-import ./page_helpers { answer, at_flaws, place, record_flaw, set_limit, slide }
+import test_tabs { BrowserTab, css, open_tab }
+import ./page_helpers { answer, at_flaws, column, place, record_flaw, set_limit, slide }
 
 with test_tabs
 
@@ -100,4 +100,28 @@ test "a double click records a flaw once" {
   place(tab, 10, 5)
   tab.double_click("Record flaw")
   expect tab.count(css(".dial .flaw")) == 1 and tab.count(css(".field-error")) == 0
+}
+
+// Gives the same text as the margin, and then as the length of a flaw.
+fn with_number(text: Str) -> BrowserTab {
+  tab = at_flaws()
+  set_limit(tab, "Margin", text)
+  tab.click("Slag")
+  tab.type("Where does it start?", "100")
+  tab.type("How long is it?", text)
+  tab.click("Record flaw")
+  tab
+}
+
+test "a limit and a length both take a whole number with spaces, a leading zero or a plus" {
+  tab = with_number(each(" 020 ", "+20"))
+  expect tab.value("Margin") == "20" and column(tab, 3) == ["20 mm"]
+}
+
+test "a limit and a length both refuse a decimal, an exponent and a unit" {
+  tab = with_number(each("20.0", "2e1", "20mm"))
+  expect tab.value("Margin") == "25"
+  expect tab.is_visible("“Margin” has to be a whole number from 0 to 2000.")
+  expect tab.is_visible("Enter whole millimeters, from 1 to 1018.")
+  expect tab.is_visible("No flaws have been recorded.")
 }

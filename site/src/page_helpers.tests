@@ -68,3 +68,8 @@ pub fn set_limit(tab: BrowserTab, label: Str, text: Str) {
 pub fn column(tab: BrowserTab, number: Int) -> List<Text> {
   tab.texts(css(".log tbody td:nth-child({number})"))
 }
+
+// The verdict, its clause and its sections.
+pub fn ruling(tab: BrowserTab) -> Text {
+  tab.texts(css(".verdict, cite, .sections strong")).join("; ")
+}

@@ -184,6 +184,20 @@ test "a weld number of 41 characters is refused, and stays in its field" {
   expect tab.value(number_field) == "W".repeat(41)
 }
 
+test "a weld number and a diameter that are both wrong are told of one at a time, and discarded" {
+  tab = with_pasted("W".repeat(41))
+  tab.type("Outside diameter", "12")
+  tab.click("Next: earlier repairs")
+  expect tab.texts(role(:alert)) == [too_long] and tab.is_focused(number_field)
+  tab.type(number_field, "W-17")
+  tab.click("Next: earlier repairs")
+  expect tab.texts(role(:alert)) == ["Enter 20 to 3000 mm, with one decimal at most."]
+  expect tab.is_focused("Outside diameter")
+  for button in ["Discard changes", "Verdict"] { tab.click(button) }
+
+  expect tab.texts(css(".facts")) == ["Diameter 323.9 mm, wall 9.5 mm. No earlier repairs."]
+}
+
 // The last letter takes two of the units that a browser counts in. The spaces aren't counted.
 test "any weld number is reported whole or refused, whichever way its question is left" {
   set_time_limit(120s)

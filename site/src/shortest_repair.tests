@@ -3,7 +3,7 @@
 import test_tabs { BrowserTab, css }
 import ./helpers { alike, arc, joint_with }
 import ./joint { Joint, Pipe }
-import ./page_helpers { answer, at_flaws, opened_on, record_flaw, save_of, slide }
+import ./page_helpers { answer, at_flaws, opened_on, record_flaw, ruling, save_of, slide }
 import ./ring { Mm }
 import ./standard { GrindOut, Kind, Limits, Standard }
 
@@ -18,11 +18,6 @@ const four = alike(:porosity, 13, [100, 180, 260, 340])
 
 fn opened_with(joint: Joint, grind_out: GrindOut = :only_needed) -> BrowserTab {
   opened_on(save_of(joint, standard: Standard { grind_out }))
-}
-
-// The verdict, its clause and its sections.
-fn ruling(tab: BrowserTab) -> Text {
-  tab.texts(css(".verdict, cite, .sections strong")).join("; ")
 }
 
 fn results(tab: BrowserTab) -> List<Text> { tab.texts(css(".log .status")) }

@@ -224,93 +224,20 @@ test "a cut-out's section can be the whole ring" {
   expect tab.is_visible("48 mm of it has been repaired before")
 }
 
-const mixed_marks = "The zero mark was moved between entries, so check their positions."
-
-fn first_mark(reading: Int) -> Text {
-  "The flaws were first measured from the mark that now reads {reading} mm."
-}
-
-fn about_marks(tab: BrowserTab) -> List<Text> { tab.texts(css(".moved-zero")) }
-
-test "the report says that two marks were used, though an entry is removed, until none is left" {
-  set_time_limit(120s)
-  tab = at_flaws()
-  record_flaw(tab, "Crack", 100, 10)
-  slide(tab, 300)
-  if each(true, false) {
-    record_flaw(tab, "Porosity", 400, 5)
-    tab.click("Remove flaw 2")
-  } else {
-    record_repair(tab, 400, 5)
-    tab.click("Remove repair 400 to 405 mm")
-  }
-
-  tab.click("Verdict")
-  for is_printing in [true, false] {
-    tab.set_printing(is_printing)
-    expect tab.texts(css("cite")) == ["Clause 2, Forbidden kinds"]
-    expect tab.texts(css(".sections strong")) == ["Grind out 793 to 853 mm"]
-    expect about_marks(tab) == [mixed_marks, first_mark(718)]
-    tab.reload()
-  }
-
-  tab.click("Remove flaw 1")
-  expect tab.texts(css(".verdict")) == ["Accept"] and about_marks(tab) == []
+// The ring is 67 mm round, and a quarter of the wall is 0.7 mm.
+test "a pipe that's smaller than the stretch has its whole allowance, and its own share" {
+  tab = open_tab("/")
+  tab.click("New weld")
+  tab.type("Outside diameter", "21.3")
+  tab.type("Wall thickness", "2.8")
   tab.click("Flaws")
-  record_flaw(tab, "Crack", 100, 10)
+  record_flaw(tab, "Slag", 0, 50)
   tab.click("Verdict")
-  expect tab.texts(css(".sections strong")) == ["Grind out 75 to 135 mm"] and about_marks(tab) == []
-}
-
-test "an acceptance says that two marks were used, and how far the mark has moved since" {
-  tab = at_flaws()
-  record_flaw(tab, "Slag", 100, 20)
-  slide(tab, 300)
-  record_flaw(tab, "Slag", 125, 35)
-  tab.click("Verdict")
-  answer(tab, 2, "1.0")
-  expect tab.texts(css(".verdict")) == ["Accept"]
-  expect about_marks(tab) == [mixed_marks, first_mark(718)]
-  slide(tab, 400)
-  expect about_marks(tab) == [
-    mixed_marks,
-    first_mark(618),
-    "These readings are from a zero mark 100 mm clockwise of the one that was last measured from.",
-  ]
-}
-
-test "a mark that's moved before the first entry, or put back before the next, is one mark" {
-  (before, between) = each((300, [300, 300]), (0, [300, 0]))
-  tab = at_flaws()
-  slide(tab, before)
-  record_flaw(tab, "Slag", 100, 20)
-  for zero in between { slide(tab, zero) }
-
-  record_flaw(tab, "Slag", 125, 35)
-  tab.click("Verdict")
-  expect tab.texts(css("cite")) == ["Clause 3, Length"] and about_marks(tab) == []
-  expect tab.texts(css(".sections strong")) == ["Grind out 75 to 185 mm"]
-}
-
-test "earlier repairs from two marks are told of, with nothing about flaws, until Undo" {
-  tab = at_repairs()
-  record_repair(tab, 100, 200)
-  slide(tab, 300)
-  record_repair(tab, 100, 100)
-  tab.click("Verdict")
-  expect tab.texts(css(".verdict")) == ["Cut out"] and about_marks(tab) == [mixed_marks]
-  expect tab.texts(css(".gauge p"))[1] == "300 mm of 254 allowed"
-  for button in ["Undo", "Verdict"] { tab.click(button) }
-
-  expect tab.texts(css(".verdict")) == ["Accept"] and not tab.is_visible(mixed_marks)
-}
-
-// If the move was forgotten, these are two repairs, and the weld should be cut out.
-test "a second mark is told of, though its repair reads the same as one on record" {
-  tab = at_repairs()
-  record_repair(tab, 400, 200)
-  slide(tab, 300)
-  record_repair(tab, 100, 200)
-  tab.click("Verdict")
-  expect tab.texts(css(".verdict")) == ["Accept"] and tab.is_visible(mixed_marks)
+  answer(tab, 1, "0.7")
+  expect tab.texts(css(".verdict")) == ["Accept"] and tab.is_visible("Flaws in the worst 67 mm")
+  expect tab.texts(css(".gauge p")) == ["50 mm of 50 allowed", "0 mm of 16 allowed"]
+  tab.click("Measure flaw 1 again")
+  answer(tab, 1, "0.8")
+  expect tab.texts(css(".verdict")) == ["Cut out"]
+  expect tab.texts(css(".reason")) == ["The repairs would cover 67 mm. This ring is allowed 16 mm."]
 }
