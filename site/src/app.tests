@@ -93,8 +93,7 @@ test "nothing that's pressed at random breaks the page" {
 
 // The widest pipe, with sixty long flaws that chain all the way round it.
 fn largest_inspection() -> Text {
-  var joint = Joint()
-  joint.set_pipe(Pipe { diameter: 3000.0, wall: 30.0 })
+  var joint = Joint().with_pipe(Pipe { diameter: 3000.0, wall: 30.0 })
   for index in 0..60 {
     joint.add_flaw(Kind.all[index % 6], Arc { start: index * 157, length: 150 })
   }
@@ -111,8 +110,7 @@ test "the largest weld is judged and drawn" {
 
 // Each section is 100 mm long, and an earlier repair takes the last 30 mm of it.
 fn most_sections() -> Text {
-  var joint = Joint()
-  joint.set_pipe(Pipe { diameter: 3000.0, wall: 30.0 })
+  var joint = Joint().with_pipe(Pipe { diameter: 3000.0, wall: 30.0 })
   for index in 0..60 {
     joint.add_flaw(:crack, Arc { start: index * 157 + 25, length: 50 })
     joint.add_earlier_repair(Arc { start: index * 157 + 70, length: 40 })

@@ -37,8 +37,7 @@ test "a depth is asked for only between the two lengths" {
 }
 
 test "a depth passes at exactly the limit" {
-  var joint = joint_with([(:fusion, 0, 20)])
-  joint.set_pipe(Pipe { diameter: 323.9, wall: 10.0 })
+  joint = joint_with([(:fusion, 0, 20)]).with_pipe(Pipe { diameter: 323.9, wall: 10.0 })
   expect assess(joint).verdict == :needs_depth
   expect assess(with_depth(joint, :measured(1.5))).verdict == :accept
   expect assess(with_depth(joint, :measured(1.6))).verdict == :repair(:depth)

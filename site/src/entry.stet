@@ -81,7 +81,7 @@ pub fn explain(refusal: Refusal) -> Problem {
     :strands_flaw(number) => "Flaw {number} wouldn't fit on that pipe. Discard these changes, and then change or remove it."
     :strands_repair =>
       "An earlier repair wouldn't fit on that pipe. Discard these changes, and then remove it."
-    :zero_has_moved => "The diameter can't be changed, since the positions on record were read from different zero marks. For another size, start a new weld."
+    :mixed_marks => "The diameter can't be changed, since the positions on record were read from different zero marks. For another size, start a new weld."
   }
 
   Problem { field: :whole_form, message }

@@ -56,7 +56,7 @@ fn build(name: Str, pipe: Pipe, earlier: [(Mm, Mm)], flaws: [(Kind, Mm, Mm)]) ->
   var joint = Joint()
   joint.name = name
   {
-    joint.set_pipe(pipe)
+    joint = joint.with_pipe(pipe)
     for (start, length) in earlier { joint.add_earlier_repair(Arc { start, length }) }
     for (kind, start, length) in flaws { joint.add_flaw(kind, Arc { start, length }) }
   } catch _ {

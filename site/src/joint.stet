@@ -38,26 +38,33 @@ pub type Refusal =
   | no_bore
   | strands_flaw(number: Int)
   | strands_repair
-  | zero_has_moved
+  | mixed_marks
 
+// The record keeps track of three places on the pipe, each by how far clockwise it is of another.
+//
+// - The mark now is `zero` past the top of the pipe. Every reading on record is from it, so moving
+//   it changes the readings. No verdict depends on where it is.
+// - The mark last typed from is `zero_past_typed` behind the mark now. Readings that have changed
+//   since were worked out round this ring, so a new circumference puts the mark back there.
+// - The tape's start is `typed_past_tape` behind that. It's the mark that the first flaw was typed
+//   from, and ties between repairs go by it.
+//
+// Marks are mixed once a position is typed while the first two are apart, with something on record.
+// An empty record has no history, but the private fields aren't reset until a position is typed, so
+// other modules ask `moved_since_typed`, `tape_start` and `has_mixed_marks`.
 pub type Joint {
   pub name: Text = "",
   pub readonly pipe: Pipe = Pipe { diameter: 323.9, wall: 9.5 },
-  // How far clockwise the zero mark is from the top of the pipe. No rule reads it.
   pub readonly zero: Mm = 0,
   pub readonly flaws: List<Flaw> = [],
   pub readonly earlier_repairs: List<Arc> = [],
   pub readonly next_number: Int = 1,
-  // How far clockwise the zero mark has moved since a position was last typed. If it has, then the
-  // readings on record were worked out round this ring, and are no good on another.
-  pub readonly slid: Mm = 0,
-  // Whether it has also moved between one typed position and the next.
-  pub readonly has_several_zeros: Bool = false,
-  // How far it moved between the typing of the first flaw and of the last position.
-  pub readonly slid_earlier: Mm = 0,
+  zero_past_typed: Mm = 0,
+  mixed_marks: Bool = false,
+  typed_past_tape: Mm = 0,
 }
-  claim @zero < @pipe.ring().girth and @slid < @pipe.ring().girth
-  claim @slid_earlier < @pipe.ring().girth
+  claim @zero < @pipe.ring().girth and @zero_past_typed < @pipe.ring().girth
+  claim @typed_past_tape < @pipe.ring().girth
   claim every flaw in @flaws { @pipe.ring().holds(flaw.arc) and @pipe.allows(flaw.depth) }
   claim @pipe.ring().holds_all(@earlier_repairs)
   claim @flaws.size <= max_entries and @earlier_repairs.size <= max_entries
@@ -82,16 +89,22 @@ pub type Joint {
   claim every method {
     ring = @pipe.ring()
     if ring == old @pipe.ring() and not (old @flaws).is_empty() {
-      ring.forward(@slid_earlier, @slid) == ring.forward(old @slid_earlier, old @slid)
+      ring.forward(@typed_past_tape, @zero_past_typed)
+        == ring.forward(old @typed_past_tape, old @zero_past_typed)
     }
   }
   // That different marks were used is only forgotten once the record is empty.
   claim every method {
     was_blank = (old @flaws).is_empty() and (old @earlier_repairs).is_empty()
-    if old @has_several_zeros and not was_blank { @has_several_zeros }
+    if old @mixed_marks and not was_blank { @mixed_marks }
   }
 
-pub Joint is Json
+// Saved welds have these fields under the names that they had at first.
+pub Joint is Json {
+  zero_past_typed as "slid"
+  mixed_marks as "has_several_zeros"
+  typed_past_tape as "slid_earlier"
+}
 
 pub fn Joint.new() -> Joint { Joint {} }
 
@@ -105,23 +118,66 @@ pub fn Joint.repaired_earlier(self) -> Cover { Cover { ring: @ring(), arcs: @ear
 
 pub fn Joint.is_blank(self) -> Bool { @flaws.is_empty() and @earlier_repairs.is_empty() }
 
-// Where the inspector's tape starts, as that place now reads. It's the zero mark that the first
-// flaw was measured from, so it stays put on the pipe when the mark is moved.
-pub fn Joint.tape_start(self) -> Mm { @ring().back(0, @ring().forward(@slid_earlier, @slid)) }
+// How far clockwise the mark now is from the mark last typed from, if anything is on record.
+pub fn Joint.moved_since_typed(self) -> Mm {
+  if @is_blank() { 0 } else { @zero_past_typed }
+}
+
+// Where the tape starts, as that place now reads. It only means something while there's a flaw.
+pub fn Joint.tape_start(self) -> Mm {
+  @ring().back(0, @ring().forward(@typed_past_tape, @zero_past_typed))
+}
+
+// How far clockwise the mark now is from the tape's start, give or take a full turn.
+pub spec fn moved_since_first_flaw(joint: Joint) -> Int {
+  joint.typed_past_tape + joint.zero_past_typed
+}
 
 // Whether positions have been typed from different zero marks since the record was last empty.
-pub fn Joint.has_mixed_marks(self) -> Bool { @has_several_zeros and not @is_blank() }
+pub fn Joint.has_mixed_marks(self) -> Bool { @mixed_marks and not @is_blank() }
 
 // Whether that will be so once another position is typed.
 spec fn would_mix_marks(joint: Joint) -> Bool {
-  joint.has_mixed_marks() or (joint.slid > 0 and not joint.is_blank())
+  joint.has_mixed_marks() or (joint.zero_past_typed > 0 and not joint.is_blank())
 }
 
 // Whether every reading on record is one that was typed, from the zero mark where it is now.
-fn Joint.is_as_typed(self) -> Bool { @is_blank() or (@slid == 0 and not @has_several_zeros) }
+fn Joint.is_as_typed(self) -> Bool { @is_blank() or (@zero_past_typed == 0 and not @mixed_marks) }
+
+// For any position that's typed, even one that adds nothing to the record.
+fn Joint.note_mark(edit self) {
+  claim identical(self, Joint { ..old self, mixed_marks: would_mix_marks(old self) })
+
+  @mixed_marks = not @is_as_typed()
+}
+
+// For a position that's about to go on record. The mark now becomes the mark last typed from.
+fn Joint.note_position(edit self) {
+  claim identical(self, noted(old self))
+
+  @note_mark()
+  @typed_past_tape = if @flaws.is_empty() {
+    0
+  } else {
+    @ring().forward(@typed_past_tape, @zero_past_typed)
+  }
+
+  @zero_past_typed = 0
+}
+
+spec fn noted(joint: Joint) -> Joint {
+  typed_past_tape = if joint.flaws.is_empty() {
+    0
+  } else {
+    joint.ring().forward(joint.typed_past_tape, joint.zero_past_typed)
+  }
+
+  Joint { ..joint, zero_past_typed: 0, typed_past_tape, mixed_marks: would_mix_marks(joint) }
+}
 
 // A pipe that something recorded wouldn't fit is refused, so no reading is ever bent to fit.
-pub fn Joint.set_pipe(edit self, pipe: Pipe) {
+// `with_pipe` has put the mark back by now, so a record that isn't as typed has mixed marks.
+fn Joint.set_pipe(edit self, pipe: Pipe) {
   spec is_same_ring = pipe.ring() == old @ring()
   claim succeeds
     == (2 * pipe.wall.units < pipe.diameter.units
@@ -132,17 +188,26 @@ pub fn Joint.set_pipe(edit self, pipe: Pipe) {
     ..old self,
     pipe: @pipe,
     zero: @zero,
-    slid: @slid,
-    slid_earlier: @slid_earlier,
+    zero_past_typed: @zero_past_typed,
+    typed_past_tape: @typed_past_tape,
   })
 
   claim if fails { identical(self, old self) } else { @pipe == pipe }
-  claim if is_same_ring { @zero == old @zero and @slid == old @slid } else { fails or @slid == 0 }
-  claim if is_same_ring { @slid_earlier == old @slid_earlier } else { fails or @slid_earlier == 0 }
+  claim if is_same_ring {
+    @zero == old @zero and @zero_past_typed == old @zero_past_typed
+  } else {
+    fails or @zero_past_typed == 0
+  }
+
+  claim if is_same_ring {
+    @typed_past_tape == old @typed_past_tape
+  } else {
+    fails or @typed_past_tape == 0
+  }
 
   ring = pipe.ring()
   if 2 * pipe.wall.units >= pipe.diameter.units { fail Refusal.no_bore }
-  if ring != @ring() and not @is_as_typed() { fail Refusal.zero_has_moved }
+  if ring != @ring() and not @is_as_typed() { fail Refusal.mixed_marks }
   if @flaws.first_where(flaw => not (ring.holds(flaw.arc) and pipe.allows(flaw.depth)))
       is some(flaw) {
     fail Refusal.strands_flaw(flaw.number)
@@ -150,7 +215,7 @@ pub fn Joint.set_pipe(edit self, pipe: Pipe) {
 
   if not ring.holds_all(@earlier_repairs) { fail Refusal.strands_repair }
   if ring != @ring() {
-    (@zero, @slid, @slid_earlier) = (@zero * ring.girth / @ring().girth, 0, 0)
+    (@zero, @zero_past_typed, @typed_past_tape) = (@zero * ring.girth / @ring().girth, 0, 0)
   }
 
   @pipe = pipe
@@ -160,12 +225,12 @@ pub fn Joint.set_pipe(edit self, pipe: Pipe) {
 // first goes back to where the positions were typed from.
 pub fn Joint.with_pipe(self, pipe: Pipe) -> Joint {
   spec is_direct = pipe.ring() == @ring() or (@flaws.is_empty() and @earlier_repairs.is_empty())
-  spec lag = if is_direct { 0 } else { @slid }
+  spec lag = if is_direct { 0 } else { @zero_past_typed }
   spec flaws = @flaws.map(flaw => Flaw { ..flaw, arc: shifted(@ring(), flaw.arc, lag) })
   spec repairs = @earlier_repairs.map(arc => shifted(@ring(), arc, lag))
   claim succeeds
     == (2 * pipe.wall.units < pipe.diameter.units
-      and (is_direct or not @has_several_zeros)
+      and (is_direct or not @mixed_marks)
       and (every arc in repairs { pipe.ring().holds(arc) })
       and every flaw in flaws { pipe.ring().holds(flaw.arc) and pipe.allows(flaw.depth) })
   claim if succeeds {
@@ -181,28 +246,10 @@ pub fn Joint.with_pipe(self, pipe: Pipe) -> Joint {
 }
 
 // The zero mark goes back to where a position was last typed from.
-pub fn Joint.slid_back(self) -> Joint { @with_zero_moved(@ring().distance(@slid, 0)) }
+pub fn Joint.slid_back(self) -> Joint { @with_zero_moved(@ring().distance(@zero_past_typed, 0)) }
 
 spec fn shifted(ring: Ring, arc: Arc, lag: Int) -> Arc {
   Arc { ..arc, start: (arc.start + lag) % ring.girth }
-}
-
-// For a position that's about to be recorded, which was read from the zero mark as it now stands.
-fn Joint.note_position(edit self) {
-  claim identical(self, noted(old self))
-
-  @slid_earlier = if @flaws.is_empty() { 0 } else { @ring().forward(@slid_earlier, @slid) }
-  (@slid, @has_several_zeros) = (0, not @is_as_typed())
-}
-
-spec fn noted(joint: Joint) -> Joint {
-  slid_earlier = if joint.flaws.is_empty() {
-    0
-  } else {
-    joint.ring().forward(joint.slid_earlier, joint.slid)
-  }
-
-  Joint { ..joint, slid: 0, slid_earlier, has_several_zeros: not joint.is_as_typed() }
 }
 
 pub fn Joint.add_flaw(edit self, kind: Kind, arc: Arc) {
@@ -272,7 +319,7 @@ pub fn Joint.remove_flaw(edit self, number: Int) {
 }
 
 // A repair that's on record already isn't listed twice. From another mark it may only read the
-// same, so that mark still counts.
+// same, so that mark still counts as mixed, though nothing on record was typed from it.
 pub fn Joint.add_earlier_repair(edit self, arc: Arc) {
   spec is_known = (old @earlier_repairs).has(arc)
   claim succeeds == (@ring().holds(arc) and (is_known or old @earlier_repairs.size < max_entries))
@@ -280,14 +327,14 @@ pub fn Joint.add_earlier_repair(edit self, arc: Arc) {
   claim if fails {
     identical(self, old self)
   } else if is_known {
-    identical(self, Joint { ..old self, has_several_zeros: @has_several_zeros })
+    identical(self, Joint { ..old self, mixed_marks: @mixed_marks })
   } else {
     identical(self, Joint { ..noted(old self), earlier_repairs: old @earlier_repairs + [arc] })
   }
 
   if not @ring().holds(arc) { fail Refusal.off_the_ring }
   if @earlier_repairs.has(arc) {
-    @has_several_zeros = not @is_as_typed()
+    @note_mark()
     return
   }
 
@@ -311,8 +358,8 @@ pub fn Joint.with_zero_moved(self, shift: Mm) -> Joint {
   require shift < @ring().girth
   claim result.name == @name and result.pipe == @pipe and result.next_number == @next_number
   claim result.zero == (@zero + shift) % @ring().girth
-  claim result.slid == (@slid + shift) % @ring().girth
-  claim result.has_several_zeros == @has_several_zeros and result.slid_earlier == @slid_earlier
+  claim result.zero_past_typed == (@zero_past_typed + shift) % @ring().girth
+  claim result.mixed_marks == @mixed_marks and result.typed_past_tape == @typed_past_tape
   claim result.tape_start() == @ring().back(@tape_start(), shift)
   claim result.flaws.size == @flaws.size and result.earlier_repairs.size == @earlier_repairs.size
   claim every index, flaw in @flaws {
@@ -329,7 +376,7 @@ pub fn Joint.with_zero_moved(self, shift: Mm) -> Joint {
   Joint {
     ..self,
     zero: ring.forward(@zero, shift),
-    slid: ring.forward(@slid, shift),
+    zero_past_typed: ring.forward(@zero_past_typed, shift),
     flaws: @flaws.map(flaw => Flaw { ..flaw, arc: ring.reread(flaw.arc, shift) }),
     earlier_repairs: @earlier_repairs.map(arc => ring.reread(arc, shift)),
   }

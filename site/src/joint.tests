@@ -147,7 +147,7 @@ test "on a new size, every position is as it was typed, unless they're from diff
     carry_out(deed, arc(3 * Int(place), index + 1), edit joint, edit notes)
     pipe = Pipe { diameter: if is_wider { 330.0 } else { 273.0 }, wall: 9.5 }
     if notes.marks.size > 1 {
-      expect joint.with_pipe(pipe) fails Refusal.zero_has_moved
+      expect joint.with_pipe(pipe) fails Refusal.mixed_marks
     } else {
       corrected = joint.with_pipe(pipe)
       expect corrected.flaws.map(flaw => flaw.arc) == notes.flaws

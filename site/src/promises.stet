@@ -5,7 +5,7 @@ import ./cover { Cover, is_within, tally, tally_grows }
 import ./deeper_flaws { deeper_costs_no_less, has_deeper_flaws, same_groups, sections_stay }
 import ./finding { Finding }
 import ./groups { group_of }
-import ./joint { Flaw, Joint }
+import ./joint { Flaw, Joint, moved_since_first_flaw }
 import ./repair { is_preferred, relieves, will_do }
 import ./ring { Arc, Mm, Ring }
 import ./standard { Clause, Standard }
@@ -135,7 +135,7 @@ pub proof fn flaws_go_by_their_start(found: Assessment, index: Size) {
 
   spec joint = found.joint
   claim found.job.along_tape(index)
-    == (joint.flaws[index].arc.start + joint.slid_earlier + joint.slid) % joint.ring().girth
+    == (joint.flaws[index].arc.start + moved_since_first_flaw(joint)) % joint.ring().girth
 }
 
 // The shortest repair is looked for exactly when it's wanted and up to 12 flaws are crowded, with

@@ -8,8 +8,7 @@ import ./joint { Depth, Diameter, Pipe, Reading, Wall }
 import ./standard { Kind, Limits }
 
 fn joint_of(weld: Weld) -> Joint {
-  var joint = Joint()
-  joint.set_pipe(weld.pipe)
+  var joint = Joint().with_pipe(weld.pipe)
   for flaw in weld.flaws {
     joint.add_flaw(flaw.kind, flaw.arc)
     joint.set_depth(joint.flaws.size, flaw.depth)

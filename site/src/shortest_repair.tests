@@ -320,8 +320,7 @@ type Filler = repeats | sound_flaws | cracks | one_chain
 // The widest pipe with sixty flaws and sixty earlier repairs. Taking any one of twelve groups will
 // do, so all 4095 repairs are weighed, and a depth question has that done three times.
 fn hardest_search(filler: Filler, margin: Int) -> Text {
-  var joint = Joint()
-  joint.set_pipe(Pipe { diameter: 3000.0, wall: 30.0 })
+  var joint = Joint().with_pipe(Pipe { diameter: 3000.0, wall: 30.0 })
   for index in 0..48 {
     match filler {
       :repeats => joint.add_flaw(:slag, arc(0, 100))

@@ -127,9 +127,9 @@ view MovedZero(joint: Joint) {
       </p>
     }
   }
-  if joint.slid > 0 and not joint.is_blank() {
+  if joint.moved_since_typed() > 0 {
     <p class="moved-zero">
-      "These readings are from a zero mark {joint.slid} mm clockwise of the one that was last measured from."
+      "These readings are from a zero mark {joint.moved_since_typed()} mm clockwise of the one that was last measured from."
     </p>
   }
 }
