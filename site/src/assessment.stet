@@ -13,8 +13,7 @@ pub type Verdict = accept | repair(Clause) | cut_out | needs_depth
 pub type Assessment {
   pub readonly joint: Joint,
   pub readonly standard: Standard,
-  pub readonly survey: Survey,
-  pub readonly findings: List<Finding>,
+  // The survey, the findings and the allowances, which don't depend on the repair that's chosen.
   pub readonly job: Job,
   // Whether the chosen repair takes each flaw's group, and the metal that it grinds out.
   pub readonly taken: List<Bool>,
@@ -24,15 +23,15 @@ pub type Assessment {
   pub readonly repaired: Mm,
   pub readonly verdict: Verdict,
 }
-  claim @survey.flawed.ring == @joint.ring() and @survey.flawed.arcs.size == @joint.flaws.size
-  claim every index, flaw in @joint.flaws { @survey.flawed.arcs[index] == flaw.arc }
-  claim @survey.length == min(@standard.stretch, @joint.ring().girth)
-  claim @findings.size == @joint.flaws.size
+  claim @job.survey.flawed.ring == @joint.ring()
+    and @job.survey.flawed.arcs.size == @joint.flaws.size
+  claim every index, flaw in @joint.flaws { @job.survey.flawed.arcs[index] == flaw.arc }
+  claim @job.survey.length == min(@standard.stretch, @joint.ring().girth)
+  claim @job.findings.size == @joint.flaws.size
   claim every index, flaw in @joint.flaws {
-    @findings[index] == examine(flaw, @survey, @joint.pipe.wall, @standard)
+    @job.findings[index] == examine(flaw, @job.survey, @joint.pipe.wall, @standard)
   }
-  claim every finding in @findings { @joint.ring().holds(finding.section) }
-  claim @job.survey == @survey and @job.findings == @findings
+  claim every finding in @job.findings { @joint.ring().holds(finding.section) }
   claim @job.earlier == @joint.repaired_earlier() and @job.grind_out == @standard.grind_out
   claim @job.stretch_allowance == @standard.stretch_allowance
   claim @job.tape_start == @joint.tape_start()
@@ -40,7 +39,7 @@ pub type Assessment {
   claim is_chosen(@job, @taken) and is_whole_groups(@job, @taken) and has_required(@job, @taken)
   claim @to_grind == @job.ground(@taken) and @to_grind.ring == @joint.ring()
   claim every place in 0..@joint.ring().girth {
-    @to_grind.has(place) == any index, finding in @findings {
+    @to_grind.has(place) == any index, finding in @job.findings {
       @taken[index] and finding.breach is not none and @joint.ring().covers(finding.section, place)
     }
   }
@@ -48,30 +47,18 @@ pub type Assessment {
   claim every place in 0..@joint.ring().girth {
     @all_repairs.has(place) == (@to_grind.has(place) or @joint.repaired_earlier().has(place))
   }
-  claim @verdict == decide(@findings, @to_grind, @repaired, @standard.repair_share)
+  claim @verdict == decide(@job.findings, @to_grind, @repaired, @standard.repair_share)
 
 pub fn Assessment.new(joint: Joint, standard: Standard) -> Assessment {
   claim result.joint == joint and result.standard == standard
 
   job = Job(joint, standard, repair_allowance(joint.ring(), standard.repair_share))
-  (survey, findings) = (job.survey, job.findings)
   taken = choose_repair(job)
   to_grind = job.ground(taken)
   all_repairs = to_grind.joined(joint.repaired_earlier())
   repaired = all_repairs.length()
-  verdict = decide(findings, to_grind, repaired, standard.repair_share)
-  Assessment {
-    joint,
-    standard,
-    survey,
-    findings,
-    job,
-    taken,
-    to_grind,
-    all_repairs,
-    repaired,
-    verdict,
-  }
+  verdict = decide(job.findings, to_grind, repaired, standard.repair_share)
+  Assessment { joint, standard, job, taken, to_grind, all_repairs, repaired, verdict }
 }
 
 // A depth that's unknown can only rule repairs out, so a joint that's already over its share is cut
@@ -108,13 +95,16 @@ pub fn first_broken(findings: [Finding]) -> Clause? {
 // The flaws whose depth the inspector is asked for.
 pub fn Assessment.questions(self) -> List<Finding> {
   claim result.is_empty() == (@verdict is not :needs_depth)
-  claim every finding in result { @findings.has(finding) and depth_matters(finding, @to_grind) }
-  claim every finding in @findings {
+  claim every finding in result {
+    @job.findings.has(finding) and depth_matters(finding, @to_grind)
+  }
+
+  claim every finding in @job.findings {
     if @verdict is not :cut_out and depth_matters(finding, @to_grind) { result.has(finding) }
   }
 
   if @verdict is :cut_out { return [] }
-  @findings.filter(finding => depth_matters(finding, @to_grind))
+  @job.findings.filter(finding => depth_matters(finding, @to_grind))
 }
 
 // They're asked one at a time, since each answer may settle the rest.
@@ -130,19 +120,19 @@ pub fn Assessment.question(self) -> Finding? {
 pub fn Assessment.worst_after_repair(self) -> Mm? {
   spec left = @job.left(@taken)
   claim if result is some(most) {
-    (every start in 0..@joint.ring().girth { tally(left, start, @survey.length) <= most })
-      and any start in 0..@joint.ring().girth { tally(left, start, @survey.length) == most }
+    (every start in 0..@joint.ring().girth { tally(left, start, @job.survey.length) <= most })
+      and any start in 0..@joint.ring().girth { tally(left, start, @job.survey.length) == most }
   }
 
   prove every start in 0..@joint.ring().girth {
-    if left.arcs.is_empty() { tally(left, start, @survey.length) == 0 }
+    if left.arcs.is_empty() { tally(left, start, @job.survey.length) == 0 }
   } by {
-    loaded_stretch_has_a_flaw(left, start, @survey.length)
+    loaded_stretch_has_a_flaw(left, start, @job.survey.length)
   }
 
-  prove if left.arcs.is_empty() { tally(left, 0, @survey.length) == 0 }
+  prove if left.arcs.is_empty() { tally(left, 0, @job.survey.length) == 0 }
   if @standard.grind_out is :every_flaw or @verdict is not :repair(_) { return none }
-  if not @findings.any(finding => finding.is_crowded) { return none }
+  if not @job.findings.any(finding => finding.is_crowded) { return none }
   Survey(@job.left(@taken), @standard.stretch).worst()?.load else 0
 }
 

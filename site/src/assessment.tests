@@ -18,7 +18,7 @@ expect assess(joint_with([(:porosity, 0, 31)])).verdict == :repair(:length)
 
 test "a group is held to the strictest of its kinds, and is ground out whole" {
   found = assess(joint_with([(:fusion, 1010, 6), (:slag, 5, 15)]))
-  expect found.findings.map(it => it.breach) == [some(:length), none]
+  expect found.job.findings.map(it => it.breach) == [some(:length), none]
   expect found.to_grind.runs() == [arc(985, 78)]
 }
 

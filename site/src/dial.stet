@@ -32,7 +32,7 @@ pub view Dial(found: Assessment, is_complete: Bool, draft: Arc?) {
     <Tape joint={found.joint}/>
     <Repairs found={found}/>
     <WorstStretch found={found}/>
-    <Flaws joint={found.joint} findings={found.findings}/>
+    <Flaws joint={found.joint} findings={found.job.findings}/>
     if draft is some(arc) {
       <path class="draft" d={sector(sweep_of(found.joint, arc), bore - 6.0, surface + 6.0)}/>
     }
@@ -49,10 +49,10 @@ view Caption(found: Assessment, is_complete: Bool) {
   if is_complete {
     <text class="headline" y="2">{headline(found.verdict)}</text>
   } else {
-    <text class="count" y="2">{found.findings.size.with_noun("flaw", "flaws")}</text>
+    <text class="count" y="2">{found.job.findings.size.with_noun("flaw", "flaws")}</text>
   }
   <text class="girth" y="40">"{found.joint.ring().girth} mm round"</text>
-  if not is_complete and not found.findings.is_empty() {
+  if not is_complete and not found.job.findings.is_empty() {
     <text class="forecast" y="64">"So far: {headline(found.verdict).lower_ascii()}"</text>
   }
 }
@@ -125,7 +125,7 @@ view Repairs(found: Assessment) {
 }
 
 view WorstStretch(found: Assessment) {
-  worst = found.survey.worst() else return
+  worst = found.job.survey.worst() else return
 
   <path class="worst" d={sector(sweep_of(found.joint, worst.arc), bore - 15.0, bore - 10.0)}>
     <title>"Worst stretch: {span(found.joint.ring(), worst.arc)}"</title>

@@ -17,9 +17,9 @@ pub type Fate =
 
 // The fate of each flaw, in the order of the record.
 pub fn fates(found: Assessment) -> List<Fate> {
-  claim result.size == found.findings.size
+  claim result.size == found.job.findings.size
   claim every index, fate in result {
-    finding = found.findings[index]
+    finding = found.job.findings[index]
     is_asked = found.questions().has(finding)
     is_rejected = found.taken[index] and finding.breach is not none
     match fate {
@@ -41,15 +41,15 @@ pub fn fates(found: Assessment) -> List<Fate> {
 
   asked = found.questions()
   List.filled_by(
-    found.findings.size,
-    index => fate_of(found, index, asked.has(found.findings[index])),
+    found.job.findings.size,
+    index => fate_of(found, index, asked.has(found.job.findings[index])),
   )
 }
 
 fn fate_of(found: Assessment, index: Size, is_asked: Bool) -> Fate {
-  require index < found.findings.size
+  require index < found.job.findings.size
 
-  finding = found.findings[index]
+  finding = found.job.findings[index]
   if found.taken[index] and finding.breach is some(clause) { return :rejected(clause) }
   if is_asked { return :awaits_depth }
   if found.verdict is :cut_out { return :goes_with_weld }

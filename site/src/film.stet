@@ -13,7 +13,7 @@ pub view Film(found: Assessment) {
     <header>
       <h2>"The weld, unrolled"</h2>
       <p>
-        if found.survey.worst() is some(worst) {
+        if found.job.survey.worst() is some(worst) {
           "{worst_text(@ring, worst)}"
         } else {
           "Flaws show here as they're recorded."
@@ -21,7 +21,7 @@ pub view Film(found: Assessment) {
       </p>
     </header>
     <div>
-      <Graph survey={found.survey} allowance={found.standard.stretch_allowance}/>
+      <Graph survey={found.job.survey} allowance={found.standard.stretch_allowance}/>
       <Strip found={found}/>
       <div class="ruler" aria-hidden="true">
         for mark in tape_marks(@ring.girth) {
@@ -88,7 +88,7 @@ view Strip(found: Assessment) {
       aria-label="The weld laid flat"
     >
       <rect class="steel" y="8" width={@ring.girth} height="50"/>
-      if found.survey.worst() is some(worst) {
+      if found.job.survey.worst() is some(worst) {
         <Band class="worst" ring={@ring} arc={worst.arc} top={1} thickness={3}/>
       }
       for index, arc in found.joint.repaired_earlier().runs() key index {

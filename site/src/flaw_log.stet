@@ -66,7 +66,10 @@ fn outcome_of(fate: Fate) -> (Standing, Text) {
 
 fn rows_for(found: Assessment) -> List<Row> {
   each_fate = fates(found)
-  List.filled_by(each_fate.size, index => row_for(found, found.findings[index], each_fate[index]))
+  List.filled_by(
+    each_fate.size,
+    index => row_for(found, found.job.findings[index], each_fate[index]),
+  )
 }
 
 const columns = [

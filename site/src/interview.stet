@@ -165,7 +165,7 @@ pub fn forget_depth(number: Int) {
 }
 
 fn receipt_for(found: Assessment, recorded: Recorded) -> Text {
-  finding = found.findings.first_where(it => it.flaw.number == recorded.flaw) else return ""
+  finding = found.job.findings.first_where(it => it.flaw.number == recorded.flaw) else return ""
   neighbors = found.neighbors(finding)
   var text = "Flaw {recorded.flaw} is recorded."
   if recorded.lost_depth {

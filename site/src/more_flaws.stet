@@ -124,8 +124,8 @@ proof fn findings_have_twins(a: Assessment, b: Assessment) {
   claim has_twins_in(a.job, b.job)
 
   prove is_within(a.job.earlier, b.job.earlier)
-  prove every index in 0..a.findings.size {
-    any twin in b.findings { are_twins(a.findings[index], twin) }
+  prove every index in 0..a.job.findings.size {
+    any twin in b.job.findings { are_twins(a.job.findings[index], twin) }
   } by {
     if b.joint.flaws.find_where(it => is_same_flaw(a.joint.flaws[index], it)) is some(other) {
       finding_has_a_twin(a, b, index, other)
@@ -135,13 +135,18 @@ proof fn findings_have_twins(a: Assessment, b: Assessment) {
 
 proof fn finding_has_a_twin(a: Assessment, b: Assessment, index: Size, other: Size) {
   require records_no_less(a, b), records_no_less(b, a)
-  require index < a.findings.size, other < b.findings.size
+  require index < a.job.findings.size, other < b.job.findings.size
   require is_same_flaw(a.joint.flaws[index], b.joint.flaws[other])
-  claim are_twins(a.findings[index], b.findings[other])
+  claim are_twins(a.job.findings[index], b.job.findings[other])
 
   finding_is_no_better(a, b, index, other)
   finding_is_no_better(b, a, other, index)
-  same_group(a.survey.flawed, b.survey.flawed, a.standard.merge_gap, a.joint.flaws[index].arc)
+  same_group(
+    a.job.survey.flawed,
+    b.job.survey.flawed,
+    a.standard.merge_gap,
+    a.joint.flaws[index].arc,
+  )
 }
 
 proof fn same_group(a: Cover, b: Cover, gap: Mm, flaw: Arc) {
@@ -167,8 +172,8 @@ spec fn is_no_better(ring: Ring, less: Finding, more: Finding) -> Bool {
 }
 
 spec fn are_no_better(less: Assessment, more: Assessment) -> Bool {
-  more.joint.ring() == less.joint.ring() and every finding in less.findings {
-    any other in more.findings { is_no_better(less.joint.ring(), finding, other) }
+  more.joint.ring() == less.joint.ring() and every finding in less.job.findings {
+    any other in more.job.findings { is_no_better(less.joint.ring(), finding, other) }
   }
 }
 
@@ -176,8 +181,10 @@ proof fn findings_are_no_better(less: Assessment, more: Assessment) {
   require records_no_less(less, more)
   claim are_no_better(less, more)
 
-  prove every index in 0..less.findings.size {
-    any other in more.findings { is_no_better(less.joint.ring(), less.findings[index], other) }
+  prove every index in 0..less.job.findings.size {
+    any other in more.job.findings {
+      is_no_better(less.joint.ring(), less.job.findings[index], other)
+    }
   } by {
     if more.joint.flaws.find_where(it => is_same_flaw(less.joint.flaws[index], it)) is some(other) {
       finding_is_no_better(less, more, index, other)
@@ -187,8 +194,8 @@ proof fn findings_are_no_better(less: Assessment, more: Assessment) {
 
 proof fn asks_no_less(less: Assessment, more: Assessment) {
   require are_no_better(less, more), is_within(more.to_grind, less.to_grind)
-  claim if less.findings.any(it => depth_matters(it, less.to_grind)) {
-    more.findings.any(it => depth_matters(it, more.to_grind))
+  claim if less.job.findings.any(it => depth_matters(it, less.to_grind)) {
+    more.job.findings.any(it => depth_matters(it, more.to_grind))
   }
 }
 
@@ -265,18 +272,18 @@ proof fn trimmed_grinds_no_more(less: Job, more: Job, trimmed: [Bool], taken: [B
 
 proof fn finding_is_no_better(less: Assessment, more: Assessment, index: Size, other: Size) {
   require more.standard == less.standard, more.joint.pipe == less.joint.pipe
-  require every arc in less.survey.flawed.arcs { more.survey.flawed.arcs.has(arc) }
-  require index < less.findings.size, other < more.findings.size
+  require every arc in less.job.survey.flawed.arcs { more.job.survey.flawed.arcs.has(arc) }
+  require index < less.job.findings.size, other < more.job.findings.size
   require is_same_flaw(less.joint.flaws[index], more.joint.flaws[other])
-  claim is_no_better(less.joint.ring(), less.findings[index], more.findings[other])
+  claim is_no_better(less.joint.ring(), less.job.findings[index], more.job.findings[other])
 
   arc = less.joint.flaws[index].arc
-  group_grows(less.survey.flawed, more.survey.flawed, less.standard.merge_gap, arc)
-  crowding_grows(less.survey, more.survey, arc, less.standard.stretch_allowance)
+  group_grows(less.job.survey.flawed, more.job.survey.flawed, less.standard.merge_gap, arc)
+  crowding_grows(less.job.survey, more.job.survey, arc, less.standard.stretch_allowance)
   section_grows(
     less.joint.ring(),
-    less.findings[index].group,
-    more.findings[other].group,
+    less.job.findings[index].group,
+    more.job.findings[other].group,
     less.standard.margin,
   )
 }

@@ -46,7 +46,7 @@ pub proof fn each_kind_has_its_own_limits(standard: Standard) {
 // The survey counts a millimeter if any flaw on record lies on it, however many do.
 pub proof fn every_flaw_is_surveyed(found: Assessment) {
   claim every place in 0..found.joint.ring().girth {
-    found.survey.flawed.has(place) == is_flawed(found.joint, place)
+    found.job.survey.flawed.has(place) == is_flawed(found.joint, place)
   }
 }
 
@@ -55,9 +55,9 @@ pub proof fn flaws_merge_at_the_gap(found: Assessment, index: Size) {
   require index < found.joint.flaws.size
 
   spec flaw = found.joint.flaws[index]
-  claim found.findings[index].flaw == flaw
-  claim found.findings[index].group
-    == group_of(found.survey.flawed, found.standard.merge_gap, flaw.arc)
+  claim found.job.findings[index].flaw == flaw
+  claim found.job.findings[index].group
+    == group_of(found.job.survey.flawed, found.standard.merge_gap, flaw.arc)
 }
 
 pub proof fn cut_out_exactly_when_over_the_share(found: Assessment) {
@@ -77,7 +77,7 @@ pub proof fn nothing_bad_is_left_in_the_pipe(found: Assessment, index: Size) {
   require found.verdict is :accept | :repair(_), index < found.joint.flaws.size
 
   spec (ring, flaw) = (found.joint.ring(), found.joint.flaws[index])
-  spec (limits, length) = (found.standard.limits(flaw.kind), found.findings[index].group.length)
+  spec (limits, length) = (found.standard.limits(flaw.kind), found.job.findings[index].group.length)
 
   require any place in 0..ring.girth {
     ring.covers(flaw.arc, place) and not found.to_grind.has(place)
@@ -85,7 +85,7 @@ pub proof fn nothing_bad_is_left_in_the_pipe(found: Assessment, index: Size) {
 
   claim flaw.arc.length <= length <= limits.longest
   claim if found.verdict is :accept or not found.job.may_spare() {
-    not found.survey.crowds(flaw.arc, found.standard.stretch_allowance)
+    not found.job.survey.crowds(flaw.arc, found.standard.stretch_allowance)
   }
 
   claim if length > limits.any_depth_up_to {
@@ -112,7 +112,7 @@ pub proof fn no_stretch_is_left_overloaded(found: Assessment, remains: Cover, st
   }
 
   every_flaw_is_surveyed(found)
-  prove every index, it in found.findings {
+  prove every index, it in found.job.findings {
     if found.taken[index] { found.to_grind.has_all(it.flaw.arc) }
   } by {
     taken_groups_are_ground_out(found, index)
@@ -120,7 +120,7 @@ pub proof fn no_stretch_is_left_overloaded(found: Assessment, remains: Cover, st
 
   prove relieves(found.job, found.taken)
   prove is_within(remains, found.job.left(found.taken))
-  tally_grows(remains, found.job.left(found.taken), start, found.survey.length)
+  tally_grows(remains, found.job.left(found.taken), start, found.job.survey.length)
 }
 
 pub proof fn no_repair_is_preferred_to_the_one_shown(found: Assessment, other: List<Bool>) {
@@ -144,7 +144,7 @@ pub proof fn the_limit_is_twelve(found: Assessment, crowded: List<Arc>) {
   require crowded.all_distinct(arc => arc)
   require every arc: Arc {
     crowded.has(arc) == any flaw in found.joint.flaws {
-      flaw.arc == arc and found.survey.crowds(arc, found.standard.stretch_allowance)
+      flaw.arc == arc and found.job.survey.crowds(arc, found.standard.stretch_allowance)
     }
   }
 
@@ -166,9 +166,9 @@ pub proof fn sparing_grinds_no_more(spared: Assessment, full: Assessment) {
   require full.standard == Standard { ..spared.standard, grind_out: :every_flaw }
   claim is_within(spared.to_grind, full.to_grind)
 
-  prove full.survey.flawed == spared.survey.flawed
-  prove full.survey == spared.survey
-  prove every index, finding in spared.findings { full.findings[index] == finding }
+  prove full.job.survey.flawed == spared.job.survey.flawed
+  prove full.job.survey == spared.job.survey
+  prove every index, finding in spared.job.findings { full.job.findings[index] == finding }
 }
 
 // In tenths of a millimeter. A flaw that wasn't measured may go right through the wall.
@@ -179,29 +179,29 @@ spec fn worst_depth(found: Assessment, flaw: Flaw) -> Int {
 pub proof fn an_accepted_weld_has_no_overloaded_stretch(found: Assessment) {
   require found.verdict is :accept
 
-  spec flawed = found.survey.flawed
+  spec flawed = found.job.survey.flawed
   claim every place in 0..flawed.ring.girth { not found.to_grind.has(place) }
   claim every start in 0..flawed.ring.girth {
-    tally(flawed, start, found.survey.length) <= found.standard.stretch_allowance
+    tally(flawed, start, found.job.survey.length) <= found.standard.stretch_allowance
   }
 
   // An overloaded stretch would have a flaw in it, and that flaw would have been rejected.
   prove every arc in flawed.arcs {
-    not found.survey.crowds(arc, found.standard.stretch_allowance)
+    not found.job.survey.crowds(arc, found.standard.stretch_allowance)
   }
 
   prove every start in 0..flawed.ring.girth {
-    tally(flawed, start, found.survey.length) <= found.standard.stretch_allowance
+    tally(flawed, start, found.job.survey.length) <= found.standard.stretch_allowance
   } by {
-    loaded_stretch_has_a_flaw(flawed, start, found.survey.length)
+    loaded_stretch_has_a_flaw(flawed, start, found.job.survey.length)
   }
 }
 
 // A rejected flaw is ground out with its whole group, and with the margin on each side of that.
 pub proof fn repairs_have_their_margins(found: Assessment, index: Size, place: Mm) {
-  require index < found.findings.size, found.taken[index]
+  require index < found.job.findings.size, found.taken[index]
 
-  spec (ring, group) = (found.joint.ring(), found.findings[index].group)
+  spec (ring, group) = (found.joint.ring(), found.job.findings[index].group)
 
   require place < ring.girth
 
@@ -220,14 +220,14 @@ pub proof fn repairs_take_no_more(found: Assessment, place: Mm) {
 
   require place < ring.girth, found.to_grind.has(place)
 
-  claim any index, finding in found.findings {
+  claim any index, finding in found.job.findings {
     found.taken[index]
       and finding.breach is not none
       and (ring.distance(place, finding.group.start) <= found.standard.margin
         or ring.distance(finding.group.start, place) < finding.group.length + found.standard.margin)
   }
 
-  prove every it in found.findings {
+  prove every it in found.job.findings {
     if ring.covers(it.section, place) { is_near(ring, it.group, found.standard.margin, place) }
   } by {
     margins_of(ring, it.group, found.standard.margin, place)
@@ -238,12 +238,12 @@ pub proof fn repairs_take_no_more(found: Assessment, place: Mm) {
 spec fn breaks(found: Assessment, index: Size, clause: Clause) -> Bool {
   require index < found.joint.flaws.size
 
-  (flaw, length) = (found.joint.flaws[index], found.findings[index].group.length)
+  (flaw, length) = (found.joint.flaws[index], found.job.findings[index].group.length)
   limits = found.standard.limits(flaw.kind)
   match clause {
     :forbidden => limits.longest == 0
     :length => length > limits.longest
-    :stretch => found.survey.crowds(flaw.arc, found.standard.stretch_allowance)
+    :stretch => found.job.survey.crowds(flaw.arc, found.standard.stretch_allowance)
     :depth => flaw.depth is not :unknown
       and length > limits.any_depth_up_to
       and worst_depth(found, flaw) * 100 > found.joint.pipe.wall.units * limits.deepest
@@ -256,7 +256,7 @@ spec fn breaks(found: Assessment, index: Size, clause: Clause) -> Bool {
 pub proof fn the_lowest_clause_is_cited(found: Assessment, index: Size, clause: Clause) {
   require index < found.joint.flaws.size, breaks(found, index, clause)
   claim found.taken[index] or (clause is :stretch and found.job.may_spare())
-  claim found.findings[index].breach is some(cited) and cited.number() <= clause.number()
+  claim found.job.findings[index].breach is some(cited) and cited.number() <= clause.number()
   claim if found.verdict is :repair(cited) { cited.number() <= clause.number() }
   claim found.verdict is not :accept
 }
@@ -266,10 +266,10 @@ pub proof fn no_repair_without_cause(found: Assessment, index: Size) {
   require index < found.joint.flaws.size
 
   claim if found.verdict is :repair(clause) {
-    any it in found.findings { it.breach == some(clause) }
+    any it in found.job.findings { it.breach == some(clause) }
   }
 
-  claim if found.findings[index].breach is some(clause) { breaks(found, index, clause) }
+  claim if found.job.findings[index].breach is some(clause) { breaks(found, index, clause) }
 }
 
 // `later` is the same joint under the same standard, with any of its unknown depths filled in.
@@ -312,34 +312,34 @@ proof fn a_repair_stands(found: Assessment, later: Assessment) {
   claim is_within(found.to_grind, later.to_grind) and is_within(later.to_grind, found.to_grind)
 
   only_depths_differ(found, later)
-  prove every it in found.findings {
+  prove every it in found.job.findings {
     if it.is_unsound or it.awaits_depth { found.to_grind.has_all(it.section) }
   }
 
   sections_stay(found.job, later.job, found.taken, later.taken)
   same_cover_is_as_long(found.to_grind, later.to_grind)
   same_cover_is_as_long(found.all_repairs, later.all_repairs)
-  prove every finding in later.findings { not depth_matters(finding, later.to_grind) }
-  prove every finding in found.findings {
+  prove every finding in later.job.findings { not depth_matters(finding, later.to_grind) }
+  prove every finding in found.job.findings {
     if finding.awaits_depth {
-      found.to_grind.has(finding.section.start) and first_broken(found.findings) is not none
+      found.to_grind.has(finding.section.start) and first_broken(found.job.findings) is not none
     }
   }
 
-  same_citation(found.findings, later.findings)
+  same_citation(found.job.findings, later.job.findings)
 }
 
 // If a flaw that's asked about turns out to be too deep, there's more to grind out.
 pub proof fn asked_depths_always_matter(found: Assessment, later: Assessment, index: Size) {
-  require fills_in_depths(found, later), index < found.findings.size
-  require depth_matters(found.findings[index], found.to_grind)
+  require fills_in_depths(found, later), index < found.job.findings.size
+  require depth_matters(found.job.findings[index], found.to_grind)
   require later.joint.flaws[index].depth is :unmeasurable
   claim any place in 0..found.joint.ring().girth {
     later.to_grind.has(place) and not found.to_grind.has(place)
   }
 
   only_depths_differ(found, later)
-  prove later.findings[index].is_unsound
+  prove later.job.findings[index].is_unsound
   taken_groups_are_ground_out(later, index)
 }
 
@@ -347,11 +347,13 @@ pub proof fn asked_depths_always_matter(found: Assessment, later: Assessment, in
 // that isn't among them never will be, and couldn't add to the repairs, however the others turn
 // out.
 pub proof fn needless_depths_stay_needless(found: Assessment, later: Assessment, index: Size) {
-  require fills_in_depths(found, later), found.verdict is :needs_depth, index < found.findings.size
-  require not found.job.may_spare(), not found.questions().has(found.findings[index])
-  claim not later.questions().has(later.findings[index])
-  claim later.findings[index].breach is none
-    or found.to_grind.has_all(later.findings[index].section)
+  require fills_in_depths(found, later),
+    found.verdict is :needs_depth,
+    index < found.job.findings.size
+  require not found.job.may_spare(), not found.questions().has(found.job.findings[index])
+  claim not later.questions().has(later.job.findings[index])
+  claim later.job.findings[index].breach is none
+    or found.to_grind.has_all(later.job.findings[index].section)
 
   only_depths_differ(found, later)
   same_groups(found.job, later.job)
@@ -375,8 +377,8 @@ pub proof fn required_sections_never_move(found: Assessment, later: Assessment) 
 proof fn only_depths_differ(found: Assessment, later: Assessment) {
   require fills_in_depths(found, later)
   claim has_deeper_flaws(found.job, later.job)
-  claim every index, finding in found.findings {
-    other = later.findings[index]
+  claim every index, finding in found.job.findings {
+    other = later.job.findings[index]
     if finding.awaits_depth {
       other.breach == finding.breach or (finding.breach is none and other.breach == some(:depth))
     } else {
@@ -386,8 +388,8 @@ proof fn only_depths_differ(found: Assessment, later: Assessment) {
     }
   }
 
-  prove later.survey.flawed == found.survey.flawed
-  prove later.survey == found.survey
+  prove later.job.survey.flawed == found.job.survey.flawed
+  prove later.job.survey == found.job.survey
 }
 
 // Depth is the last clause that a flaw can break, so it never displaces another.
@@ -413,11 +415,11 @@ proof fn same_cover_is_as_long(a: Cover, b: Cover) {
 }
 
 proof fn taken_groups_are_ground_out(found: Assessment, index: Size) {
-  require index < found.findings.size, found.taken[index]
-  claim found.to_grind.has_all(found.findings[index].section)
-  claim found.to_grind.has_all(found.findings[index].flaw.arc)
+  require index < found.job.findings.size, found.taken[index]
+  claim found.to_grind.has_all(found.job.findings[index].section)
+  claim found.to_grind.has_all(found.job.findings[index].flaw.arc)
 
-  prove found.to_grind.has_all(found.findings[index].section)
+  prove found.to_grind.has_all(found.job.findings[index].section)
 }
 
 spec fn is_near(ring: Ring, group: Arc, margin: Mm, place: Mm) -> Bool {

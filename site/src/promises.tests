@@ -28,12 +28,12 @@ fn summary(joint: Joint, standard: Standard) -> Plain {
     verdict: found.verdict,
     ground: ground.sorted(),
     repaired: found.repaired,
-    worst: found.survey.worst()?.load else 0,
+    worst: found.job.survey.worst()?.load else 0,
     worst_after: found.worst_after_repair().map(it => Int(it)),
     is_past_limit: found.is_too_crowded(),
     rows: List.filled_by(each_fate.size, index => Row {
-      acts_as: found.findings[index].group.length,
-      neighbors: found.neighbors(found.findings[index]),
+      acts_as: found.job.findings[index].group.length,
+      neighbors: found.neighbors(found.job.findings[index]),
       fate: each_fate[index],
     }),
   }

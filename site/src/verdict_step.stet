@@ -36,8 +36,8 @@ view Ruling(found: Assessment) {
     <MovedZero joint={found.joint}/>
     <div class="gauges">
       <Gauge
-        label="Flaws in the worst {found.survey.length} mm"
-        used={found.survey.worst()?.load else 0}
+        label="Flaws in the worst {found.job.survey.length} mm"
+        used={found.job.survey.worst()?.load else 0}
         allowed={found.standard.stretch_allowance}
       />
       <Gauge
@@ -103,7 +103,8 @@ view ShortestRepair(found: Assessment) {
     focus_question()
   }
 
-  if found.standard.grind_out is :every_flaw and found.findings.any(it => it.breach == :stretch) {
+  if found.standard.grind_out is :every_flaw
+      and found.job.findings.any(it => it.breach == :stretch) {
     <button class="find-shortest" on.click={find()}>"Find the shortest repair"</button>
   }
   if found.is_too_crowded() {

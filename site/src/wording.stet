@@ -92,11 +92,11 @@ pub fn flaws_in_full(numbers: [Int]) -> Text {
 // The facts that the verdict's clause was applied to.
 pub fn reason(found: Assessment) -> Text {
   match found.verdict {
-    :accept if found.findings.is_empty() => "No flaws were recorded."
+    :accept if found.job.findings.is_empty() => "No flaws were recorded."
     :accept => "Every flaw is within its limits."
     :repair(clause) => {
       culprit =
-        found.findings.first_where(it => it.breach == clause) else panic("a repair has a cause")
+        found.job.findings.first_where(it => it.breach == clause) else panic("a repair has a cause")
       breach_text(found, culprit, clause)
     }
     :cut_out => cut_out_text(found)
@@ -112,7 +112,7 @@ fn breach_text(found: Assessment, finding: Finding, clause: Clause) -> Text {
     :forbidden => "{subject} is of a kind that's never allowed."
     :length => "{subject} {length_text(found, finding)}, and its limit is {limits.longest} mm."
     :stretch => {
-      worst = found.survey.worst() else panic("a crowded stretch has flaws")
+      worst = found.job.survey.worst() else panic("a crowded stretch has flaws")
       worst_text(found.joint.ring(), worst)
     }
     else => {

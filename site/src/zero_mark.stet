@@ -24,8 +24,8 @@ pub proof fn zero_mark_changes_nothing(before: Assessment, after: Assessment, sh
   claim after.repaired == before.repaired and after.taken == before.taken
   claim is_same_metal(before.to_grind, after.to_grind, shift)
 
-  prove every index, finding in before.findings {
-    is_same_finding(ring, finding, after.findings[index], shift)
+  prove every index, finding in before.job.findings {
+    is_same_finding(ring, finding, after.job.findings[index], shift)
   } by {
     same_finding(before, after, index, shift)
   }
@@ -33,8 +33,9 @@ pub proof fn zero_mark_changes_nothing(before: Assessment, after: Assessment, sh
   same_metal(before.job.earlier, after.job.earlier, shift)
   same_choice(before.job, after.job, before.taken, after.taken, shift)
   same_repaired(before, after, shift)
-  prove every index, finding in before.findings {
-    depth_matters(finding, before.to_grind) == depth_matters(after.findings[index], after.to_grind)
+  prove every index, finding in before.job.findings {
+    depth_matters(finding, before.to_grind)
+      == depth_matters(after.job.findings[index], after.to_grind)
   } by {
     same_has_all(before.to_grind, after.to_grind, finding.section, shift)
   }
@@ -109,17 +110,17 @@ pub proof fn same_outcome(a: Assessment, b: Assessment) {
   claim b.verdict == a.verdict and b.to_grind.length() == a.to_grind.length()
   claim every place in 0..a.joint.ring().girth { b.to_grind.has(place) == a.to_grind.has(place) }
 
-  prove b.survey.flawed == a.survey.flawed
-  prove b.survey == a.survey
-  prove every index, finding in a.findings {
-    b.findings[index] == Finding { ..finding, flaw: b.joint.flaws[index] }
+  prove b.job.survey.flawed == a.job.survey.flawed
+  prove b.job.survey == a.job.survey
+  prove every index, finding in a.job.findings {
+    b.job.findings[index] == Finding { ..finding, flaw: b.joint.flaws[index] }
   }
 
   same_choice(a.job, b.job, a.taken, b.taken, 0)
   same_length(a.to_grind, b.to_grind, 0)
   same_length(a.all_repairs, b.all_repairs, 0)
-  prove every index, finding in a.findings {
-    depth_matters(finding, a.to_grind) == depth_matters(b.findings[index], b.to_grind)
+  prove every index, finding in a.job.findings {
+    depth_matters(finding, a.to_grind) == depth_matters(b.job.findings[index], b.to_grind)
   }
 }
 
@@ -269,22 +270,35 @@ proof fn same_widening(ring: Ring, arc: Arc, margin: Mm, shift: Mm) {
 }
 
 proof fn same_finding(before: Assessment, after: Assessment, index: Size, shift: Mm) {
-  require is_reread(before.survey.flawed, after.survey.flawed, shift), index < before.findings.size
+  require is_reread(before.job.survey.flawed, after.job.survey.flawed, shift),
+    index < before.job.findings.size
   require after.joint == before.joint.with_zero_moved(shift), after.standard == before.standard
-  claim is_same_finding(before.joint.ring(), before.findings[index], after.findings[index], shift)
+  claim is_same_finding(
+    before.joint.ring(),
+    before.job.findings[index],
+    after.job.findings[index],
+    shift,
+  )
 
   arc = before.joint.flaws[index].arc
-  same_metal(before.survey.flawed, after.survey.flawed, shift)
-  same_group(before.survey.flawed, after.survey.flawed, before.standard.merge_gap, arc, shift)
-  same_crowding(before.survey, after.survey, arc, before.standard.stretch_allowance, shift)
+  same_metal(before.job.survey.flawed, after.job.survey.flawed, shift)
+  same_group(
+    before.job.survey.flawed, after.job.survey.flawed, before.standard.merge_gap, arc, shift,
+  )
+  same_crowding(before.job.survey, after.job.survey, arc, before.standard.stretch_allowance, shift)
   prove after.joint.flaws[index]
     == Flaw { ..before.joint.flaws[index], arc: before.joint.ring().reread(arc, shift) }
-  prove after.findings[index].group
-    == before.joint.ring().reread(before.findings[index].group, shift)
-  prove after.findings[index].is_crowded == before.findings[index].is_crowded
-  prove after.findings[index].is_unsound == before.findings[index].is_unsound
-  prove after.findings[index].breach == before.findings[index].breach
-  same_widening(before.joint.ring(), before.findings[index].group, before.standard.margin, shift)
+  prove after.job.findings[index].group
+    == before.joint.ring().reread(before.job.findings[index].group, shift)
+  prove after.job.findings[index].is_crowded == before.job.findings[index].is_crowded
+  prove after.job.findings[index].is_unsound == before.job.findings[index].is_unsound
+  prove after.job.findings[index].breach == before.job.findings[index].breach
+  same_widening(
+    before.joint.ring(),
+    before.job.findings[index].group,
+    before.standard.margin,
+    shift,
+  )
 }
 
 spec fn is_same_job(before: Job, after: Job, shift: Mm) -> Bool {
