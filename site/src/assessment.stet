@@ -3,9 +3,9 @@ import ./cover { Cover, length_in_either, tally }
 import ./finding { Finding, examine }
 import ./joint { Joint }
 import ./repair { Job, cost, has_required, is_chosen, is_whole_groups }
-import ./ring { Mm, Ring }
+import ./ring { Mm }
 import ./shortest { choose_repair }
-import ./standard { Clause, Percent, Standard }
+import ./standard { Clause, Standard }
 import ./stretch { Survey, loaded_stretch_has_a_flaw }
 
 pub type Verdict = accept | repair(Clause) | cut_out | needs_depth
@@ -35,7 +35,7 @@ pub type Assessment {
   claim @job.earlier == @joint.repaired_earlier() and @job.grind_out == @standard.grind_out
   claim @job.stretch_allowance == @standard.stretch_allowance
   claim @job.tape_start == @joint.tape_start()
-  claim @job.repair_allowance == repair_allowance(@joint.ring(), @standard.repair_share)
+  claim @job.repair_allowance == @joint.ring().girth * @standard.repair_share / 100
   claim is_chosen(@job, @taken) and is_whole_groups(@job, @taken) and has_required(@job, @taken)
   claim @to_grind == @job.ground(@taken) and @to_grind.ring == @joint.ring()
   claim every place in 0..@joint.ring().girth {
@@ -47,32 +47,29 @@ pub type Assessment {
   claim every place in 0..@joint.ring().girth {
     @all_repairs.has(place) == (@to_grind.has(place) or @joint.repaired_earlier().has(place))
   }
-  claim @verdict == decide(@job.findings, @to_grind, @repaired, @standard.repair_share)
+  claim @verdict == decide(@job, @to_grind, @repaired)
 
 pub fn Assessment.new(joint: Joint, standard: Standard) -> Assessment {
   claim result.joint == joint and result.standard == standard
 
-  job = Job(joint, standard, repair_allowance(joint.ring(), standard.repair_share))
+  job = Job(joint, standard)
   taken = choose_repair(job)
   to_grind = job.ground(taken)
   all_repairs = to_grind.joined(joint.repaired_earlier())
   repaired = all_repairs.length()
-  verdict = decide(job.findings, to_grind, repaired, standard.repair_share)
+  verdict = decide(job, to_grind, repaired)
   Assessment { joint, standard, job, taken, to_grind, all_repairs, repaired, verdict }
 }
 
 // A depth that's unknown can only rule repairs out, so a joint that's already over its share is cut
 // out without asking for any.
-pub fn decide(findings: [Finding], to_grind: Cover, repaired: Mm, share: Percent) -> Verdict {
-  require every finding in findings { to_grind.ring.holds(finding.section) }
+pub fn decide(job: Job, to_grind: Cover, repaired: Mm) -> Verdict {
+  require to_grind.ring == job.ring()
 
-  if repaired > repair_allowance(to_grind.ring, share) { return :cut_out }
-  if findings.any(finding => depth_matters(finding, to_grind)) { return :needs_depth }
-  if first_broken(findings) is some(clause) { :repair(clause) } else { :accept }
+  if repaired > job.repair_allowance { return :cut_out }
+  if job.findings.any(finding => depth_matters(finding, to_grind)) { return :needs_depth }
+  if first_broken(job.findings) is some(clause) { :repair(clause) } else { :accept }
 }
-
-// The most that may be repaired, in whole millimeters.
-pub fn repair_allowance(ring: Ring, share: Percent) -> Mm { ring.girth * share / 100 }
 
 // It doesn't if the flaw's section is being ground out anyway.
 pub fn depth_matters(finding: Finding, to_grind: Cover) -> Bool {
@@ -159,8 +156,8 @@ pub fn Verdict.clause(self) -> Clause {
 }
 
 pub proof fn cost_is_as_reported(found: Assessment) {
-  claim cost(found.job, found.taken).0 == max(found.repaired - found.job.repair_allowance, 0)
-  claim cost(found.job, found.taken).1 == found.to_grind.length()
+  claim cost(found.job, found.taken).excess == max(found.repaired - found.job.repair_allowance, 0)
+  claim cost(found.job, found.taken).length == found.to_grind.length()
 
   prove found.repaired == length_in_either(found.to_grind, found.job.earlier)
 }

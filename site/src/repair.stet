@@ -17,6 +17,7 @@ pub type Job {
   pub readonly earlier: Cover,
   pub readonly grind_out: GrindOut,
   pub readonly stretch_allowance: Mm,
+  // The most that may be repaired, now and earlier, in whole millimeters.
   pub readonly repair_allowance: Mm,
   pub readonly tape_start: Mm,
 }
@@ -94,15 +95,19 @@ pub spec fn is_preferred(job: Job, a: [Bool], b: [Bool]) -> Bool {
   cost(job, a) < cost(job, b) or (cost(job, a) == cost(job, b) and wins_tie(job, a, b))
 }
 
-// How far a repair is over the share, its length, and how much of that was repaired before.
-pub spec fn cost(job: Job, taken: [Bool]) -> (Int, Int, Int) {
+// How far a repair is over the share, its length, and how much of that was repaired before. Costs
+// are compared in that order.
+pub data Cost { excess: Int, length: Int, repaired_before: Int }
+Cost is Ordered
+
+pub spec fn cost(job: Job, taken: [Bool]) -> Cost {
   opaque
 
   require taken.size == job.findings.size
 
   ground = job.ground(taken)
   excess = max(length_in_either(ground, job.earlier) - job.repair_allowance, 0)
-  (excess, ground.length(), length_in_both(ground, job.earlier))
+  Cost { excess, length: ground.length(), repaired_before: length_in_both(ground, job.earlier) }
 }
 
 // Of the flaws that only one of them takes, `a` has the one that comes first along the tape.
@@ -114,7 +119,7 @@ pub spec fn wins_tie(job: Job, a: [Bool], b: [Bool]) -> Bool {
   }
 }
 
-pub fn Job.new(joint: Joint, standard: Standard, repair_allowance: Mm) -> Job {
+pub fn Job.new(joint: Joint, standard: Standard) -> Job {
   claim result.survey.flawed == joint.flawed() and result.earlier == joint.repaired_earlier()
   claim result.survey.length == min(standard.stretch, joint.ring().girth)
   claim every index, flaw in joint.flaws {
@@ -129,7 +134,7 @@ pub fn Job.new(joint: Joint, standard: Standard, repair_allowance: Mm) -> Job {
     earlier: joint.repaired_earlier(),
     grind_out: standard.grind_out,
     stretch_allowance: standard.stretch_allowance,
-    repair_allowance,
+    repair_allowance: joint.ring().girth * standard.repair_share / 100,
     tape_start: joint.tape_start(),
   }
 }
@@ -334,5 +339,6 @@ pub proof fn grinding_less_costs_less(job: Job, taken: [Bool], other: Job, other
   require is_within(job.ground(taken), other.ground(other_taken))
 
   spec (less, more) = (cost(job, taken), cost(other, other_taken))
-  claim less.0 <= more.0 and less.1 <= more.1 and less.2 <= more.2
+  claim less.excess <= more.excess and less.length <= more.length
+  claim less.repaired_before <= more.repaired_before
 }

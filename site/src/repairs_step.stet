@@ -1,6 +1,5 @@
 import icons { Icon }
 import ./arc_fields { ArcFields }
-import ./assessment { repair_allowance }
 import ./controls { FormProblem, Submit }
 import ./inspection
 import ./interview
@@ -13,7 +12,7 @@ pub view RepairsStep() {
   <form class="step" on.submit={interview.record_earlier_repair()}>
     <h2 id="question" tabindex="-1">"Has this weld been repaired before?"</h2>
     <p class="why">
-      "Earlier repairs count toward the {repair_allowance(@ring, inspection.standard.repair_share)} mm that may be repaired before the weld has to be cut out."
+      "Earlier repairs count toward the {inspection.assessment.job.repair_allowance} mm that may be repaired before the weld has to be cut out."
     </p>
     <ArcFields/>
     <FormProblem problem={interview.problem}/>

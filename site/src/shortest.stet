@@ -5,7 +5,8 @@ import ./cover {
 }
 import ./patchwork { Patchwork, is_picked_at, picked_length }
 import ./repair {
-  Job, cost, has_required, is_chosen, is_preferred, is_whole_groups, relieves, will_do, wins_tie,
+  Cost, Job, cost, has_required, is_chosen, is_preferred, is_whole_groups, relieves, will_do,
+  wins_tie,
 }
 import ./ring { Arc, Mm }
 import ./stretch { loaded_stretch_has_a_flaw, peaks_at_a_flaw }
@@ -33,8 +34,7 @@ pub fn choose_repair(job: Job) -> List<Bool> {
   best?.taken else panic("taking every crowded flaw will do")
 }
 
-// `cost` is how far it's over the share, its length, and how much of that was repaired before.
-data Weighed { taken: List<Bool>, cost: (Int, Int, Int) }
+data Weighed { taken: List<Bool>, cost: Cost }
 
 fn Weighed.beats(self, other: Weighed, job: Job) -> Bool {
   proved require is_whole_groups(job, @taken), is_whole_groups(job, other.taken)
@@ -74,7 +74,7 @@ type Scales {
   earlier_length: Mm,
   ground: Patchwork,
   ground_again: Patchwork,
-  stretches: List<Stretch>,
+  stretches: List<OverloadedStretch>,
 }
   claim @earlier_length == @job.earlier.length()
   claim is_of_sections(@job, @ground)
@@ -151,7 +151,7 @@ fn Scales.weigh(self, taken: [Bool]) -> Weighed? {
   (length, again) = (length_ground(@job, @ground, taken), length_ground(@job, @ground_again, taken))
   proof lengths_add_up(@job.ground(taken), @job.earlier)
   excess = max(@earlier_length + length - again - @job.repair_allowance, 0)
-  Weighed { taken, cost: (excess, length, again) }
+  Weighed { taken, cost: Cost { excess, length, repaired_before: again } }
 }
 
 // The sections that a repair may take, where they lie on `within`.
@@ -175,16 +175,16 @@ fn length_ground(job: Job, sections: Patchwork, taken: [Bool]) -> Int {
   sections.length(taken)
 }
 
-data Stretch { start: Mm, flaws: Patchwork }
+data OverloadedStretch { start: Mm, flaws: Patchwork }
 
 // Only those that start at a flaw, since whichever flaws are left, the worst stretch is one of
 // them.
-fn overloaded_stretches(job: Job) -> List<Stretch> {
+fn overloaded_stretches(job: Job) -> List<OverloadedStretch> {
   claim are_the_overloaded(job, result)
 
   starts = job.crowded().map(index => job.findings[index].flaw.arc.start)
   overloaded = starts.filter(start => job.survey.loads[start] > job.stretch_allowance)
-  var stretches = List<Stretch>()
+  var stretches = List<OverloadedStretch>()
   for index, start in overloaded {
     invariant stretches.size == index
     invariant every done, it in stretches {
@@ -192,13 +192,16 @@ fn overloaded_stretches(job: Job) -> List<Stretch> {
     }
 
     within = Cover { ring: job.ring(), arcs: [Arc { start, length: job.survey.length }] }
-    stretches.push(Stretch { start, flaws: Patchwork(job.survey.flawed, job.crowded(), within) })
+    stretches.push(OverloadedStretch {
+      start,
+      flaws: Patchwork(job.survey.flawed, job.crowded(), within),
+    })
   }
 
   stretches
 }
 
-fn leaves_an_overload(job: Job, stretches: [Stretch], taken: [Bool]) -> Bool {
+fn leaves_an_overload(job: Job, stretches: [OverloadedStretch], taken: [Bool]) -> Bool {
   proved require are_the_overloaded(job, stretches), is_whole_groups(job, taken)
   claim result == not relieves(job, taken)
 
@@ -244,7 +247,7 @@ spec fn is_of_sections(job: Job, patchwork: Patchwork) -> Bool {
     }
 }
 
-spec fn is_overloaded(job: Job, stretch: Stretch) -> Bool {
+spec fn is_overloaded(job: Job, stretch: OverloadedStretch) -> Bool {
   stretch.start < job.ring().girth
     and job.survey.loads[stretch.start] > job.stretch_allowance
     and stretch.flaws.cover == job.survey.flawed
@@ -252,7 +255,7 @@ spec fn is_overloaded(job: Job, stretch: Stretch) -> Bool {
     and stretch.flaws.within.arcs == [Arc { start: stretch.start, length: job.survey.length }]
 }
 
-spec fn are_the_overloaded(job: Job, stretches: [Stretch]) -> Bool {
+spec fn are_the_overloaded(job: Job, stretches: [OverloadedStretch]) -> Bool {
   (every stretch in stretches { is_overloaded(job, stretch) }) and every it in job.findings {
     if job.survey.loads[it.flaw.arc.start] > job.stretch_allowance {
       any stretch in stretches { stretch.start == it.flaw.arc.start }
@@ -289,7 +292,7 @@ proof fn taking_every_crowded_flaw_relieves(job: Job, taken: [Bool]) {
 }
 
 // Every flaw in an overloaded stretch is crowded, so the patchwork misses none.
-proof fn measures_what_is_left(job: Job, stretch: Stretch, taken: [Bool], left: [Bool]) {
+proof fn measures_what_is_left(job: Job, stretch: OverloadedStretch, taken: [Bool], left: [Bool]) {
   require is_overloaded(job, stretch), is_whole_groups(job, taken)
   require left.size == taken.size, every index, it in taken { left[index] == not it }
   claim picked_length(stretch.flaws, left)
@@ -309,7 +312,7 @@ proof fn measures_what_is_left(job: Job, stretch: Stretch, taken: [Bool], left: 
   tally_counts_each_place_once(job.left(taken), arc.start, arc.length)
 }
 
-proof fn no_other_stretch_matters(job: Job, stretches: [Stretch], taken: [Bool]) {
+proof fn no_other_stretch_matters(job: Job, stretches: [OverloadedStretch], taken: [Bool]) {
   require are_the_overloaded(job, stretches), taken.size == job.findings.size
 
   spec (left, length, allowance) = (job.left(taken), job.survey.length, job.stretch_allowance)

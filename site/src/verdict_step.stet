@@ -1,6 +1,6 @@
 // The end of the interview: any depths that matter, one at a time, and then the verdict.
 import icons { Icon }
-import ./assessment { Assessment, repair_allowance }
+import ./assessment { Assessment }
 import ./controls { focus_question }
 import ./depth_step { DepthStep }
 import ./fate { removed_by, repaired_before }
@@ -43,7 +43,7 @@ view Ruling(found: Assessment) {
       <Gauge
         label="Repairs, with earlier ones"
         used={found.repaired}
-        allowed={repair_allowance(found.joint.ring(), found.standard.repair_share)}
+        allowed={found.job.repair_allowance}
       />
     </div>
     <footer>

@@ -1,5 +1,5 @@
 // How measurements and verdicts are put into words.
-import ./assessment { Assessment, Verdict, repair_allowance }
+import ./assessment { Assessment, Verdict }
 import ./finding { Finding, depth_limit }
 import ./joint { Joint }
 import ./repair { max_crowded }
@@ -137,7 +137,6 @@ pub fn length_text(found: Assessment, finding: Finding) -> Text {
 }
 
 fn cut_out_text(found: Assessment) -> Text {
-  allowance = repair_allowance(found.joint.ring(), found.standard.repair_share)
   earlier = found.joint.repaired_earlier().length()
   added = found.repaired - earlier
   total = if added == 0 {
@@ -148,5 +147,5 @@ fn cut_out_text(found: Assessment) -> Text {
     "Earlier repairs cover {earlier} mm and new ones would add {added} mm, making {found.repaired} mm"
   }
 
-  "{total}. This ring is allowed {allowance} mm."
+  "{total}. This ring is allowed {found.job.repair_allowance} mm."
 }
