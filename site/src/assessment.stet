@@ -161,3 +161,21 @@ pub proof fn cost_is_as_reported(found: Assessment) {
 
   prove found.repaired == length_in_either(found.to_grind, found.job.earlier)
 }
+
+pub proof fn taken_groups_are_ground_out(found: Assessment, index: Size) {
+  require index < found.job.findings.size, found.taken[index]
+  claim found.to_grind.has_all(found.job.findings[index].section)
+  claim found.to_grind.has_all(found.job.findings[index].flaw.arc)
+
+  prove found.to_grind.has_all(found.job.findings[index].section)
+}
+
+pub proof fn flawed_metal_is_ground_or_left(found: Assessment, place: Mm) {
+  require place < found.joint.ring().girth, found.job.survey.flawed.has(place)
+  claim found.to_grind.has(place) or found.job.left(found.taken).has(place)
+
+  flawed = found.job.survey.flawed
+  if flawed.arcs.find_where(arc => flawed.ring.covers(arc, place)) is some(index) {
+    if found.taken[index] { taken_groups_are_ground_out(found, index) }
+  }
+}

@@ -90,6 +90,11 @@ pub spec fn is_within(less: Cover, more: Cover) -> Bool {
   }
 }
 
+pub proof fn same_cover_is_as_long(a: Cover, b: Cover) {
+  require is_within(a, b), is_within(b, a)
+  claim a.length() == b.length()
+}
+
 pub proof fn tally_grows(less: Cover, more: Cover, from: Mm, length: Mm) {
   require more.ring == less.ring, from < less.ring.girth, length <= less.ring.girth
   require every place in 0..less.ring.girth {

@@ -2,10 +2,10 @@
 // follows that neither the order of the record nor an entry that's made twice changes the verdict.
 import ./assessment { Assessment, cost_is_as_reported, depth_matters, first_broken }
 import ./cover { Cover, is_run, is_within, tally, tally_grows }
+import ./deeper_flaws { fills_in_depths, unasked_depths_never_matter }
 import ./finding { Finding }
 import ./groups { group_of, with_gaps }
 import ./joint { Flaw }
-import ./promises { fills_in_depths, unasked_depths_never_matter }
 import ./repair {
   Job, cost, crowded_grows, grinding_less_costs_less, has_required, has_same_limits, is_chosen,
   is_whole_groups, leaving_less_relieves, will_do,

@@ -1,15 +1,13 @@
-// What an inspector can rely on, said without the workings. Nothing here runs, and all of it is
-// proved for every joint and every standard. Longer ones are in zero_mark and more_flaws.
-import ./assessment { Assessment, cost_is_as_reported, depth_matters, first_broken }
+// What an inspector can rely on about one weld. Nothing here runs, and all of it is proved for
+// every joint and every standard. The promises that compare two welds are in zero_mark, more_flaws
+// and deeper_flaws, with their lemmas.
+import ./assessment { Assessment, flawed_metal_is_ground_or_left, taken_groups_are_ground_out }
 import ./cover { Cover, is_within, tally, tally_grows }
-import ./deeper_flaws { deeper_costs_no_less, has_deeper_flaws, same_groups, sections_stay }
-import ./finding { Finding }
 import ./groups { group_of }
 import ./joint { Flaw, Joint, moved_since_first_flaw }
 import ./repair { is_preferred, relieves, will_do }
-import ./ring { Arc, Mm, Ring }
+import ./ring { Arc, Mm, is_near, margins_of }
 import ./standard { Clause, Standard }
-import ./stretch { loaded_stretch_has_a_flaw }
 
 // These say what's where from the record alone, so a slip in the rules' helpers can't hide in them.
 spec fn lies_on(arc: Arc, place: Int, girth: Int) -> Bool {
@@ -71,6 +69,11 @@ pub proof fn cut_out_exactly_when_over_the_share(found: Assessment) {
   }
 }
 
+// In tenths of a millimeter. A flaw that wasn't measured may go right through the wall.
+spec fn worst_depth(found: Assessment, flaw: Flaw) -> Int {
+  if flaw.depth is :measured(reading) { reading.units } else { found.joint.pipe.wall.units }
+}
+
 // Once the drawn sections are ground out, any flaw that has even a millimeter left is within its
 // limits. An accepted weld has no sections, so that's true of all of its flaws.
 pub proof fn nothing_bad_is_left_in_the_pipe(found: Assessment, index: Size) {
@@ -111,16 +114,32 @@ pub proof fn no_stretch_is_left_overloaded(found: Assessment, remains: Cover, st
     load <= most <= found.standard.stretch_allowance
   }
 
+  prove relieves(found.job, found.taken)
   every_flaw_is_surveyed(found)
-  prove every index, it in found.job.findings {
-    if found.taken[index] { found.to_grind.has_all(it.flaw.arc) }
+  prove every place in 0..ring.girth {
+    if remains.has(place) { found.job.left(found.taken).has(place) }
   } by {
-    taken_groups_are_ground_out(found, index)
+    if remains.has(place) { flawed_metal_is_ground_or_left(found, place) }
   }
 
-  prove relieves(found.job, found.taken)
-  prove is_within(remains, found.job.left(found.taken))
   tally_grows(remains, found.job.left(found.taken), start, found.job.survey.length)
+}
+
+// Nothing is ground out of an accepted weld, so all of its flawed metal remains.
+pub proof fn an_accepted_weld_has_no_overloaded_stretch(found: Assessment) {
+  require found.verdict is :accept
+
+  spec flawed = found.job.survey.flawed
+  claim every place in 0..flawed.ring.girth { not found.to_grind.has(place) }
+  claim every start in 0..flawed.ring.girth {
+    tally(flawed, start, found.job.survey.length) <= found.standard.stretch_allowance
+  }
+
+  prove every start in 0..flawed.ring.girth {
+    tally(flawed, start, found.job.survey.length) <= found.standard.stretch_allowance
+  } by {
+    no_stretch_is_left_overloaded(found, flawed, start)
+  }
 }
 
 pub proof fn no_repair_is_preferred_to_the_one_shown(found: Assessment, other: List<Bool>) {
@@ -169,32 +188,6 @@ pub proof fn sparing_grinds_no_more(spared: Assessment, full: Assessment) {
   prove full.job.survey.flawed == spared.job.survey.flawed
   prove full.job.survey == spared.job.survey
   prove every index, finding in spared.job.findings { full.job.findings[index] == finding }
-}
-
-// In tenths of a millimeter. A flaw that wasn't measured may go right through the wall.
-spec fn worst_depth(found: Assessment, flaw: Flaw) -> Int {
-  if flaw.depth is :measured(reading) { reading.units } else { found.joint.pipe.wall.units }
-}
-
-pub proof fn an_accepted_weld_has_no_overloaded_stretch(found: Assessment) {
-  require found.verdict is :accept
-
-  spec flawed = found.job.survey.flawed
-  claim every place in 0..flawed.ring.girth { not found.to_grind.has(place) }
-  claim every start in 0..flawed.ring.girth {
-    tally(flawed, start, found.job.survey.length) <= found.standard.stretch_allowance
-  }
-
-  // An overloaded stretch would have a flaw in it, and that flaw would have been rejected.
-  prove every arc in flawed.arcs {
-    not found.job.survey.crowds(arc, found.standard.stretch_allowance)
-  }
-
-  prove every start in 0..flawed.ring.girth {
-    tally(flawed, start, found.job.survey.length) <= found.standard.stretch_allowance
-  } by {
-    loaded_stretch_has_a_flaw(flawed, start, found.job.survey.length)
-  }
 }
 
 // A rejected flaw is ground out with its whole group, and with the margin on each side of that.
@@ -270,167 +263,4 @@ pub proof fn no_repair_without_cause(found: Assessment, index: Size) {
   }
 
   claim if found.job.findings[index].breach is some(clause) { breaks(found, index, clause) }
-}
-
-// `later` is the same joint under the same standard, with any of its unknown depths filled in.
-pub spec fn fills_in_depths(found: Assessment, later: Assessment) -> Bool {
-  later.standard == found.standard
-    and later.joint.pipe == found.joint.pipe
-    and later.joint.tape_start() == found.joint.tape_start()
-    and later.joint.earlier_repairs == found.joint.earlier_repairs
-    and later.joint.flaws.size == found.joint.flaws.size
-    and every index, flaw in found.joint.flaws {
-      other = later.joint.flaws[index]
-      other.kind == flaw.kind
-        and other.arc == flaw.arc
-        and (flaw.depth is :unknown or other.depth == flaw.depth)
-    }
-}
-
-// Once there's a verdict, no depth that wasn't asked for could change it, or the sections to grind.
-pub proof fn unasked_depths_never_matter(found: Assessment, later: Assessment) {
-  require fills_in_depths(found, later), found.verdict is not :needs_depth
-  claim later.verdict == found.verdict
-  claim if found.verdict is not :cut_out {
-    every place in 0..found.joint.ring().girth {
-      later.to_grind.has(place) == found.to_grind.has(place)
-    }
-  }
-
-  claim found.verdict is :cut_out or later.to_grind.length() == found.to_grind.length()
-
-  only_depths_differ(found, later)
-  deeper_costs_no_less(found.job, later.job, found.taken, later.taken)
-  cost_is_as_reported(found)
-  cost_is_as_reported(later)
-  if found.verdict is not :cut_out { a_repair_stands(found, later) }
-}
-
-proof fn a_repair_stands(found: Assessment, later: Assessment) {
-  require fills_in_depths(found, later), found.verdict is :accept | :repair(_)
-  claim later.verdict == found.verdict and later.to_grind.length() == found.to_grind.length()
-  claim is_within(found.to_grind, later.to_grind) and is_within(later.to_grind, found.to_grind)
-
-  only_depths_differ(found, later)
-  prove every it in found.job.findings {
-    if it.is_unsound or it.awaits_depth { found.to_grind.has_all(it.section) }
-  }
-
-  sections_stay(found.job, later.job, found.taken, later.taken)
-  same_cover_is_as_long(found.to_grind, later.to_grind)
-  same_cover_is_as_long(found.all_repairs, later.all_repairs)
-  prove every finding in later.job.findings { not depth_matters(finding, later.to_grind) }
-  prove every finding in found.job.findings {
-    if finding.awaits_depth {
-      found.to_grind.has(finding.section.start) and first_broken(found.job.findings) is not none
-    }
-  }
-
-  same_citation(found.job.findings, later.job.findings)
-}
-
-// If a flaw that's asked about turns out to be too deep, there's more to grind out.
-pub proof fn asked_depths_always_matter(found: Assessment, later: Assessment, index: Size) {
-  require fills_in_depths(found, later), index < found.job.findings.size
-  require depth_matters(found.job.findings[index], found.to_grind)
-  require later.joint.flaws[index].depth is :unmeasurable
-  claim any place in 0..found.joint.ring().girth {
-    later.to_grind.has(place) and not found.to_grind.has(place)
-  }
-
-  only_depths_differ(found, later)
-  prove later.job.findings[index].is_unsound
-  taken_groups_are_ground_out(later, index)
-}
-
-// Unless the shortest repair is looked for, the same holds while there are still questions: a depth
-// that isn't among them never will be, and couldn't add to the repairs, however the others turn
-// out.
-pub proof fn needless_depths_stay_needless(found: Assessment, later: Assessment, index: Size) {
-  require fills_in_depths(found, later),
-    found.verdict is :needs_depth,
-    index < found.job.findings.size
-  require not found.job.may_spare(), not found.questions().has(found.job.findings[index])
-  claim not later.questions().has(later.job.findings[index])
-  claim later.job.findings[index].breach is none
-    or found.to_grind.has_all(later.job.findings[index].section)
-
-  only_depths_differ(found, later)
-  same_groups(found.job, later.job)
-  prove every place in 0..found.joint.ring().girth {
-    if found.to_grind.has(place) { later.to_grind.has(place) }
-  }
-}
-
-// What every repair has to take is still taken, however the unknown depths turn out.
-pub proof fn required_sections_never_move(found: Assessment, later: Assessment) {
-  require fills_in_depths(found, later)
-  claim is_within(found.job.ground(found.job.required()), later.to_grind)
-
-  only_depths_differ(found, later)
-  same_groups(found.job, later.job)
-  prove every index, is_required in found.job.required() {
-    if is_required { later.taken[index] }
-  }
-}
-
-proof fn only_depths_differ(found: Assessment, later: Assessment) {
-  require fills_in_depths(found, later)
-  claim has_deeper_flaws(found.job, later.job)
-  claim every index, finding in found.job.findings {
-    other = later.job.findings[index]
-    if finding.awaits_depth {
-      other.breach == finding.breach or (finding.breach is none and other.breach == some(:depth))
-    } else {
-      other.breach == finding.breach
-        and other.is_unsound == finding.is_unsound
-        and not other.awaits_depth
-    }
-  }
-
-  prove later.job.survey.flawed == found.job.survey.flawed
-  prove later.job.survey == found.job.survey
-}
-
-// Depth is the last clause that a flaw can break, so it never displaces another.
-proof fn same_citation(found: [Finding], later: [Finding]) {
-  require later.size == found.size
-  require every finding in found {
-    finding.breach is none | some(:forbidden | :length | :stretch | :depth)
-  }
-
-  require every index, finding in found {
-    later[index].breach == finding.breach
-      or (finding.breach is none
-        and later[index].breach == some(:depth)
-        and first_broken(found) is not none)
-  }
-
-  claim first_broken(later) == first_broken(found)
-}
-
-proof fn same_cover_is_as_long(a: Cover, b: Cover) {
-  require is_within(a, b), is_within(b, a)
-  claim a.length() == b.length()
-}
-
-proof fn taken_groups_are_ground_out(found: Assessment, index: Size) {
-  require index < found.job.findings.size, found.taken[index]
-  claim found.to_grind.has_all(found.job.findings[index].section)
-  claim found.to_grind.has_all(found.job.findings[index].flaw.arc)
-
-  prove found.to_grind.has_all(found.job.findings[index].section)
-}
-
-spec fn is_near(ring: Ring, group: Arc, margin: Mm, place: Mm) -> Bool {
-  require ring.holds(group), place < ring.girth
-
-  ring.distance(place, group.start) <= margin
-    or ring.distance(group.start, place) < group.length + margin
-}
-
-proof fn margins_of(ring: Ring, group: Arc, margin: Mm, place: Mm) {
-  require ring.holds(group), place < ring.girth
-  claim ring.covers(ring.widened(group, margin, margin), place)
-    == is_near(ring, group, margin, place)
 }

@@ -90,3 +90,15 @@ pub fn Ring.end(self, arc: Arc) -> Mm {
 
   @forward(arc.start, arc.length - 1) + 1
 }
+
+// Whether a place is on an arc, or within the margin of either end.
+pub spec fn is_near(ring: Ring, arc: Arc, margin: Mm, place: Mm) -> Bool {
+  require ring.holds(arc), place < ring.girth
+
+  ring.distance(place, arc.start) <= margin or ring.distance(arc.start, place) < arc.length + margin
+}
+
+pub proof fn margins_of(ring: Ring, arc: Arc, margin: Mm, place: Mm) {
+  require ring.holds(arc), place < ring.girth
+  claim ring.covers(ring.widened(arc, margin, margin), place) == is_near(ring, arc, margin, place)
+}

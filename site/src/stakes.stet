@@ -1,8 +1,8 @@
 // What hangs on one flaw's depth, which the inspector is shown before measuring it.
 import ./assessment { Assessment }
+import ./deeper_flaws { fills_in_depths, required_sections_never_move, unasked_depths_never_matter }
 import ./finding { depth_limit }
 import ./joint { Depth, Flaw, Reading }
-import ./promises { fills_in_depths, required_sections_never_move, unasked_depths_never_matter }
 import ./zero_mark { same_outcome }
 
 // What becomes of the flaw itself if it's within its limit. One that lies in another's section goes
