@@ -141,7 +141,7 @@ proof fn finding_has_a_twin(a: Assessment, b: Assessment, index: Size, other: Si
 
   finding_is_no_better(a, b, index, other)
   finding_is_no_better(b, a, other, index)
-  same_group(
+  order_changes_no_group(
     a.job.survey.flawed,
     b.job.survey.flawed,
     a.standard.merge_gap,
@@ -149,7 +149,7 @@ proof fn finding_has_a_twin(a: Assessment, b: Assessment, index: Size, other: Si
   )
 }
 
-proof fn same_group(a: Cover, b: Cover, gap: Mm, flaw: Arc) {
+proof fn order_changes_no_group(a: Cover, b: Cover, gap: Mm, flaw: Arc) {
   require b.ring == a.ring, a.arcs.has(flaw)
   require every arc: Arc { a.arcs.has(arc) == b.arcs.has(arc) }
   claim group_of(b, gap, flaw) == group_of(a, gap, flaw)

@@ -1,12 +1,49 @@
 // The proof that two records of the same flaws, along the same tape, have the same repair, whatever
 // their order and however often each is listed.
-import ./cover { is_within }
-import ./finding { Finding }
+import ./assessment { Assessment, depth_matters }
+import ./cover { is_within, same_cover_is_as_long }
+import ./finding { Finding, is_too_deep }
 import ./repair {
   Job, cost, crowded_grows, grinding_less_costs_less, has_same_limits, is_chosen, is_preferred,
   is_whole_groups, leaving_less_relieves, may_take, only_one_wins, will_do, wins_tie,
 }
 import ./ring { Arc }
+
+// Only the readings on record and the tape count, and a depth only for which side of its limit it's
+// on.
+pub proof fn same_outcome(a: Assessment, b: Assessment) {
+  require b.standard == a.standard, b.joint.pipe == a.joint.pipe
+  require b.joint.tape_start() == a.joint.tape_start()
+  require b.joint.earlier_repairs == a.joint.earlier_repairs,
+    b.joint.flaws.size == a.joint.flaws.size
+  require every index, flaw in a.joint.flaws {
+    (other, limits) = (b.joint.flaws[index], a.standard.limits(flaw.kind))
+    other.kind == flaw.kind
+      and other.arc == flaw.arc
+      and (other.depth is :unknown) == (flaw.depth is :unknown)
+      and is_too_deep(other.depth, a.joint.pipe.wall, limits)
+        == is_too_deep(flaw.depth, a.joint.pipe.wall, limits)
+  }
+
+  claim b.verdict == a.verdict and b.to_grind.length() == a.to_grind.length()
+  claim every place in 0..a.joint.ring().girth { b.to_grind.has(place) == a.to_grind.has(place) }
+
+  prove b.job.survey.flawed == a.job.survey.flawed
+  prove b.job.survey == a.job.survey
+  prove every index, finding in a.job.findings {
+    b.job.findings[index] == Finding { ..finding, flaw: b.joint.flaws[index] }
+  }
+
+  prove has_twins_in(a.job, b.job) and has_twins_in(b.job, a.job)
+
+  same_sections(a.job, b.job, a.taken, b.taken)
+  same_sections(b.job, a.job, b.taken, a.taken)
+  same_cover_is_as_long(a.to_grind, b.to_grind)
+  same_cover_is_as_long(a.all_repairs, b.all_repairs)
+  prove every index, finding in a.job.findings {
+    depth_matters(finding, a.to_grind) == depth_matters(b.job.findings[index], b.to_grind)
+  }
+}
 
 // They're judged alike, though their numbers may differ.
 pub spec fn are_twins(a: Finding, b: Finding) -> Bool {

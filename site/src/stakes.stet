@@ -3,7 +3,7 @@ import ./assessment { Assessment }
 import ./deeper_flaws { fills_in_depths, required_sections_never_move, unasked_depths_never_matter }
 import ./finding { depth_limit }
 import ./joint { Depth, Flaw, Reading }
-import ./zero_mark { same_outcome }
+import ./same_flaws { same_outcome }
 
 // What becomes of the flaw itself if it's within its limit. One that lies in another's section goes
 // either way, and only its own margins are at stake. While there are more depths to ask for, any

@@ -3,7 +3,7 @@
 import ./assessment { Assessment, depth_matters }
 import ./cover { Cover, is_run, length_in_both, length_in_either, lengths_add_up, slides, tally }
 import ./fate { repaired_before }
-import ./finding { Finding, is_too_deep }
+import ./finding { Finding }
 import ./groups { group_of, with_gaps }
 import ./joint { Flaw, Joint, Pipe, max_entries }
 import ./repair {
@@ -11,6 +11,7 @@ import ./repair {
   will_do, wins_tie,
 }
 import ./ring { Arc, Mm, Ring }
+import ./same_flaws { same_outcome }
 import ./stretch { Survey }
 
 pub proof fn zero_mark_changes_nothing(before: Assessment, after: Assessment, shift: Mm) {
@@ -91,39 +92,6 @@ pub proof fn zero_mark_changes_nothing_on_a_new_size(
   }
 }
 
-// Only the readings on record and the tape count, and a depth only for which side of its limit it's
-// on.
-pub proof fn same_outcome(a: Assessment, b: Assessment) {
-  require b.standard == a.standard, b.joint.pipe == a.joint.pipe
-  require b.joint.tape_start() == a.joint.tape_start()
-  require b.joint.earlier_repairs == a.joint.earlier_repairs,
-    b.joint.flaws.size == a.joint.flaws.size
-  require every index, flaw in a.joint.flaws {
-    (other, limits) = (b.joint.flaws[index], a.standard.limits(flaw.kind))
-    other.kind == flaw.kind
-      and other.arc == flaw.arc
-      and (other.depth is :unknown) == (flaw.depth is :unknown)
-      and is_too_deep(other.depth, a.joint.pipe.wall, limits)
-        == is_too_deep(flaw.depth, a.joint.pipe.wall, limits)
-  }
-
-  claim b.verdict == a.verdict and b.to_grind.length() == a.to_grind.length()
-  claim every place in 0..a.joint.ring().girth { b.to_grind.has(place) == a.to_grind.has(place) }
-
-  prove b.job.survey.flawed == a.job.survey.flawed
-  prove b.job.survey == a.job.survey
-  prove every index, finding in a.job.findings {
-    b.job.findings[index] == Finding { ..finding, flaw: b.joint.flaws[index] }
-  }
-
-  same_choice(a.job, b.job, a.taken, b.taken, 0)
-  same_length(a.to_grind, b.to_grind, 0)
-  same_length(a.all_repairs, b.all_repairs, 0)
-  prove every index, finding in a.job.findings {
-    depth_matters(finding, a.to_grind) == depth_matters(b.job.findings[index], b.to_grind)
-  }
-}
-
 proof fn slides_back_alike(joint: Joint, shift: Mm) {
   require shift < joint.ring().girth
   claim joint.with_zero_moved(shift).slid_back() == joint.slid_back()
@@ -136,7 +104,7 @@ spec fn is_reread(before: Cover, after: Cover, shift: Mm) -> Bool {
     and every index, arc in before.arcs { after.arcs[index] == before.ring.reread(arc, shift) }
 }
 
-pub spec fn is_same_metal(before: Cover, after: Cover, shift: Mm) -> Bool {
+spec fn is_same_metal(before: Cover, after: Cover, shift: Mm) -> Bool {
   after.ring == before.ring and shift < before.ring.girth and every place in 0..before.ring.girth {
     after.has(before.ring.back(place, shift)) == before.has(place)
   }
@@ -178,7 +146,7 @@ proof fn same_tally(before: Cover, after: Cover, from: Mm, length: Mm, shift: Mm
   if length > 0 { same_tally(before, after, from, length - 1, shift) }
 }
 
-pub proof fn same_length(before: Cover, after: Cover, shift: Mm) {
+proof fn same_length(before: Cover, after: Cover, shift: Mm) {
   require is_same_metal(before, after, shift)
   claim after.length() == before.length()
 
@@ -224,7 +192,7 @@ proof fn same_run(before: Cover, after: Cover, place: Mm, shift: Mm) {
   only_one_run(after, run, after.run_at(ring.back(place, shift)), ring.back(place, shift))
 }
 
-proof fn same_group(before: Cover, after: Cover, gap: Mm, flaw: Arc, shift: Mm) {
+proof fn group_is_reread(before: Cover, after: Cover, gap: Mm, flaw: Arc, shift: Mm) {
   spec ring = before.ring
 
   require is_reread(before, after, shift), before.arcs.has(flaw)
@@ -282,7 +250,7 @@ proof fn same_finding(before: Assessment, after: Assessment, index: Size, shift:
 
   arc = before.joint.flaws[index].arc
   same_metal(before.job.survey.flawed, after.job.survey.flawed, shift)
-  same_group(
+  group_is_reread(
     before.job.survey.flawed, after.job.survey.flawed, before.standard.merge_gap, arc, shift,
   )
   same_crowding(before.job.survey, after.job.survey, arc, before.standard.stretch_allowance, shift)
