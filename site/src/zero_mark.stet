@@ -3,15 +3,16 @@
 import ./assessment { Assessment, depth_matters }
 import ./cover { Cover, is_run, length_in_both, length_in_either, lengths_add_up, slides, tally }
 import ./fate { repaired_before }
-import ./finding { Finding }
+import ./finding { Finding, examine }
 import ./groups { group_of, with_gaps }
-import ./joint { Flaw, Joint, Pipe, max_entries }
+import ./joint { Flaw, Joint, Pipe, Wall, max_entries }
 import ./repair {
   Job, cost, crowded_grows, has_same_limits, is_chosen, is_preferred, only_one_wins, relieves,
   will_do, wins_tie,
 }
 import ./ring { Arc, Mm, Ring }
 import ./same_flaws { same_outcome }
+import ./standard { Standard }
 import ./stretch { Survey }
 
 pub proof fn zero_mark_changes_nothing(before: Assessment, after: Assessment, shift: Mm) {
@@ -28,7 +29,9 @@ pub proof fn zero_mark_changes_nothing(before: Assessment, after: Assessment, sh
   prove every index, finding in before.job.findings {
     is_same_finding(ring, finding, after.job.findings[index], shift)
   } by {
-    same_finding(before, after, index, shift)
+    (flaw, wall) = (before.joint.flaws[index], before.joint.pipe.wall)
+    prove after.joint.flaws[index] == Flaw { ..flaw, arc: ring.reread(flaw.arc, shift) }
+    same_finding(flaw, before.job.survey, after.job.survey, wall, before.standard, shift)
   }
 
   same_metal(before.job.earlier, after.job.earlier, shift)
@@ -237,36 +240,26 @@ proof fn same_widening(ring: Ring, arc: Arc, margin: Mm, shift: Mm) {
     == ring.reread(ring.widened(arc, margin, margin), shift)
 }
 
-proof fn same_finding(before: Assessment, after: Assessment, index: Size, shift: Mm) {
-  require is_reread(before.job.survey.flawed, after.job.survey.flawed, shift),
-    index < before.job.findings.size
-  require after.joint == before.joint.with_zero_moved(shift), after.standard == before.standard
-  claim is_same_finding(
-    before.joint.ring(),
-    before.job.findings[index],
-    after.job.findings[index],
-    shift,
-  )
+proof fn same_finding(
+  flaw: Flaw,
+  before: Survey,
+  after: Survey,
+  wall: Wall,
+  standard: Standard,
+  shift: Mm,
+) {
+  require is_reread(before.flawed, after.flawed, shift), after.length == before.length
+  require before.flawed.arcs.has(flaw.arc)
 
-  arc = before.joint.flaws[index].arc
-  same_metal(before.job.survey.flawed, after.job.survey.flawed, shift)
-  group_is_reread(
-    before.job.survey.flawed, after.job.survey.flawed, before.standard.merge_gap, arc, shift,
-  )
-  same_crowding(before.job.survey, after.job.survey, arc, before.standard.stretch_allowance, shift)
-  prove after.joint.flaws[index]
-    == Flaw { ..before.joint.flaws[index], arc: before.joint.ring().reread(arc, shift) }
-  prove after.job.findings[index].group
-    == before.joint.ring().reread(before.job.findings[index].group, shift)
-  prove after.job.findings[index].is_crowded == before.job.findings[index].is_crowded
-  prove after.job.findings[index].is_unsound == before.job.findings[index].is_unsound
-  prove after.job.findings[index].breach == before.job.findings[index].breach
-  same_widening(
-    before.joint.ring(),
-    before.job.findings[index].group,
-    before.standard.margin,
-    shift,
-  )
+  spec ring = before.flawed.ring
+  spec found = examine(flaw, before, wall, standard)
+  spec moved = examine(Flaw { ..flaw, arc: ring.reread(flaw.arc, shift) }, after, wall, standard)
+  claim is_same_finding(ring, found, moved, shift)
+
+  same_metal(before.flawed, after.flawed, shift)
+  group_is_reread(before.flawed, after.flawed, standard.merge_gap, flaw.arc, shift)
+  same_crowding(before, after, flaw.arc, standard.stretch_allowance, shift)
+  same_widening(ring, found.group, standard.margin, shift)
 }
 
 spec fn is_same_job(before: Job, after: Job, shift: Mm) -> Bool {
