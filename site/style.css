@@ -63,7 +63,8 @@ main { display: grid; grid-template-columns: minmax(0, 1fr) minmax(0, 1fr); gap:
 .fields { display: grid; grid-template-columns: repeat(auto-fit, minmax(9.5rem, 1fr)); gap: 0.75rem 1rem }
 .example-note { margin: 0 0 1rem; padding: 0.5rem 0.8rem; border-radius: var(--radius); background: var(--secondary); font-size: 0.9rem }
 .why { color: var(--muted-foreground) }
-.measure { display: grid; align-content: start; gap: 0.3rem }
+.text-field { display: grid; align-content: start; gap: 0.3rem }
+.text-field .unframed { display: contents }
 .step > .measure { max-width: 16rem }
 
 .lightbox {

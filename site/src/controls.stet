@@ -1,37 +1,44 @@
 // Small controls that several of the questions share.
 import ./entry { Field, Problem }
 
-// A field for a measurement. It keeps whatever is typed, and shows the problem if that's its own.
-pub view Measure(
+// A field that keeps whatever is typed. One with a unit is for a measurement.
+pub view TextField(
   field: Field,
   label: Str,
   text: Str,
   problem: Problem?,
-  hint: Str = "",
+  unit: Str? = none,
+  hint: Str? = none,
   on.enter: Text,
 ) {
-  live message = if problem is some(it) and it.field == field { some(it.message) } else { none }
+  live is_wrong = problem?.field == field
+  live has_note = @is_wrong or hint is not none
 
-  <div class="measure">
+  <div class="text-field" class.measure={unit is not none}>
     <label for="field-{field.name}">{label}</label>
-    <span class="input">
+    <span class={if unit is none { "unframed" } else { "input" }}>
       <input
         id="field-{field.name}"
-        inputmode="decimal"
+        inputmode={if unit is none { none } else { some("decimal") }}
         autocomplete="off"
-        aria-invalid={@message is not none}
-        aria-describedby="about-{field.name}"
+        aria-invalid={@is_wrong}
+        aria-describedby={if @has_note { some("about-{field.name}") } else { none }}
         value={text}
         on.input={on.enter(value)}
       />
-      <span>"mm"</span>
+      if unit is some(name) { <span>{name}</span> }
     </span>
-    if @message is some(message) {
-      <small id="about-{field.name}" class="field-error" role="alert">{message}</small>
-    } else {
-      <small id="about-{field.name}" class="muted">{hint}</small>
-    }
+    <FieldNote field={field} problem={problem} hint={hint}/>
   </div>
+}
+
+// What goes under a field: the problem if it's that field's own, or else any hint.
+pub view FieldNote(field: Field, problem: Problem?, hint: Str? = none) {
+  if problem is some(it) and it.field == field {
+    <small id="about-{field.name}" class="field-error" role="alert">{it.message}</small>
+  } else if hint is some(text) {
+    <small id="about-{field.name}" class="muted">{text}</small>
+  }
 }
 
 pub view FormProblem(problem: Problem?) {

@@ -1,6 +1,6 @@
 // Asks for one depth, and shows what hangs on the answer.
 import ./assessment { Assessment }
-import ./controls { FormProblem, Measure, Submit }
+import ./controls { FormProblem, Submit, TextField }
 import ./entry { read_depth }
 import ./finding { Finding }
 import ./interview
@@ -44,9 +44,10 @@ pub view DepthStep(found: Assessment, finding: Finding) {
       />
       <Stake label="Any deeper, it {deep_fate(@stakes.outlook)}" outcome={@stakes.if_deeper}/>
     </dl>
-    <Measure
+    <TextField
       field={:depth}
       label="Depth"
+      unit="mm"
       text={interview.depth}
       problem={interview.problem}
       hint="How much of the wall it takes up"

@@ -1,5 +1,5 @@
 import ./arc_fields { ArcFields }
-import ./controls { FormProblem, Submit }
+import ./controls { FieldNote, FormProblem, Submit }
 import ./inspection
 import ./interview
 import ./standard { Kind }
@@ -62,7 +62,5 @@ view Kinds() {
       </label>
     }
   </div>
-  if interview.problem is some(problem) and problem.field is :kind {
-    <small class="field-error" role="alert">{problem.message}</small>
-  }
+  <FieldNote field={:kind} problem={interview.problem}/>
 }

@@ -1,5 +1,3 @@
-.weld-number { display: grid; gap: 0.3rem }
-
 .sizes { display: grid; grid-template-columns: repeat(auto-fit, minmax(3.9rem, 1fr)); gap: 0.4rem }
 .sizes span { grid-column: 1 / -1 }
 .sizes button {

@@ -1,4 +1,4 @@
-import ./controls { FormProblem, Measure }
+import ./controls { FormProblem, TextField }
 import ./interview
 import ./joint { Pipe }
 
@@ -21,20 +21,28 @@ pub view PipeStep() {
     <p class="why">
       "Wrap a tape round the weld, clockwise from a zero mark. The mark can go anywhere, since the verdict doesn't depend on it."
     </p>
-    <WeldNumber/>
+    <TextField
+      field={:name}
+      label="Weld number (optional)"
+      text={interview.entry.name}
+      problem={interview.problem}
+      on.enter={interview.enter(it => it.name = copy value)}
+    />
     <CommonSizes/>
     <div class="fields">
-      <Measure
+      <TextField
         field={:diameter}
         label="Outside diameter"
+        unit="mm"
         text={interview.entry.diameter}
         problem={interview.problem}
         hint={if @girth is some(girth) { "The tape should read {girth} mm" } else { "" }}
         on.enter={interview.enter(it => it.diameter = copy value)}
       />
-      <Measure
+      <TextField
         field={:wall}
         label="Wall thickness"
+        unit="mm"
         text={interview.entry.wall}
         problem={interview.problem}
         hint="Depths are judged against this"
@@ -49,25 +57,6 @@ pub view PipeStep() {
       }
     </footer>
   </form>
-}
-
-view WeldNumber() {
-  live problem = if interview.problem?.field == :name { interview.problem } else { none }
-
-  <div class="weld-number">
-    <label for="field-name">"Weld number (optional)"</label>
-    <input
-      id="field-name"
-      autocomplete="off"
-      aria-invalid={@problem is not none}
-      aria-describedby={if @problem is not none { some("about-name") } else { none }}
-      value={interview.entry.name}
-      on.input={interview.enter(it => it.name = copy value)}
-    />
-    if @problem is some(problem) {
-      <small id="about-name" class="field-error" role="alert">{problem.message}</small>
-    }
-  </div>
 }
 
 view CommonSizes() {
