@@ -2,6 +2,7 @@
 import fields
 import extra/data_table
 import widgets/toasts
+import ./entry { read_whole_number }
 import ./inspection
 import ./interview
 import ./setting { Setting, settings_of }
@@ -103,17 +104,12 @@ view LimitCell(kind: Kind, limits: Limits, field: Str) {
   }
 }
 
-fn read_limit(setting: Setting, text: Str) -> Int? {
-  number = try text.trim().to_int()
-  if setting.least <= number <= setting.most { number } else { none }
-}
-
 // An entry that's refused goes back to the limit in force, so the page never shows any other.
 view SettingField(setting: Setting) {
   live shown: Text = "{setting.value_in(inspection.standard)}"
 
   fn enter(text: Str) {
-    if read_limit(setting, text) is some(number) {
+    if read_whole_number(text, setting.least, setting.most) is some(number) {
       interview.change_standard(it => setting.set_in(edit it, number))
     } else {
       toasts.show(
@@ -126,7 +122,7 @@ view SettingField(setting: Setting) {
   // A browser picks the next field before it reports a change, and a limit can make fields come
   // and go. If a typed depth holds the limit back, the focus has gone to its question instead.
   fn enter_before_tab(text: Str, key: KeyEvent) {
-    number = read_limit(setting, text) else return
+    number = read_whole_number(text, setting.least, setting.most) else return
     if text == @shown { return }
     enter(text)
     if setting.value_in(inspection.standard) != number { key.prevent_default() }

@@ -53,6 +53,3 @@ pub view Submit(children: view(), ...button) {
     children()
   </button>
 }
-
-// Screen readers and the keyboard carry on from the new question.
-pub fn focus_question() { Window.focus("question") }

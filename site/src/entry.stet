@@ -66,8 +66,14 @@ pub fn Entry.arc(self, ring: Ring) -> Arc {
   }
 }
 
+// For a position, a length or a limit of the standard.
+pub fn read_whole_number(text: Str, least: Int, most: Int) -> Int? {
+  number = try text.trim().to_int()
+  if least <= number <= most { number } else { none }
+}
+
 fn read_millimeters(text: Str, field: Field, least: Mm, most: Mm) -> Mm {
-  if text.trim().to_int() is some(number) and least <= number <= most { return number }
+  if read_whole_number(text, least, most) is some(number) { return number }
   fail Problem { field, message: "Enter whole millimeters, from {least} to {most}." }
 }
 

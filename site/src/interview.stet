@@ -84,9 +84,12 @@ fn record(make_change: fn(edit Joint) fails Problem | Refusal) -> Bool {
 }
 
 fn complain(take it: Problem) {
-  Window.focus(if it.field is :whole_form { "question" } else { "field-{it.field.name}" })
+  if it.field is :whole_form { focus_question() } else { Window.focus("field-{it.field.name}") }
   @problem = it
 }
+
+// Screen readers and the keyboard carry on from the new question.
+pub fn focus_question() { Window.focus("question") }
 
 fn record_pipe() -> Bool {
   record(joint => {
@@ -115,7 +118,7 @@ pub fn record_flaw() {
 
   if not is_recorded { return }
   @just_recorded = Recorded { flaw: number, lost_depth: had_depth and not has_depth(number) }
-  Window.focus("question")
+  focus_question()
 }
 
 fn has_depth(number: Int) -> Bool {
@@ -124,12 +127,12 @@ fn has_depth(number: Int) -> Bool {
 
 pub fn record_depth(number: Int) {
   if record(joint => joint.set_depth(number, :measured(read_depth(@depth, joint.pipe.wall)))) {
-    Window.focus("question")
+    focus_question()
   }
 }
 
 pub fn assume_the_worst(number: Int) {
-  if record(joint => joint.set_depth(number, :unmeasurable)) { Window.focus("question") }
+  if record(joint => joint.set_depth(number, :unmeasurable)) { focus_question() }
 }
 
 pub fn amend_flaw(number: Int) {
@@ -137,7 +140,7 @@ pub fn amend_flaw(number: Int) {
   clear()
   inspection.set_stage(:flaws)
   @amending = number
-  Window.focus("question")
+  focus_question()
 }
 
 pub fn remove_flaw(number: Int) {
@@ -212,7 +215,7 @@ pub fn go_to(stage: Stage) {
 // Goes on by a button, which the next question replaces, so the focus has to go along.
 pub fn advance(stage: Stage) {
   go_to(stage)
-  if inspection.stage == stage { Window.focus("question") }
+  if inspection.stage == stage { focus_question() }
 }
 
 pub fn begin(take joint: Joint, at: Stage) {

@@ -1,7 +1,6 @@
 import icons { Icon }
 import widgets/dialog
 import widgets/menus
-import ./controls { focus_question }
 import ./examples { Example }
 import ./inspection { Stage }
 import ./interview
@@ -51,7 +50,7 @@ action replace_weld(joint: Joint, stage: Stage) {
   }
 
   interview.begin(joint, stage)
-  focus_question()
+  interview.focus_question()
 }
 
 // A weld with no flaws is work too, once it has a number or a size.

@@ -1,7 +1,6 @@
 // The end of the interview: any depths that matter, one at a time, and then the verdict.
 import icons { Icon }
 import ./assessment { Assessment }
-import ./controls { focus_question }
 import ./depth_step { DepthStep }
 import ./fate { removed_by, repaired_before }
 import ./interview
@@ -100,7 +99,7 @@ view ShortestRepair(found: Assessment) {
   // The button goes once it's pressed, so the focus has to go elsewhere.
   fn find() {
     interview.change_standard(it => it.grind_out = :only_needed)
-    focus_question()
+    interview.focus_question()
   }
 
   if found.standard.grind_out is :every_flaw
