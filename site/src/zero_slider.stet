@@ -8,6 +8,9 @@ import ./ring { Mm }
 const least_swipe = 10.0
 const least_drag = 24.0
 
+// The page counts as moving for this long after it last scrolled.
+const time_to_settle = 100ms
+
 // A finger that's still `undecided` when it's lifted has tapped, or nudged the handle, to `place`.
 type Finger = undecided(x: F64, y: F64, place: Mm?) | dragging | scrolling
 
@@ -26,7 +29,7 @@ pub view ZeroSlider() {
 
   // A finger that catches a page that's still moving is part of the scroll, as a second finger is.
   fn land(event: PointerEvent) {
-    is_moving = @scrolled_at is some(then) and Clock.now() - then < 100ms
+    is_moving = @scrolled_at is some(then) and Clock.now() - then < time_to_settle
     @finger = if not (event.touch or event.pen) {
       none
     } else if is_moving or @finger is not none {
@@ -59,6 +62,20 @@ pub view ZeroSlider() {
     @finger = none
   }
 
+  // The browser cancels a pointer when it takes that finger over to scroll. The finger is still on
+  // the slider, which mustn't then be moved as if by a mouse.
+  fn give_up_finger() {
+    if @finger is not none { @finger = :scrolling }
+  }
+
+  // A touch follows its `pointerdown`, except that a finger which joins a scroll doesn't get one.
+  fn notice_touch() {
+    if @finger is none { @finger = :scrolling }
+  }
+
+  // Neither of those fingers gets a `pointerup`. Without this, the slider would stay deaf to keys.
+  fn end_touch() { @finger = none }
+
   <div class="zero-slider">
     <label for="zero">"Move the zero mark"</label>
     <input
@@ -72,10 +89,10 @@ pub view ZeroSlider() {
       on.pointerdown={land(event)}
       on.pointermove={follow(event)}
       on.pointerup={lift()}
-      on.pointercancel={if @finger is not none { @finger = :scrolling }}
-      on.touchstart={if @finger is none { @finger = :scrolling }}
-      on.touchend={@finger = none}
-      on.touchcancel={@finger = none}
+      on.pointercancel={give_up_finger()}
+      on.touchstart={notice_touch()}
+      on.touchend={end_touch()}
+      on.touchcancel={end_touch()}
     />
     <small>
       if @zero == 0 { "At the top" } else { "{@zero} mm past the top" }
