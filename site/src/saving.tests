@@ -1,10 +1,11 @@
 // What the page keeps in the browser, and what it makes of other tabs, of earlier releases, and of
 // a save that it can't read.
 import json
-import test_tabs { BrowserTab, css, open_blank_tab, open_tab }
+import test_tabs { BrowserTab, TabStorageArea, css, open_blank_tab, open_tab }
 import ./helpers { joint_with }
 import ./inspection { Inspection }
-import ./page_helpers { at_flaws, place, record_flaw, save_of }
+import ./page_helpers { at_flaws, column, place, record_flaw, save_of }
+import ./ring { Mm }
 import ./standard { Standard }
 
 with test_tabs
@@ -32,6 +33,8 @@ test "a save that can't be read is reported" {
   tab = inheriting("\{\"joint\": 7}")
   expect tab.has_text(css(".alert"), "couldn't be read") and tab.is_visible("How deep is flaw 4?")
 }
+
+const unreadable_on_opening = "What was saved in this browser couldn't be read, so this is an example, under the sample standard."
 
 const unreadable_while_open =
   "The saved copy couldn't be read. This tab still shows the weld that it had."
@@ -81,9 +84,7 @@ test "an unreadable save leaves an open tab its weld, wherever that came from, a
   if each(true, false) {
     tab.reload()
     expect tab.is_visible("How deep is flaw 4?")
-      and tab.texts(css(".alert")) == [
-        "What was saved in this browser couldn't be read, so this is an example, under the sample standard.",
-      ]
+      and tab.texts(css(".alert")) == [unreadable_on_opening]
   } else {
     // The next change saves this tab's weld again.
     for button in ["Flaws", "Verdict"] { tab.click(button) }
@@ -92,6 +93,37 @@ test "an unreadable save leaves an open tab its weld, wherever that came from, a
     tab.reload()
     expect tab.texts(css("main > section")) == before
   }
+}
+
+type Held = nothing | weld | garbage
+
+fn hold(tab: BrowserTab, area: TabStorageArea, held: Held, start: Mm) {
+  if held is :nothing { return }
+  text: Text = if held is :weld { save_of(joint_with([(:crack, start, 5)])) } else { "7" }
+  tab.store(area, "inspection", text)
+}
+
+// This release's weld has a flaw at 100, an earlier release's at 200, and the example's is at 1004.
+test "the page opens on this release's save if there is one, even if it can't be read" {
+  (own, earlier) = (Held.all[each(0..3)], Held.all[each(0..3)])
+  tab = open_tab("/")
+  hold(tab, :unsent, own, 100)
+  hold(tab, :local, earlier, 200)
+  tab.reload()
+  (first_flaw, is_stand_in) = match (own, earlier) {
+    (:weld, _) => ("100 mm", false)
+    (:nothing, :weld) => ("200 mm", false)
+    (:nothing, :nothing) => ("1004 mm", false)
+    else => ("1004 mm", true)
+  }
+
+  expect column(tab, 2)[0] == first_flaw
+  expect tab.texts(css(".alert")) == if is_stand_in { [unreadable_on_opening] } else { [] }
+
+  // An earlier release's tab is followed only while this release has saved nothing.
+  hold(tab, :local, :weld, 300)
+  expect column(tab, 2)[0] == if own is :nothing { "300 mm" } else { first_flaw }
+  expect tab.count(css(".alert")) == Int(own is :garbage)
 }
 
 // A test can't kill the browser, so this looks in the one area that Stet puts back after a crash.
