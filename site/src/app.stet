@@ -28,12 +28,11 @@ view Page() {
       <Toolbar/>
     </header>
     <main>
-      if inspection.is_unreadable {
+      if inspection.fallback is some(fallback) {
         <p class="alert warning full-width" role="alert">
-          if inspection.is_stand_in {
-            "What was saved in this browser couldn't be read, so this is an example, under the sample standard."
-          } else {
-            "The saved copy couldn't be read. This tab still shows the weld that it had."
+          match fallback {
+            :example => "What was saved in this browser couldn't be read, so this is an example, under the sample standard."
+            :last_weld => "The saved copy couldn't be read. This tab still shows the weld that it had."
           }
         </p>
       }

@@ -1,11 +1,11 @@
-// The inspection that's under way, which is saved in the browser as it changes.
+// The inspection that's under way, its changes, and Undo. Each change is saved as it's made.
 import json { Json }
-import storage
 import extra/undo
 import ./assessment { Assessment }
 import ./examples { Example }
 import ./joint { Joint, Refusal }
 import ./ring { Mm }
+import ./saving { browser_save }
 import ./standard { Standard }
 
 pub table Stage | title: Str {
@@ -24,18 +24,8 @@ const first_visit = Inspection {
   stage: :verdict,
 }
 
-// This area outlasts a browser that's killed, where the usual one can lose a minute's work.
-live saved =
-  storage.slot("inspection", first_visit, area: :unsent, on.outside_change: hear_other_tab())
-
-// Earlier releases used the usual area, so that's read until something is saved in the new one.
-live inherited = storage.slot("inspection", first_visit, on.outside_change: hear_earlier_release())
-live is_inherited = @saved.found is none and not (@saved.is_unreadable and @opened_unreadable)
-live found = if @is_inherited { @inherited.found } else { @saved.found }
-live current = @found else first_visit
-
-// What becomes unreadable later doesn't take away the weld that's on show.
-var opened_unreadable = @saved.is_unreadable or (@saved.found is none and @inherited.is_unreadable)
+live save = browser_save(first_visit, on.outside_change: hear_other_tab())
+live current = @save.shown
 
 var history = undo.History<Inspection>.new(max_steps: 200)
 
@@ -52,17 +42,14 @@ pub live assessment = Assessment(@joint, @standard)
 
 pub live can_undo = @history.can_undo()
 pub live can_redo = @history.can_redo()
-pub live is_unsaved = @saved.has_failed
-pub live is_unreadable = @saved.is_unreadable or (@is_inherited and @inherited.is_unreadable)
-
-// Whether the example is only on show because the page opened on a save that it couldn't read.
-pub live is_stand_in = @opened_unreadable and @found is none
+pub live is_unsaved = @save.has_failed
+pub live fallback = @save.fallback
 
 fn commit(take next: Inspection) {
   if next == @current { return }
   @history.record(@current)
   @is_moving_zero = false
-  @saved.set(next)
+  @save.set(next)
 }
 
 // A change that's refused leaves the joint as it was.
@@ -80,10 +67,10 @@ pub fn move_zero(place: Mm) {
   moved = @joint.with_zero_moved(@joint.ring().distance(@joint.zero, place))
   if not @is_moving_zero { @history.record(@current) }
   @is_moving_zero = true
-  @saved.set(Inspection { ..@current, joint: moved })
+  @save.set(Inspection { ..@current, joint: moved })
 }
 
-pub fn set_stage(next: Stage) { @saved.set(Inspection { ..@current, stage: next }) }
+pub fn set_stage(next: Stage) { @save.set(Inspection { ..@current, stage: next }) }
 
 // The standard stays as it is.
 pub fn begin(take next: Joint, at: Stage) {
@@ -96,7 +83,7 @@ pub fn retrace(direction: Direction) {
   var shown = copy @current
   if direction is :back { @history.undo(edit shown) } else { @history.redo(edit shown) }
   @is_moving_zero = false
-  @saved.set(shown)
+  @save.set(shown)
 }
 
 // Undo would otherwise erase the other tab's work.
@@ -104,8 +91,4 @@ fn hear_other_tab() {
   @history.clear()
   @is_moving_zero = false
   @outside_changes += 1
-}
-
-fn hear_earlier_release() {
-  if @is_inherited { hear_other_tab() }
 }

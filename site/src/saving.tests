@@ -3,7 +3,6 @@
 import json
 import test_tabs { BrowserTab, TabStorageArea, css, open_blank_tab, open_tab }
 import ./helpers { joint_with }
-import ./inspection { Inspection }
 import ./page_helpers { at_flaws, column, place, record_flaw, save_of }
 import ./ring { Mm }
 import ./standard { Standard }
