@@ -1,6 +1,8 @@
 import test_tabs { css, open_tab }
 import ./joint { Joint, Pipe }
-import ./page_helpers { answer, at_flaws, opened_on, place, save_of, slide }
+import ./page_helpers {
+  answer, at_flaws, opened_on, place, record_flaw, record_repair, ruling, save_of, slide,
+}
 import ./ring { Arc }
 import ./standard { Kind }
 
@@ -11,6 +13,26 @@ test "the first visit draws an example" {
   expect tab.texts(css(".dial .headline")) == ["Depth needed"]
   expect tab.texts(css(".dial .flaw text")) == ["1", "2", "3", "4", "5"]
   expect tab.count(css(".dial .group")) == 1 and tab.count(css(".dial .section")) == 1
+}
+
+test "the weld in README.md goes from New weld to its verdict as it says" {
+  tab = open_tab("/")
+  tab.click("New weld")
+  tab.type("Weld number (optional)", "W-17")
+  expect tab.texts(css(".sizes [aria-pressed=true]")) == ["12\u{2033}"]
+  expect tab.is_visible("1018 mm round")
+  tab.click("Next: earlier repairs")
+  record_repair(tab, 600, 80)
+  tab.click("That's all of them")
+  for start in [1000, 6] { record_flaw(tab, "Porosity", start, 14) }
+
+  expect tab.is_visible("Flaw 2 is recorded. With flaw 1, it acts as one flaw of 38 mm.")
+  record_flaw(tab, "Undercut", 450, 20)
+  tab.click("That's every flaw")
+  answer(tab, 3, "0.5")
+  expect ruling(tab) == "Repair; Clause 3, Length; Grind out 975 to 45 mm, across zero"
+  expect tab.has_text(css(".reason"), "its limit is 30 mm")
+  expect tab.texts(css(".gauge p"))[1] == "168 mm of 254 allowed" and tab.is_visible("Print report")
 }
 
 test "moving the zero mark changes the readings, but not the verdict or the drawing" {
