@@ -1,7 +1,9 @@
 // What the page says, and which sizes it takes, once positions have been typed from more than one
 // zero mark. The ring is 1018 mm round.
 import test_tabs { BrowserTab, css, role }
-import ./page_helpers { answer, at_flaws, at_repairs, opened_on, record_flaw, record_repair, ruling, slide }
+import ./page_helpers {
+  answer, at_flaws, at_repairs, opened_on, record_flaw, record_repair, ruling, slide,
+}
 
 with test_tabs
 

@@ -320,6 +320,6 @@ proof fn crowding_grows(less: Survey, more: Survey, flaw: Arc, allowance: Mm) {
   prove every start in 0..less.flawed.ring.girth {
     tally(less.flawed, start, less.length) <= tally(more.flawed, start, less.length)
   } by {
-    tally_grows(less.flawed, more.flawed, start, less.length)
+    tally_grows(less.flawed, more.flawed, start, less.length)  // All of its flaws are still there.
   }
 }

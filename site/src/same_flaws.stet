@@ -78,6 +78,8 @@ pub proof fn same_sections(a: Job, b: Job, first: List<Bool>, second: List<Bool>
   ties_alike(b, second, first_in_b, a, second_in_a, first)
   prove second_in_a == first or is_preferred(a, first, second_in_a)
   prove first_in_b == second or is_preferred(b, second, first_in_b)
+
+  // If they differed, each would have to win the tie.
   only_one_wins(a, first, second_in_a)
   grinds_alike(a, first, b, second)
 }
@@ -111,7 +113,6 @@ proof fn will_do_alike(job: Job, taken: [Bool], other: Job, other_taken: [Bool])
   // As many flaws are crowded in each, so they're on the same side of the limit.
   crowded_grows(job, other, 0)
   crowded_grows(other, job, 0)
-  prove is_whole_groups(other, other_taken)
   leaving_less_relieves(other, other_taken, job, taken)
 }
 
@@ -128,7 +129,7 @@ proof fn costs_alike(job: Job, taken: [Bool], other: Job, other_taken: [Bool]) {
   grinds_alike(job, taken, other, other_taken)
   grinds_alike(other, other_taken, job, taken)
   grinding_less_costs_less(job, taken, other, other_taken)
-  grinding_less_costs_less(other, other_taken, job, taken)
+  grinding_less_costs_less(other, other_taken, job, taken)  // And the other way round.
 }
 
 proof fn ties_alike(job: Job, a: [Bool], b: [Bool], other: Job, other_a: [Bool], other_b: [Bool]) {

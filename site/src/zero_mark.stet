@@ -89,8 +89,6 @@ pub proof fn zero_mark_changes_nothing_on_a_new_size(
     zero_mark_changes_nothing(unmoved, moved, shift)
   } else {
     slides_back_alike(joint, shift)
-    prove moved.joint.flaws == unmoved.joint.flaws
-    prove moved.joint.earlier_repairs == unmoved.joint.earlier_repairs
     same_outcome(unmoved, moved)
   }
 }
@@ -277,8 +275,6 @@ proof fn same_choice(before: Job, after: Job, first: List<Bool>, second: List<Bo
   require is_same_job(before, after, shift), is_chosen(before, first), is_chosen(after, second)
   claim second == first and is_same_metal(before.ground(first), after.ground(second), shift)
 
-  prove will_do(before, first) and will_do(after, second)
-
   same_will_do(before, after, first, shift)
   same_will_do(before, after, second, shift)
   same_cost(before, after, first, shift)
@@ -375,7 +371,7 @@ proof fn same_lengths(a: Cover, moved_a: Cover, b: Cover, moved_b: Cover, shift:
   prove a.joined(b).length() == length_in_either(a, b)
   prove moved_a.joined(moved_b).length() == length_in_either(moved_a, moved_b)
   lengths_add_up(a, b)
-  lengths_add_up(moved_a, moved_b)
+  lengths_add_up(moved_a, moved_b)  // The same sum holds after the move.
 }
 
 proof fn same_repaired(before: Assessment, after: Assessment, shift: Mm) {
